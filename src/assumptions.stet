@@ -1,0 +1,40 @@
+// Recording assumptions, and reading them.
+import calls
+import fields
+import unicode
+import server/backend { Tx, User }
+import ../share/entries { Ref }
+import ./account
+import ./records { Assumption, Prose, Title }
+import ./state { State }
+
+pub data AssumptionRow { number: Int, label: Text, title: Text, author: Text }
+
+pub AssumptionRow is fields.Fields
+
+export query list(user: User, db: State) -> List<AssumptionRow> {
+  db.all_assumptions(user).map(((number, saved)) => AssumptionRow {
+    number,
+    label: Ref.assumption(number).label(),
+    title: saved.title,
+    author: account.name_of(db, saved.signed.user_id),
+  })
+}
+
+export mutation record(
+  user: User,
+  edit db: State,
+  edit tx: Tx,
+  title: Title,
+  background: Prose,
+) -> Ref {
+  // If one of two copies fell, whatever rested on the other would still look sound.
+  key = unicode.name_key(title)
+  for (number, other) in db.all_assumptions(user) {
+    if unicode.name_key(other.title) == key {
+      fail calls.invalid("That's already in the log, as A{number}.", field: "title")
+    }
+  }
+
+  db.add_assumption(Assumption { title, background, signed: state.sign(tx) })
+}

@@ -1,0 +1,14 @@
+// The rows that the server saves. A form shows the message that follows each `where`.
+
+pub type UserName = Text
+  where not it.is_blank() and it.char_count() <= 100, "Enter a name of up to 100 characters."
+
+pub type Title = Text
+  where not it.is_blank() and it.char_count() <= 200, "Say it in a line of up to 200 characters."
+
+pub type Prose = Text where it.char_count() <= 10_000, "Keep this to 10,000 characters."
+
+// Who wrote something, and when.
+pub data Signature { user_id: Text, at: Moment }
+
+pub data Assumption { title: Title, background: Prose, signed: Signature }

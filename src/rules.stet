@@ -1,0 +1,33 @@
+// The rules that every change has to follow, whichever mutation makes it. A change that breaks one
+// isn't saved, and each `proved require` shows that no mutation ever tries to.
+part of state
+
+pub State is saved_state.Stored {
+  keeps_members = true
+  keeps_jobs = true
+  staff_role = Role.staff.rank()  // The lowest rank for an export that takes `Staff`.
+
+  fn rules(before: State, after: State, edit tx: Tx) {
+    // A new table won't compile until it's listed here.
+    State { names, assumptions } = after
+
+    only_own_name = names.all_changes(before.names, (member_id, _, _) => member_id == tx.user_id)
+    tx.guard_rule(
+      "only staff can set someone else's name",
+      only_own_name or tx.role >= Role.staff.rank(),
+    )
+
+    only_adds = assumptions.all_old_rows(before.assumptions, _ => false)
+    kept_history = tx.keeps_rule("nothing that's been written is edited or removed", only_adds)
+    proved require kept_history
+
+    is_signed =
+      assumptions.all_new_values(before.assumptions, it => it.signed, it => is_own(it, tx))
+    kept_signatures = tx.keeps_rule("nobody writes in someone else's name", is_signed)
+    proved require kept_signatures
+  }
+}
+
+fn is_own(signed: Signature, tx: Tx) -> Bool {
+  signed.user_id == tx.user_id and signed.at == tx.now
+}
