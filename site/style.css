@@ -10,3 +10,8 @@
 .sign-in-again > .row { order: -1 }
 .sign-in-again::backdrop { background: var(--background) }
 fieldset[name=code] { display: contents }
+
+.lobby { padding-top: 12vh; text-align: center }
+.lobby .brand { justify-content: center; font-size: 1.5rem }
+.lobby .card { text-align: start }
+.short-form { max-width: 30rem }

@@ -9,3 +9,5 @@ pub fn State.all_assumptions(self, _user: User) -> List<(Int, Assumption)> {
 pub fn State.assumption(self, _user: User, number: Int) -> Assumption {
   @assumptions.get(number) else fail calls.not_found("There's no assumption A{number}.")
 }
+
+pub fn is_architect(user: User) -> Bool { user.role >= Role.architect.rank() }

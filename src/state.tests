@@ -14,7 +14,7 @@ fn sample_state() -> State {
   sample
 }
 
-fn is_allowed(user_id: Str, role: Role = :member, make_edit: fn(edit State)) -> Bool {
+fn is_allowed(user_id: Str, role: Role = :engineer, make_edit: fn(edit State)) -> Bool {
   before = sample_state()
   var after = copy before, tx = saved_state.fake_tx(user_id, Moment.epoch(), role.rank())
   make_edit(edit after)
@@ -22,10 +22,10 @@ fn is_allowed(user_id: Str, role: Role = :member, make_edit: fn(edit State)) -> 
   tx.broken_rule is none
 }
 
-test "only staff can set someone else's name" {
+test "only an architect can set someone else's name" {
   expect is_allowed("ann", db => db.names.put("ann", "Ann"))
   expect not is_allowed("bo", db => db.names.put("ann", "Ann"))
-  expect is_allowed("bo", :staff, db => db.names.put("ann", "Ann"))
+  expect is_allowed("bo", :architect, db => db.names.put("ann", "Ann"))
 }
 
 test "nothing that's been written is edited or removed" {

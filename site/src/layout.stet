@@ -2,6 +2,7 @@
 import avatar { Avatar }
 import icons { Icon }
 import router
+import widgets/dialog
 import widgets/menus
 import widgets/toasts
 import ../../src/account
@@ -23,6 +24,7 @@ pub view Layout(children: view()) {
 pub view Lobby(children: view()) in Layout {
   <main class="flow narrow lobby">
     <Brand/>
+    <p class="muted">"Our design decisions, and what each one rests on."</p>
     children()
   </main>
 }
@@ -30,6 +32,7 @@ pub view Lobby(children: view()) in Layout {
 // Goes around the screens that need an account.
 pub view Shell(children: view()) in Layout {
   live name = await Server.account.my_name()
+  live is_architect = await Server.account.is_architect()
 
   task live { await Server.follow_changes() }
 
@@ -41,6 +44,11 @@ pub view Shell(children: view()) in Layout {
           <Icon name={icons.anchor}/>
           "Assumptions"
         </a>
+        if @is_architect {
+          <a href="/people" aria-current={if is_in("people") { "page" }}>
+            <Icon name={icons.users}/>"People"
+          </a>
+        }
       </nav>
       <menus.Menu aria-label="Your account" class="ghost">
         view label() {
@@ -54,6 +62,7 @@ pub view Shell(children: view()) in Layout {
     <main class="flow">children()</main>
   </div>
   <toasts.ToastList/>
+  <dialog.ConfirmDialog/>
 }
 
 view Brand() {

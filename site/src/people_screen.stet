@@ -1,25 +1,87 @@
-// The staff's list of accounts. For anyone else the query is refused, and they get the error page.
-import ../../src/account
+// The architect's list of accounts. For anyone else the query is refused.
+import extra/data_table
+import widgets/dialog
+import widgets/toasts
 import ../../src/people { Person }
 import ../../src/roles { Role }
 import ./layout { Field, Shell }
 
 view PeopleScreen() at "/people" in Shell {
   live everyone = await Server.people.list()
-  live is_admin = await Server.account.is_admin()
+  live columns = [
+    data_table.column("name", "Name"),
+    data_table.column("email", "Email"),
+    data_table.column("role", "Role"),
+    data_table.actions_column("Actions", width: 320),
+  ]
+  live table = data_table.table(@everyone, person => person.id, @columns, default_sort: "name")
 
   <title>"People"</title>
-  <nav><a href="/account">"Back"</a></nav>
-  <h1>"People"</h1>
-  <ul class="list">
-    for person in @everyone { <PersonRow person={person} is_admin={@is_admin}/> }
-  </ul>
-  <h2>"Invite someone"</h2>
+  <hgroup>
+    <h1>"People"</h1>
+    <p>"Everyone here can read the whole log. Only architects rule on assumptions."</p>
+  </hgroup>
+  <data_table.DataTable table={@table} label="People">
+    view cell(person, field) {
+      match field {
+        "name" => "{person.name}"
+        "email" => "{person.email}"
+        "role" => {
+          "{person.role.name}"
+          if person.is_invited { ", invited" }
+          if person.is_disabled { ", disabled" }
+        }
+        else => if person.may_change { <AccountButtons person={person}/> }
+      }
+    }
+  </data_table.DataTable>
+  <section><h2>"Invite someone"</h2><InvitationForm/></section>
+}
+
+view AccountButtons(person: Person) {
+  live other_role: Role = if person.role is :architect { :engineer } else { :architect }
+  live verb = if person.is_disabled { "Enable" } else { "Disable" }
+
+  <div class="row">
+    <button
+      class="small"
+      aria-label="Make {person.email} {@other_role.name}"
+      on.click={
+        role = @other_role
+        question = "Make {person.name} an {role.name}?"
+        if await dialog.confirm(question, detail: architects_powers, accept: "Change role") {
+          await Server.people.set_role(person.id, role)
+        }
+      }
+    >
+      "Make {@other_role.name}"
+    </button>
+    <button
+      class="small"
+      aria-label="{@verb} {person.email}"
+      on.click={await Server.people.set_disabled(person.id, not person.is_disabled)}
+    >
+      {@verb}
+    </button>
+    if person.is_invited {
+      <button
+        class="small"
+        aria-label="Delete {person.email}"
+        on.click={await Server.people.withdraw(person.id)}
+      >
+        "Delete"
+      </button>
+    }
+  </div>
+}
+
+view InvitationForm() {
   <form
-    class="card"
+    class="short-form"
     on.submit={
       await Server.people.invite(form)
       form.reset()
+      toasts.show("The invitation is on its way.", kind: :success)
     }
   >
     <Field label="Their name" name="name" required autocomplete="off"/>
@@ -27,51 +89,13 @@ view PeopleScreen() at "/people" in Shell {
     <label>
       "Their role"
       <select name="role">
-        for role in Role.all.filter(it => @is_admin or it is :member) key role {
-          <option value={role}>{role.name}</option>
-        }
+        for role in Role.all { <option value={role}>{role.name}</option> }
       </select>
     </label>
-    if @is_admin {
-      <p class="muted">"An admin can demote or disable any other admin, including you."</p>
-    }
-    <button class="primary">"Invite"</button>
+    <p class="muted">{architects_powers}</p>
+    <footer><button class="primary">"Invite"</button></footer>
   </form>
 }
 
-view PersonRow(person: Person, is_admin: Bool) {
-  <li tabindex="-1">
-    <div>
-      "{person.name} ({person.email})"
-      <small>
-        {person.role.name}
-        if person.is_invited { ", invited" }
-      </small>
-    </div>
-    if person.may_change {
-      for role in Role.all.filter(it => is_admin and it != person.role) key role {
-        <button
-          aria-label="Make {person.email} {role.name}"
-          on.click={await Server.people.set_role(person.id, role)}
-        >
-          "Make {role.name}"
-        </button>
-      }
-      verb = if person.is_disabled { "Enable" } else { "Disable" }
-      <button
-        aria-label="{verb} {person.email}"
-        on.click={await Server.people.set_disabled(person.id, not person.is_disabled)}
-      >
-        {verb}
-      </button>
-      if person.is_invited {
-        <button
-          aria-label="Delete {person.email}"
-          on.click={await Server.people.withdraw(person.id)}
-        >
-          "Delete"
-        </button>
-      }
-    }
-  </li>
-}
+const architects_powers =
+  "An architect rules on assumptions, and can demote or disable any other architect, including you."
