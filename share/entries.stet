@@ -12,3 +12,21 @@ pub data Ref { kind: Kind, number: Int }
 pub fn Ref.assumption(number: Int) -> Ref { Ref { kind: :assumption, number } }
 pub fn Ref.decision(number: Int) -> Ref { Ref { kind: :decision, number } }
 pub fn Ref.label(self) -> Text { "{@kind.letter}{@number}" }
+
+// An assumption holds, is challenged or has fallen. A decision stands, is shaken or is withdrawn.
+pub table Standing | label: Str {
+  holds            | "Holds"
+  challenged       | "Challenged"
+  fallen           | "Fallen"
+  stands           | "Stands"
+  shaken           | "Shaken"
+  withdrawn        | "Withdrawn"
+}
+
+pub fn Standing.has_given_way(self) -> Bool { self is :fallen | :withdrawn }
+
+// Whether a decision that rests on such an entry is shaken by it.
+pub fn Standing.is_unsound(self) -> Bool { @has_given_way() or self is :shaken }
+
+// An entry in brief. `grounds` is what it rests on, which for an assumption is nothing.
+pub data Entry { key ref: Ref, title: Text, author: Text, standing: Standing, grounds: List<Ref> }
