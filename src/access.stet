@@ -10,4 +10,17 @@ pub fn State.assumption(self, _user: User, number: Int) -> Assumption {
   @assumptions.get(number) else fail calls.not_found("There's no assumption A{number}.")
 }
 
+// Oldest first. It fails if there's no such assumption.
+pub fn State.remarks_on(self, user: User, number: Int) -> List<Remark> {
+  _ = @assumption(user, number)
+  @remarks.all().under(number).values()
+}
+
 pub fn is_architect(user: User) -> Bool { user.role >= Role.architect.rank() }
+
+// This goes by the role that the caller has as the change is made.
+pub fn check_may_rule(tx: Tx) {
+  if tx.role < Role.architect.rank() {
+    fail calls.forbidden("Only the architect can rule on an assumption.")
+  }
+}

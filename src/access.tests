@@ -13,6 +13,7 @@ test "each route keeps users apart" with scenarios {
     :shared("/_calls/account/join"),
     :shared("/_calls/reset/*"),
     :shared("/_calls/assumptions/*"),
+    :shared("/_calls/rulings/challenge"),
   ])
 }
 
@@ -48,7 +49,7 @@ fn set_up_users(name: Str) -> Customer {
   Customer {
     people: [user],
     staff: [admin],  // They may see every user's data.
-    staff_only: ["/_calls/people/*"],
+    staff_only: ["/_calls/people/*", "/_calls/rulings/rule"],
     refused: [(signed_out, "/_calls/account/my_name"), (leaver, only_for_the_team)],
   }
 }

@@ -3,9 +3,11 @@ import calls
 import fields
 import unicode
 import server/backend { Tx, User }
-import ../share/entries { Ref }
+import ../share/entries { Entry, Ref }
 import ./account
+import ./log { Byline }
 import ./records { Assumption, Prose, Title }
+import ./rulings { ShownRemark }
 import ./state { State }
 
 pub data AssumptionRow { number: Int, label: Text, title: Text, author: Text }
@@ -19,6 +21,26 @@ export query list(user: User, db: State) -> List<AssumptionRow> {
     title: saved.title,
     author: account.name_of(db, saved.signed.user_id),
   })
+}
+
+pub data AssumptionPage {
+  entry: Entry,
+  background: Text,
+  recorded: Byline,
+  remarks: List<ShownRemark>,
+  may_rule: Bool,
+}
+
+export query one(user: User, db: State, number: Int) -> AssumptionPage {
+  saved = db.assumption(user, number)
+  snapshot = log.snapshot(db, user)
+  AssumptionPage {
+    entry: snapshot.entry(Ref.assumption(number)),
+    background: saved.background,
+    recorded: log.byline(db, saved.signed),
+    remarks: rulings.shown_remarks(db, user, number),
+    may_rule: state.is_architect(user),
+  }
 }
 
 export mutation record(

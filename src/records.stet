@@ -8,7 +8,15 @@ pub type Title = Text
 
 pub type Prose = Text where it.char_count() <= 10_000, "Keep this to 10,000 characters."
 
+pub type Note = Text
+  where not it.is_blank() and it.char_count() <= 2_000, "Say why, in up to 2,000 characters."
+
 // Who wrote something, and when.
 pub data Signature { user_id: Text, at: Moment }
 
 pub data Assumption { title: Title, background: Prose, signed: Signature }
+
+pub type RemarkKind = challenge | upheld | ruled_false
+
+// A challenge to an assumption, or a ruling on it.
+pub data Remark { kind: RemarkKind, note: Note, signed: Signature }

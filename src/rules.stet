@@ -9,20 +9,27 @@ pub State is saved_state.Stored {
 
   fn rules(before: State, after: State, edit tx: Tx) {
     // A new table won't compile until it's listed here.
-    State { names, assumptions } = after
+    State { names, assumptions, remarks } = after
+    by_architect = tx.role >= Role.architect.rank()
 
     only_own_name = names.all_changes(before.names, (member_id, _, _) => member_id == tx.user_id)
-    tx.guard_rule(
-      "only an architect can set someone else's name",
-      only_own_name or tx.role >= Role.architect.rank(),
-    )
+    tx.guard_rule("only an architect can set someone else's name", by_architect or only_own_name)
+
+    only_challenges = remarks.all_new_values(before.remarks, it => it.kind, it => it is :challenge)
+    kept_rulings =
+      tx.keeps_rule("only an architect rules on an assumption", by_architect or only_challenges)
+    proved require kept_rulings
 
     only_adds = assumptions.all_old_rows(before.assumptions, _ => false)
+      and remarks.all_old_rows(before.remarks, _ => false)
     kept_history = tx.keeps_rule("nothing that's been written is edited or removed", only_adds)
     proved require kept_history
 
-    is_signed =
-      assumptions.all_new_values(before.assumptions, it => it.signed, it => is_own(it, tx))
+    is_signed = assumptions.all_new_values(
+      before.assumptions,
+      it => it.signed,
+      it => is_own(it, tx),
+    ) and remarks.all_new_values(before.remarks, it => it.signed, it => is_own(it, tx))
     kept_signatures = tx.keeps_rule("nobody writes in someone else's name", is_signed)
     proved require kept_signatures
   }

@@ -9,7 +9,7 @@ import server/members
 import server/saved_state { Tx }
 import server/store
 import ../share/entries { Ref }
-import ./records { Assumption, Signature, UserName }
+import ./records { Assumption, Remark, Signature, UserName }
 import ./roles { Role }
 
 // The log's tables are private, so other modules can only read them through access.stet.
@@ -17,6 +17,7 @@ pub type State {
   // By user id. Show these to others, and not email addresses.
   pub names: store.Table<Text, UserName> = store.Table(),
   assumptions: store.Table<Int, Assumption> = store.Table(),  // by number
+  remarks: store.Table<(Int, Int), Remark> = store.Table(),   // by assumption, and then in order
 }
 
 pub State is store.Tables
@@ -41,4 +42,8 @@ pub fn State.add_assumption(edit self, take assumption: Assumption) -> Ref {
   number = @assumptions.size() + 1
   @assumptions.insert(number, assumption)
   Ref.assumption(number)
+}
+
+pub fn State.add_remark(edit self, number: Int, take remark: Remark) {
+  @remarks.insert((number, @remarks.count_under(number) + 1), remark)
 }

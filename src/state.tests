@@ -1,5 +1,6 @@
 // These tests break each rule in rules.stet on purpose. The mutations never do, so nothing else
 // would notice if a rule were weakened or removed.
+import ./records { RemarkKind }
 
 fn by(user_id: Str) -> Signature { Signature { user_id, at: Moment.epoch() } }
 
@@ -7,10 +8,15 @@ fn assumption_by(user_id: Str) -> Assumption {
   Assumption { title: "We have one warehouse", background: "", signed: by(user_id) }
 }
 
-// Ann has recorded A1.
+fn remark_by(user_id: Str, kind: RemarkKind) -> Remark {
+  Remark { kind, note: "Porto", signed: by(user_id) }
+}
+
+// Ann has recorded A1, and Bo has challenged it.
 fn sample_state() -> State {
   var sample = State {}
   sample.assumptions.insert(1, assumption_by("ann"))
+  sample.add_remark(1, remark_by("bo", :challenge))
   sample
 }
 
@@ -32,10 +38,19 @@ test "nothing that's been written is edited or removed" {
   reworded = Assumption { ..assumption_by("ann"), title: "We have two" }
   expect not is_allowed("ann", db => db.assumptions.put(1, reworded))
   expect not is_allowed("ann", db => db.assumptions.remove(1))
+  expect not is_allowed("bo", :architect, db => db.remarks.remove((1, 1)))
+  expect not is_allowed("bo", :architect, db => db.remarks.put((1, 1), remark_by("bo", :upheld)))
 }
 
 test "nobody writes in someone else's name" {
   writer = each("ann", "bo")
   is_ann = writer == "ann"
   expect is_allowed(writer, db => db.assumptions.put(2, assumption_by("ann"))) == is_ann
+  expect is_allowed(writer, db => db.add_remark(1, remark_by("ann", :challenge))) == is_ann
+}
+
+test "only an architect rules on an assumption" {
+  ruling = remark_by("ann", each(:upheld, :ruled_false))
+  expect is_allowed("ann", :architect, db => db.add_remark(1, ruling))
+  expect not is_allowed("ann", db => db.add_remark(1, ruling))
 }
