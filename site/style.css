@@ -1,8 +1,14 @@
 @import "stet/look";
 
-/* The build works out the page's colors from this one. `stet doc PAGE-PARTS.look` has the other settings, and the classes. */
-@palette { color: #2f4f9e }
+/* Blueprint ink on drafting paper. Amber and red are kept for what's shaken or has given way. */
+@palette { color: #2f4f9e; gray: warm }
 
+:root {
+  --font-heading: Charter, "Bitstream Charter", "Iowan Old Style", Georgia, serif;
+  --radius: 6px;
+}
+
+/* Signing in, and accounts */
 .sign-in { width: 100%; max-width: 24rem; margin-inline: auto }
 .signed-out { visibility: hidden }
 .sign-in-again { width: 26rem; border: 0; background: none; box-shadow: none }
@@ -10,8 +16,41 @@
 .sign-in-again > .row { order: -1 }
 .sign-in-again::backdrop { background: var(--background) }
 fieldset[name=code] { display: contents }
-
 .lobby { padding-top: 12vh; text-align: center }
 .lobby .brand { justify-content: center; font-size: 1.5rem }
 .lobby .card { text-align: start }
 .short-form { max-width: 30rem }
+
+/* Screens */
+.two-columns { display: grid; gap: 2rem 3rem; grid-template-columns: minmax(0, 1fr); align-items: start }
+.two-columns > *, .two-columns section { display: grid; grid-template-columns: minmax(0, 1fr); gap: 2rem }
+.two-columns section { gap: .75rem }
+@media (min-width: 60rem) {
+  .two-columns { grid-template-columns: minmax(0, 4fr) minmax(0, 3fr) }
+}
+
+/* Entries */
+h1, .title, .written { overflow-wrap: anywhere }
+.written { white-space: pre-wrap; line-height: 1.6 }
+.credit { color: var(--muted-foreground); font-size: .875rem }
+.credit b { color: var(--foreground); font-weight: 500 }
+.entry-header h1 { margin-block: .4rem .2rem }
+
+/* An assumption's tag is round and a decision's is square, as their boxes are on the map. */
+.tag {
+  flex: none;
+  display: inline-block;
+  min-width: 2.4rem;
+  padding: .05rem .35rem;
+  border: 1px solid var(--border);
+  border-radius: 3px;
+  background: var(--muted);
+  color: var(--foreground);
+  font: 600 .75rem/1.5 ui-monospace, monospace;
+  text-align: center;
+}
+.tag.assumption { border-radius: 1rem; border-color: currentColor; background: var(--card); color: var(--primary-text) }
+
+.remark { padding: .15rem 1rem; border-inline-start: 3px solid var(--primary) }
+.remark.upheld { border-color: var(--success) }
+.remark.ruled_false { border-color: var(--destructive) }

@@ -3,22 +3,24 @@ import calls
 import fields
 import unicode
 import server/backend { Tx, User }
-import ../share/entries { Entry, Ref }
+import ../share/entries { Entry, Ref, Standing }
 import ./account
 import ./log { Byline }
 import ./records { Assumption, Prose, Title }
 import ./rulings { ShownRemark }
 import ./state { State }
 
-pub data AssumptionRow { number: Int, label: Text, title: Text, author: Text }
+pub data AssumptionRow { number: Int, label: Text, title: Text, standing: Standing, author: Text }
 
 pub AssumptionRow is fields.Fields
 
 export query list(user: User, db: State) -> List<AssumptionRow> {
+  snapshot = log.snapshot(db, user)
   db.all_assumptions(user).map(((number, saved)) => AssumptionRow {
     number,
     label: Ref.assumption(number).label(),
     title: saved.title,
+    standing: snapshot.entry(Ref.assumption(number)).standing,
     author: account.name_of(db, saved.signed.user_id),
   })
 }

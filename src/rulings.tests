@@ -1,5 +1,6 @@
 import tasks
-import server/scenarios { TestClient }
+import test_tabs { css }
+import server/scenarios { TestClient, wait }
 import ../share/entries { Standing }
 import ./account { joined, signed_in }
 import ./assumptions
@@ -86,5 +87,46 @@ test "nothing can be said about an assumption that isn't there" {
       and e.message == "There's no assumption A1."
     ruling = Server.rulings.rule(Seen.of(Hearing { number: 1, remark_count: 0 }), :is_false, "No.")
     expect architect.send(ruling) fails e and e.kind is :not_found
+  })
+}
+
+// ## Through the page
+
+test "an engineer's challenge reaches the architect, and the ruling comes back" with test_tabs {
+  play(() => {
+    ann = joined("ann")
+    assume(ann, "We have one warehouse")
+    (desk, office) = (ann.open_tab("/assumptions/1"), signed_in("admin").open_tab("/assumptions"))
+    expect not desk.is_visible("It's false")
+    desk.type("What makes you doubt it?", "Porto opens in May.")
+    desk.set_network(each(:ok, :lost_reply(1)))
+    desk.click("Challenge it")
+    wait(45s)
+    expect office.texts(css("tbody .badge")) == ["Challenged"]
+
+    office.click("We have one warehouse")
+    office.type("Your reason", "The lease is signed.")
+    office.click("It's false")
+    wait(5s)
+    expect desk.texts(css(".entry-header .badge")) == ["Fallen"]
+    expect desk.texts(css(".remark b")) == ["ann", "The architect"]
+    expect desk.texts(css(".remark p")) == ["Porto opens in May.", "The lease is signed."]
+    expect not desk.is_visible("Challenge it")
+  })
+}
+
+test "a challenge that comes while the architect is typing stops the ruling once" with test_tabs {
+  play(() => {
+    ann = joined("ann")
+    assume(ann, "We have one warehouse")
+    office = signed_in("admin").open_tab("/assumptions/1")
+    office.type("Your reason", "Nothing has changed.")
+    ann.send(Server.rulings.challenge(1, "Porto opens in May."))
+    wait(2s)
+    office.click("It still holds")
+    expect standing_of_first(ann) is :challenged
+      and office.has_text(css("body"), "has changed since")
+    office.click("It still holds")
+    expect standing_of_first(ann) is :holds
   })
 }

@@ -4,6 +4,7 @@ import calls { CallError }
 import site
 import ./layout { Lobby }
 import ./account_screen
+import ./assumption_screen
 import ./assumptions_screen
 import ./people_screen
 import ./reset_screens

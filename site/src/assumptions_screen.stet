@@ -2,8 +2,10 @@
 import icons { Icon }
 import extra/data_table { DataTable }
 import widgets/toasts
+import ../../share/entries { Ref }
 import ../../src/assumptions
 import ./assumption_dialog { AssumptionDialog }
+import ./entry_views { StandingBadge, Tag, standing_column }
 import ./layout { Shell }
 
 view AssumptionsScreen() at "/assumptions" in Shell {
@@ -11,6 +13,7 @@ view AssumptionsScreen() at "/assumptions" in Shell {
   live columns = [
     data_table.column("number", "No.", also_shows: ["label"]),
     data_table.column("title", "Assumption", cell_class: "wrap"),
+    standing_column([:holds, :challenged, :fallen]),
     data_table.column("author", "Recorded by"),
   ]
   live table = data_table.table(@rows, row => row.label, @columns, default_sort: "-number")
@@ -29,8 +32,9 @@ view AssumptionsScreen() at "/assumptions" in Shell {
   <DataTable table={@table} label="Assumptions" empty="No assumptions have been recorded yet.">
     view cell(row, field) {
       match field {
-        "number" => "{row.label}"
-        "title" => <span class="title">{row.title}</span>
+        "number" => <Tag ref={Ref.assumption(row.number)}/>
+        "title" => <a class="row-link title" href="/assumptions/{row.number}">{row.title}</a>
+        "standing" => <StandingBadge standing={row.standing}/>
         else => "{@table.cell_text(row, field)}"
       }
     }
