@@ -16,6 +16,25 @@ pub fn State.remarks_on(self, user: User, number: Int) -> List<Remark> {
   @remarks.all().under(number).values()
 }
 
+pub fn State.all_decisions(self, _user: User) -> List<(Int, Decision)> {
+  @decisions.all().to_list()
+}
+
+// Oldest first.
+pub fn State.wordings_of(self, _user: User, number: Int) -> List<Wording> {
+  @wordings.all().under(number).values()
+}
+
+pub fn State.current_wording(self, _user: User, number: Int) -> Wording {
+  @wordings.get((number, @wordings.count_under(number))) else fail no_such_decision(number)
+}
+
+fn no_such_decision(number: Int) -> calls.CallError {
+  calls.not_found("There's no decision D{number}.")
+}
+
+// ## Who may write what
+
 pub fn is_architect(user: User) -> Bool { user.role >= Role.architect.rank() }
 
 // This goes by the role that the caller has as the change is made.

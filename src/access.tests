@@ -4,6 +4,8 @@ import server/two_worlds
 import ./account { joined, signed_in }
 import ./main { play }
 import ./people { invited }
+import ./team
+import ./assumptions
 
 // This fails if a user can see or change what's another's, or use what's only for staff. It finds
 // each export by itself. The log belongs to the whole team, so its routes are listed as shared.
@@ -13,6 +15,8 @@ test "each route keeps users apart" with scenarios {
     :shared("/_calls/account/join"),
     :shared("/_calls/reset/*"),
     :shared("/_calls/assumptions/*"),
+    :shared("/_calls/decisions/*"),
+    :shared("/_calls/deciding/record"),
     :shared("/_calls/rulings/challenge"),
   ])
 }
@@ -46,6 +50,8 @@ fn set_up_users(name: Str) -> Customer {
   expect signed_out.post("/_calls/sign_out", "").status() == 204
   (leaver, leaver_id) = invited("left-{name}", :architect)
   admin.send(Server.people.set_disabled(leaver_id, true))
+  ground = user.send(Server.assumptions.record("{name} has one warehouse", ""))
+  team.decide(user, "{name} keeps one stock count", [ground])
   Customer {
     people: [user],
     staff: [admin],  // They may see every user's data.

@@ -5,23 +5,31 @@ import unicode
 import server/backend { Tx, User }
 import ../share/entries { Entry, Ref, Standing }
 import ./account
-import ./log { Byline }
+import ./log { Byline, Dependent }
 import ./records { Assumption, Prose, Title }
 import ./rulings { ShownRemark }
 import ./state { State }
 
-pub data AssumptionRow { number: Int, label: Text, title: Text, standing: Standing, author: Text }
+pub data AssumptionRow {
+  number: Int,
+  label: Text,
+  title: Text,
+  standing: Standing,
+  resting_on_it: Int,
+  author: Text,
+}
 
 pub AssumptionRow is fields.Fields
 
 export query list(user: User, db: State) -> List<AssumptionRow> {
   snapshot = log.snapshot(db, user)
-  db.all_assumptions(user).map(((number, saved)) => AssumptionRow {
-    number,
-    label: Ref.assumption(number).label(),
-    title: saved.title,
-    standing: snapshot.entry(Ref.assumption(number)).standing,
-    author: account.name_of(db, saved.signed.user_id),
+  snapshot.all(:assumption).map(entry => AssumptionRow {
+    number: entry.ref.number,
+    label: entry.ref.label(),
+    title: entry.title,
+    standing: entry.standing,
+    resting_on_it: snapshot.count_resting_on(entry.ref),
+    author: entry.author,
   })
 }
 
@@ -30,6 +38,7 @@ pub data AssumptionPage {
   background: Text,
   recorded: Byline,
   remarks: List<ShownRemark>,
+  built_on_it: List<Dependent>,
   may_rule: Bool,
 }
 
@@ -41,6 +50,7 @@ export query one(user: User, db: State, number: Int) -> AssumptionPage {
     background: saved.background,
     recorded: log.byline(db, saved.signed),
     remarks: rulings.shown_remarks(db, user, number),
+    built_on_it: snapshot.built_on(Ref.assumption(number)),
     may_rule: state.is_architect(user),
   }
 }

@@ -2,16 +2,31 @@
 // history when it's asked for, so none can be left behind by a change elsewhere.
 import calls
 import server/backend { User }
-import ../share/entries { Entry, Ref, Standing }
+import ../share/entries { Entry, Kind, Ref, Standing }
 import ./account
 import ./links { Links }
 import ./records { Remark, Signature }
 import ./shaking { Entries }
 import ./state { State }
 
-pub type Snapshot { pub readonly entries: Entries, upward: Links }
+pub type Snapshot {
+  pub readonly entries: Entries,
+  upward: Links,  // From each entry to the decisions that rest on it.
+  damage: Links,  // From each shaken decision to the grounds that shake it.
+}
 
 pub fn snapshot(db: State, user: User) -> Snapshot {
+  entries = shaking.mark_shaken(saved_entries(db, user))
+  var damage = Map<Ref, List<Ref>>()
+  for ref, entry in entries {
+    if entry.standing is not :shaken { continue }
+    damage[ref] = entry.grounds.filter(ground => entries.get(ground)?.standing.is_unsound() == true)
+  }
+
+  Snapshot { upward: shaking.dependents(entries), entries, damage }
+}
+
+fn saved_entries(db: State, user: User) -> Entries {
   var saved = Map<Ref, Entry>()
   for (number, assumption) in db.all_assumptions(user) {
     ref = Ref.assumption(number)
@@ -24,7 +39,19 @@ pub fn snapshot(db: State, user: User) -> Snapshot {
     }
   }
 
-  Snapshot { entries: shaking.mark_shaken(saved), upward: shaking.dependents(saved) }
+  for (number, decision) in db.all_decisions(user) {
+    ref = Ref.decision(number)
+    statement = db.current_wording(user, number).statement
+    saved[ref] = Entry {
+      ref,
+      title: statement.title,
+      author: account.name_of(db, decision.author_id),
+      standing: :stands,
+      grounds: statement.grounds,
+    }
+  }
+
+  saved
 }
 
 // An assumption's standing, given all that's been said about it, oldest first.
@@ -42,6 +69,49 @@ pub fn standing_after(remarks: [Remark]) -> Standing {
 
 pub fn Snapshot.entry(self, ref: Ref) -> Entry {
   @entries.get(ref) else fail calls.not_found("There's no {ref.kind.name} {ref.label()}.")
+}
+
+pub fn Snapshot.all(self, kind: Kind) -> List<Entry> {
+  @entries.values().filter(entry => entry.ref.kind == kind)
+}
+
+// A decision that's built on some entry. `through` is its ground on the shortest way down to that.
+pub data Dependent { entry: Entry, through: Ref }
+
+// The decisions that are built on an entry, directly or through others, nearest first. One
+// that's withdrawn is listed too, since others may still rest on it.
+pub fn Snapshot.built_on(self, base: Ref) -> List<Dependent> {
+  var found = List<Dependent>()
+  for ref, step in links.follow(@upward, [base]) {
+    if step.from is some(through) { found.push(Dependent { entry: @entry(ref), through }) }
+  }
+
+  found
+}
+
+// How many of those are still in force.
+pub fn Snapshot.count_resting_on(self, base: Ref) -> Int {
+  reached = links.follow(@upward, [base])
+  reached.count((ref, _) => ref != base and @entries.get(ref)?.standing != :withdrawn)
+}
+
+// Entries that each rest on the next, down to one that has fallen or been withdrawn.
+pub type Chain = List<Entry>
+
+// Why a decision is shaken: the shortest chain from each of its unsound grounds to each thing that
+// has given way beneath that ground.
+pub fn Snapshot.reasons(self, decision: Entry) -> List<Chain> {
+  var chains = List<Chain>()
+  for ground in @damage.get(decision.ref) else [] {
+    reached = links.follow(@damage, [ground])
+    for ref, _ in reached {
+      if not @damage.has(ref) {
+        chains.push(links.way_to(reached, ref).map(link => @entry(link)))
+      }
+    }
+  }
+
+  chains
 }
 
 // A signature as the page shows it.

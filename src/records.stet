@@ -1,4 +1,5 @@
 // The rows that the server saves. A form shows the message that follows each `where`.
+import ../share/entries { Ref }
 
 pub type UserName = Text
   where not it.is_blank() and it.char_count() <= 100, "Enter a name of up to 100 characters."
@@ -20,3 +21,15 @@ pub type RemarkKind = challenge | upheld | ruled_false
 
 // A challenge to an assumption, or a ruling on it.
 pub data Remark { kind: RemarkKind, note: Note, signed: Signature }
+
+pub type Grounds = List<Ref>
+  where 1 <= it.size <= 50 and Set.of(it).size == it.size,
+    "Tick from 1 to 50 things that this rests on."
+
+// All that an author says of a decision. A caller may set any of it.
+pub data Statement { title: Title, reasoning: Prose, grounds: Grounds }
+
+// One version of a decision. `note` says why it was restated, and is empty for the first.
+pub data Wording { statement: Statement, note: Text, signed: Signature }
+
+pub data Decision { author_id: Text }

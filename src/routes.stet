@@ -4,6 +4,8 @@ import server/http
 import ./account
 import ./account_mail
 import ./assumptions
+import ./deciding
+import ./decisions
 import ./people
 import ./reset
 import ./rulings
@@ -20,6 +22,8 @@ pub fn config() -> http.Config {
 pub fn add(edit router: backend.Router) {
   account.add_routes(edit router)
   assumptions.add_routes(edit router)
+  deciding.add_routes(edit router)
+  decisions.add_routes(edit router)
   people.add_routes(edit router)
   reset.add_routes(edit router)
   rulings.add_routes(edit router)

@@ -9,7 +9,7 @@ pub State is saved_state.Stored {
 
   fn rules(before: State, after: State, edit tx: Tx) {
     // A new table won't compile until it's listed here.
-    State { names, assumptions, remarks } = after
+    State { names, assumptions, remarks, decisions, wordings } = after
     by_architect = tx.role >= Role.architect.rank()
 
     only_own_name = names.all_changes(before.names, (member_id, _, _) => member_id == tx.user_id)
@@ -22,6 +22,8 @@ pub State is saved_state.Stored {
 
     only_adds = assumptions.all_old_rows(before.assumptions, _ => false)
       and remarks.all_old_rows(before.remarks, _ => false)
+      and wordings.all_old_rows(before.wordings, _ => false)
+      and decisions.all_old_rows(before.decisions, _ => false)
     kept_history = tx.keeps_rule("nothing that's been written is edited or removed", only_adds)
     proved require kept_history
 
@@ -29,12 +31,38 @@ pub State is saved_state.Stored {
       before.assumptions,
       it => it.signed,
       it => is_own(it, tx),
-    ) and remarks.all_new_values(before.remarks, it => it.signed, it => is_own(it, tx))
+    )
+      and remarks.all_new_values(before.remarks, it => it.signed, it => is_own(it, tx))
+      and wordings.all_new_values(before.wordings, it => it.signed, it => is_own(it, tx))
+      and decisions.all_new_values(before.decisions, it => it.author_id, it => it == tx.user_id)
     kept_signatures = tx.keeps_rule("nobody writes in someone else's name", is_signed)
     proved require kept_signatures
+
+    is_well_founded =
+      wordings.all_changes(before.wordings, (key, _, _) => after.is_well_founded(key.0))
+    tx.guard_rule("a decision rests on what's in the log, and never on itself", is_well_founded)
   }
 }
 
 fn is_own(signed: Signature, tx: Tx) -> Bool {
   signed.user_id == tx.user_id and signed.at == tx.now
+}
+
+fn State.is_well_founded(self, number: Int) -> Bool {
+  // Wordings come in order, so each decision is left with the grounds of its latest.
+  var downward = Map<Ref, List<Ref>>()
+  for row in @wordings.all() {
+    downward[Ref.decision(row.key().0)] = row.value().statement.grounds
+  }
+
+  decision = Ref.decision(number)
+  grounds = downward.get(decision) else return false
+  grounds.all(ground => @has_entry(ground)) and not links.follow(downward, grounds).has(decision)
+}
+
+fn State.has_entry(self, ref: Ref) -> Bool {
+  match ref.kind {
+    :assumption => @assumptions.has(ref.number)
+    :decision => @decisions.has(ref.number)
+  }
 }

@@ -9,15 +9,18 @@ import server/members
 import server/saved_state { Tx }
 import server/store
 import ../share/entries { Ref }
-import ./records { Assumption, Remark, Signature, UserName }
+import ./links
+import ./records { Assumption, Decision, Remark, Signature, UserName, Wording }
 import ./roles { Role }
 
 // The log's tables are private, so other modules can only read them through access.stet.
 pub type State {
   // By user id. Show these to others, and not email addresses.
   pub names: store.Table<Text, UserName> = store.Table(),
-  assumptions: store.Table<Int, Assumption> = store.Table(),  // by number
-  remarks: store.Table<(Int, Int), Remark> = store.Table(),   // by assumption, and then in order
+  assumptions: store.Table<Int, Assumption> = store.Table(),   // by number
+  remarks: store.Table<(Int, Int), Remark> = store.Table(),    // by assumption, and then in order
+  decisions: store.Table<Int, Decision> = store.Table(),       // by number
+  wordings: store.Table<(Int, Int), Wording> = store.Table(),  // by decision, and then in order
 }
 
 pub State is store.Tables
@@ -46,4 +49,15 @@ pub fn State.add_assumption(edit self, take assumption: Assumption) -> Ref {
 
 pub fn State.add_remark(edit self, number: Int, take remark: Remark) {
   @remarks.insert((number, @remarks.count_under(number) + 1), remark)
+}
+
+pub fn State.add_decision(edit self, take first: Wording) -> Ref {
+  number = @decisions.size() + 1
+  @decisions.insert(number, Decision { author_id: first.signed.user_id })
+  @add_wording(number, first)
+  Ref.decision(number)
+}
+
+pub fn State.add_wording(edit self, number: Int, take wording: Wording) {
+  @wordings.insert((number, @wordings.count_under(number) + 1), wording)
 }

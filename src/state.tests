@@ -1,6 +1,7 @@
 // These tests break each rule in rules.stet on purpose. The mutations never do, so nothing else
 // would notice if a rule were weakened or removed.
 import ./records { RemarkKind }
+import ./team { a, d, statement }
 
 fn by(user_id: Str) -> Signature { Signature { user_id, at: Moment.epoch() } }
 
@@ -12,11 +13,17 @@ fn remark_by(user_id: Str, kind: RemarkKind) -> Remark {
   Remark { kind, note: "Porto", signed: by(user_id) }
 }
 
-// Ann has recorded A1, and Bo has challenged it.
+fn wording_by(user_id: Str, ground: Ref = a(1)) -> Wording {
+  Wording { statement: statement("Keep one count", [ground]), note: "", signed: by(user_id) }
+}
+
+// Ann has recorded A1, and Bo has challenged it. Ann's D1 rests on it, and Bo's D2 on D1.
 fn sample_state() -> State {
   var sample = State {}
   sample.assumptions.insert(1, assumption_by("ann"))
   sample.add_remark(1, remark_by("bo", :challenge))
+  _ = sample.add_decision(wording_by("ann"))
+  _ = sample.add_decision(wording_by("bo", ground: d(1)))
   sample
 }
 
@@ -38,6 +45,8 @@ test "nothing that's been written is edited or removed" {
   reworded = Assumption { ..assumption_by("ann"), title: "We have two" }
   expect not is_allowed("ann", db => db.assumptions.put(1, reworded))
   expect not is_allowed("ann", db => db.assumptions.remove(1))
+  expect not is_allowed("ann", db => db.decisions.remove(1))
+  expect not is_allowed("bo", db => db.wordings.put((2, 1), wording_by("bo")))
   expect not is_allowed("bo", :architect, db => db.remarks.remove((1, 1)))
   expect not is_allowed("bo", :architect, db => db.remarks.put((1, 1), remark_by("bo", :upheld)))
 }
@@ -46,6 +55,8 @@ test "nobody writes in someone else's name" {
   writer = each("ann", "bo")
   is_ann = writer == "ann"
   expect is_allowed(writer, db => db.assumptions.put(2, assumption_by("ann"))) == is_ann
+  expect is_allowed("ann", db => db.add_wording(1, wording_by(writer))) == is_ann
+  expect is_allowed(writer, db => db.decisions.put(9, Decision { author_id: "ann" })) == is_ann
   expect is_allowed(writer, db => db.add_remark(1, remark_by("ann", :challenge))) == is_ann
 }
 
@@ -53,4 +64,10 @@ test "only an architect rules on an assumption" {
   ruling = remark_by("ann", each(:upheld, :ruled_false))
   expect is_allowed("ann", :architect, db => db.add_remark(1, ruling))
   expect not is_allowed("ann", db => db.add_remark(1, ruling))
+}
+
+test "a decision rests on what's in the log, and never on itself" {
+  expect is_allowed("bo", db => db.add_wording(2, wording_by("bo")))
+  unfounded = wording_by("ann", ground: each(a(2), d(9), d(1), d(2)))
+  expect not is_allowed("ann", db => db.add_wording(1, unfounded))
 }

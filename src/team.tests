@@ -1,8 +1,48 @@
 // Short ways for a scene to write in the log, and to read it back.
 import calls { Seen }
 import server/scenarios { TestClient }
+import ../share/entries { Ref }
+import ./account { joined, signed_in }
 import ./assumptions
+import ./deciding
+import ./decisions
+import ./records { Statement }
 import ./rulings { Hearing, Verdict }
+
+pub data Shop { architect: TestClient, ann: TestClient, bo: TestClient }
+
+// A small log. D4 rests on A1 in two ways, D5 joins two lines of decisions, and nothing rests on
+// A4.
+pub fn shop() -> Shop {
+  (architect, ann, bo) = (signed_in("admin"), joined("Ann"), joined("Bo"))
+  assume(ann, "We have one warehouse")
+  assume(bo, "Everyone pays in euros")
+  assume(bo, "Orders come slowly")
+  assume(ann, "The courier comes at five")
+  decide(ann, "Keep one stock count", [a(1)])
+  decide(bo, "Reserve stock at checkout", [a(3), d(1)])
+  decide(bo, "Store prices as cents", [a(2)])
+  decide(ann, "Ship one parcel", [a(1), d(2)])
+  decide(ann, "Charge at once", [d(2), d(3)])
+  Shop { architect, ann, bo }
+}
+
+pub fn a(number: Int) -> Ref { Ref.assumption(number) }
+pub fn d(number: Int) -> Ref { Ref.decision(number) }
+
+pub fn statement(title: Str, grounds: List<Ref>) -> Statement {
+  Statement { title, reasoning: "", grounds }
+}
+
+pub fn decide(who: TestClient, title: Str, grounds: List<Ref>) {
+  _ = who.send(Server.deciding.record(statement(title, grounds)))
+}
+
+// The shaken decisions, as in "D1 D4".
+pub fn shaken(who: TestClient) -> Text {
+  rows = who.send(Server.decisions.list())
+  rows.filter(row => row.standing is :shaken).map(row => row.label).join(" ")
+}
 
 pub fn assume(who: TestClient, title: Str) { _ = who.send(Server.assumptions.record(title, "")) }
 

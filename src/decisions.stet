@@ -1,0 +1,67 @@
+// Reading decisions. deciding.stet writes them.
+import fields
+import server/backend { User }
+import ../share/entries { Entry, Ref, Standing }
+import ./log { Byline, Chain, Dependent }
+import ./records { Statement }
+import ./state { State }
+
+pub data DecisionRow {
+  number: Int,
+  label: Text,
+  title: Text,
+  standing: Standing,
+  author: Text,
+  rests_on: Text,
+}
+
+pub DecisionRow is fields.Fields
+
+export query list(user: User, db: State) -> List<DecisionRow> {
+  snapshot = log.snapshot(db, user)
+  snapshot.all(:decision).map(entry => DecisionRow {
+    number: entry.ref.number,
+    label: entry.ref.label(),
+    title: entry.title,
+    standing: entry.standing,
+    author: entry.author,
+    rests_on: entry.grounds.map(ground => ground.label()).join(", "),
+  })
+}
+
+pub data ShownWording { statement: Statement, note: Text, by: Byline }
+
+pub data DecisionPage {
+  entry: Entry,
+  recorded: Byline,
+  statement: Statement,
+  grounds: List<Entry>,
+  reasons: List<Chain>,
+  built_on_it: List<Dependent>,
+  wordings: List<ShownWording>,  // Oldest first.
+}
+
+export query one(user: User, db: State, number: Int) -> DecisionPage {
+  snapshot = log.snapshot(db, user)
+  entry = snapshot.entry(Ref.decision(number))
+  wordings = db.wordings_of(user, number).map(wording => ShownWording {
+    statement: wording.statement,
+    note: wording.note,
+    by: log.byline(db, wording.signed),
+  })
+
+  DecisionPage {
+    entry,
+    recorded: wordings[0].by,
+    statement: db.current_wording(user, number).statement,
+    grounds: entry.grounds.map(ground => snapshot.entry(ground)),
+    reasons: snapshot.reasons(entry),
+    built_on_it: snapshot.built_on(entry.ref),
+    wordings,
+  }
+}
+
+// Every entry in brief, with the assumptions first.
+export query outline(user: User, db: State) -> List<Entry> {
+  log.snapshot(db, user).entries.values()
+}
