@@ -53,4 +53,23 @@ h1, .title, .written { overflow-wrap: anywhere }
 
 .remark { padding: .15rem 1rem; border-inline-start: 3px solid var(--primary) }
 .remark.upheld { border-color: var(--success) }
-.remark.ruled_false { border-color: var(--destructive) }
+.remark.ruled_false, .remark.withdrawal { border-color: var(--destructive) }
+
+.entry-line { display: flex; flex: 1; align-items: baseline; gap: .6rem; min-width: 0; color: inherit; text-decoration: none }
+.entry-line .title { flex: 1; min-width: 0 }
+.entry-line .badge { flex: none }
+a.entry-line:hover .title { text-decoration: underline }
+.version { display: grid; grid-template-columns: minmax(0, 1fr); gap: .6rem }
+
+/* Tracing */
+.dependents { max-height: 32rem }
+.dependents .title { overflow: hidden; text-overflow: ellipsis; white-space: nowrap }
+.shaken-card { border-inline-start: 4px solid var(--warning-mark) }
+.chain { display: grid; gap: .5rem; margin: 0; padding: .75rem; border-radius: var(--radius); background: var(--muted); list-style: none }
+.chain li { display: grid; gap: 0 .75rem; align-items: baseline; margin: 0 }
+.chain li:last-child .title { font-weight: 600 }
+.joint { color: var(--muted-foreground); font: italic .9rem var(--font-heading) }
+@media (min-width: 40rem) {
+  .chain li { grid-template-columns: 6rem minmax(0, 1fr) }
+  .joint { text-align: end }
+}

@@ -29,6 +29,10 @@ pub fn State.current_wording(self, _user: User, number: Int) -> Wording {
   @wordings.get((number, @wordings.count_under(number))) else fail no_such_decision(number)
 }
 
+pub fn State.withdrawal_of(self, _user: User, number: Int) -> Withdrawal? {
+  @withdrawals.get(number)
+}
+
 fn no_such_decision(number: Int) -> calls.CallError {
   calls.not_found("There's no decision D{number}.")
 }
@@ -42,4 +46,25 @@ pub fn check_may_rule(tx: Tx) {
   if tx.role < Role.architect.rank() {
     fail calls.forbidden("Only the architect can rule on an assumption.")
   }
+}
+
+// Whether someone may restate or withdraw a decision. The page offers just what this allows.
+pub fn State.may_revise(self, user_id: Str, number: Int) -> Bool {
+  @check_may_revise(user_id, number) catch _ { return false }
+  true
+}
+
+pub fn State.check_may_revise(self, user_id: Str, number: Int) {
+  // The rules would all hold if everyone were refused, so this says exactly who isn't.
+  claim succeeds
+    == (@decisions.row(number) is some(saved)
+      and saved.author_id == user_id
+      and @withdrawals.row(number) is none)
+
+  decision = @decisions.get(number) else fail no_such_decision(number)
+  if decision.author_id != user_id {
+    fail calls.forbidden("Only its author can restate or withdraw a decision.")
+  }
+
+  if @withdrawals.has(number) { fail calls.invalid("D{number} has already been withdrawn.") }
 }

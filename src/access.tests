@@ -6,6 +6,7 @@ import ./main { play }
 import ./people { invited }
 import ./team
 import ./assumptions
+import ./deciding
 
 // This fails if a user can see or change what's another's, or use what's only for staff. It finds
 // each export by itself. The log belongs to the whole team, so its routes are listed as shared.
@@ -17,6 +18,7 @@ test "each route keeps users apart" with scenarios {
     :shared("/_calls/assumptions/*"),
     :shared("/_calls/decisions/*"),
     :shared("/_calls/deciding/record"),
+    :shared_input("POST /_calls/deciding/restate", "number"),  // A ground may be anyone's.
     :shared("/_calls/rulings/challenge"),
   ])
 }
@@ -34,6 +36,11 @@ test "only an architect can tell what a member's email address is" with scenario
       () => admin.post_call(Server.people.invite("Ann", "ann@example.com", :engineer)),
       () => admin.post_call(Server.people.invite("Ann", "amy@example.com", :engineer)),
     )
+
+    // The test can't make up a restatement by itself.
+    team.assume(bo, "We have one warehouse")
+    team.decide(bo, "Keep one stock count", [team.a(1)])
+    team.restate(bo, 1, "Count stock by site", [team.a(1)])
   })
 }
 
@@ -51,7 +58,11 @@ fn set_up_users(name: Str) -> Customer {
   (leaver, leaver_id) = invited("left-{name}", :architect)
   admin.send(Server.people.set_disabled(leaver_id, true))
   ground = user.send(Server.assumptions.record("{name} has one warehouse", ""))
-  team.decide(user, "{name} keeps one stock count", [ground])
+  kept = user.send(Server.deciding.record(team.statement("{name} keeps one count", [ground])))
+  dropped =
+    user.send(Server.deciding.record(team.statement("{name} ships one parcel", [ground, kept])))
+  team.restate(user, dropped.number, "{name} ships two parcels", [ground, kept])
+  team.withdraw(user, dropped.number)
   Customer {
     people: [user],
     staff: [admin],  // They may see every user's data.

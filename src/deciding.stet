@@ -1,14 +1,53 @@
 // What an author does with a decision.
-import calls
+import calls { Edit, Seen }
 import server/backend { Tx, User }
 import ../share/entries { Ref }
+import ./decisions { Stakes }
 import ./log { Snapshot }
-import ./records { Statement, Wording }
+import ./records { Note, Statement, Withdrawal, Wording }
 import ./state { State }
 
 export mutation record(user: User, edit db: State, edit tx: Tx, statement: Statement) -> Ref {
   check_grounds(log.snapshot(db, user), statement.grounds)
   db.add_decision(Wording { statement, note: "", signed: state.sign(tx) })
+}
+
+export mutation restate(
+  user: User,
+  edit db: State,
+  edit tx: Tx,
+  decision: Int,
+  change: Edit<Statement>,
+  note: Note,
+) -> Statement {
+  db.check_may_revise(tx.user_id, decision)
+  current = db.current_wording(user, decision).statement
+  statement = change.over(current)
+  if say_the_same(statement, current) {
+    fail calls.invalid("Nothing has changed. Reword the decision, or change what it rests on.")
+  }
+
+  snapshot = log.snapshot(db, user)
+  check_grounds(snapshot, statement.grounds)
+  check_no_circle(snapshot, Ref.decision(decision), statement.grounds)
+  db.add_wording(decision, Wording { statement, note, signed: state.sign(tx) })
+  statement
+}
+
+export mutation withdraw(user: User, edit db: State, edit tx: Tx, seen: Seen<Stakes>, note: Note) {
+  number = seen.value.number
+  db.check_may_revise(tx.user_id, number)
+  seen.check_unchanged(
+    decisions.stakes(db, user, log.snapshot(db, user), number),
+    message: "This decision, or what rests on it, has changed. Look again before you withdraw it.",
+  )
+  db.add_withdrawal(number, Withdrawal { note, signed: state.sign(tx) })
+}
+
+fn say_the_same(one: Statement, other: Statement) -> Bool {
+  one.title == other.title
+    and one.reasoning == other.reasoning
+    and Set.of(one.grounds) == Set.of(other.grounds)
 }
 
 // A shaken decision is still in force, and may well be restated, so it can be built on.
@@ -19,6 +58,13 @@ fn check_grounds(snapshot: Snapshot, grounds: [Ref]) {
       :withdrawn => fail untick(ground, "has been withdrawn")
       else => {}
     }
+  }
+}
+
+fn check_no_circle(snapshot: Snapshot, decision: Ref, grounds: [Ref]) {
+  above = snapshot.built_on(decision).map(dependent => dependent.entry.ref)
+  if grounds.first_where(ground => ground == decision or above.has(ground)) is some(ground) {
+    fail untick(ground, "would make this decision rest on itself")
   }
 }
 

@@ -2,7 +2,7 @@
 import fields
 import server/backend { User }
 import ../share/entries { Entry, Ref, Standing }
-import ./log { Byline, Chain, Dependent }
+import ./log { Byline, Chain, Dependent, Snapshot }
 import ./records { Statement }
 import ./state { State }
 
@@ -31,6 +31,19 @@ export query list(user: User, db: State) -> List<DecisionRow> {
 
 pub data ShownWording { statement: Statement, note: Text, by: Byline }
 
+pub data ShownWithdrawal { note: Text, by: Byline }
+
+// What an author knows when they withdraw a decision: how it's worded, and how much rests on it.
+pub data Stakes { number: Int, version: Int, resting_on_it: Int }
+
+pub fn stakes(db: State, user: User, snapshot: Snapshot, number: Int) -> Stakes {
+  Stakes {
+    number,
+    version: db.wordings_of(user, number).size,
+    resting_on_it: snapshot.count_resting_on(Ref.decision(number)),
+  }
+}
+
 pub data DecisionPage {
   entry: Entry,
   recorded: Byline,
@@ -39,6 +52,9 @@ pub data DecisionPage {
   reasons: List<Chain>,
   built_on_it: List<Dependent>,
   wordings: List<ShownWording>,  // Oldest first.
+  withdrawal: ShownWithdrawal?,
+  stakes: Stakes,
+  may_revise: Bool,
 }
 
 export query one(user: User, db: State, number: Int) -> DecisionPage {
@@ -58,6 +74,10 @@ export query one(user: User, db: State, number: Int) -> DecisionPage {
     reasons: snapshot.reasons(entry),
     built_on_it: snapshot.built_on(entry.ref),
     wordings,
+    withdrawal: db.withdrawal_of(user, number)
+      .map(it => ShownWithdrawal { note: it.note, by: log.byline(db, it.signed) }),
+    stakes: stakes(db, user, snapshot, number),
+    may_revise: db.may_revise(user.id, number),
   }
 }
 

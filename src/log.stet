@@ -46,7 +46,7 @@ fn saved_entries(db: State, user: User) -> Entries {
       ref,
       title: statement.title,
       author: account.name_of(db, decision.author_id),
-      standing: :stands,
+      standing: if db.withdrawal_of(user, number) is none { :stands } else { :withdrawn },
       grounds: statement.grounds,
     }
   }

@@ -24,7 +24,7 @@ pub data Remark { kind: RemarkKind, note: Note, signed: Signature }
 
 pub type Grounds = List<Ref>
   where 1 <= it.size <= 50 and Set.of(it).size == it.size,
-    "Tick from 1 to 50 things that this rests on."
+    "Tick from 1 to 50 different things that this rests on."
 
 // All that an author says of a decision. A caller may set any of it.
 pub data Statement { title: Title, reasoning: Prose, grounds: Grounds }
@@ -33,3 +33,5 @@ pub data Statement { title: Title, reasoning: Prose, grounds: Grounds }
 pub data Wording { statement: Statement, note: Text, signed: Signature }
 
 pub data Decision { author_id: Text }
+
+pub data Withdrawal { note: Note, signed: Signature }

@@ -9,7 +9,7 @@ pub State is saved_state.Stored {
 
   fn rules(before: State, after: State, edit tx: Tx) {
     // A new table won't compile until it's listed here.
-    State { names, assumptions, remarks, decisions, wordings } = after
+    State { names, assumptions, remarks, decisions, wordings, withdrawals } = after
     by_architect = tx.role >= Role.architect.rank()
 
     only_own_name = names.all_changes(before.names, (member_id, _, _) => member_id == tx.user_id)
@@ -23,6 +23,7 @@ pub State is saved_state.Stored {
     only_adds = assumptions.all_old_rows(before.assumptions, _ => false)
       and remarks.all_old_rows(before.remarks, _ => false)
       and wordings.all_old_rows(before.wordings, _ => false)
+      and withdrawals.all_old_rows(before.withdrawals, _ => false)
       and decisions.all_old_rows(before.decisions, _ => false)
     kept_history = tx.keeps_rule("nothing that's been written is edited or removed", only_adds)
     proved require kept_history
@@ -34,9 +35,26 @@ pub State is saved_state.Stored {
     )
       and remarks.all_new_values(before.remarks, it => it.signed, it => is_own(it, tx))
       and wordings.all_new_values(before.wordings, it => it.signed, it => is_own(it, tx))
+      and withdrawals.all_new_values(before.withdrawals, it => it.signed, it => is_own(it, tx))
       and decisions.all_new_values(before.decisions, it => it.author_id, it => it == tx.user_id)
     kept_signatures = tx.keeps_rule("nobody writes in someone else's name", is_signed)
     proved require kept_signatures
+
+    by_author = wordings.all_changes(
+      before.wordings,
+      (key, _, _) => decisions.get(key.0)?.author_id == tx.user_id,
+    )
+      and withdrawals.all_changes(
+        before.withdrawals,
+        (number, _, _) => decisions.get(number)?.author_id == tx.user_id,
+      )
+    kept_authors = tx.keeps_rule("only its author restates or withdraws a decision", by_author)
+    proved require kept_authors
+
+    stays_withdrawn =
+      wordings.all_changes(before.wordings, (key, _, _) => not before.withdrawals.has(key.0))
+    kept_withdrawals = tx.keeps_rule("a withdrawn decision isn't restated", stays_withdrawn)
+    proved require kept_withdrawals
 
     is_well_founded =
       wordings.all_changes(before.wordings, (key, _, _) => after.is_well_founded(key.0))

@@ -10,7 +10,7 @@ import server/saved_state { Tx }
 import server/store
 import ../share/entries { Ref }
 import ./links
-import ./records { Assumption, Decision, Remark, Signature, UserName, Wording }
+import ./records { Assumption, Decision, Remark, Signature, UserName, Withdrawal, Wording }
 import ./roles { Role }
 
 // The log's tables are private, so other modules can only read them through access.stet.
@@ -21,6 +21,7 @@ pub type State {
   remarks: store.Table<(Int, Int), Remark> = store.Table(),    // by assumption, and then in order
   decisions: store.Table<Int, Decision> = store.Table(),       // by number
   wordings: store.Table<(Int, Int), Wording> = store.Table(),  // by decision, and then in order
+  withdrawals: store.Table<Int, Withdrawal> = store.Table(),   // by decision
 }
 
 pub State is store.Tables
@@ -53,6 +54,7 @@ pub fn State.add_remark(edit self, number: Int, take remark: Remark) {
 
 pub fn State.add_decision(edit self, take first: Wording) -> Ref {
   number = @decisions.size() + 1
+  if @withdrawals.has(number) { panic("a decision was withdrawn before it was recorded") }
   @decisions.insert(number, Decision { author_id: first.signed.user_id })
   @add_wording(number, first)
   Ref.decision(number)
@@ -60,4 +62,8 @@ pub fn State.add_decision(edit self, take first: Wording) -> Ref {
 
 pub fn State.add_wording(edit self, number: Int, take wording: Wording) {
   @wordings.insert((number, @wordings.count_under(number) + 1), wording)
+}
+
+pub fn State.add_withdrawal(edit self, number: Int, take withdrawal: Withdrawal) {
+  @withdrawals.insert(number, withdrawal)
 }

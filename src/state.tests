@@ -17,13 +17,18 @@ fn wording_by(user_id: Str, ground: Ref = a(1)) -> Wording {
   Wording { statement: statement("Keep one count", [ground]), note: "", signed: by(user_id) }
 }
 
-// Ann has recorded A1, and Bo has challenged it. Ann's D1 rests on it, and Bo's D2 on D1.
+fn withdrawal_by(user_id: Str) -> Withdrawal { Withdrawal { note: "No use", signed: by(user_id) } }
+
+// Ann has recorded A1, and Bo has challenged it. Ann's D1 rests on it, and Bo's D2 on D1. Ann has
+// withdrawn her D3.
 fn sample_state() -> State {
   var sample = State {}
   sample.assumptions.insert(1, assumption_by("ann"))
   sample.add_remark(1, remark_by("bo", :challenge))
   _ = sample.add_decision(wording_by("ann"))
   _ = sample.add_decision(wording_by("bo", ground: d(1)))
+  _ = sample.add_decision(wording_by("ann"))
+  sample.add_withdrawal(3, withdrawal_by("ann"))
   sample
 }
 
@@ -45,6 +50,7 @@ test "nothing that's been written is edited or removed" {
   reworded = Assumption { ..assumption_by("ann"), title: "We have two" }
   expect not is_allowed("ann", db => db.assumptions.put(1, reworded))
   expect not is_allowed("ann", db => db.assumptions.remove(1))
+  expect not is_allowed("ann", db => db.withdrawals.remove(3))
   expect not is_allowed("ann", db => db.decisions.remove(1))
   expect not is_allowed("bo", db => db.wordings.put((2, 1), wording_by("bo")))
   expect not is_allowed("bo", :architect, db => db.remarks.remove((1, 1)))
@@ -55,6 +61,7 @@ test "nobody writes in someone else's name" {
   writer = each("ann", "bo")
   is_ann = writer == "ann"
   expect is_allowed(writer, db => db.assumptions.put(2, assumption_by("ann"))) == is_ann
+  expect is_allowed("ann", db => db.add_withdrawal(1, withdrawal_by(writer))) == is_ann
   expect is_allowed("ann", db => db.add_wording(1, wording_by(writer))) == is_ann
   expect is_allowed(writer, db => db.decisions.put(9, Decision { author_id: "ann" })) == is_ann
   expect is_allowed(writer, db => db.add_remark(1, remark_by("ann", :challenge))) == is_ann
@@ -70,4 +77,13 @@ test "a decision rests on what's in the log, and never on itself" {
   expect is_allowed("bo", db => db.add_wording(2, wording_by("bo")))
   unfounded = wording_by("ann", ground: each(a(2), d(9), d(1), d(2)))
   expect not is_allowed("ann", db => db.add_wording(1, unfounded))
+}
+
+test "only its author restates or withdraws a decision" {
+  expect not is_allowed("bo", :architect, db => db.add_wording(1, wording_by("bo")))
+  expect not is_allowed("bo", :architect, db => db.add_withdrawal(1, withdrawal_by("bo")))
+}
+
+test "a withdrawn decision isn't restated" {
+  expect not is_allowed("ann", db => db.add_wording(3, wording_by("ann")))
 }

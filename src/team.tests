@@ -1,5 +1,5 @@
 // Short ways for a scene to write in the log, and to read it back.
-import calls { Seen }
+import calls { Edit, ExportCall, Seen }
 import server/scenarios { TestClient }
 import ../share/entries { Ref }
 import ./account { joined, signed_in }
@@ -37,6 +37,27 @@ pub fn statement(title: Str, grounds: List<Ref>) -> Statement {
 pub fn decide(who: TestClient, title: Str, grounds: List<Ref>) {
   _ = who.send(Server.deciding.record(statement(title, grounds)))
 }
+
+// The call that a screen would make, if it showed the decision as it is now.
+pub fn restating(
+  who: TestClient,
+  number: Int,
+  title: Str,
+  grounds: List<Ref>,
+) -> ExportCall<Statement> {
+  seen = who.send(Server.decisions.one(number)).statement
+  Server.deciding.restate(number, Edit.of(seen, statement(title, grounds)), "Things changed.")
+}
+
+pub fn restate(who: TestClient, number: Int, title: Str, grounds: List<Ref>) {
+  _ = who.send(restating(who, number, title, grounds))
+}
+
+pub fn withdrawing(who: TestClient, number: Int) -> ExportCall<()> {
+  Server.deciding.withdraw(Seen.of(who.send(Server.decisions.one(number)).stakes), "It's no use.")
+}
+
+pub fn withdraw(who: TestClient, number: Int) { who.send(withdrawing(who, number)) }
 
 // The shaken decisions, as in "D1 D4".
 pub fn shaken(who: TestClient) -> Text {

@@ -6,6 +6,8 @@ import ./layout { Lobby }
 import ./account_screen
 import ./assumption_screen
 import ./assumptions_screen
+import ./decision_screen
+import ./decisions_screen
 import ./people_screen
 import ./reset_screens
 import ./review_screen

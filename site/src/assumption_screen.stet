@@ -3,6 +3,7 @@ import ../../src/assumptions
 import ./discussion { Discussion }
 import ./entry_views { EntryHeader }
 import ./layout { Shell }
+import ./tracing { BuiltOnIt }
 
 view AssumptionScreen(number: Int) at "/assumptions/{number}" in Shell {
   live page = await Server.assumptions.one(number)
@@ -15,5 +16,6 @@ view AssumptionScreen(number: Int) at "/assumptions/{number}" in Shell {
       }
       <Discussion page={@page}/>
     </div>
+    <BuiltOnIt dependents={@page.built_on_it}/>
   </div>
 }

@@ -1,6 +1,6 @@
 // Every assumption, to search, sort and filter.
 import icons { Icon }
-import extra/data_table { DataTable }
+import extra/data_table { DataTable, Query }
 import widgets/toasts
 import ../../share/entries { Ref }
 import ../../src/assumptions
@@ -8,15 +8,37 @@ import ./assumption_dialog { AssumptionDialog }
 import ./entry_views { StandingBadge, Tag, standing_column }
 import ./layout { Shell }
 
-view AssumptionsScreen() at "/assumptions" in Shell {
+view AssumptionsScreen(
+  edit search: Text = "",
+  edit filter: Text = "",
+  edit sort: Text = "",
+  edit page: Int = 1,
+  edit page_size: Int = 25,
+) at "/assumptions" in Shell {
   live rows = await Server.assumptions.list()
   live columns = [
-    data_table.column("number", "No.", also_shows: ["label"]),
-    data_table.column("title", "Assumption", cell_class: "wrap"),
+    data_table.column("number", "No.", width: 80, cell_class: "card-top", also_shows: ["label"]),
+    data_table.column("title", "Assumption", cell_class: "wrap card-top"),
     standing_column([:holds, :challenged, :fallen]),
-    data_table.column("author", "Recorded by"),
+    data_table.column("resting_on_it", "Decisions on it", width: 160),
+    data_table.column("author", "Recorded by", width: 180),
   ]
-  live table = data_table.table(@rows, row => row.label, @columns, default_sort: "-number")
+  live query = Query {
+    search: @search,
+    filter: @filter,
+    sort: @sort,
+    page: @page,
+    page_size: @page_size,
+  }
+
+  live table = data_table.table(
+    @rows,
+    row => row.label,
+    @columns,
+    @query,
+    default_sort: "-number",
+    on.query: (@search, @filter, @sort, @page, @page_size) = value.parts(),
+  )
   var is_recording = false
 
   <title>"Assumptions"</title>

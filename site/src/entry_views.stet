@@ -24,10 +24,18 @@ pub view StandingBadge(standing: Standing) {
 
 pub fn standing_column(choices: [Standing]) -> Column {
   options = choices.map(standing => FilterOption { value: standing.name, label: standing.label })
-  data_table.column("standing", "Standing", options: options[..])
+  data_table.column("standing", "Standing", options: options[..], width: 130)
 }
 
 pub view Tag(ref: Ref) { <span class="tag {ref.kind.name}">{ref.label()}</span> }
+
+pub view EntryLine(entry: Entry) {
+  <a class="entry-line" href={address(entry.ref)}>
+    <Tag ref={entry.ref}/>
+    <span class="title">{entry.title}</span>
+    <StandingBadge standing={entry.standing}/>
+  </a>
+}
 
 // Says who did what and when, as in "Ann challenged it 2 hours ago".
 pub view Credit(by: Byline, did: Str) {

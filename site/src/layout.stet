@@ -40,14 +40,10 @@ pub view Shell(children: view()) in Layout {
     <header>
       <Brand/>
       <nav>
-        <a href="/assumptions" aria-current={if is_in("assumptions") { "page" }}>
-          <Icon name={icons.anchor}/>
-          "Assumptions"
-        </a>
+        <NavLink section="decisions"><Icon name={icons.scroll_text}/>"Decisions"</NavLink>
+        <NavLink section="assumptions"><Icon name={icons.anchor}/>"Assumptions"</NavLink>
         if @is_architect {
-          <a href="/people" aria-current={if is_in("people") { "page" }}>
-            <Icon name={icons.users}/>"People"
-          </a>
+          <NavLink section="people"><Icon name={icons.users}/>"People"</NavLink>
         }
       </nav>
       <menus.Menu aria-label="Your account" class="ghost">
@@ -69,7 +65,13 @@ view Brand() {
   <a class="brand" href="/"><Icon name={icons.landmark}/>"What We Assumed"</a>
 }
 
-fn is_in(section: Str) -> Bool { (router.segments().first() else "") == section }
+view NavLink(section: Str, children: view()) {
+  live is_current = (router.segments().first() else "") == section
+
+  <a href="/{section}" aria-current={if @is_current { "page" }}>
+    children()
+  </a>
+}
 
 // An input and its label. If what's typed is refused, Stet puts the reason after the label, inside
 // the div.

@@ -1,0 +1,50 @@
+// One decision: how it stands, what it rests on, and how it used to be worded.
+import ../../src/decisions { DecisionPage }
+import ./entry_views { Credit, EntryHeader, EntryLine }
+import ./history { History }
+import ./layout { Shell }
+import ./tracing { BuiltOnIt, ChainView }
+
+view DecisionScreen(number: Int) at "/decisions/{number}" in Shell {
+  live page = await Server.decisions.one(number)
+
+  <EntryHeader entry={@page.entry} recorded={@page.recorded}/>
+  <div class="two-columns">
+    <div>
+      <Trouble page={@page}/>
+      <section>
+        <h2>"Reasoning"</h2>
+        if @page.statement.reasoning.is_blank() {
+          <p class="muted">"None was given."</p>
+        } else {
+          <p class="written">{@page.statement.reasoning}</p>
+        }
+      </section>
+      if @page.wordings.size > 1 { <History wordings={@page.wordings}/> }
+    </div>
+    <div>
+      <section id="grounds">
+        <h2>"Rests on"</h2>
+        <ul class="list">
+          for ground in @page.grounds { <li><EntryLine entry={ground}/></li> }
+        </ul>
+      </section>
+      <BuiltOnIt dependents={@page.built_on_it}/>
+    </div>
+  </div>
+}
+
+view Trouble(page: DecisionPage) {
+  if page.withdrawal is some(withdrawal) {
+    <div class="remark withdrawal">
+      <Credit by={withdrawal.by} did="withdrew it"/>
+      <p class="written">{withdrawal.note}</p>
+    </div>
+  }
+  if not page.reasons.is_empty() {
+    <section class="card shaken-card">
+      <h2>"Why it's shaken"</h2>
+      for i, chain in page.reasons key i { <ChainView chain={chain}/> }
+    </section>
+  }
+}

@@ -1,0 +1,61 @@
+// The two ways to trace an entry: down to what shook it, and up to what's built on it.
+import router
+import extra/tree_view
+import extra/viewers/trees
+import ../../src/log { Chain, Dependent }
+import ./entry_views { EntryLine, StandingBadge, Tag, address }
+
+pub view ChainView(chain: Chain) {
+  <ol class="chain">
+    for i, link in chain {
+      <li>
+        <span class="joint">
+          if i == 0 { "rests on" } else { "which rests on" }
+        </span>
+        <EntryLine entry={link}/>
+      </li>
+    }
+  </ol>
+}
+
+// Each decision is listed once, under the ground that's nearest to the base.
+pub view BuiltOnIt(dependents: List<Dependent>) {
+  live by_label = Map.of(dependents, it => (it.entry.ref.label(), it.entry))
+  live outline = trees.from_records(
+    dependents,
+    it => trees.Item { id: it.entry.ref.label(), label: it.entry.title, starts_open: true },
+    it => if @by_label.has(it.through.label()) { it.through.label() } else { none },
+  )
+  live tree = tree_view.tree(@outline, selects_branches: true, on.select: open(value))
+
+  fn open(label: Str) {
+    if @by_label.get(label) is some(entry) { router.push(address(entry.ref)) }
+  }
+
+  <section id="built-on-it">
+    <h2>"Built on it"</h2>
+    <p class="muted">{weight(dependents.count(it => it.entry.standing is not :withdrawn))}</p>
+    if not dependents.is_empty() {
+      <tree_view.Rows tree={@tree} label="Built on it" class="dependents">
+        view row(row) {
+          entry = @by_label.get(row.id) else return
+          <tree_view.TreeRow tree={@tree} row={row}>
+            <span class="entry-line">
+              <Tag ref={entry.ref}/>
+              <span class="title" title={entry.title}>{entry.title}</span>
+              <StandingBadge standing={entry.standing}/>
+            </span>
+          </tree_view.TreeRow>
+        }
+      </tree_view.Rows>
+    }
+  </section>
+}
+
+pub fn weight(count: Int) -> Text {
+  match count {
+    0 => "No decision in force rests on this."
+    1 => "1 decision in force rests on this."
+    else => "{count} decisions in force rest on this, directly or through others."
+  }
+}

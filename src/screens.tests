@@ -1,0 +1,67 @@
+// These read back what the lists and the entries' screens show. The answers were worked out by hand
+// from the log in team.tests.
+import test_tabs { css }
+import server/scenarios { wait }
+import ./main { play }
+import ./team { a, d }
+
+with scenarios
+
+test "the lists show each entry's standing, its grounds and what rests on it" with test_tabs {
+  play(() => {
+    shop = team.shop()
+    team.rule(shop.architect, 2, :is_false)
+    team.withdraw(shop.ann, 4)
+    tab = shop.bo.open_tab("/decisions")
+    expect tab.texts(css("tbody .tag")) == ["D5", "D4", "D3", "D2", "D1"]
+    expect tab.texts(css("tbody .badge")) == ["Shaken", "Withdrawn", "Shaken", "Stands", "Stands"]
+    expect tab.texts(css("tbody td:nth-child(4)")) == ["D2, D3", "A1, D2", "A2", "A3, D1", "A1"]
+    expect tab.texts(css("tbody td:nth-child(5)")) == ["Ann", "Ann", "Bo", "Bo", "Ann"]
+
+    tab.visit("/assumptions")
+    expect tab.texts(css("tbody .badge")) == ["Holds", "Holds", "Fallen", "Holds"]
+    expect tab.texts(css("tbody td:nth-child(4)")) == ["0", "2", "2", "3"]
+  })
+}
+
+test "an assumption lists each decision that's built on it once, and follows its fall"
+    with test_tabs {
+  play(() => {
+    shop = team.shop()
+    tab = shop.bo.open_tab("/assumptions/1")
+    expect tab.texts(css("#built-on-it .tag")) == ["D1", "D2", "D5", "D4"]
+    expect tab.texts(css("#built-on-it [aria-level='1'] .tag")) == ["D1", "D4"]
+    expect tab.is_visible("4 decisions in force rest on this, directly or through others.")
+
+    team.rule(shop.architect, 1, :is_false)
+    team.withdraw(shop.ann, 4)
+    wait(2s)
+    expect tab.texts(css("#built-on-it .badge")) == ["Shaken", "Shaken", "Shaken", "Withdrawn"]
+    expect tab.is_visible("3 decisions in force rest on this, directly or through others.")
+    tab.click(css("#built-on-it .title", text: "Charge at once"))
+    expect tab.texts(css(".chain .title"))
+      == ["Reserve stock at checkout", "Keep one stock count", "We have one warehouse"]
+    expect tab.texts(css(".chain .badge")) == ["Shaken", "Shaken", "Fallen"]
+    expect tab.texts(css("#grounds .badge")) == ["Shaken", "Stands"]
+  })
+}
+
+test "anyone can read each earlier wording and its grounds, even after a withdrawal"
+    with test_tabs {
+  play(() => {
+    shop = team.shop()
+    team.restate(shop.ann, 1, "Count stock by site", [a(4), d(3)])
+    team.withdraw(shop.ann, 1)
+    tab = shop.bo.open_tab("/decisions/1")
+    expect tab.texts(css("h1")) == ["Count stock by site"]
+    expect tab.texts(css(".version .badge")) == ["Version 2", "Version 1"]
+    expect tab.texts(css(".version h3")) == ["Count stock by site", "Keep one stock count"]
+    expect tab.texts(css(".version .tag")) == ["A4", "D3", "A1"]
+    expect tab.texts(css(".withdrawal p")) == ["It's no use."]
+    tab.click("Compare with version 1")
+    expect tab.texts(css(".version del")).join(" ").contains("Keep one")
+
+    tab.visit("/decisions/9")
+    expect tab.is_visible("There's no decision D9.")
+  })
+}
