@@ -27,6 +27,7 @@ fieldset[name=code] { display: contents }
 .two-columns section { gap: .75rem }
 @media (min-width: 60rem) {
   .two-columns { grid-template-columns: minmax(0, 4fr) minmax(0, 3fr) }
+  .two-columns.even { grid-template-columns: repeat(2, minmax(0, 1fr)) }
 }
 
 /* Entries */
@@ -55,10 +56,10 @@ h1, .title, .written { overflow-wrap: anywhere }
 .remark.upheld { border-color: var(--success) }
 .remark.ruled_false, .remark.withdrawal { border-color: var(--destructive) }
 
-.entry-line { display: flex; flex: 1; align-items: baseline; gap: .6rem; min-width: 0; color: inherit; text-decoration: none }
-.entry-line .title { flex: 1; min-width: 0 }
-.entry-line .badge { flex: none }
-a.entry-line:hover .title { text-decoration: underline }
+.entry-link, .entry-label { display: flex; flex: 1; align-items: baseline; gap: .6rem; min-width: 0; color: inherit; text-decoration: none }
+.entry-label .title { flex: 1; min-width: 0 }
+.entry-label .badge { flex: none }
+.entry-link:hover .title { text-decoration: underline }
 .version { display: grid; grid-template-columns: minmax(0, 1fr); gap: .6rem }
 
 /* Tracing */
@@ -73,3 +74,14 @@ a.entry-line:hover .title { text-decoration: underline }
   .chain li { grid-template-columns: 6rem minmax(0, 1fr) }
   .joint { text-align: end }
 }
+
+/* Writing a decision */
+textarea.tall { min-height: 12rem }
+.picker { display: grid; grid-template-columns: minmax(0, 1fr); gap: .5rem; outline: none }
+.ticked:empty { display: none }
+.ticked li { margin: 0; padding: .3rem .5rem; min-height: 0; background: var(--selected) }
+.ticked li.given-way { background: var(--destructive-soft) }
+.picker [role=listbox] { max-height: 19rem; overflow-y: auto; border: 1px solid var(--border); border-radius: var(--radius) }
+.picker [role=option] { display: flex; align-items: center; gap: .6rem; padding: .4rem .5rem; cursor: pointer }
+.tick-box { flex: none; display: grid; place-items: center; width: 1.15rem; height: 1.15rem; border: 1px solid var(--input); border-radius: 4px; color: transparent }
+[aria-checked=true] .tick-box { border-color: var(--primary); background: var(--primary); color: var(--primary-foreground) }

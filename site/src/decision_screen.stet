@@ -1,6 +1,7 @@
 // One decision: how it stands, what it rests on, and how it used to be worded.
 import ../../src/decisions { DecisionPage }
-import ./entry_views { Credit, EntryHeader, EntryLine }
+import ./author_buttons { ReviseButtons }
+import ./entry_views { Credit, EntryHeader, EntryLink }
 import ./history { History }
 import ./layout { Shell }
 import ./tracing { BuiltOnIt, ChainView }
@@ -8,7 +9,11 @@ import ./tracing { BuiltOnIt, ChainView }
 view DecisionScreen(number: Int) at "/decisions/{number}" in Shell {
   live page = await Server.decisions.one(number)
 
-  <EntryHeader entry={@page.entry} recorded={@page.recorded}/>
+  <EntryHeader entry={@page.entry} recorded={@page.recorded}>
+    if @page.may_revise {
+      <ReviseButtons title={@page.entry.title} stakes={@page.stakes}/>
+    }
+  </EntryHeader>
   <div class="two-columns">
     <div>
       <Trouble page={@page}/>
@@ -26,7 +31,7 @@ view DecisionScreen(number: Int) at "/decisions/{number}" in Shell {
       <section id="grounds">
         <h2>"Rests on"</h2>
         <ul class="list">
-          for ground in @page.grounds { <li><EntryLine entry={ground}/></li> }
+          for ground in @page.grounds { <li><EntryLink entry={ground}/></li> }
         </ul>
       </section>
       <BuiltOnIt dependents={@page.built_on_it}/>

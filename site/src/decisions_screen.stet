@@ -2,6 +2,7 @@
 import extra/data_table { DataTable, Query }
 import ../../share/entries { Ref }
 import ../../src/decisions
+import ./author_buttons { RecordButton }
 import ./entry_views { StandingBadge, Tag, standing_column }
 import ./layout { Shell }
 
@@ -40,6 +41,7 @@ view DecisionsScreen(
   <title>"Decisions"</title>
   <header>
     <hgroup><h1>"Decisions"</h1><p>"What we chose, and what each choice rests on."</p></hgroup>
+    <RecordButton/>
   </header>
   <DataTable table={@table} label="Decisions" empty="No decisions have been recorded yet.">
     view cell(row, field) {

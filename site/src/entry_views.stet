@@ -29,12 +29,16 @@ pub fn standing_column(choices: [Standing]) -> Column {
 
 pub view Tag(ref: Ref) { <span class="tag {ref.kind.name}">{ref.label()}</span> }
 
-pub view EntryLine(entry: Entry) {
-  <a class="entry-line" href={address(entry.ref)}>
+pub view EntryLink(entry: Entry) {
+  <a class="entry-link" href={address(entry.ref)}><EntryLabel entry={entry}/></a>
+}
+
+pub view EntryLabel(entry: Entry) {
+  <span class="entry-label">
     <Tag ref={entry.ref}/>
     <span class="title">{entry.title}</span>
     <StandingBadge standing={entry.standing}/>
-  </a>
+  </span>
 }
 
 // Says who did what and when, as in "Ann challenged it 2 hours ago".

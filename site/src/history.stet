@@ -15,7 +15,7 @@ pub view History(wordings: List<ShownWording>) {
   </section>
 }
 
-view Version(number: Int, wording: ShownWording, previous: Statement?) {
+view Version(number: Int, wording: ShownWording, previous: read Statement?) {
   live statement = wording.statement
 
   <article class="card version">

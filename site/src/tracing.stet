@@ -3,7 +3,7 @@ import router
 import extra/tree_view
 import extra/viewers/trees
 import ../../src/log { Chain, Dependent }
-import ./entry_views { EntryLine, StandingBadge, Tag, address }
+import ./entry_views { EntryLink, EntryLabel, address }
 
 pub view ChainView(chain: Chain) {
   <ol class="chain">
@@ -12,7 +12,7 @@ pub view ChainView(chain: Chain) {
         <span class="joint">
           if i == 0 { "rests on" } else { "which rests on" }
         </span>
-        <EntryLine entry={link}/>
+        <EntryLink entry={link}/>
       </li>
     }
   </ol>
@@ -39,12 +39,8 @@ pub view BuiltOnIt(dependents: List<Dependent>) {
       <tree_view.Rows tree={@tree} label="Built on it" class="dependents">
         view row(row) {
           entry = @by_label.get(row.id) else return
-          <tree_view.TreeRow tree={@tree} row={row}>
-            <span class="entry-line">
-              <Tag ref={entry.ref}/>
-              <span class="title" title={entry.title}>{entry.title}</span>
-              <StandingBadge standing={entry.standing}/>
-            </span>
+          <tree_view.TreeRow tree={@tree} row={row} title={entry.title}>
+            <EntryLabel entry={entry}/>
           </tree_view.TreeRow>
         }
       </tree_view.Rows>

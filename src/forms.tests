@@ -1,0 +1,96 @@
+// Recording, restating and withdrawing decisions through the page.
+import test_tabs { BrowserTab, css }
+import server/scenarios { wait }
+import ./decisions
+import ./main { play }
+import ./team { d, shaken }
+
+with scenarios
+
+fn tick(tab: BrowserTab, title: Str) { tab.click(css("[role=option] .title", text: title)) }
+
+test "an engineer ticks grounds, adds one that's missing, and records once" with test_tabs {
+  play(() => {
+    shop = team.shop()
+    tab = shop.bo.open_tab("/decisions")
+    tab.click("Record a decision")
+    tab.type("The decision", "Print labels at noon")
+    tab.click("Record the decision")
+    expect tab.has_text(css("main"), "Tick from 1 to 50 different things that this rests on.")
+
+    tick(tab, "Orders come slowly")
+    tab.type("Find a ground", "PARCEL")
+    expect tab.texts(css("[role=option] .tag")) == ["D4"]
+    tick(tab, "Ship one parcel")
+    tab.click("Untick A3")
+    tab.click("Add an assumption")
+    tab.type("We assume that…", "The printer works")
+    tab.click("Record it")
+    tab.set_network(each(:ok, :lost_reply(1)))
+    tab.click("Record the decision")
+    wait(45s)
+    expect tab.address() == "/decisions/6" and tab.texts(css("#grounds .tag")) == ["D4", "A5"]
+    expect shop.bo.send(Server.decisions.list()).size == 6
+  })
+}
+
+test "a ground that falls while the form is open is refused, and the draft is kept" with test_tabs {
+  play(() => {
+    shop = team.shop()
+    tab = shop.bo.open_tab("/decisions/new")
+    tab.type("The decision", "Print labels at noon")
+    tick(tab, "The courier comes at five")
+    team.rule(shop.architect, 4, :is_false)
+    wait(2s)
+    tab.click("Record the decision")
+    expect tab.is_visible("A4 has been ruled false. Untick it to go on.")
+    tab.reload()
+    expect tab.value("The decision") == "Print labels at noon"
+    expect tab.texts(css(".ticked .badge")) == ["Fallen"]
+  })
+}
+
+test "an author restates a decision, and is offered nothing fallen or circular" with test_tabs {
+  play(() => {
+    shop = team.shop()
+    team.rule(shop.architect, 1, :is_false)
+    tab = shop.ann.open_tab("/decisions/1")
+    tab.click("Restate D1")
+    expect tab.texts(css("[role=option] .tag")) == ["A4", "A3", "A2", "D3"]
+    tab.type("The decision", "Count stock by site")
+    tab.type("Why are you restating it?", "Porto has opened.")
+    tick(tab, "Orders come slowly")
+    tab.click("Restate it")
+    expect tab.is_visible("A1 has been ruled false. Untick it to go on.")
+    tab.click("Untick A1")
+    tab.click("Restate it")
+    expect tab.texts(css(".entry-header .badge")) == ["Stands"]
+      and tab.is_visible("Porto has opened.")
+    expect shaken(shop.ann) == "D4"
+  })
+}
+
+test "an author is told what a withdrawal will shake, and stopped if that grows" with test_tabs {
+  play(() => {
+    shop = team.shop()
+    tab = shop.bo.open_tab("/decisions/3")
+    tab.click("Withdraw D3")
+    expect tab.is_visible("This will shake 1 decision built on it.")
+    tab.type("Why are you withdrawing it?", "We need fractions.")
+    team.decide(shop.ann, "Refund by card", [d(5)])
+    wait(2s)
+    tab.click("Withdraw it")
+    expect tab.is_visible("This will shake 2 decisions built on it.") and shaken(shop.bo) == ""
+    tab.click("Withdraw it")
+    expect shaken(shop.bo) == "D5 D6" and not tab.is_visible("Restate D3")
+  })
+}
+
+test "nobody is offered the buttons for someone else's decision" with test_tabs {
+  play(() => {
+    tab = team.shop().architect.open_tab("/decisions/5")
+    expect not tab.is_visible("Restate D5") and not tab.is_visible("Withdraw D5")
+    tab.visit("/decisions/5/restate")
+    expect tab.is_visible("Back to the decision") and not tab.is_visible("Restate it")
+  })
+}
