@@ -30,6 +30,8 @@ fieldset[name=code] { display: contents }
   .two-columns.even { grid-template-columns: repeat(2, minmax(0, 1fr)) }
 }
 
+.introduction svg { width: 1.75rem; height: 1.75rem; color: var(--primary-text) }
+
 /* Entries */
 h1, .title, .written { overflow-wrap: anywhere }
 .written { white-space: pre-wrap; line-height: 1.6 }
@@ -54,25 +56,29 @@ h1, .title, .written { overflow-wrap: anywhere }
 
 .remark { padding: .15rem 1rem; border-inline-start: 3px solid var(--primary) }
 .remark.upheld { border-color: var(--success) }
-.remark.ruled_false, .remark.withdrawal { border-color: var(--destructive) }
+.remark.ruled_false, .remark.withdrawal, .remark.cause { border-color: var(--destructive) }
 
 .entry-link, .entry-label { display: flex; flex: 1; align-items: baseline; gap: .6rem; min-width: 0; color: inherit; text-decoration: none }
 .entry-label .title { flex: 1; min-width: 0 }
 .entry-label .badge { flex: none }
 .entry-link:hover .title { text-decoration: underline }
+.under-title { padding-inline-start: 3rem }
 .version { display: grid; grid-template-columns: minmax(0, 1fr); gap: .6rem }
 
 /* Tracing */
 .dependents { max-height: 32rem }
 .dependents .title { overflow: hidden; text-overflow: ellipsis; white-space: nowrap }
-.shaken-card { border-inline-start: 4px solid var(--warning-mark) }
-.chain { display: grid; gap: .5rem; margin: 0; padding: .75rem; border-radius: var(--radius); background: var(--muted); list-style: none }
+.shaken-card { display: grid; grid-template-columns: minmax(0, 1fr); gap: .75rem; border-inline-start: 4px solid var(--warning-mark) }
+.reason { padding: .75rem; border-radius: var(--radius); background: var(--muted) }
+.cause { margin-top: .5rem; font-size: .875rem }
+.chain { display: grid; gap: .5rem; margin: 0; padding: 0; list-style: none }
 .chain li { display: grid; gap: 0 .75rem; align-items: baseline; margin: 0 }
 .chain li:last-child .title { font-weight: 600 }
 .joint { color: var(--muted-foreground); font: italic .9rem var(--font-heading) }
 @media (min-width: 40rem) {
   .chain li { grid-template-columns: 6rem minmax(0, 1fr) }
   .joint { text-align: end }
+  .cause { margin-inline-start: 7.85rem }
 }
 
 /* Writing a decision */

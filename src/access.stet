@@ -41,6 +41,10 @@ fn no_such_decision(number: Int) -> calls.CallError {
 
 pub fn is_architect(user: User) -> Bool { user.role >= Role.architect.rank() }
 
+pub fn State.is_author(self, user: User, number: Int) -> Bool {
+  @decisions.get(number)?.author_id == user.id
+}
+
 // This goes by the role that the caller has as the change is made.
 pub fn check_may_rule(tx: Tx) {
   if tx.role < Role.architect.rank() {

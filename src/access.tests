@@ -19,6 +19,7 @@ test "each route keeps users apart" with scenarios {
     :shared("/_calls/decisions/*"),
     :shared("/_calls/deciding/record"),
     :shared_input("POST /_calls/deciding/restate", "number"),  // A ground may be anyone's.
+    :shared("/_calls/review/*"),
     :shared("/_calls/rulings/challenge"),
   ])
 }

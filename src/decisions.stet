@@ -31,7 +31,28 @@ export query list(user: User, db: State) -> List<DecisionRow> {
 
 pub data ShownWording { statement: Statement, note: Text, by: Byline }
 
-pub data ShownWithdrawal { note: Text, by: Byline }
+// The ruling that felled an assumption, or the withdrawal of a decision.
+pub data Downfall { note: Text, by: Byline }
+
+fn downfall(db: State, user: User, entry: Entry) -> Downfall? {
+  (note, signed) = try match entry.standing {
+    :fallen => db.remarks_on(user, entry.ref.number)
+      .last_where(it => it.kind is :ruled_false)
+      .map(it => (it.note, it.signed))
+    :withdrawn => db.withdrawal_of(user, entry.ref.number).map(it => (it.note, it.signed))
+    else => none
+  }
+
+  Downfall { note, by: log.byline(db, signed) }
+}
+
+// One reason that a decision is shaken: a chain of grounds, and what happened to the last of them.
+pub data Reason { chain: Chain, cause: Downfall }
+
+pub fn reason(db: State, user: User, chain: Chain) -> Reason {
+  cause = downfall(db, user, chain[chain.size - 1]) else panic("a chain ends at what has given way")
+  Reason { chain, cause }
+}
 
 // What an author knows when they withdraw a decision: how it's worded, and how much rests on it.
 pub data Stakes { number: Int, version: Int, resting_on_it: Int }
@@ -49,10 +70,10 @@ pub data DecisionPage {
   recorded: Byline,
   statement: Statement,
   grounds: List<Entry>,
-  reasons: List<Chain>,
+  reasons: List<Reason>,
   built_on_it: List<Dependent>,
   wordings: List<ShownWording>,  // Oldest first.
-  withdrawal: ShownWithdrawal?,
+  withdrawal: Downfall?,
   stakes: Stakes,
   may_revise: Bool,
 }
@@ -71,11 +92,10 @@ export query one(user: User, db: State, number: Int) -> DecisionPage {
     recorded: wordings[0].by,
     statement: db.current_wording(user, number).statement,
     grounds: entry.grounds.map(ground => snapshot.entry(ground)),
-    reasons: snapshot.reasons(entry),
+    reasons: snapshot.chains_under(entry).map(chain => reason(db, user, chain)),
     built_on_it: snapshot.built_on(entry.ref),
     wordings,
-    withdrawal: db.withdrawal_of(user, number)
-      .map(it => ShownWithdrawal { note: it.note, by: log.byline(db, it.signed) }),
+    withdrawal: downfall(db, user, entry),
     stakes: stakes(db, user, snapshot, number),
     may_revise: db.may_revise(user.id, number),
   }

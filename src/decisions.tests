@@ -11,7 +11,7 @@ with scenarios
 
 fn reasons_for(who: TestClient, number: Int) -> List<Text> {
   reasons = who.send(Server.decisions.one(number)).reasons
-  reasons.map(chain => chain.map(link => link.ref.label()).join(" > "))
+  reasons.map(it => it.chain.map(link => link.ref.label()).join(" > "))
 }
 
 test "a fall shakes all that's built on it, through a restart, until it's reversed" {

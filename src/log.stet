@@ -100,7 +100,7 @@ pub type Chain = List<Entry>
 
 // Why a decision is shaken: the shortest chain from each of its unsound grounds to each thing that
 // has given way beneath that ground.
-pub fn Snapshot.reasons(self, decision: Entry) -> List<Chain> {
+pub fn Snapshot.chains_under(self, decision: Entry) -> List<Chain> {
   var chains = List<Chain>()
   for ground in @damage.get(decision.ref) else [] {
     reached = links.follow(@damage, [ground])

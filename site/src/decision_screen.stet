@@ -4,7 +4,7 @@ import ./author_buttons { ReviseButtons }
 import ./entry_views { Credit, EntryHeader, EntryLink }
 import ./history { History }
 import ./layout { Shell }
-import ./tracing { BuiltOnIt, ChainView }
+import ./tracing { BuiltOnIt, ReasonView }
 
 view DecisionScreen(number: Int) at "/decisions/{number}" in Shell {
   live page = await Server.decisions.one(number)
@@ -49,7 +49,7 @@ view Trouble(page: DecisionPage) {
   if not page.reasons.is_empty() {
     <section class="card shaken-card">
       <h2>"Why it's shaken"</h2>
-      for i, chain in page.reasons key i { <ChainView chain={chain}/> }
+      for i, reason in page.reasons key i { <ReasonView reason={reason}/> }
     </section>
   }
 }

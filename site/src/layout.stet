@@ -7,6 +7,7 @@ import widgets/dialog
 import widgets/menus
 import widgets/toasts
 import ../../src/account
+import ../../src/review
 import ./sign_in { SignInAgain }
 
 // Goes around every screen, including the sign-in form.
@@ -34,6 +35,7 @@ pub view Lobby(children: view()) in Layout {
 pub view Shell(children: view()) in Layout {
   live name = await Server.account.my_name()
   live is_architect = await Server.account.is_architect()
+  live waiting = await Server.review.waiting_count()
 
   task live { await Server.follow_changes() }
 
@@ -41,6 +43,13 @@ pub view Shell(children: view()) in Layout {
     <header>
       <Brand/>
       <nav>
+        <NavLink section="">
+          <Icon name={icons.activity}/>
+          "Review"
+          if @waiting > 0 {
+            <span class="badge warning" title="Waiting for you">"{@waiting}"</span>
+          }
+        </NavLink>
         <NavLink section="decisions"><Icon name={icons.scroll_text}/>"Decisions"</NavLink>
         <NavLink section="assumptions"><Icon name={icons.anchor}/>"Assumptions"</NavLink>
         if @is_architect {
@@ -70,9 +79,10 @@ view Brand() {
 }
 
 view NavLink(section: Str, children: view()) {
+  live target: Href = if section.is_empty() { "/" } else { "/{section}" }
   live is_current = (router.segments().first() else "") == section
 
-  <a href="/{section}" aria-current={if @is_current { "page" }}>
+  <a href={@target} aria-current={if @is_current { "page" }}>
     children()
   </a>
 }

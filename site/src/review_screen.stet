@@ -1,7 +1,120 @@
-// The first screen.
+// The first screen, which shows what needs another look.
+import icons { Icon }
+import ../../src/review { Review, ShakenDecision, Totals }
+import ./author_buttons { RecordButton, ReviseButtons }
+import ./discussion { RemarkView }
+import ./entry_views { EntryLink }
 import ./layout { Shell }
+import ./tracing { ReasonView }
 
 view ReviewScreen() at "/" in Shell {
-  <h1>"Start the log"</h1>
-  <p><a href="/assumptions">"Record what you assume"</a></p>
+  live summary = await Server.review.summary()
+
+  <header>
+    <hgroup>
+      <h1>"What needs another look"</h1>
+      <p>
+        "A decision is shaken when it rests, however indirectly, on something that has given way."
+      </p>
+    </hgroup>
+    <RecordButton/>
+  </header>
+  if @summary.is_log_empty {
+    <Introduction/>
+  } else {
+    <Figures totals={@summary.totals}/>
+    <div class="two-columns">
+      <MyShaken summary={@summary}/>
+      <div><Doubts summary={@summary}/><OthersShaken summary={@summary}/></div>
+    </div>
+  }
 }
+
+view Introduction() {
+  <div class="columns introduction">
+    <div class="card stack">
+      <Icon name={icons.scroll_text}/>
+      <h2>"Record a decision"</h2>
+      <p>
+        "Tick what it rests on: an assumption, such as having one warehouse, or an earlier decision."
+      </p>
+    </div>
+    <div class="card stack">
+      <Icon name={icons.gavel}/>
+      <h2>"Challenge an assumption"</h2>
+      <p>"Anyone can raise a doubt. The architect rules on whether the assumption still holds."</p>
+    </div>
+    <div class="card stack">
+      <Icon name={icons.activity}/>
+      <h2>"See what's shaken"</h2>
+      <p>
+        "When one falls, each decision built on it appears here, for its author to restate or withdraw."
+      </p>
+    </div>
+  </div>
+}
+
+view Figures(totals: Totals) {
+  <dl class="stats">
+    <div>
+      <dt>"Decisions shaken"</dt><dd class.warning={totals.shaken > 0}>"{totals.shaken}"</dd>
+    </div>
+    <div><dt>"Decisions standing"</dt><dd>"{totals.standing}"</dd></div>
+    <div><dt>"Assumptions challenged"</dt><dd>"{totals.challenged}"</dd></div>
+    <div><dt>"Assumptions fallen"</dt><dd>"{totals.fallen}"</dd></div>
+  </dl>
+}
+
+view MyShaken(summary: Review) {
+  <section id="mine">
+    <h2>"Your shaken decisions"</h2>
+    if summary.mine.is_empty() { <p class="empty">"None of your decisions is shaken."</p> }
+    for shaken in summary.mine key shaken.entry.ref { <ShakenCard shaken={shaken}/> }
+    <More count={summary.totals.shaken_and_mine - summary.mine.size} href={all_shaken}/>
+  </section>
+}
+
+view ShakenCard(shaken: ShakenDecision) {
+  <article class="card shaken-card">
+    <h3><EntryLink entry={shaken.entry}/></h3>
+    for i, reason in shaken.reasons key i { <ReasonView reason={reason}/> }
+    <More count={shaken.more_reasons} href="/decisions/{shaken.entry.ref.number}"/>
+    <ReviseButtons title={shaken.entry.title} stakes={shaken.stakes}/>
+  </article>
+}
+
+view Doubts(summary: Review) {
+  <section id="doubts">
+    <h2>"Waiting for a ruling"</h2>
+    if summary.doubts.is_empty() { <p class="muted">"No assumption is under challenge."</p> }
+    for doubt in summary.doubts key doubt.entry.ref {
+      <article class="card stack">
+        <h3><EntryLink entry={doubt.entry}/></h3>
+        for i, challenge in doubt.open_challenges key i { <RemarkView remark={challenge}/> }
+      </article>
+    }
+    <More count={summary.totals.challenged - summary.doubts.size} href={all_challenged}/>
+  </section>
+}
+
+view OthersShaken(summary: Review) {
+  live total = summary.totals.shaken - summary.totals.shaken_and_mine
+
+  <section id="others">
+    <h2>"Other people's shaken decisions"</h2>
+    if summary.others.is_empty() { <p class="muted">"There are none."</p> }
+    <ul class="list">
+      for entry in summary.others {
+        <li>
+          <div><EntryLink entry={entry}/><small class="under-title">{entry.author}</small></div>
+        </li>
+      }
+    </ul>
+    <More count={@total - summary.others.size} href={all_shaken}/>
+  </section>
+}
+
+const all_shaken: Href = "/decisions?filter=standing:shaken"
+const all_challenged: Href = "/assumptions?filter=standing:challenged"
+
+view More(count: Int, ...a) {if count > 0 { <a ...>"And {count} more"</a> }}

@@ -2,20 +2,32 @@
 import router
 import extra/tree_view
 import extra/viewers/trees
-import ../../src/log { Chain, Dependent }
-import ./entry_views { EntryLink, EntryLabel, address }
+import ../../src/decisions { Reason }
+import ../../src/log { Dependent }
+import ./entry_views { Credit, EntryLink, EntryLabel, address }
 
-pub view ChainView(chain: Chain) {
-  <ol class="chain">
-    for i, link in chain {
-      <li>
-        <span class="joint">
-          if i == 0 { "rests on" } else { "which rests on" }
-        </span>
-        <EntryLink entry={link}/>
-      </li>
-    }
-  </ol>
+pub view ReasonView(reason: Reason) {
+  live is_withdrawal = reason.chain.last()?.standing == :withdrawn
+
+  <div class="reason">
+    <ol class="chain">
+      for i, link in reason.chain {
+        <li>
+          <span class="joint">
+            if i == 0 { "rests on" } else { "which rests on" }
+          </span>
+          <EntryLink entry={link}/>
+        </li>
+      }
+    </ol>
+    <div class="remark cause">
+      <Credit
+        by={reason.cause.by}
+        did={if @is_withdrawal { "withdrew that" } else { "ruled that false" }}
+      />
+      <p class="written">{reason.cause.note}</p>
+    </div>
+  </div>
 }
 
 // Each decision is listed once, under the ground that's nearest to the base.
@@ -48,7 +60,7 @@ pub view BuiltOnIt(dependents: List<Dependent>) {
   </section>
 }
 
-pub fn weight(count: Int) -> Text {
+fn weight(count: Int) -> Text {
   match count {
     0 => "No decision in force rests on this."
     1 => "1 decision in force rests on this."

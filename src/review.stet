@@ -1,0 +1,87 @@
+// What needs another look.
+import server/backend { User }
+import ../share/entries { Entry, Standing }
+import ./decisions { Reason, Stakes }
+import ./log { Snapshot }
+import ./rulings { ShownRemark }
+import ./state { State }
+
+// One fall can shake most of the log, so each list stops here, and the page links to the rest.
+const most_listed = 20
+const most_reasons = 3
+
+pub data Totals { standing: Int, shaken: Int, challenged: Int, fallen: Int, shaken_and_mine: Int }
+
+pub data ShakenDecision { entry: Entry, reasons: List<Reason>, more_reasons: Int, stakes: Stakes }
+
+pub data Doubt { entry: Entry, open_challenges: List<ShownRemark> }
+
+pub data Review {
+  is_log_empty: Bool,
+  totals: Totals,
+  mine: List<ShakenDecision>,
+  others: List<Entry>,
+  doubts: List<Doubt>,
+}
+
+export query summary(user: User, db: State) -> Review {
+  snapshot = log.snapshot(db, user)
+  (shaken, challenged) = (all_that(snapshot, :shaken), all_that(snapshot, :challenged))
+
+  // Those that rest directly on what gave way come first, since restating them may steady the rest.
+  mine = shaken
+    .filter(entry => db.is_author(user, entry.ref.number))
+    .sorted_by(
+      entry => not entry.grounds.any(
+        ground => snapshot.entries.get(ground)?.standing.has_given_way() == true
+      )
+    )
+
+  Review {
+    is_log_empty: snapshot.entries.is_empty(),
+    totals: Totals {
+      standing: all_that(snapshot, :stands).size,
+      shaken: shaken.size,
+      challenged: challenged.size,
+      fallen: all_that(snapshot, :fallen).size,
+      shaken_and_mine: mine.size,
+    },
+    mine: first(mine, most_listed).map(entry => explain(db, user, snapshot, entry)),
+    others: first(shaken.filter(entry => not db.is_author(user, entry.ref.number)), most_listed),
+    doubts: first(challenged, most_listed).map(entry => doubt(db, user, entry)),
+  }
+}
+
+// How many things are waiting for this person: their shaken decisions, and an architect's rulings.
+export query waiting_count(user: User, db: State) -> Int {
+  log.snapshot(db, user).entries.count((ref, entry) => match entry.standing {
+    :shaken => db.is_author(user, ref.number)
+    :challenged => state.is_architect(user)
+    else => false
+  })
+}
+
+fn all_that(snapshot: Snapshot, standing: Standing) -> List<Entry> {
+  snapshot.entries.values().filter(entry => entry.standing == standing)
+}
+
+fn first<T: Copy + Owned>(items: [T], count: Size) -> List<T> { items[..min(items.size, count)] }
+
+fn explain(db: State, user: User, snapshot: Snapshot, entry: Entry) -> ShakenDecision {
+  chains = snapshot.chains_under(entry)
+  ShakenDecision {
+    entry,
+    reasons: first(chains, most_reasons).map(chain => decisions.reason(db, user, chain)),
+    more_reasons: max(0, chains.size - most_reasons),
+    stakes: decisions.stakes(db, user, snapshot, entry.ref.number),
+  }
+}
+
+fn doubt(db: State, user: User, entry: Entry) -> Doubt {
+  var open_challenges = List<ShownRemark>()
+  for remark in rulings.shown_remarks(db, user, entry.ref.number) {
+    if remark.kind is :challenge { open_challenges.push(remark) } else { open_challenges.clear() }
+  }
+
+  Doubt { entry, open_challenges }
+}
