@@ -22,9 +22,13 @@ fieldset[name=code] { display: contents }
 .short-form { max-width: 30rem }
 
 /* Screens */
-.two-columns { display: grid; gap: 2rem 3rem; grid-template-columns: minmax(0, 1fr); align-items: start }
+nav .badge { background: var(--warning-soft); color: var(--warning); font-weight: 600 }
+.two-columns { display: grid; gap: 2rem 3rem; grid-template-columns: minmax(0, 1fr); align-items: start; margin-top: 1.5rem }
+.stats + .two-columns { margin-top: 2.5rem }
 .two-columns > *, .two-columns section { display: grid; grid-template-columns: minmax(0, 1fr); gap: 2rem }
 .two-columns section { gap: .75rem }
+.two-columns :is(section, article) > * { margin-block: 0 }
+form:has(> .two-columns) { max-width: none }
 @media (min-width: 60rem) {
   .two-columns { grid-template-columns: minmax(0, 4fr) minmax(0, 3fr) }
   .two-columns.even { grid-template-columns: repeat(2, minmax(0, 1fr)) }
@@ -64,6 +68,7 @@ h1, .title, .written { overflow-wrap: anywhere }
 .entry-link:hover .title { text-decoration: underline }
 .under-title { padding-inline-start: 3rem }
 .version { display: grid; grid-template-columns: minmax(0, 1fr); gap: .6rem }
+.version details { border: 0 }
 
 /* Tracing */
 .dependents { max-height: 32rem }
@@ -87,7 +92,7 @@ textarea.tall { min-height: 12rem }
 .ticked:empty { display: none }
 .ticked li { margin: 0; padding: .3rem .5rem; min-height: 0; background: var(--selected) }
 .ticked li.given-way { background: var(--destructive-soft) }
-.picker [role=listbox] { max-height: 19rem; overflow-y: auto; border: 1px solid var(--border); border-radius: var(--radius) }
-.picker [role=option] { display: flex; align-items: center; gap: .6rem; padding: .4rem .5rem; cursor: pointer }
+.picker [role=listbox] { display: block; max-height: 19rem; overflow-y: auto; border: 1px solid var(--border); border-radius: var(--radius) }
+.picker [role=option] { display: flex; align-items: center; gap: .6rem; padding: .4rem .5rem; white-space: normal; cursor: pointer }
 .tick-box { flex: none; display: grid; place-items: center; width: 1.15rem; height: 1.15rem; border: 1px solid var(--input); border-radius: 4px; color: transparent }
 [aria-checked=true] .tick-box { border-color: var(--primary); background: var(--primary); color: var(--primary-foreground) }

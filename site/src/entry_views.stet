@@ -41,9 +41,9 @@ pub view EntryLabel(entry: Entry) {
   </span>
 }
 
-// Says who did what and when, as in "Ann challenged it 2 hours ago".
+// Says who did what and when, as in "Ann challenged it · 2 hours ago".
 pub view Credit(by: Byline, did: Str) {
-  <span class="credit"><b>{by.name}</b> " {did} " <RelativeTime at={by.at} is_past={true}/></span>
+  <span class="credit"><b>{by.name}</b> " {did} · " <RelativeTime at={by.at} is_past={true}/></span>
 }
 
 // The top of an entry's own screen. Its children are the buttons.

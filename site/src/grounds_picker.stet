@@ -20,22 +20,6 @@ pub view GroundsPicker(
   live chosen = entries.filter(entry => ticked.has(entry.ref))
 
   <div class="picker" ...>
-    if @chosen.is_empty() { <p class="muted">"Nothing is ticked yet."</p> }
-    <ul class="list ticked" aria-label="Ticked">
-      for entry in @chosen {
-        <li class.given-way={entry.standing.has_given_way()}>
-          <EntryLabel entry={entry}/>
-          <button
-            type="button"
-            class="ghost icon small"
-            aria-label="Untick {entry.ref.label()}"
-            on.click={on.toggle(entry.ref)}
-          >
-            <Icon name={icons.x}/>
-          </button>
-        </li>
-      }
-    </ul>
     <combobox.Combobox
       aria-label="Find a ground"
       placeholder="Find an assumption or a decision"
@@ -55,6 +39,24 @@ pub view GroundsPicker(
     if @offered.size > most_offered {
       <p class="muted">"Type to search the other {@offered.size - most_offered}."</p>
     }
+
+    // This goes below the choices, so that a tick doesn't move them under the pointer.
+    if @chosen.is_empty() { <p class="muted">"Nothing is ticked yet."</p> }
+    <ul class="list ticked" aria-label="Ticked">
+      for entry in @chosen {
+        <li class.given-way={entry.standing.has_given_way()}>
+          <EntryLabel entry={entry}/>
+          <button
+            type="button"
+            class="ghost icon small"
+            aria-label="Untick {entry.ref.label()}"
+            on.click={on.toggle(entry.ref)}
+          >
+            <Icon name={icons.x}/>
+          </button>
+        </li>
+      }
+    </ul>
   </div>
 }
 
