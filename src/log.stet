@@ -95,6 +95,14 @@ pub fn Snapshot.count_resting_on(self, base: Ref) -> Int {
   reached.count((ref, _) => ref != base and @entries.get(ref)?.standing != :withdrawn)
 }
 
+// An entry, with all that it rests on and all that's built on it.
+pub fn Snapshot.related_to(self, center: Ref) -> List<Entry> {
+  all = @entries.values()
+  downward = Map.of(all, entry => (entry.ref, entry.grounds))
+  (below, above) = (links.follow(downward, [center]), links.follow(@upward, [center]))
+  all.filter(entry => below.has(entry.ref) or above.has(entry.ref))
+}
+
 // Entries that each rest on the next, down to one that has fallen or been withdrawn.
 pub type Chain = List<Entry>
 

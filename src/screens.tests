@@ -65,3 +65,20 @@ test "anyone can read each earlier wording and its grounds, even after a withdra
     expect tab.is_visible("There's no decision D9.")
   })
 }
+
+test "the map draws every entry and ground, or just those tied to one" with test_tabs {
+  play(() => {
+    shop = team.shop()
+    team.rule(shop.architect, 2, :is_false)
+    tab = shop.bo.open_tab("/decisions/3")
+    tab.click("See it on the map")
+    expect tab.texts(css(".box .label")) == ["A2", "D3", "D5"]
+    expect tab.texts(css(".box .standing")) == ["Fallen", "Shaken", "Shaken"]
+
+    tab.type("What to show", "The whole log")
+    expect tab.count(css(".box")) == 9 and tab.count(css(".line")) == 8
+    expect tab.count(css(".line.unsound")) == 2
+    tab.click("D4 Ship one parcel: Stands")
+    expect tab.address() == "/decisions/4"
+  })
+}

@@ -8,6 +8,7 @@ import ./assumption_screen
 import ./assumptions_screen
 import ./decision_screen
 import ./decisions_screen
+import ./map_screen
 import ./people_screen
 import ./reset_screens
 import ./review_screen

@@ -51,7 +51,11 @@ pub view EntryHeader(entry: Entry, recorded: Byline, children: view()) {
   <title>"{entry.ref.label()} {entry.title}"</title>
   <header class="entry-header">
     <hgroup>
-      <p class="row"><Tag ref={entry.ref}/><StandingBadge standing={entry.standing}/></p>
+      <p class="row">
+        <Tag ref={entry.ref}/>
+        <StandingBadge standing={entry.standing}/>
+        <a href="/map?around={entry.ref.label()}">"See it on the map"</a>
+      </p>
       <h1>{entry.title}</h1>
       <p><Credit by={recorded} did="recorded this {entry.ref.kind.name}"/></p>
     </hgroup>

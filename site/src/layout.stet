@@ -52,6 +52,7 @@ pub view Shell(children: view()) in Layout {
         </NavLink>
         <NavLink section="decisions"><Icon name={icons.scroll_text}/>"Decisions"</NavLink>
         <NavLink section="assumptions"><Icon name={icons.anchor}/>"Assumptions"</NavLink>
+        <NavLink section="map"><Icon name={icons.waypoints}/>"Map"</NavLink>
         if @is_architect {
           <NavLink section="people"><Icon name={icons.users}/>"People"</NavLink>
         }
