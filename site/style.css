@@ -35,6 +35,7 @@ form:has(> .two-columns) { max-width: none }
 }
 
 .introduction svg { width: 1.75rem; height: 1.75rem; color: var(--primary-text) }
+td.card-top.wrap { flex: 1 1 0; text-align: start }
 
 /* Entries */
 h1, .title, .written { overflow-wrap: anywhere }
@@ -93,6 +94,6 @@ textarea.tall { min-height: 12rem }
 .ticked li { margin: 0; padding: .3rem .5rem; min-height: 0; background: var(--selected) }
 .ticked li.given-way { background: var(--destructive-soft) }
 .picker [role=listbox] { display: block; max-height: 19rem; overflow-y: auto; border: 1px solid var(--border); border-radius: var(--radius) }
-.picker [role=option] { display: flex; align-items: center; gap: .6rem; padding: .4rem .5rem; white-space: normal; cursor: pointer }
+.picker [role=option] { display: flex; flex: none; height: auto; align-items: center; gap: .6rem; padding: .4rem .5rem; white-space: normal; cursor: pointer }
 .tick-box { flex: none; display: grid; place-items: center; width: 1.15rem; height: 1.15rem; border: 1px solid var(--input); border-radius: 4px; color: transparent }
 [aria-checked=true] .tick-box { border-color: var(--primary); background: var(--primary); color: var(--primary-foreground) }

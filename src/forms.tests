@@ -75,12 +75,12 @@ test "an author is told what a withdrawal will shake, and stopped if that grows"
     shop = team.shop()
     tab = shop.bo.open_tab("/decisions/3")
     tab.click("Withdraw D3")
-    expect tab.is_visible("This will shake 1 decision built on it.")
+    expect tab.is_visible("This will leave 1 decision shaken.")
     tab.type("Why are you withdrawing it?", "We need fractions.")
     team.decide(shop.ann, "Refund by card", [d(5)])
     wait(2s)
     tab.click("Withdraw it")
-    expect tab.is_visible("This will shake 2 decisions built on it.") and shaken(shop.bo) == ""
+    expect tab.is_visible("This will leave 2 decisions shaken.") and shaken(shop.bo) == ""
     tab.click("Withdraw it")
     expect shaken(shop.bo) == "D5 D6" and not tab.is_visible("Restate D3")
   })

@@ -47,7 +47,7 @@ view WithdrawDialog(title: Str, stakes: Stakes, on.close) {
       <hgroup><h2>"Withdraw D{stakes.number}?"</h2><p class="title">{title}</p></hgroup>
       if stakes.resting_on_it > 0 {
         <p class="alert warning">
-          "This will shake {stakes.resting_on_it.with_noun("decision", "decisions")} built on it."
+          "This will leave {stakes.resting_on_it.with_noun("decision", "decisions")} shaken."
         </p>
       }
       <TextArea label="Why are you withdrawing it?" name="note" required autofocus/>

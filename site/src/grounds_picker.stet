@@ -41,7 +41,12 @@ pub view GroundsPicker(
     }
 
     // This goes below the choices, so that a tick doesn't move them under the pointer.
-    if @chosen.is_empty() { <p class="muted">"Nothing is ticked yet."</p> }
+    <p class="muted">
+      "{@chosen.size} ticked."
+      if @chosen.any(entry => entry.standing.has_given_way()) {
+        <span class="danger">" Untick what has given way."</span>
+      }
+    </p>
     <ul class="list ticked" aria-label="Ticked">
       for entry in @chosen {
         <li class.given-way={entry.standing.has_given_way()}>
