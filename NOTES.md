@@ -7,6 +7,7 @@ The brief leaves these open. Each says what the app does today.
 - **Is a withdrawn decision also shaken, if its own grounds fall?** It's shown and counted only as withdrawn, since there's nothing left to do about it.
 - **Can a fallen assumption come back?** Yes. The architect may rule that it holds after all, and both rulings stay on record.
 - **Is there just one architect?** There's one at first, who may appoint others, so that the job can be covered or handed on.
+- **What if an author leaves?** Once an architect has disabled their account, anyone may take over one of their decisions, and is then its author. Its wordings keep the names of those who wrote them.
 - **Who is "anyone"?** Anyone on the team. A design log is confidential, so people join by invitation.
 
 ## Rules that always hold
@@ -21,7 +22,7 @@ The log:
 3. A restated decision keeps its earlier wordings and their grounds, and everyone on the team can read them.
 4. Nothing that's been written is ever edited or removed.
 5. Nobody writes in someone else's name.
-6. Only its author can restate or withdraw a decision.
+6. Only its author can restate or withdraw a decision, and it stays theirs until their account is disabled.
 7. A withdrawn decision stays withdrawn, and isn't restated.
 8. A decision rests only on things that are in the log, and never on itself, even through others.
 

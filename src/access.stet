@@ -72,3 +72,9 @@ pub fn State.check_may_revise(self, user_id: Str, number: Int) {
 
   if @withdrawals.has(number) { fail calls.invalid("D{number} has already been withdrawn.") }
 }
+
+// Without this, a decision whose author has left would stay shaken for good.
+pub fn State.may_take_over(self, number: Int) -> Bool {
+  decision = @decisions.get(number) else return false
+  @departed.has(decision.author_id) and not @withdrawals.has(number)
+}

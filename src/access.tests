@@ -18,6 +18,7 @@ test "each route keeps users apart" with scenarios {
     :shared("/_calls/assumptions/*"),
     :shared("/_calls/decisions/*"),
     :shared("/_calls/deciding/record"),
+    :shared("/_calls/deciding/take_over"),
     :shared_input("POST /_calls/deciding/restate", "number"),  // A ground may be anyone's.
     :shared("/_calls/review/*"),
     :shared("/_calls/rulings/challenge"),
@@ -57,13 +58,15 @@ fn set_up_users(name: Str) -> Customer {
   (user, signed_out, admin) = (joined(name), joined("old-{name}"), signed_in("admin"))
   expect signed_out.post("/_calls/sign_out", "").status() == 204
   (leaver, leaver_id) = invited("left-{name}", :architect)
-  admin.send(Server.people.set_disabled(leaver_id, true))
   ground = user.send(Server.assumptions.record("{name} has one warehouse", ""))
   kept = user.send(Server.deciding.record(team.statement("{name} keeps one count", [ground])))
   dropped =
     user.send(Server.deciding.record(team.statement("{name} ships one parcel", [ground, kept])))
   team.restate(user, dropped.number, "{name} ships two parcels", [ground, kept])
   team.withdraw(user, dropped.number)
+  orphan = leaver.send(Server.deciding.record(team.statement("{name} left this", [ground])))
+  admin.send(Server.people.set_disabled(leaver_id, true))
+  user.send(Server.deciding.take_over(orphan.number))
   Customer {
     people: [user],
     staff: [admin],  // They may see every user's data.

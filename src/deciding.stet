@@ -44,6 +44,16 @@ export mutation withdraw(user: User, edit db: State, edit tx: Tx, seen: Seen<Sta
   db.add_withdrawal(number, Withdrawal { note, signed: state.sign(tx) })
 }
 
+export mutation take_over(edit db: State, edit tx: Tx, number: Int) {
+  if not db.may_take_over(number) {
+    fail calls.forbidden(
+      "A decision can only be taken over while it's in force and its author has left."
+    )
+  }
+
+  db.set_author(number, tx.user_id)
+}
+
 fn say_the_same(one: Statement, other: Statement) -> Bool {
   one.title == other.title
     and one.reasoning == other.reasoning

@@ -1,7 +1,9 @@
 import tasks
+import test_tabs
 import server/scenarios { kill, start }
 import ./decisions
 import ./main { play }
+import ./people { invited }
 import ./team { a, d, shaken, statement }
 
 with scenarios
@@ -92,5 +94,25 @@ test "a screen that's behind can't overwrite a restatement, or withdraw more tha
     harmless_withdrawal = team.withdrawing(shop.ann, 5)
     team.decide(shop.bo, "Refund by card", [d(5)])
     expect shop.ann.send(harmless_withdrawal) fails e and e.code == "changed_elsewhere"
+  })
+}
+
+test "one person can take over a decision, and only while its author is gone" with test_tabs {
+  play(() => {
+    (shop, (cy, cy_id)) = (team.shop(), invited("Cy"))
+    team.decide(cy, "Print labels at noon", [a(4)])
+    for is_disabled in [true, false] {
+      shop.architect.send(Server.people.set_disabled(cy_id, is_disabled))
+    }
+
+    expect shop.bo.send(Server.deciding.take_over(6)) fails e and e.kind is :forbidden
+
+    shop.architect.send(Server.people.set_disabled(cy_id, true))
+    tab = shop.bo.open_tab("/decisions/6")
+    tab.click("Take it over")
+    expect tab.is_visible("Bo has taken this decision over.")
+    expect shop.ann.send(Server.deciding.take_over(6)) fails e and e.kind is :forbidden
+    team.restate(shop.bo, 6, "Print labels at four", [a(4)])
+    expect shop.ann.send(Server.decisions.one(6)).wordings.map(it => it.by.name) == ["Cy", "Bo"]
   })
 }

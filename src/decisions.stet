@@ -76,6 +76,7 @@ pub data DecisionPage {
   withdrawal: Downfall?,
   stakes: Stakes,
   may_revise: Bool,
+  may_take_over: Bool,
 }
 
 export query one(user: User, db: State, number: Int) -> DecisionPage {
@@ -98,6 +99,7 @@ export query one(user: User, db: State, number: Int) -> DecisionPage {
     withdrawal: downfall(db, user, entry),
     stakes: stakes(db, user, snapshot, number),
     may_revise: db.may_revise(user.id, number),
+    may_take_over: db.may_take_over(number),
   }
 }
 

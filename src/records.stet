@@ -32,6 +32,7 @@ pub data Statement { title: Title, reasoning: Prose, grounds: Grounds }
 // One version of a decision. `note` says why it was restated, and is empty for the first.
 pub data Wording { statement: Statement, note: Text, signed: Signature }
 
+// `author_id` is whoever recorded it, until they leave and someone else takes it over.
 pub data Decision { author_id: Text }
 
 pub data Withdrawal { note: Note, signed: Signature }

@@ -9,7 +9,7 @@ pub State is saved_state.Stored {
 
   fn rules(before: State, after: State, edit tx: Tx) {
     // A new table won't compile until it's listed here.
-    State { names, assumptions, remarks, decisions, wordings, withdrawals } = after
+    State { names, departed, assumptions, remarks, decisions, wordings, withdrawals } = after
     by_architect = tx.role >= Role.architect.rank()
 
     only_own_name = names.all_changes(before.names, (member_id, _, _) => member_id == tx.user_id)
@@ -24,7 +24,6 @@ pub State is saved_state.Stored {
       and remarks.all_old_rows(before.remarks, _ => false)
       and wordings.all_old_rows(before.wordings, _ => false)
       and withdrawals.all_old_rows(before.withdrawals, _ => false)
-      and decisions.all_old_rows(before.decisions, _ => false)
     kept_history = tx.keeps_rule("nothing that's been written is edited or removed", only_adds)
     proved require kept_history
 
@@ -50,6 +49,18 @@ pub State is saved_state.Stored {
       )
     kept_authors = tx.keeps_rule("only its author restates or withdraws a decision", by_author)
     proved require kept_authors
+
+    only_orphans = decisions.all_changes(before.decisions, (_, old_row, new_row) => {
+      previous = old_row else return true
+      new_row is not none and before.departed.has(previous.author_id)
+    })
+
+    nobody_left = departed.all_changes(before.departed, (_, _, _) => false)
+    kept_decisions = tx.keeps_rule(
+      "a decision stays its author's until an architect says they've left",
+      only_orphans and (by_architect or nobody_left),
+    )
+    proved require kept_decisions
 
     stays_withdrawn =
       wordings.all_changes(before.wordings, (key, _, _) => not before.withdrawals.has(key.0))

@@ -17,11 +17,12 @@ import ./roles { Role }
 pub type State {
   // By user id. Show these to others, and not email addresses.
   pub names: store.Table<Text, UserName> = store.Table(),
-  assumptions: store.Table<Int, Assumption> = store.Table(),   // by number
-  remarks: store.Table<(Int, Int), Remark> = store.Table(),    // by assumption, and then in order
-  decisions: store.Table<Int, Decision> = store.Table(),       // by number
+  departed: store.Table<Text, Moment> = store.Table(),  // when each disabled account was disabled
+  assumptions: store.Table<Int, Assumption> = store.Table(),  // by number
+  remarks: store.Table<(Int, Int), Remark> = store.Table(),  // by assumption, and then in order
+  decisions: store.Table<Int, Decision> = store.Table(),  // by number
   wordings: store.Table<(Int, Int), Wording> = store.Table(),  // by decision, and then in order
-  withdrawals: store.Table<Int, Withdrawal> = store.Table(),   // by decision
+  withdrawals: store.Table<Int, Withdrawal> = store.Table(),  // by decision
 }
 
 pub State is store.Tables
@@ -36,6 +37,10 @@ pub const store_options: saved_state.Options = saved_state.Options {
     // So that an architect who leaves can be removed by another.
     top_role: Role.architect.rank(),
   },
+}
+
+pub fn State.set_departed(edit self, user_id: Str, since: Moment?) {
+  if since is some(moment) { @departed.put(user_id, moment) } else { @departed.remove(user_id) }
 }
 
 // ## Adding to the log
@@ -66,4 +71,8 @@ pub fn State.add_wording(edit self, number: Int, take wording: Wording) {
 
 pub fn State.add_withdrawal(edit self, number: Int, take withdrawal: Withdrawal) {
   @withdrawals.insert(number, withdrawal)
+}
+
+pub fn State.set_author(edit self, number: Int, author_id: Str) {
+  @decisions.put(number, Decision { author_id })
 }

@@ -20,7 +20,7 @@ fn wording_by(user_id: Str, ground: Ref = a(1)) -> Wording {
 fn withdrawal_by(user_id: Str) -> Withdrawal { Withdrawal { note: "No use", signed: by(user_id) } }
 
 // Ann has recorded A1, and Bo has challenged it. Ann's D1 rests on it, and Bo's D2 on D1. Ann has
-// withdrawn her D3.
+// withdrawn her D3. Cy recorded D4, and has left.
 fn sample_state() -> State {
   var sample = State {}
   sample.assumptions.insert(1, assumption_by("ann"))
@@ -29,6 +29,8 @@ fn sample_state() -> State {
   _ = sample.add_decision(wording_by("bo", ground: d(1)))
   _ = sample.add_decision(wording_by("ann"))
   sample.add_withdrawal(3, withdrawal_by("ann"))
+  _ = sample.add_decision(wording_by("cy"))
+  sample.set_departed("cy", Moment.epoch())
   sample
 }
 
@@ -86,4 +88,12 @@ test "only its author restates or withdraws a decision" {
 
 test "a withdrawn decision isn't restated" {
   expect not is_allowed("ann", db => db.add_wording(3, wording_by("ann")))
+}
+
+test "a decision stays its author's until an architect says they've left" {
+  expect is_allowed("bo", db => db.set_author(4, "bo"))
+  expect not is_allowed("bo", db => db.decisions.remove(4))
+  expect not is_allowed("bo", :architect, db => db.set_author(1, "bo"))
+  expect is_allowed("bo", :architect, db => db.set_departed("ann", Moment.epoch()))
+  expect not is_allowed("bo", db => db.set_departed("ann", Moment.epoch()))
 }

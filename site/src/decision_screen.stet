@@ -1,4 +1,5 @@
 // One decision: how it stands, what it rests on, and how it used to be worded.
+import ../../src/deciding
 import ../../src/decisions { DecisionPage }
 import ./author_buttons { ReviseButtons }
 import ./entry_views { Credit, EntryHeader, EntryLink }
@@ -16,6 +17,7 @@ view DecisionScreen(number: Int) at "/decisions/{number}" in Shell {
   </EntryHeader>
   <div class="two-columns">
     <div>
+      <Authorship page={@page}/>
       <Trouble page={@page}/>
       <section>
         <h2>"Reasoning"</h2>
@@ -37,6 +39,19 @@ view DecisionScreen(number: Int) at "/decisions/{number}" in Shell {
       <BuiltOnIt dependents={@page.built_on_it}/>
     </div>
   </div>
+}
+
+view Authorship(page: DecisionPage) {
+  if page.may_take_over {
+    <div class="card row">
+      <p>"{page.entry.author} has left, so nobody looks after this decision."</p>
+      <button class="end" on.click={await Server.deciding.take_over(page.entry.ref.number)}>
+        "Take it over"
+      </button>
+    </div>
+  } else if page.entry.author != page.recorded.name {
+    <p class="muted">"{page.entry.author} has taken this decision over."</p>
+  }
 }
 
 view Trouble(page: DecisionPage) {
