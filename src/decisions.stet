@@ -3,7 +3,7 @@ import fields
 import server/backend { User }
 import ../share/entries { Entry, Ref, Standing }
 import ./log { Byline, Chain, Dependent, Snapshot }
-import ./records { Statement }
+import ./records { Statement, Wording }
 import ./state { State }
 
 pub data DecisionRow {
@@ -70,6 +70,7 @@ pub data DecisionPage {
   recorded: Byline,
   statement: Statement,
   grounds: List<Entry>,
+  restated_grounds: List<Ref>,
   reasons: List<Reason>,
   built_on_it: List<Dependent>,
   wordings: List<ShownWording>,  // Oldest first.
@@ -82,6 +83,7 @@ pub data DecisionPage {
 export query one(user: User, db: State, number: Int) -> DecisionPage {
   snapshot = log.snapshot(db, user)
   entry = snapshot.entry(Ref.decision(number))
+  current = db.current_wording(user, number)
   wordings = db.wordings_of(user, number).map(wording => ShownWording {
     statement: wording.statement,
     note: wording.note,
@@ -91,8 +93,9 @@ export query one(user: User, db: State, number: Int) -> DecisionPage {
   DecisionPage {
     entry,
     recorded: wordings[0].by,
-    statement: db.current_wording(user, number).statement,
+    statement: current.statement,
     grounds: entry.grounds.map(ground => snapshot.entry(ground)),
+    restated_grounds: restated_since(db, user, current),
     reasons: snapshot.chains_under(entry).map(chain => reason(db, user, chain)),
     built_on_it: snapshot.built_on(entry.ref),
     wordings,
@@ -101,6 +104,14 @@ export query one(user: User, db: State, number: Int) -> DecisionPage {
     may_revise: db.may_revise(user.id, number),
     may_take_over: db.may_take_over(number),
   }
+}
+
+// Restating a ground shakes nothing, but it may no longer say what this author relied on.
+fn restated_since(db: State, user: User, wording: Wording) -> List<Ref> {
+  wording.statement.grounds.filter(
+    ground => ground.kind is :decision
+      and db.current_wording(user, ground.number).signed.at > wording.signed.at
+  )
 }
 
 // Every entry in brief, with the assumptions first.

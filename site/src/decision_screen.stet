@@ -33,7 +33,16 @@ view DecisionScreen(number: Int) at "/decisions/{number}" in Shell {
       <section id="grounds">
         <h2>"Rests on"</h2>
         <ul class="list">
-          for ground in @page.grounds { <li><EntryLink entry={ground}/></li> }
+          for ground in @page.grounds {
+            <li>
+              <div>
+                <EntryLink entry={ground}/>
+                if @page.restated_grounds.has(ground.ref) {
+                  <small class="under-title">"Restated since this decision was worded"</small>
+                }
+              </div>
+            </li>
+          }
         </ul>
       </section>
       <BuiltOnIt dependents={@page.built_on_it}/>
