@@ -8,7 +8,7 @@ import ./team
 import ./assumptions
 import ./deciding
 
-// This fails if a user can see or change what's another's, or use what's only for staff. It finds
+// This fails if a user can see or change what's another's, or use what's for architects. It finds
 // each export by itself. The log belongs to the whole team, so its routes are listed as shared.
 test "each route keeps users apart" with scenarios {
   set_time_limit(5m)
@@ -26,8 +26,7 @@ test "each route keeps users apart" with scenarios {
 }
 
 // The test above lets a `:shared` route send anything. This one plays a scene twice, changing only
-// a secret, and fails if any route then sends an outsider something different. Copy it for each
-// thing that your app hides, such as a private title or a bid.
+// a secret, and fails if any route then sends an outsider something different.
 test "only an architect can tell what a member's email address is" with scenarios {
   set_time_limit(5m)
   two_worlds.run(play, worlds => {
@@ -43,6 +42,17 @@ test "only an architect can tell what a member's email address is" with scenario
     team.assume(bo, "We have one warehouse")
     team.decide(bo, "Keep one stock count", [team.a(1)])
     team.restate(bo, 1, "Count stock by site", [team.a(1)])
+  })
+}
+
+test "a visitor can't tell what's in the log" with scenarios {
+  set_time_limit(5m)
+  two_worlds.run(play, worlds => {
+    ann = joined("ann")
+    _ = worlds.secretly(owner: ann, outsiders: [anonymous()], () => {
+      team.assume(ann, "We have one warehouse")
+      ann.post_call(Server.deciding.record(team.statement("Keep one stock count", [team.a(1)])))
+    })
   })
 }
 
