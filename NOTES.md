@@ -27,3 +27,14 @@ The log:
 8. A decision rests only on things that are in the log, and never on itself, even through others.
 
 ## Other rules
+- A decision has from 1 to 50 grounds. A title has up to 200 characters, reasoning or background 10,000, and a note 2,000.
+- A challenge, a ruling, a restatement and a withdrawal each need a note that says why.
+- A new wording can't rest directly on a fallen assumption or a withdrawn decision. It can rest on a shaken decision, and is then shaken too.
+- A decision can be restated or withdrawn whether or not it's shaken. A restatement has to change its words or its grounds.
+- Only a decision's latest grounds count. So restating one also steadies those that were shaken only through it, and their screens point out that it's been restated.
+- An assumption can't be reworded, and no two have the same title, ignoring case.
+- A challenge shakes nothing, and a fallen assumption can't be challenged.
+- An architect can rule without a challenge, even on their own assumption. A ruling answers every open challenge, and is refused if one came that their screen hadn't shown.
+- A withdrawal is refused if the wording, or the number of decisions that rest on it, has changed since it was shown.
+- People can change their names, and the log shows the current one on all that they've written.
+- The Review screen shows up to 20 entries in each list and 3 reasons for each decision, and links to the rest. The map draws up to 200 entries at once.

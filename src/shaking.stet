@@ -62,6 +62,8 @@ fn find_unsound(entries: Entries) -> Reached {
   upward = dependents(entries)
   failures = entries.keys().filter(ref => entries.get(ref)?.standing.has_given_way() == true)
   unsound = follow(upward, failures)
+
+  // One induction shows that all that was found has a chain, and another that none was missed.
   prove is_justified(unsound, entries)
   prove every ref, step in unsound { has_failed_chain(entries, ref, step.distance) } by {
     found_has_chain(entries, unsound, ref, step.distance)
