@@ -17,8 +17,9 @@
 .sign-in-again::backdrop { background: var(--background) }
 fieldset[name=code] { display: contents }
 .lobby { padding-top: 12vh; text-align: center }
-.lobby .brand { justify-content: center; font-size: 1.5rem }
-.lobby .card { text-align: start }
+.lobby > p { margin-inline: auto }
+.lobby .brand { display: flex; align-items: center; justify-content: center; gap: .6rem; font: 700 2rem var(--font-heading); text-decoration: none }
+.lobby .card { margin: 1.5rem auto 0; text-align: start }
 .short-form { max-width: 30rem }
 
 /* Screens */
@@ -35,7 +36,8 @@ form:has(> .two-columns) { max-width: none }
 }
 
 .introduction svg { width: 1.75rem; height: 1.75rem; color: var(--primary-text) }
-td.card-top.wrap { flex: 1 1 0; text-align: start }
+td.card-top { flex: none }
+td.card-top.wrap { flex: 1 1 70%; margin-inline-start: 0; text-align: start }
 
 /* Entries */
 h1, .title, .written { overflow-wrap: anywhere }
@@ -93,7 +95,7 @@ textarea.tall { min-height: 12rem }
 .ticked:empty { display: none }
 .ticked li { margin: 0; padding: .3rem .5rem; min-height: 0; background: var(--selected) }
 .ticked li.given-way { background: var(--destructive-soft) }
-.picker [role=listbox] { display: block; max-height: 19rem; overflow-y: auto; border: 1px solid var(--border); border-radius: var(--radius) }
-.picker [role=option] { display: flex; flex: none; height: auto; align-items: center; gap: .6rem; padding: .4rem .5rem; white-space: normal; cursor: pointer }
+.picker [role=listbox] { grid-auto-rows: max-content; max-height: 19rem; overflow-y: auto; border: 1px solid var(--border); border-radius: var(--radius) }
+.picker [role=option] { display: flex; min-height: auto; align-items: center; gap: .6rem; padding: .4rem .5rem; white-space: normal; cursor: pointer }
 .tick-box { flex: none; display: grid; place-items: center; width: 1.15rem; height: 1.15rem; border: 1px solid var(--input); border-radius: 4px; color: transparent }
 [aria-checked=true] .tick-box { border-color: var(--primary); background: var(--primary); color: var(--primary-foreground) }
