@@ -101,6 +101,8 @@ test "one person can take over a decision, and only while its author is gone" wi
   play(() => {
     (shop, (cy, cy_id)) = (team.shop(), invited("Cy"))
     team.decide(cy, "Print labels at noon", [a(4)])
+    team.decide(cy, "Write labels by hand", [a(4)])
+    team.withdraw(cy, 7)
     for is_disabled in [true, false] {
       shop.architect.send(Server.people.set_disabled(cy_id, is_disabled))
     }
@@ -108,11 +110,13 @@ test "one person can take over a decision, and only while its author is gone" wi
     expect shop.bo.send(Server.deciding.take_over(6)) fails e and e.kind is :forbidden
 
     shop.architect.send(Server.people.set_disabled(cy_id, true))
+    expect shop.bo.send(Server.deciding.take_over(7)) fails e and e.kind is :forbidden
     tab = shop.bo.open_tab("/decisions/6")
     tab.click("Take it over")
     expect tab.is_visible("Bo has taken this decision over.")
     expect shop.ann.send(Server.deciding.take_over(6)) fails e and e.kind is :forbidden
     team.restate(shop.bo, 6, "Print labels at four", [a(4)])
-    expect shop.ann.send(Server.decisions.one(6)).wordings.map(it => it.by.name) == ["Cy", "Bo"]
+    page = shop.ann.send(Server.decisions.one(6))
+    expect page.recorded.name == "Cy" and page.wordings.map(it => it.by.name) == ["Cy", "Bo"]
   })
 }

@@ -82,3 +82,13 @@ test "a decision is saved whole and once, even if the server crashes or its disk
     expect ann.send(Server.decisions.list()).map(row => row.rests_on) == ["A1"]
   })
 }
+
+test "a reason quotes the ruling that's in force, and not one that was reversed" {
+  play(() => {
+    shop = team.shop()
+    team.rule(shop.architect, 1, :is_false, note: "A rumor.")
+    team.rule(shop.architect, 1, :holds)
+    team.rule(shop.architect, 1, :is_false, note: "A lease.")
+    expect shop.ann.send(Server.decisions.one(1)).reasons.map(it => it.cause.note) == ["A lease."]
+  })
+}

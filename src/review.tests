@@ -63,5 +63,6 @@ test "a long list says how many more there are, and links to them all" with test
     expect tab.count(css("#mine .chain")) == 3 and tab.has_text(css("#mine"), "And 1 more")
     tab.click("And 3 more")
     expect tab.texts(css("tbody .badge")) == List.filled(24, Text("Shaken"))
+    expect shop.ann.open_tab("/").texts(css("#mine > a")) == ["And 2 more"]
   })
 }
