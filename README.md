@@ -5,9 +5,9 @@ A team's log of design decisions, each tied to the assumptions and earlier decis
 ## Starting it
 
     stet build
-    ADMIN_EMAIL=you@example.com ADMIN_PASSWORD=… tmp/main
+    ADMIN_EMAIL=you@example.com ADMIN_PASSWORD=… SMTP=log tmp/main
 
-Open http://127.0.0.1:8080 and sign in. You're the architect, so give your name under Account, and invite your engineers under People. Until mail is set up, the server prints each invitation. It also starts with no settings, but nobody can sign in until there's an architect. Architects can appoint others, and can demote or disable each other.
+Open http://127.0.0.1:8080 and sign in. You're the architect, so give your name under Account, and invite your engineers under People. With SMTP=log, the server prints each invitation instead of mailing it. It also starts with no settings, but nobody can sign in until there's an architect. Architects can appoint others, and can demote or disable each other.
 
 To work on it, use `stet run --watch`, `stet prove` and `stet test --scripts`. Those need Node 22.15 or later, Chromium and Python 3.9 or later.
 
