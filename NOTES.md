@@ -8,6 +8,7 @@ The brief leaves these open. Each says what the app does today.
 - **Can a fallen assumption come back?** Yes. The architect may rule that it holds after all, and both rulings stay on record.
 - **Is there just one architect?** There's one at first, who may appoint others, so that the job can be covered or handed on.
 - **What if an author leaves?** Once an architect has disabled their account, anyone may take over one of their decisions, and is then its author. Its wordings keep the names of those who wrote them.
+- **Should people choose their own names?** They do, but not one that looks like another's. So Bo can't be "Ann", though he can be "Ann L", or take "Ann" once she has given it up. Only having architects set all names would stop that.
 - **Who is "anyone"?** Anyone on the team. A design log is confidential, so people join by invitation.
 
 ## Rules that always hold
@@ -21,7 +22,7 @@ The log:
 2. Only an architect can declare an assumption false, or rule that it holds.
 3. A restated decision keeps its earlier wordings and their grounds, and everyone on the team can read them.
 4. Nothing that's been written is ever edited or removed.
-5. Nobody writes in someone else's name.
+5. Nobody writes in someone else's name, or takes a name that looks like another's.
 6. Only its author can restate or withdraw a decision, and it stays theirs until their account is disabled.
 7. A withdrawn decision stays withdrawn, and isn't restated.
 8. A decision rests only on things that are in the log, and never on itself, even through others.
@@ -37,4 +38,7 @@ The log:
 - An architect can rule without a challenge, even on their own assumption. A ruling answers every open challenge, and is refused if one came that their screen hadn't shown.
 - A withdrawal is refused if the wording, or the number of decisions that rest on it, has changed since it was shown.
 - People can change their names, and the log shows the current one on all that they've written.
+- Names look alike if they differ only in case, spacing, punctuation, invisible characters or letters that are drawn alike, such as I and l. Accents count. Someone who has left, or has only been invited, still holds their name.
+- A name needs a letter or a digit, and can't mix alphabets in a word or reverse its own direction.
+- People who shared a name before that was refused are shown as "Ann (1 of 2 with this name)". An architect that the settings add is "The architect", with a number if that's taken.
 - The Review screen shows up to 20 entries in each list and 3 reasons for each decision, and links to the rest. The map draws up to 200 entries at once.

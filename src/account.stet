@@ -1,6 +1,7 @@
 // Joining, signing in, and a user's own account.
 import calls { Edit }
-import server/backend { Password, Session, User }
+import error
+import server/backend { Password, Session, Tx, User }
 import ../share/joining { anyone_may_join }
 import ./account_mail
 import ./records
@@ -8,17 +9,17 @@ import ./state { database, State }
 
 pub type UserName = records.UserName
 
-pub fn name_of(db: State, user_id: Str) -> Text { db.names.get(user_id) else "" }
-
-fn own_name(db: State, user: User) -> UserName { db.names.get(user.id) else fail calls.not_found() }
+fn own_name(db: State, user: User) -> UserName {
+  db.saved_name(user.id) else fail calls.not_found()
+}
 
 export query my_name(user: User, db: State) -> UserName { own_name(db, user) }
 
 export query is_architect(user: User) -> Bool { state.is_architect(user) }
 
-export mutation rename(user: User, edit db: State, name: Edit<UserName>) -> UserName {
+export mutation rename(user: User, edit db: State, edit tx: Tx, name: Edit<UserName>) -> UserName {
   new_name = name.over(own_name(db, user))
-  db.names.put(user.id, new_name)
+  db.set_name(tx.user_id, new_name)
   new_name
 }
 
@@ -38,7 +39,7 @@ export mutation join(
   if not anyone_may_join { fail calls.forbidden("You need an invitation to join.") }
   account_mail.check_can_send()
   backend.sign_up_with_code(edit session, email, password, code, database, (draft, user) => {
-    draft.state.names.insert(user.id, name)
+    draft.state.set_name(user.id, name) catch _ { fail error.bad_request("Choose another name.") }
   })
 }
 

@@ -1,10 +1,14 @@
 // Scenes get their users from `joined`, `signed_in` and `join_by_form`, and from people.tests.
+import tasks
 import test_tabs { BrowserTab, open_tab }
 import server/scenarios {
-  Checkpoint, Reply, TestClient, anonymous, as_user, becomes_true, checkpoint, last_as_reply,
+  Checkpoint, Reply, TestClient, anonymous, as_user, becomes_true, checkpoint, last_as_reply, start,
 }
+import ./assumptions
 import ./main { play }
 import ./people { invited }
+import ./rulings
+import ./team
 
 // `Server.FILE.NAME(…)` makes the call that the page would. A client's `send` sends it and returns
 // the result, or fails as it would on the page. `post_call` returns the whole reply.
@@ -88,5 +92,80 @@ test "the first architect gives their own name" with scenarios, test_tabs {
     tab.type("Name", "Ines Duarte")
     tab.click("Save name")
     expect tab.has_text("Your account", "Ines Duarte")
+  })
+}
+
+// ## Passing for someone else
+
+fn renaming(who: TestClient, name: UserName) -> calls.ExportCall<UserName> {
+  Server.account.rename(Edit.of(who.send(Server.account.my_name()), name))
+}
+
+const name_is_taken = "That looks like someone else's name. Add a surname or an initial."
+
+test "Bo can't have his challenge shown as Ann's" with scenarios, test_tabs {
+  play(() => {
+    shop = team.shop()
+    tab = shop.bo.open_tab("/account")
+    tab.type("Name", "Ann")
+    tab.click("Save name")
+    expect tab.is_visible(name_is_taken)
+    for disguise in ["ANN ", "A\u{200B}nn", "\u{410}nn", "\u{202E}nnA", "the architect"] {
+      expect shop.bo.send(renaming(shop.bo, disguise)) fails e and e.kind is :invalid
+    }
+
+    shop.bo.send(Server.rulings.challenge(1, "I was wrong."))
+    expect shop.ann.send(Server.assumptions.one(1)).remarks.map(it => it.by.name) == ["Bo"]
+    for name in ["BO", "Bo Lind"] {
+      expect shop.bo.send(renaming(shop.bo, name)) == name
+      expect shop.ann.send(Server.assumptions.one(1)).remarks.map(it => it.by.name) == [name]
+    }
+  })
+}
+
+test "a name is held by someone who has left, and by an invitation until that's withdrawn"
+    with scenarios {
+  play(() => {
+    (admin, (_, ann_id)) = (signed_in("admin"), invited("Ann"))
+    admin.send(Server.people.set_disabled(ann_id, true))
+    expect admin.send(Server.people.withdraw(ann_id)) fails e and e.code == "in_use"
+    expect admin.send(Server.people.invite("Ann", "amy@example.com", :engineer)) fails e
+      and e.message == name_is_taken
+    expect admin.send(Server.people.list()).size == 2
+
+    for _ in 0..2 {
+      admin.send(Server.people.invite("Amy", "amy@example.com", :engineer))
+    }
+
+    expect admin.send(renaming(admin, "Amy")) fails e and e.message == name_is_taken
+    for person in admin.send(Server.people.list()) {
+      if person.is_invited { admin.send(Server.people.withdraw(person.id)) }
+    }
+
+    expect admin.send(renaming(admin, "Amy")) == "Amy"
+  })
+}
+
+test "of two people who ask for a name at once, only one gets it" with scenarios {
+  play(() => {
+    rivals = [signed_in("admin"), joined("Bo")]
+    asked = rivals.map(who => renaming(who, "Ann"))
+    replies = simulate(only: [], () => tasks.map_index(2, i => rivals[i].post_call(asked[i])))
+    expect replies.count(reply => reply.contains(name_is_taken)) == 1
+    expect rivals.count(who => who.send(Server.account.my_name()) == "Ann") == 1
+  })
+}
+
+test "an architect that the settings add later gets a name of their own" with scenarios {
+  play(() => {
+    start(["ADMIN_EMAIL=ines@example.com"])
+    expect signed_in("ines").send(Server.account.my_name()) == "The architect 2"
+  })
+}
+
+test "the name with the longest look fits in the index" with scenarios {
+  play(() => {
+    (admin, name) = (signed_in("admin"), "\u{FDFA}".repeat(100))
+    expect admin.send(renaming(admin, name)) == name
   })
 }

@@ -3,7 +3,6 @@
 import calls
 import server/backend { User }
 import ../share/entries { Entry, Kind, Ref, Standing }
-import ./account
 import ./links { Links }
 import ./records { Remark, Signature }
 import ./shaking { Entries }
@@ -33,7 +32,7 @@ fn saved_entries(db: State, user: User) -> Entries {
     saved[ref] = Entry {
       ref,
       title: assumption.title,
-      author: account.name_of(db, assumption.signed.user_id),
+      author: db.name_of(assumption.signed.user_id),
       standing: standing_after(db.remarks_on(user, number)),
       grounds: [],
     }
@@ -45,7 +44,7 @@ fn saved_entries(db: State, user: User) -> Entries {
     saved[ref] = Entry {
       ref,
       title: statement.title,
-      author: account.name_of(db, decision.author_id),
+      author: db.name_of(decision.author_id),
       standing: if db.withdrawal_of(user, number) is none { :stands } else { :withdrawn },
       grounds: statement.grounds,
     }
@@ -126,5 +125,5 @@ pub fn Snapshot.chains_under(self, decision: Entry) -> List<Chain> {
 pub data Byline { name: Text, at: Moment }
 
 pub fn byline(db: State, signed: Signature) -> Byline {
-  Byline { name: account.name_of(db, signed.user_id), at: signed.at }
+  Byline { name: db.name_of(signed.user_id), at: signed.at }
 }

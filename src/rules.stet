@@ -13,7 +13,13 @@ pub State is saved_state.Stored {
     by_architect = tx.role >= Role.architect.rank()
 
     only_own_name = names.all_changes(before.names, (member_id, _, _) => member_id == tx.user_id)
-    tx.guard_rule("only an architect can set someone else's name", by_architect or only_own_name)
+    kept_own_names =
+      tx.keeps_rule("only an architect can set someone else's name", by_architect or only_own_name)
+    proved require kept_own_names
+
+    are_distinct = names.all_new_values(before.names, it => it, it => after.count_named(it) <= 1)
+    kept_names = tx.keeps_rule("nobody takes a name that looks like another's", are_distinct)
+    proved require kept_names
 
     only_challenges = remarks.all_new_values(before.remarks, it => it.kind, it => it is :challenge)
     kept_rulings =

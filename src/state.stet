@@ -1,6 +1,7 @@
 // What the server saves. Rows are held in memory, and each change is synced to disk before the
 // reply is sent. rules.stet says which changes are allowed, and access.stet who may see what.
 part access
+part names
 part rules
 
 import calls
@@ -10,13 +11,14 @@ import server/saved_state { Tx }
 import server/store
 import ../share/entries { Ref }
 import ./links
+import ./naming
 import ./records { Assumption, Decision, Remark, Signature, UserName, Withdrawal, Wording }
 import ./roles { Role }
 
-// The log's tables are private, so other modules can only read them through access.stet.
+// The tables are private, so other modules can only read the log through access.stet.
 pub type State {
   // By user id. Show these to others, and not email addresses.
-  pub names: store.Table<Text, UserName> = store.Table(),
+  names: store.Table<Text, UserName, store.InMemory, NameIndexes> = store.Table(),
   departed: store.Table<Text, Moment> = store.Table(),  // when each disabled account was disabled
   assumptions: store.Table<Int, Assumption> = store.Table(),  // by number
   remarks: store.Table<(Int, Int), Remark> = store.Table(),  // by assumption, and then in order

@@ -30,6 +30,7 @@ fn sample_state() -> State {
   _ = sample.add_decision(wording_by("ann"))
   sample.add_withdrawal(3, withdrawal_by("ann"))
   _ = sample.add_decision(wording_by("cy"))
+  sample.names.put("cy", "Cy")
   sample.set_departed("cy", Moment.epoch())
   sample
 }
@@ -46,6 +47,21 @@ test "only an architect can set someone else's name" {
   expect is_allowed("ann", db => db.names.put("ann", "Ann"))
   expect not is_allowed("bo", db => db.names.put("ann", "Ann"))
   expect is_allowed("bo", :architect, db => db.names.put("ann", "Ann"))
+}
+
+test "nobody takes a name that looks like another's" {
+  expect is_allowed("cy", db => db.names.put("cy", "CY"))
+  expect not is_allowed("bo", db => db.names.put("bo", "cy"))
+  expect not is_allowed("bo", :architect, db => db.names.put("ann", "Cy"))
+}
+
+test "people who already share a name are told apart, until one of them changes it" {
+  var db = sample_state()
+  db.names.put("di", "Cy")
+  expect db.name_of("cy") == "Cy (1 of 2 with this name)"
+  expect db.name_of("di") == "Cy (2 of 2 with this name)"
+  db.set_name("di", "Di")
+  expect db.name_of("cy") == "Cy"
 }
 
 test "nothing that's been written is edited or removed" {
