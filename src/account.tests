@@ -97,7 +97,7 @@ test "the first architect gives their own name" with scenarios, test_tabs {
 
 // ## Passing for someone else
 
-fn renaming(who: TestClient, name: UserName) -> calls.ExportCall<UserName> {
+pub fn renaming(who: TestClient, name: UserName) -> calls.ExportCall<UserName> {
   Server.account.rename(Edit.of(who.send(Server.account.my_name()), name))
 }
 

@@ -1,104 +1,252 @@
-// Compares the whole server with a plain model of the brief, on generated histories.
+// Compares the whole server with the model in model.tests, on generated histories.
+import calls { Edit, Seen }
 import server/scenarios { TestClient }
-import ./account { joined, signed_in }
-import ./decisions
+import ./account { signed_in }
+import ./assumptions
+import ./deciding
+import ./decisions { Reason }
 import ./main { play }
+import ./model { Deed, Model, Move, Person, statement_of }
+import ./people { invited }
+import ./review
 import ./rulings
-import ./team { a, d }
+import ./team
 
-// There are three assumptions and four decisions, so that steps often meet.
-type AssumptionNumber = Int where 1 <= it <= 3
-type DecisionNumber = Int where 1 <= it <= 4
-type Ground = assumption(AssumptionNumber) | decision(DecisionNumber)
+// The server's clients and their accounts' ids, by Person, and what the model makes of their moves.
+type Trial { clients: List<TestClient>, ids: List<Text>, expected: Model = Model {}, turn: Int = 0 }
 
-type Move =
-  | challenge(AssumptionNumber)
-  | uphold(AssumptionNumber)
-  | fell(AssumptionNumber)
-  | restate(DecisionNumber, Ground, Ground)
-  | withdraw(DecisionNumber)
+// Starts with three authors' entries, of which D4 and D5 each rest on two lines of others.
+fn Trial.new() -> Trial {
+  colleagues = ["ann", "bo", "cy"].map(name => invited(name))
+  var trial = Trial {
+    clients: colleagues.map(it => it.0) + [signed_in("admin")],
+    ids: colleagues.map(it => it.1),
+  }
 
-fn refs_of(one: Ground, other: Ground) -> List<Ref> {
-  grounds: List<Ground> = if one == other { [one] } else { [one, other] }
-  grounds.map(ground => match ground {
-    :assumption(number) => a(number)
-    :decision(number) => d(number)
+  opening: List<Move> = [
+    :by(:ann, :assume),
+    :by(:bo, :assume),
+    :by(:cy, :assume),
+    :by(:ann, :decide(:one(:assumption(1)))),
+    :by(:bo, :decide(:one(:decision(1)))),
+    :by(:cy, :decide(:one(:assumption(2)))),
+    :by(:ann, :decide(:three(:decision(2), :decision(3), :assumption(1)))),
+    :by(:bo, :decide(:two(:decision(4), :assumption(3)))),
+  ]
+
+  for move in opening { trial.make(move) }
+  trial
+}
+
+fn Trial.client(self, who: Person) -> TestClient { @clients[Int(who)] }
+
+// Returns whether they're now in the set.
+fn toggle(edit set: Set<Person>, who: Person) -> Bool { not set.swap_remove(who) and set.add(who) }
+
+fn Trial.make(edit self, move: Move) {
+  @turn += 1
+  match move {
+    :by(who, deed) => @attempt(who, deed)
+    :by_the_right_person(deed) => @attempt(@expected.right_person(deed), deed)
+    :switch_role(who) => {
+      is_promoted = toggle(edit @expected.architects, who)
+      @client(:admin).send(
+        Server.people.set_role(@ids[Int(who)], if is_promoted { :architect } else { :engineer })
+      )
+    }
+    :leave_or_return(who) => {
+      has_left = toggle(edit @expected.departed, who)
+      @client(:admin).send(Server.people.set_disabled(@ids[Int(who)], has_left))
+      if not has_left { @clients[Int(who)] = signed_in(who.name) }
+    }
+  }
+}
+
+fn Trial.attempt(edit self, who: Person, deed: Deed) {
+  words = "move {@turn}"
+  if @expected.refusal(who, deed) is some(kind) {
+    expect send(@client(who), deed, words) fails e and e.kind == kind
+  } else {
+    send(@client(who), deed, words)
+    @expected.apply(who, deed, words)
+  }
+}
+
+fn send(who: TestClient, deed: Deed, words: Str) {
+  match deed {
+    :assume => team.assume(who, words)
+    :challenge(number) => who.send(Server.rulings.challenge(number, words))
+    :uphold(number) => team.rule(who, number, :holds, note: words)
+    :fell(number) => team.rule(who, number, :is_false, note: words)
+    :decide(ticks) => _ = who.send(Server.deciding.record(statement_of(words, ticks)))
+    :restate(number, ticks) => {
+      change = Edit.of(who.send(Server.decisions.one(number)).statement, statement_of(words, ticks))
+      _ = who.send(Server.deciding.restate(number, change, words))
+    }
+    :withdraw(number) => {
+      seen = Seen.of(who.send(Server.decisions.one(number)).stakes)
+      who.send(Server.deciding.withdraw(seen, words))
+    }
+    :take_over(number) => who.send(Server.deciding.take_over(number))
+    :rename(name) => _ = who.send(account.renaming(who, name.name))
+  }
+}
+
+// ## Reading everything back
+
+// Everyone reads their own Review screen, and they take turns to read the rest.
+fn Trial.compare(self) {
+  present = Person.all.filter(who => not @expected.departed.has(who))
+  reader = present[@turn % present.size]
+  @compare_lists(reader)
+  for ref in @expected.assumptions() { @compare_assumption(reader, ref) }
+  reasons = Map.of(@expected.decisions(), ref => (ref, @compare_decision(reader, ref)))
+  for who in present { @compare_review(who, reasons) }
+}
+
+fn Trial.compare_lists(self, who: Person) {
+  all = @expected.assumptions() + @expected.decisions()
+  expect @client(who).send(Server.decisions.outline()) == all.map(it => @expected.entry(it))
+  expect @client(who).send(Server.decisions.list()).map(row => (row.number, row.standing))
+    == @expected.decisions().map(it => (it.number, @expected.standing(it)))
+  expect @client(who).send(Server.assumptions.list()).map(row => (row.standing, row.resting_on_it))
+    == @expected.assumptions().map(it => (@expected.standing(it), @in_force_on(it)))
+
+  center = all[@turn % all.size]
+  expect @client(who).send(Server.decisions.related_to(center.label())).map(it => it.ref)
+    == all.filter(it => @expected.reaches(it, center) or @expected.reaches(center, it))
+}
+
+fn Trial.in_force_on(self, base: Ref) -> Int {
+  @expected.built_on(base).count(it => not @expected.is_gone(it))
+}
+
+fn Trial.compare_assumption(self, who: Person, ref: Ref) {
+  page = @client(who).send(Server.assumptions.one(ref.number))
+  expect page.entry == @expected.entry(ref) and page.may_rule == @expected.architects.has(who)
+  expect page.remarks.map(it => (it.kind, it.note, it.by.name))
+    == @expected.items[ref].remarks.map(it => (it.kind, it.note, @expected.name(it.by)))
+  @compare_dependents(ref, page.built_on_it)
+}
+
+// Returns the reasons that it's shaken.
+fn Trial.compare_decision(self, who: Person, ref: Ref) -> List<Reason> {
+  (page, item) = (@client(who).send(Server.decisions.one(ref.number)), @expected.items[ref])
+  expect page.entry == @expected.entry(ref) and item.versions.last()?.statement == page.statement
+  expect page.grounds == item.grounds.map(it => @expected.entry(it))
+  expect page.wordings.map(it => (it.statement, it.note, it.by.name))
+    == item.versions.map(it => (it.statement, it.note, @expected.name(it.by)))
+  expect page.withdrawal.map(it => (it.by.name, it.note)) == @downfall(ref)
+  expect page.may_revise == (item.downfall is none and item.author == who)
+  expect page.may_take_over == (item.downfall is none and @expected.departed.has(item.author))
+  expect page.stakes.resting_on_it == @in_force_on(ref)
+  @compare_dependents(ref, page.built_on_it)
+  @compare_reasons(ref, page.reasons)
+  page.reasons
+}
+
+fn Trial.downfall(self, ref: Ref) -> (Text, Text)? {
+  @expected.items[ref].downfall.map(((who, note)) => (@expected.name(who), note))
+}
+
+fn Trial.compare_dependents(self, base: Ref, shown: [Dependent]) {
+  expect shown.map(it => it.entry).sorted_by(it => it.ref.number)
+    == @expected.built_on(base).map(it => @expected.entry(it))
+  expect shown.all(it => it.entry.grounds.has(it.through) and @expected.reaches(it.through, base))
+}
+
+// Of all the chains from one ground to one cause, exactly one is shown, and none is shorter.
+fn Trial.compare_reasons(self, ref: Ref, reasons: [Reason]) {
+  grounds: List<Ref> = if @expected.is_gone(ref) { [] } else { @expected.items[ref].grounds }
+  chains = grounds
+    .flat_map(it => @expected.chains_from(it))
+    .map(chain => chain.map(it => @expected.entry(it)))
+  for chain in chains {
+    alike =
+      reasons.filter(it => it.chain.first() == chain.first() and it.chain.last() == chain.last())
+    expect alike.size == 1 and alike[0].chain.size <= chain.size
+  }
+
+  for reason in reasons {
+    expect chains.has(reason.chain)
+    expect @downfall(reason.chain[reason.chain.size - 1].ref)
+      == (reason.cause.by.name, reason.cause.note)
+  }
+}
+
+fn Trial.all_that(self, standing: Standing) -> List<Ref> {
+  @expected.items.keys().filter(it => @expected.standing(it) == standing)
+}
+
+fn up_to<T: Copy + Owned>(most: Size, items: [T]) -> List<T> { items[..min(most, items.size)] }
+
+fn Trial.compare_review(self, who: Person, reasons: Map<Ref, List<Reason>>) {
+  (shaken, challenged) = (@all_that(:shaken), @all_that(:challenged))
+  mine = shaken.filter(it => @expected.items[it].author == who)
+  rulings_due = if @expected.architects.has(who) { challenged.size } else { 0 }
+  expect @client(who).send(Server.review.waiting_count()) == mine.size + rulings_due
+
+  shown = @client(who).send(Server.review.summary())
+  expect shown.totals == review.Totals {
+    standing: @all_that(:stands).size,
+    shaken: shaken.size,
+    challenged: challenged.size,
+    fallen: @all_that(:fallen).size,
+    shaken_and_mine: mine.size,
+  }
+
+  direct = mine.filter(it => @expected.items[it].grounds.any(ground => @expected.is_gone(ground)))
+  expect shown.mine.map(it => it.entry.ref)
+    == up_to(20, direct + mine.filter(it => not direct.has(it)))
+  for card in shown.mine {
+    expect card.reasons == up_to(3, reasons[card.entry.ref])
+    expect card.reasons.size + card.more_reasons == reasons[card.entry.ref].size
+  }
+
+  expect shown.others.map(it => it.ref) == up_to(20, shaken.filter(it => not mine.has(it)))
+  expect shown.doubts.map(it => (it.entry.ref, it.open_challenges.map(remark => remark.note)))
+    == challenged.map(it => (it, @expected.items[it].open_challenges))
+}
+
+fn run_trial(moves: [Move]) {
+  play(() => {
+    var trial = Trial()
+    for move in moves {
+      trial.make(move)
+      trial.compare()
+    }
   })
-}
-
-type Model { grounds: Map<Ref, List<Ref>> = Map(), gone: Set<Ref> = Set() }
-
-fn Model.reaches(self, from: Ref, to: Ref) -> Bool {
-  from == to or (@grounds.get(from) else []).any(ground => @reaches(ground, to))
-}
-
-fn Model.is_shaken(self, ref: Ref) -> Bool {
-  not @gone.has(ref) and (any cause in @gone { @reaches(ref, cause) })
-}
-
-// Returns whether the move is allowed.
-fn Model.apply(edit self, move: Move) -> Bool {
-  match move {
-    :challenge(number) => return not @gone.has(a(number))
-    :uphold(number) => _ = @gone.swap_remove(a(number))
-    :fell(number) => return @gone.add(a(number))
-    :withdraw(number) => return @gone.add(d(number))
-    :restate(number, one, other) => {
-      grounds = refs_of(one, other)
-      if @gone.has(d(number)) or grounds.any(it => @gone.has(it) or @reaches(it, d(number))) {
-        return false
-      }
-
-      @grounds[d(number)] = grounds
-    }
-  }
-
-  true
-}
-
-fn send(move: Move, title: Str, author: TestClient, architect: TestClient) {
-  match move {
-    :challenge(number) => author.send(Server.rulings.challenge(number, "Is that so?"))
-    :uphold(number) => team.rule(architect, number, :holds)
-    :fell(number) => team.rule(architect, number, :is_false)
-    :withdraw(number) => team.withdraw(author, number)
-    :restate(number, one, other) => team.restate(author, number, title, refs_of(one, other))
-  }
-}
-
-fn check_decision(model: Model, reader: TestClient, number: Int) {
-  page = reader.send(Server.decisions.one(number))
-  expect (page.entry.standing is :shaken) == model.is_shaken(d(number))
-  expect page.reasons.is_empty() != model.is_shaken(d(number))
-  expect page.built_on_it.size
-    == model.grounds.count((other, _) => other != d(number) and model.reaches(other, d(number)))
-  for reason in page.reasons {
-    var at = d(number)
-    for link in reason.chain {
-      expect model.grounds.get(at)?.has(link.ref) == true
-      at = link.ref
-    }
-
-    expect model.gone.has(at)
-  }
 }
 
 test "the server refuses, shakes and explains just as the model does" (moves: List<Move>)
     with scenarios {
   set_time_limit(5m)
-  play(() => {
-    (ann, architect) = (joined("ann"), signed_in("admin"))
-    var model = Model {}
-    for number in 1..=3 { team.assume(ann, "Assumption {number}") }
-    for i, ground in [a(1), d(1), a(2), d(2)] {
-      team.decide(ann, "At first", [ground])
-      model.grounds[d(i + 1)] = [ground]
-    }
+  run_trial(moves)
+}
 
-    for i, move in moves {
-      is_refused = send(move, "After move {i}", ann, architect) fails e and e.kind is :invalid
-      expect is_refused != model.apply(move)
-      for number in 1..=4 { check_decision(model, architect, number) }
-    }
-  })
+// A generated history seldom has so many moves that each need the one before.
+test "it agrees with the model as a shaken decision changes hands" with scenarios {
+  run_trial([
+    :by(:cy, :challenge(1)),
+    :switch_role(:bo),
+    :by(:bo, :fell(1)),
+    :by(:bo, :fell(2)),
+    :switch_role(:bo),
+    :by(:bo, :uphold(1)),
+    :by(:cy, :decide(:three(:decision(5), :decision(4), :decision(1)))),
+    :leave_or_return(:ann),
+    :by(:ann, :withdraw(1)),
+    :by(:cy, :take_over(1)),
+    :by(:bo, :take_over(1)),
+    :by(:cy, :rename(:ann)),
+    :leave_or_return(:ann),
+    :by(:bo, :take_over(4)),
+    :by(:ann, :restate(1, :one(:assumption(3)))),
+    :by(:cy, :restate(1, :one(:decision(6)))),
+    :by(:bo, :withdraw(2)),
+    :by(:cy, :restate(1, :one(:decision(5)))),
+    :by(:cy, :restate(1, :one(:decision(3)))),
+    :by(:cy, :restate(1, :one(:assumption(3)))),
+    :by(:ann, :rename(:di)),
+  ])
 }
