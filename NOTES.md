@@ -26,6 +26,7 @@ The log:
 6. Only its author can restate or withdraw a decision, and it stays theirs until their account is disabled.
 7. A withdrawn decision stays withdrawn, and isn't restated.
 8. A decision rests only on things that are in the log, and never on itself, even through others.
+9. Every decision has a wording. Its wordings are numbered from 1 with no gap, and so are an assumption's challenges and rulings.
 
 ## Other rules
 - A decision has from 1 to 50 grounds. A title has up to 200 characters, reasoning or background 10,000, and a note 2,000.

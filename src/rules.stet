@@ -76,6 +76,24 @@ pub State is saved_state.Stored {
     is_well_founded =
       wordings.all_changes(before.wordings, (key, _, _) => after.is_well_founded(key.0))
     tx.guard_rule("a decision rests on what's in the log, and never on itself", is_well_founded)
+
+    if not tx.skips_proof {
+      proved require if before.is_in_order() { after.is_in_order() }
+    }
+  }
+
+  // These are also checked of all the rows at a start, if another build may have saved them.
+  fn invariants(before: State, after: State, edit checks: saved_state.Checks) {
+    State { remarks, decisions, wordings, .. } = after
+    no_gaps = wordings.all_changes(before.wordings, (key, _, _) => is_in_sequence(wordings, key))
+      and remarks.all_changes(before.remarks, (key, _, _) => is_in_sequence(remarks, key))
+    checks.guard_rule("wordings and remarks are numbered from 1, with no gap", no_gaps)
+
+    are_worded = decisions.all_changes(
+      before.decisions,
+      (number, _, _) => wordings.has((number, 1)),
+    ) and wordings.all_changes(before.wordings, (key, _, _) => decisions.has(key.0))
+    checks.guard_rule("each decision has a wording, and each wording a decision", are_worded)
   }
 }
 

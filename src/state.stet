@@ -2,6 +2,7 @@
 // reply is sent. rules.stet says which changes are allowed, and access.stet who may see what.
 part access
 part names
+part numbering
 part rules
 
 import calls

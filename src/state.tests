@@ -81,7 +81,7 @@ test "nobody writes in someone else's name" {
   expect is_allowed(writer, db => db.assumptions.put(2, assumption_by("ann"))) == is_ann
   expect is_allowed("ann", db => db.add_withdrawal(1, withdrawal_by(writer))) == is_ann
   expect is_allowed("ann", db => db.add_wording(1, wording_by(writer))) == is_ann
-  expect is_allowed(writer, db => db.decisions.put(9, Decision { author_id: "ann" })) == is_ann
+  expect is_allowed(writer, db => db.set_author(4, "ann")) == is_ann
   expect is_allowed(writer, db => db.add_remark(1, remark_by("ann", :challenge))) == is_ann
 }
 
@@ -112,4 +112,16 @@ test "a decision stays its author's until an architect says they've left" {
   expect not is_allowed("bo", :architect, db => db.set_author(1, "bo"))
   expect is_allowed("bo", :architect, db => db.set_departed("ann", Moment.epoch()))
   expect not is_allowed("bo", db => db.set_departed("ann", Moment.epoch()))
+}
+
+test "wordings and remarks are numbered from 1, with no gap" {
+  place = each(0, 2, 3)
+  expect is_allowed("ann", db => db.wordings.put((1, place), wording_by("ann"))) == (place == 2)
+  expect is_allowed("bo", db => db.remarks.put((1, place), remark_by("bo", :challenge)))
+    == (place == 2)
+}
+
+test "each decision has a wording" {
+  expect is_allowed("ann", db => { _ = db.add_decision(wording_by("ann")) })
+  expect not is_allowed("ann", db => db.decisions.put(5, Decision { author_id: "ann" }))
 }

@@ -1,0 +1,24 @@
+// How the saved rows fit together. The code finds a decision's current wording by counting its
+// wordings, so a gap in their numbers would hide the latest, or bring back an earlier one.
+part of state
+
+pub spec fn State.is_in_order(self) -> Bool {
+  is_numbered(@wordings) and is_numbered(@remarks) and every number: Int {
+    (@decisions.row(number) is not none) == (@wordings.row((number, 1)) is not none)
+  }
+}
+
+pub proof fn an_empty_log_is_in_order() { claim State {}.is_in_order() }
+
+// Each entry's rows are numbered from 1 up to their count.
+spec fn is_numbered<Row: Copy + Owned>(rows: store.Table<(Int, Int), Row>) -> Bool {
+  every number: Int {
+    every place: Int {
+      (rows.row((number, place)) is not none) == (1 <= place <= rows.count_in(:under(number)))
+    }
+  }
+}
+
+fn is_in_sequence<Row: Copy + Owned>(rows: store.Table<(Int, Int), Row>, key: (Int, Int)) -> Bool {
+  1 <= key.1 <= rows.count_under(key.0)
+}
