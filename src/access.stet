@@ -13,7 +13,7 @@ pub fn State.assumption(self, _user: User, number: Int) -> Assumption {
 // Oldest first. It fails if there's no such assumption.
 pub fn State.remarks_on(self, user: User, number: Int) -> List<Remark> {
   _ = @assumption(user, number)
-  @remarks.all().under(number).values()
+  rows_under(@remarks, number)
 }
 
 pub fn State.all_decisions(self, _user: User) -> List<(Int, Decision)> {
@@ -22,7 +22,11 @@ pub fn State.all_decisions(self, _user: User) -> List<(Int, Decision)> {
 
 // Oldest first.
 pub fn State.wordings_of(self, _user: User, number: Int) -> List<Wording> {
-  @wordings.all().under(number).values()
+  claim if @is_in_order() {
+    every version: Int { result.get(version - 1) == @saved_wording(number, version) }
+  }
+
+  rows_under(@wordings, number)
 }
 
 pub fn State.current_wording(self, _user: User, number: Int) -> Wording {

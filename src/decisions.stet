@@ -81,6 +81,20 @@ pub data DecisionPage {
 }
 
 export query one(user: User, db: State, number: Int) -> DecisionPage {
+  // Whoever asks is sent every wording that was ever saved, in order, and no other.
+  claim if succeeds and db.is_in_order() {
+    every version: Int {
+      result.wordings.get(version - 1)
+        == db.saved_wording(number, version).map(saved => ShownWording {
+          statement: saved.statement,
+          note: saved.note,
+          by: Byline { name: db.name_of(saved.signed.user_id), at: saved.signed.at },
+        })
+    }
+  }
+
+  claim if succeeds and db.is_in_order() { result.wordings.last()?.statement == result.statement }
+
   snapshot = log.snapshot(db, user)
   entry = snapshot.entry(Ref.decision(number))
   current = db.current_wording(user, number)

@@ -22,3 +22,17 @@ spec fn is_numbered<Row: Copy + Owned>(rows: store.Table<(Int, Int), Row>) -> Bo
 fn is_in_sequence<Row: Copy + Owned>(rows: store.Table<(Int, Int), Row>, key: (Int, Int)) -> Bool {
   1 <= key.1 <= rows.count_under(key.0)
 }
+
+// An entry's rows, oldest first.
+fn rows_under<Row: Copy + Owned + Equal>(
+  rows: store.Table<(Int, Int), Row>,
+  number: Int,
+) -> List<Row> {
+  claim result.size == rows.count_in(:under(number))
+  claim every place in 1..=result.size { rows.row((number, place)) == result[place - 1] }
+
+  List.filled_by(
+    rows.count_under(number),
+    i => rows.get((number, i + 1)) else panic("the rows have a gap"),
+  )
+}
