@@ -3,6 +3,10 @@
 part of state
 
 pub fn State.all_assumptions(self, _user: User) -> List<(Int, Assumption)> {
+  claim every number: Int {
+    @is_saved(Ref.assumption(number)) == any row in result { row.0 == number }
+  }
+
   @assumptions.all().to_list()
 }
 
@@ -12,11 +16,20 @@ pub fn State.assumption(self, _user: User, number: Int) -> Assumption {
 
 // Oldest first. It fails if there's no such assumption.
 pub fn State.remarks_on(self, user: User, number: Int) -> List<Remark> {
+  claim succeeds == @is_saved(Ref.assumption(number))
+  claim if succeeds and @is_in_order() {
+    every place: Int { result.get(place - 1) == @saved_remark(number, place) }
+  }
+
   _ = @assumption(user, number)
   rows_under(@remarks, number)
 }
 
 pub fn State.all_decisions(self, _user: User) -> List<(Int, Decision)> {
+  claim every number: Int {
+    @is_saved(Ref.decision(number)) == any row in result { row.0 == number }
+  }
+
   @decisions.all().to_list()
 }
 

@@ -18,8 +18,21 @@ pub data DecisionRow {
 pub DecisionRow is fields.Fields
 
 export query list(user: User, db: State) -> List<DecisionRow> {
+  claim if db.is_in_order() {
+    succeeds and every number: Int {
+      db.is_saved(Ref.decision(number)) == any row in result { row.number == number }
+    }
+  }
+
+  claim if db.is_in_order() {
+    succeeds and every row in result {
+      (row.standing is :shaken) == db.is_shaken(Ref.decision(row.number))
+    }
+  }
+
   snapshot = log.snapshot(db, user)
-  snapshot.all(:decision).map(entry => DecisionRow {
+  all = snapshot.all(:decision)
+  rows = all.map(entry => DecisionRow {
     number: entry.ref.number,
     label: entry.ref.label(),
     title: entry.title,
@@ -27,6 +40,9 @@ export query list(user: User, db: State) -> List<DecisionRow> {
     author: entry.author,
     rests_on: entry.grounds.map(ground => ground.label()).join(", "),
   })
+
+  prove every i in 0..all.size { rows[i].number == all[i].ref.number }
+  rows
 }
 
 pub data ShownWording { statement: Statement, note: Text, by: Byline }
@@ -81,6 +97,10 @@ pub data DecisionPage {
 }
 
 export query one(user: User, db: State, number: Int) -> DecisionPage {
+  claim if succeeds and db.is_in_order() {
+    (result.entry.standing is :shaken) == db.is_shaken(Ref.decision(number))
+  }
+
   // Whoever asks is sent every wording that was ever saved, in order, and no other.
   claim if succeeds and db.is_in_order() {
     every version: Int {

@@ -1,10 +1,12 @@
 // The log in brief, as it stands now. No standing is ever saved. Each is worked out from the
 // history when it's asked for, so none can be left behind by a change elsewhere.
+part proofs/shaken
+
 import calls
 import server/backend { User }
 import ../share/entries { Entry, Kind, Ref, Standing }
 import ./links { Links }
-import ./records { Remark, Signature }
+import ./records { Assumption, Decision, Remark, Signature }
 import ./shaking { Entries }
 import ./state { State }
 
@@ -15,7 +17,9 @@ pub type Snapshot {
 }
 
 pub fn snapshot(db: State, user: User) -> Snapshot {
-  entries = shaking.mark_shaken(saved_entries(db, user))
+  claim if db.is_in_order() { succeeds and is_faithful(result.entries, db) }
+
+  entries = marked_entries(db, user)
   var damage = Map<Ref, List<Ref>>()
   for ref, entry in entries {
     if entry.standing is not :shaken { continue }
@@ -25,32 +29,108 @@ pub fn snapshot(db: State, user: User) -> Snapshot {
   Snapshot { upward: shaking.dependents(entries), entries, damage }
 }
 
-fn saved_entries(db: State, user: User) -> Entries {
-  var saved = Map<Ref, Entry>()
-  for (number, assumption) in db.all_assumptions(user) {
-    ref = Ref.assumption(number)
-    saved[ref] = Entry {
-      ref,
-      title: assumption.title,
-      author: db.name_of(assumption.signed.user_id),
-      standing: standing_after(db.remarks_on(user, number)),
-      grounds: [],
-    }
+fn marked_entries(db: State, user: User) -> Entries {
+  claim if db.is_in_order() { succeeds and is_faithful(result, db) }
+
+  saved = saved_entries(db, user)
+  marked = shaking.mark_shaken(saved)
+  prove if db.is_in_order() { agrees_with_rows(marked, db) }
+  prove every ref, entry in marked {
+    if db.is_in_order() { (entry.standing is :shaken) == db.is_shaken(ref) }
+  } by {
+    marked_is_shaken(db, saved, ref)
+    shaken_is_marked(db, marked, ref)
   }
 
-  for (number, decision) in db.all_decisions(user) {
-    ref = Ref.decision(number)
-    statement = db.current_wording(user, number).statement
-    saved[ref] = Entry {
-      ref,
-      title: statement.title,
-      author: db.name_of(decision.author_id),
-      standing: if db.withdrawal_of(user, number) is none { :stands } else { :withdrawn },
-      grounds: statement.grounds,
-    }
+  marked
+}
+
+// The entries agree with the saved rows, and just those that the brief calls shaken are marked so.
+pub spec fn is_faithful(entries: Entries, db: State) -> Bool {
+  agrees_with_rows(entries, db)
+    and (every ref, entry in entries { (entry.standing is :shaken) == db.is_shaken(ref) })
+}
+
+// There's an entry for all that's saved, and each says what its rows do.
+spec fn agrees_with_rows(entries: Entries, db: State) -> Bool {
+  are_true_to_rows(entries, db)
+    and (every ref: Ref {
+      if db.is_saved(ref) { entries.has(ref) }
+    })
+}
+
+spec fn are_true_to_rows(entries: Entries, db: State) -> Bool {
+  every ref, entry in entries { entry.ref == ref and is_true_to_rows(entry, db) }
+}
+
+spec fn is_true_to_rows(entry: Entry, db: State) -> Bool {
+  db.is_saved(entry.ref)
+    and entry.grounds == db.latest_grounds(entry.ref)
+    and (entry.standing is :fallen) == db.has_fallen(entry.ref)
+    and (entry.standing is :withdrawn) == db.is_withdrawn(entry.ref)
+    and (entry.standing is :stands | :shaken | :withdrawn) == (entry.ref.kind is :decision)
+}
+
+fn saved_entries(db: State, user: User) -> Entries {
+  claim if db.is_in_order() { succeeds and agrees_with_rows(result, db) }
+  claim if succeeds {
+    every _, entry in result { entry.standing is not :shaken }
+  }
+
+  var saved = Map<Ref, Entry>()
+  (assumptions, decisions) = (db.all_assumptions(user), db.all_decisions(user))
+  for at, (number, assumption) in assumptions {
+    invariant if db.is_in_order() { are_true_to_rows(saved, db) }
+    invariant every i in 0..at { saved.has(Ref.assumption(assumptions[i].0)) }
+
+    saved[Ref.assumption(number)] = assumption_entry(db, user, number, assumption)
+  }
+
+  for at, (number, decision) in decisions {
+    invariant if db.is_in_order() { are_true_to_rows(saved, db) }
+    invariant every row in assumptions { saved.has(Ref.assumption(row.0)) }
+    invariant every i in 0..at { saved.has(Ref.decision(decisions[i].0)) }
+
+    saved[Ref.decision(number)] = decision_entry(db, user, number, decision)
   }
 
   saved
+}
+
+fn assumption_entry(db: State, user: User, number: Int, assumption: Assumption) -> Entry {
+  claim if db.is_saved(Ref.assumption(number)) { succeeds }
+  claim if succeeds {
+    result.ref == Ref.assumption(number) and result.standing is not :shaken
+  }
+
+  claim if succeeds and db.is_in_order() { is_true_to_rows(result, db) }
+
+  Entry {
+    ref: Ref.assumption(number),
+    title: assumption.title,
+    author: db.name_of(assumption.signed.user_id),
+    standing: standing_after(db.remarks_on(user, number)),
+    grounds: [],
+  }
+}
+
+fn decision_entry(db: State, user: User, number: Int, decision: Decision) -> Entry {
+  claim if db.is_saved(Ref.decision(number)) and db.is_in_order() {
+    succeeds and is_true_to_rows(result, db)
+  }
+
+  claim if succeeds {
+    result.ref == Ref.decision(number) and result.standing is not :shaken
+  }
+
+  statement = db.current_wording(user, number).statement
+  Entry {
+    ref: Ref.decision(number),
+    title: statement.title,
+    author: db.name_of(decision.author_id),
+    standing: if db.withdrawal_of(user, number) is none { :stands } else { :withdrawn },
+    grounds: statement.grounds,
+  }
 }
 
 // An assumption's standing, given all that's been said about it, oldest first.
@@ -71,6 +151,10 @@ pub fn Snapshot.entry(self, ref: Ref) -> Entry {
 }
 
 pub fn Snapshot.all(self, kind: Kind) -> List<Entry> {
+  claim every _, entry in @entries {
+    if entry.ref.kind == kind { result.has(entry) }
+  }
+
   @entries.values().filter(entry => entry.ref.kind == kind)
 }
 

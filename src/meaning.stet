@@ -5,3 +5,75 @@ part of state
 pub spec fn State.saved_wording(self, number: Int, version: Int) -> Wording? {
   @wordings.row((number, version))
 }
+
+pub spec fn State.saved_remark(self, number: Int, place: Int) -> Remark? {
+  @remarks.row((number, place))
+}
+
+pub spec fn State.is_saved(self, ref: Ref) -> Bool {
+  match ref.kind {
+    :assumption => @assumptions.row(ref.number) is not none
+    :decision => @decisions.row(ref.number) is not none
+  }
+}
+
+// Its latest ruling is that it's false.
+pub spec fn State.has_fallen(self, ref: Ref) -> Bool {
+  ref.kind is :assumption and @is_saved(ref) and any place: Int {
+    @remarks.row((ref.number, place))?.kind == :ruled_false and every later: Int {
+      if later > place {
+        @remarks.row((ref.number, later))?.kind is none | some(:challenge)
+      }
+    }
+  }
+}
+
+pub spec fn State.is_withdrawn(self, ref: Ref) -> Bool {
+  ref.kind is :decision and @is_saved(ref) and @withdrawals.row(ref.number) is not none
+}
+
+pub spec fn State.has_given_way(self, ref: Ref) -> Bool { @has_fallen(ref) or @is_withdrawn(ref) }
+
+pub spec fn State.latest_grounds(self, ref: Ref) -> [Ref] { grounds_in(@wordings, ref) }
+
+// Whether some chain of grounds leads down from one entry to the other. It may have no links.
+pub spec fn State.reaches(self, from: Ref, to: Ref) -> Bool { reaches_in(@wordings, from, to) }
+
+pub spec fn State.has_chain(self, from: Ref, to: Ref, length: Int) -> Bool {
+  has_chain(@wordings, from, to, length)
+}
+
+// The brief's central rule.
+pub spec fn State.is_shaken(self, ref: Ref) -> Bool {
+  ref.kind is :decision
+    and not @is_withdrawn(ref)
+    and any cause: Ref { @reaches(ref, cause) and @has_given_way(cause) }
+}
+
+// ## Chains of grounds
+// These take only the wordings, so a proof can see that no other table matters to them.
+
+type Wordings = store.Table<(Int, Int), Wording>
+
+// Unlike an Int of the code's, this has no limit.
+pub spec data Length { links: Int }
+
+spec fn grounds_in(wordings: Wordings, ref: Ref) -> [Ref] {
+  count = wordings.count_in(:under(ref.number))
+  if ref.kind is :assumption or count > Int.max_value() { return [] }
+  latest = wordings.row((ref.number, count)) else return []
+  latest.statement.grounds
+}
+
+spec fn has_chain(wordings: Wordings, from: Ref, to: Ref, length: Int) -> Bool {
+  if length <= 0 { return from == to }
+  any ground in grounds_in(wordings, from) { has_chain(wordings, ground, to, length - 1) }
+}
+
+spec fn reaches_in(wordings: Wordings, from: Ref, to: Ref) -> Bool {
+  any length: Length { has_chain(wordings, from, to, length.links) }
+}
+
+pub proof fn chain_reaches(db: State, from: Ref, to: Ref, length: Length) {
+  claim if db.has_chain(from, to, length.links) { db.reaches(from, to) }
+}

@@ -7,10 +7,20 @@ pub type Entries = Map<Ref, Entry>
 
 // The rule as the brief words it, for a chain that's `length` grounds long. It's never run, and it
 // shares no helper with the code that's proved against it.
-spec fn has_failed_chain(entries: Entries, start: Ref, length: Int) -> Bool {
+pub spec fn has_failed_chain(entries: Entries, start: Ref, length: Int) -> Bool {
   entry = entries.get(start) else return false
   if length <= 0 { return entry.standing is :fallen | :withdrawn }
   any ground in entry.grounds { has_failed_chain(entries, ground, length - 1) }
+}
+
+pub spec fn hides_no_damage(entries: Entries) -> Bool {
+  every _, entry in entries {
+    if entry.standing is :stands {
+      every ground in entry.grounds {
+        entries.get(ground)?.standing is not some(:fallen | :withdrawn | :shaken)
+      }
+    }
+  }
 }
 
 // Takes entries as they're saved, where every decision stands unless it's withdrawn.
@@ -25,15 +35,7 @@ pub fn mark_shaken(entries: Entries) -> Entries {
   }
 
   // Nobody is told that a decision stands while something that it rests on is shown not to.
-  claim if (every _, entry in entries { entry.standing is not :shaken }) {
-    every _, entry in result {
-      if entry.standing is :stands {
-        every ground in entry.grounds {
-          result.get(ground)?.standing is not some(:fallen | :withdrawn | :shaken)
-        }
-      }
-    }
-  }
+  claim if (every _, entry in entries { entry.standing is not :shaken }) { hides_no_damage(result) }
 
   unsound = find_unsound(entries)
   var marked = Map<Ref, Entry>()
