@@ -65,9 +65,17 @@ fn downfall(db: State, user: User, entry: Entry) -> Downfall? {
 // One reason that a decision is shaken: a chain of grounds, and what happened to the last of them.
 pub data Reason { chain: Chain, cause: Downfall }
 
-pub fn reason(db: State, user: User, chain: Chain) -> Reason {
-  cause = downfall(db, user, chain[chain.size - 1]) else panic("a chain ends at what has given way")
-  Reason { chain, cause }
+pub fn with_causes(db: State, user: User, chains: [Chain]) -> List<Reason> {
+  claim if succeeds { result.map(it => it.chain) == chains }
+
+  var reasons = List<Reason>()
+  for chain in chains {
+    cause =
+      downfall(db, user, chain[chain.size - 1]) else panic("a chain ends at what has given way")
+    reasons.push(Reason { chain, cause })
+  }
+
+  reasons
 }
 
 // What an author knows when they withdraw a decision: how it's worded, and how much rests on it.
@@ -101,6 +109,20 @@ export query one(user: User, db: State, number: Int) -> DecisionPage {
     (result.entry.standing is :shaken) == db.is_shaken(Ref.decision(number))
   }
 
+  // Nobody is told that a decision is shaken without being told why.
+  claim if succeeds and db.is_in_order() {
+    result.reasons.is_empty() != db.is_shaken(Ref.decision(number))
+  }
+
+  // Each chain is real, and none is missing.
+  claim if succeeds and result.entry.standing is :shaken {
+    log.explains(
+      log.snapshot(db, user).entries,
+      result.entry.grounds,
+      result.reasons.map(it => it.chain),
+    )
+  }
+
   // Whoever asks is sent every wording that was ever saved, in order, and no other.
   claim if succeeds and db.is_in_order() {
     every version: Int {
@@ -124,13 +146,16 @@ export query one(user: User, db: State, number: Int) -> DecisionPage {
     by: log.byline(db, wording.signed),
   })
 
+  chains = snapshot.chains_under(entry)
+  proof log.an_explanation_has_a_chain(db, snapshot.entries, entry, chains)
+
   DecisionPage {
     entry,
     recorded: wordings[0].by,
     statement: current.statement,
     grounds: entry.grounds.map(ground => snapshot.entry(ground)),
     restated_grounds: restated_since(db, user, current),
-    reasons: snapshot.chains_under(entry).map(chain => reason(db, user, chain)),
+    reasons: with_causes(db, user, chains),
     built_on_it: snapshot.built_on(entry.ref),
     wordings,
     withdrawal: downfall(db, user, entry),

@@ -86,8 +86,15 @@ pub fn follow(links: Links, starts: [Ref]) -> Reached {
 
 // Returns the way that a search took from one of its starts to `end`, including both.
 pub fn way_to(reached: Reached, end: Ref) -> List<Ref> {
+  claim result.size > 0 and result[result.size - 1] == end
+  claim reached.get(result[0])?.from is none
+  claim every i in 1..result.size { reached.get(result[i])?.from == result[i - 1] }
+
   var way: List<Ref> = [end], at = end
   while reached.get(at)?.from is some(from) {
+    invariant way.size > 0 and way[0] == end and way[way.size - 1] == at
+    invariant every i in 1..way.size { reached.get(way[i - 1])?.from == way[i] }
+
     way.push(from)
     at = from
   }

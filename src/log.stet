@@ -1,11 +1,13 @@
 // The log in brief, as it stands now. No standing is ever saved. Each is worked out from the
 // history when it's asked for, so none can be left behind by a change elsewhere.
+part chains
+part proofs/chains
 part proofs/shaken
 
 import calls
 import server/backend { User }
 import ../share/entries { Entry, Kind, Ref, Standing }
-import ./links { Links }
+import ./links { Links, Reached, is_link }
 import ./records { Assumption, Decision, Remark, Signature }
 import ./shaking { Entries }
 import ./state { State }
@@ -15,22 +17,21 @@ pub type Snapshot {
   upward: Links,  // From each entry to the decisions that rest on it.
   damage: Links,  // From each shaken decision to the grounds that shake it.
 }
+  claim every ref, entry in @entries { entry.ref == ref }
+  claim is_damage(@damage, @entries)
 
 pub fn snapshot(db: State, user: User) -> Snapshot {
   claim if db.is_in_order() { succeeds and is_faithful(result.entries, db) }
 
   entries = marked_entries(db, user)
-  var damage = Map<Ref, List<Ref>>()
-  for ref, entry in entries {
-    if entry.standing is not :shaken { continue }
-    damage[ref] = entry.grounds.filter(ground => entries.get(ground)?.standing.is_unsound() == true)
-  }
-
-  Snapshot { upward: shaking.dependents(entries), entries, damage }
+  Snapshot { upward: shaking.dependents(entries), damage: damage_in(entries), entries }
 }
 
 fn marked_entries(db: State, user: User) -> Entries {
   claim if db.is_in_order() { succeeds and is_faithful(result, db) }
+  claim if succeeds {
+    every ref, entry in result { entry.ref == ref }
+  }
 
   saved = saved_entries(db, user)
   marked = shaking.mark_shaken(saved)
@@ -74,7 +75,7 @@ spec fn is_true_to_rows(entry: Entry, db: State) -> Bool {
 fn saved_entries(db: State, user: User) -> Entries {
   claim if db.is_in_order() { succeeds and agrees_with_rows(result, db) }
   claim if succeeds {
-    every _, entry in result { entry.standing is not :shaken }
+    every ref, entry in result { entry.ref == ref and entry.standing is not :shaken }
   }
 
   var saved = Map<Ref, Entry>()
@@ -184,25 +185,6 @@ pub fn Snapshot.related_to(self, center: Ref) -> List<Entry> {
   downward = Map.of(all, entry => (entry.ref, entry.grounds))
   (below, above) = (links.follow(downward, [center]), links.follow(@upward, [center]))
   all.filter(entry => below.has(entry.ref) or above.has(entry.ref))
-}
-
-// Entries that each rest on the next, down to one that has fallen or been withdrawn.
-pub type Chain = List<Entry>
-
-// Why a decision is shaken: the shortest chain from each of its unsound grounds to each thing that
-// has given way beneath that ground.
-pub fn Snapshot.chains_under(self, decision: Entry) -> List<Chain> {
-  var chains = List<Chain>()
-  for ground in @damage.get(decision.ref) else [] {
-    reached = links.follow(@damage, [ground])
-    for ref, _ in reached {
-      if not @damage.has(ref) {
-        chains.push(links.way_to(reached, ref).map(link => @entry(link)))
-      }
-    }
-  }
-
-  chains
 }
 
 // A signature as the page shows it.

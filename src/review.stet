@@ -71,7 +71,7 @@ fn explain(db: State, user: User, snapshot: Snapshot, entry: Entry) -> ShakenDec
   chains = snapshot.chains_under(entry)
   ShakenDecision {
     entry,
-    reasons: first(chains, most_reasons).map(chain => decisions.reason(db, user, chain)),
+    reasons: decisions.with_causes(db, user, first(chains, most_reasons)),
     more_reasons: max(0, chains.size - most_reasons),
     stakes: decisions.stakes(db, user, snapshot, entry.ref.number),
   }
