@@ -20,6 +20,8 @@ export mutation restate(
   change: Edit<Statement>,
   note: Note,
 ) -> Statement {
+  claim if succeeds { db.latest_grounds(Ref.decision(decision)) == result.grounds }
+
   db.check_may_revise(tx.user_id, decision)
   current = db.current_wording(user, decision).statement
   statement = change.over(current)
@@ -29,7 +31,10 @@ export mutation restate(
 
   snapshot = log.snapshot(db, user)
   check_grounds(snapshot, statement.grounds)
-  check_no_circle(snapshot, Ref.decision(decision), statement.grounds)
+  above = snapshot.at_or_above(Ref.decision(decision))
+  check_no_circle(above, statement.grounds)
+  prove if db.is_in_order() { db.is_all_built_on(above, Ref.decision(decision)) }
+  proof state.nothing_else_reaches(db, above, Ref.decision(decision))
   db.add_wording(decision, Wording { statement, note, signed: state.sign(tx) })
   statement
 }
@@ -62,6 +67,10 @@ fn say_the_same(one: Statement, other: Statement) -> Bool {
 
 // A shaken decision is still in force, and may well be restated, so it can be built on.
 fn check_grounds(snapshot: Snapshot, grounds: [Ref]) {
+  claim succeeds == every ground in grounds {
+    snapshot.entries.get(ground) is some(entry) and entry.standing is not :fallen | :withdrawn
+  }
+
   for ground in grounds {
     match snapshot.entry(ground).standing {
       :fallen => fail untick(ground, "has been ruled false")
@@ -71,9 +80,10 @@ fn check_grounds(snapshot: Snapshot, grounds: [Ref]) {
   }
 }
 
-fn check_no_circle(snapshot: Snapshot, decision: Ref, grounds: [Ref]) {
-  above = snapshot.built_on(decision).map(dependent => dependent.entry.ref)
-  if grounds.first_where(ground => ground == decision or above.has(ground)) is some(ground) {
+fn check_no_circle(above: [Ref], grounds: [Ref]) {
+  claim succeeds == every ground in grounds { not above.has(ground) }
+
+  if grounds.first_where(ground => above.has(ground)) is some(ground) {
     fail untick(ground, "would make this decision rest on itself")
   }
 }

@@ -18,6 +18,7 @@ pub type Snapshot {
   damage: Links,  // From each shaken decision to the grounds that shake it.
 }
   claim every ref, entry in @entries { entry.ref == ref }
+  claim shaking.is_upward(@upward, @entries)
   claim is_damage(@damage, @entries)
 
 pub fn snapshot(db: State, user: User) -> Snapshot {
@@ -171,6 +172,23 @@ pub fn Snapshot.built_on(self, base: Ref) -> List<Dependent> {
   }
 
   found
+}
+
+// Just their names, with the entry's own.
+pub fn Snapshot.at_or_above(self, base: Ref) -> List<Ref> {
+  claim result.has(base)
+  claim every ref, entry in @entries {
+    every ground in entry.grounds {
+      if result.has(ground) { result.has(ref) }
+    }
+  }
+
+  reached = links.follow(@upward, [base])
+  prove every ref, entry in @entries {
+    every ground in entry.grounds { is_link(@upward, ground, ref) }
+  }
+
+  reached.keys()
 }
 
 // How many of those are still in force.

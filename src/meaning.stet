@@ -50,6 +50,15 @@ pub spec fn State.is_shaken(self, ref: Ref) -> Bool {
     and any cause: Ref { @reaches(ref, cause) and @has_given_way(cause) }
 }
 
+// Every decision rests only on what's in the log, and never on itself, even through others.
+pub spec fn State.is_grounded(self) -> Bool {
+  has_no_circle(@wordings) and every ref: Ref {
+    every ground in @latest_grounds(ref) { @is_saved(ground) }
+  }
+}
+
+pub proof fn an_empty_log_is_grounded() { claim State {}.is_grounded() }
+
 // ## Chains of grounds
 // These take only the wordings, so a proof can see that no other table matters to them.
 
@@ -74,6 +83,8 @@ spec fn reaches_in(wordings: Wordings, from: Ref, to: Ref) -> Bool {
   any length: Length { has_chain(wordings, from, to, length.links) }
 }
 
-pub proof fn chain_reaches(db: State, from: Ref, to: Ref, length: Length) {
-  claim if db.has_chain(from, to, length.links) { db.reaches(from, to) }
+spec fn has_no_circle(wordings: Wordings) -> Bool {
+  every ref: Ref {
+    every ground in grounds_in(wordings, ref) { not reaches_in(wordings, ground, ref) }
+  }
 }

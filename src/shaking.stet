@@ -170,7 +170,7 @@ spec fn rests_on(entries: Entries, ref: Ref, ground: Ref) -> Bool {
   entries.get(ref) is some(entry) and entry.grounds.has(ground)
 }
 
-spec fn is_upward(links: Links, entries: Entries) -> Bool {
+pub spec fn is_upward(links: Links, entries: Entries) -> Bool {
   every ground: Ref {
     every ref: Ref {
       is_link(links, ground, ref) == rests_on(entries, ref, ground)

@@ -4,6 +4,7 @@ part access
 part meaning
 part names
 part numbering
+part proofs/circles
 part rules
 
 import calls
@@ -62,7 +63,13 @@ pub fn State.add_remark(edit self, number: Int, take remark: Remark) {
 }
 
 pub fn State.add_decision(edit self, take first: Wording) -> Ref {
+  claim if (old self).is_grounded()
+      and (every ground in (old first).statement.grounds { (old self).is_saved(ground) }) {
+    @is_grounded()
+  }
+
   number = @decisions.size() + 1
+  proof nothing_reaches_a_new_entry(self, Ref.decision(number))
   if @withdrawals.has(number) { panic("a decision was withdrawn before it was recorded") }
   @decisions.insert(number, Decision { author_id: first.signed.user_id })
   @add_wording(number, first)
@@ -70,7 +77,22 @@ pub fn State.add_decision(edit self, take first: Wording) -> Ref {
 }
 
 pub fn State.add_wording(edit self, number: Int, take wording: Wording) {
+  spec decision = Ref.decision(number)
+  spec grounds = (old wording).statement.grounds
+  claim if (old self).is_grounded()
+      and (every ground in grounds {
+        (old self).is_saved(ground) and not (old self).reaches(ground, decision)
+      }) {
+    @is_grounded()
+  }
+
   @wordings.insert((number, @wordings.count_under(number) + 1), wording)
+  prove @latest_grounds(decision) == grounds
+  prove every ref: Ref {
+    ref == decision or @latest_grounds(ref) == (old self).latest_grounds(ref)
+  }
+
+  proof safe_move_closes_no_circle(old @wordings, @wordings, decision)
 }
 
 pub fn State.add_withdrawal(edit self, number: Int, take withdrawal: Withdrawal) {
