@@ -8,6 +8,12 @@ import ./records { Note, Statement, Withdrawal, Wording }
 import ./state { State }
 
 export mutation record(user: User, edit db: State, edit tx: Tx, statement: Statement) -> Ref {
+  // The rules would all hold if every decision were refused, so this says exactly which aren't.
+  claim if (old db).is_in_order() { succeeds == can_be_built_on(old db, statement.grounds) }
+  claim if succeeds and (old db).is_in_order() {
+    db.saved_wording(result.number, 1)?.statement == statement
+  }
+
   check_grounds(log.snapshot(db, user), statement.grounds)
   db.add_decision(Wording { statement, note: "", signed: state.sign(tx) })
 }
@@ -21,6 +27,7 @@ export mutation restate(
   note: Note,
 ) -> Statement {
   claim if succeeds { db.latest_grounds(Ref.decision(decision)) == result.grounds }
+  claim if succeeds and (old db).is_in_order() { can_be_built_on(old db, result.grounds) }
 
   db.check_may_revise(tx.user_id, decision)
   current = db.current_wording(user, decision).statement
@@ -40,6 +47,8 @@ export mutation restate(
 }
 
 export mutation withdraw(user: User, edit db: State, edit tx: Tx, seen: Seen<Stakes>, note: Note) {
+  claim if succeeds { db.is_withdrawn(Ref.decision(seen.value.number)) }
+
   number = seen.value.number
   db.check_may_revise(tx.user_id, number)
   seen.check_unchanged(
@@ -63,6 +72,10 @@ fn say_the_same(one: Statement, other: Statement) -> Bool {
   one.title == other.title
     and one.reasoning == other.reasoning
     and Set.of(one.grounds) == Set.of(other.grounds)
+}
+
+spec fn can_be_built_on(db: State, grounds: [Ref]) -> Bool {
+  every ground in grounds { db.is_saved(ground) and not db.has_given_way(ground) }
 }
 
 // A shaken decision is still in force, and may well be restated, so it can be built on.

@@ -67,6 +67,11 @@ pub data Reason { chain: Chain, cause: Downfall }
 
 pub fn with_causes(db: State, user: User, chains: [Chain]) -> List<Reason> {
   claim if succeeds { result.map(it => it.chain) == chains }
+  claim if (every chain in chains {
+    every link in chain { log.is_true_to_rows(link, db) }
+  }) {
+    succeeds
+  }
 
   var reasons = List<Reason>()
   for chain in chains {
@@ -105,6 +110,9 @@ pub data DecisionPage {
 }
 
 export query one(user: User, db: State, number: Int) -> DecisionPage {
+  // Nobody who's signed in is refused it, whoever wrote it and however it stands.
+  claim if db.is_in_order() and db.is_grounded() { succeeds == db.is_saved(Ref.decision(number)) }
+
   claim if succeeds and db.is_in_order() {
     (result.entry.standing is :shaken) == db.is_shaken(Ref.decision(number))
   }
@@ -167,6 +175,11 @@ export query one(user: User, db: State, number: Int) -> DecisionPage {
 
 // Restating a ground shakes nothing, but it may no longer say what this author relied on.
 fn restated_since(db: State, user: User, wording: Wording) -> List<Ref> {
+  claim if db.is_in_order()
+      and (every ground in wording.statement.grounds { db.is_saved(ground) }) {
+    succeeds
+  }
+
   wording.statement.grounds.filter(
     ground => ground.kind is :decision
       and db.current_wording(user, ground.number).signed.at > wording.signed.at

@@ -65,7 +65,7 @@ spec fn are_true_to_rows(entries: Entries, db: State) -> Bool {
   every ref, entry in entries { entry.ref == ref and is_true_to_rows(entry, db) }
 }
 
-spec fn is_true_to_rows(entry: Entry, db: State) -> Bool {
+pub spec fn is_true_to_rows(entry: Entry, db: State) -> Bool {
   db.is_saved(entry.ref)
     and entry.grounds == db.latest_grounds(entry.ref)
     and (entry.standing is :fallen) == db.has_fallen(entry.ref)
@@ -166,6 +166,8 @@ pub data Dependent { entry: Entry, through: Ref }
 // The decisions that are built on an entry, directly or through others, nearest first. One
 // that's withdrawn is listed too, since others may still rest on it.
 pub fn Snapshot.built_on(self, base: Ref) -> List<Dependent> {
+  claim never fails
+
   var found = List<Dependent>()
   for ref, step in links.follow(@upward, [base]) {
     if step.from is some(through) { found.push(Dependent { entry: @entry(ref), through }) }

@@ -1,6 +1,6 @@
 // What needs another look.
 import server/backend { User }
-import ../share/entries { Entry, Standing }
+import ../share/entries { Entry, Ref, Standing }
 import ./decisions { Reason, Stakes }
 import ./log { Snapshot }
 import ./rulings { ShownRemark }
@@ -54,6 +54,13 @@ export query summary(user: User, db: State) -> Review {
 
 // How many things are waiting for this person: their shaken decisions, and an architect's rulings.
 export query waiting_count(user: User, db: State) -> Int {
+  // Nobody whose decision is shaken is told that nothing's waiting.
+  claim every number: Int {
+    if db.is_in_order() and db.is_author(user, number) and db.is_shaken(Ref.decision(number)) {
+      succeeds and result > 0
+    }
+  }
+
   log.snapshot(db, user).entries.count((ref, entry) => match entry.standing {
     :shaken => db.is_author(user, ref.number)
     :challenged => state.is_architect(user)

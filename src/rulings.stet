@@ -1,6 +1,7 @@
 // Anyone challenges an assumption, and the architect rules on it.
 import calls { Seen }
 import server/backend { Tx, User }
+import ../share/entries { Ref }
 import ./log { Byline }
 import ./records { Note, Remark, RemarkKind }
 import ./state { State }
@@ -22,6 +23,13 @@ pub fn shown_remarks(db: State, user: User, number: Int) -> List<ShownRemark> {
 }
 
 export mutation challenge(user: User, edit db: State, edit tx: Tx, number: Int, note: Note) {
+  spec assumption = Ref.assumption(number)
+  claim if (old db).is_in_order() {
+    succeeds == ((old db).is_saved(assumption) and not (old db).has_fallen(assumption))
+  }
+
+  claim if succeeds and (old db).is_in_order() { not db.has_fallen(assumption) }
+
   if log.standing_after(db.remarks_on(user, number)) is :fallen {
     fail calls.invalid("The architect has already ruled that this is false.")
   }
@@ -38,6 +46,10 @@ export mutation rule(
   verdict: Verdict,
   note: Note,
 ) {
+  claim if succeeds and (old db).is_in_order() {
+    db.has_fallen(Ref.assumption(seen.value.number)) == (verdict is :is_false)
+  }
+
   state.check_may_rule(tx)
   number = seen.value.number
   remarks = db.remarks_on(user, number)

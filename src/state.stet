@@ -59,7 +59,15 @@ pub fn State.add_assumption(edit self, take assumption: Assumption) -> Ref {
 }
 
 pub fn State.add_remark(edit self, number: Int, take remark: Remark) {
+  claim if (old remark).kind is :challenge and @has_fallen(Ref.assumption(number)) {
+    (old self).has_fallen(Ref.assumption(number))
+  }
+
   @remarks.insert((number, @remarks.count_under(number) + 1), remark)
+  prove every place: Int {
+    (old self).saved_remark(number, place) is none
+      or (old self).saved_remark(number, place) == @saved_remark(number, place)
+  }
 }
 
 pub fn State.add_decision(edit self, take first: Wording) -> Ref {
@@ -79,6 +87,7 @@ pub fn State.add_decision(edit self, take first: Wording) -> Ref {
 pub fn State.add_wording(edit self, number: Int, take wording: Wording) {
   spec decision = Ref.decision(number)
   spec grounds = (old wording).statement.grounds
+  claim @latest_grounds(decision) == grounds
   claim if (old self).is_grounded()
       and (every ground in grounds {
         (old self).is_saved(ground) and not (old self).reaches(ground, decision)
@@ -87,7 +96,6 @@ pub fn State.add_wording(edit self, number: Int, take wording: Wording) {
   }
 
   @wordings.insert((number, @wordings.count_under(number) + 1), wording)
-  prove @latest_grounds(decision) == grounds
   prove every ref: Ref {
     ref == decision or @latest_grounds(ref) == (old self).latest_grounds(ref)
   }
