@@ -120,3 +120,20 @@ test "one person can take over a decision, and only while its author is gone" wi
     expect page.recorded.name == "Cy" and page.wordings.map(it => it.by.name) == ["Cy", "Bo"]
   })
 }
+
+test "of two people who take over a decision at once, only one gets it" {
+  play(() => {
+    (shop, (cy, cy_id)) = (team.shop(), invited("Cy"))
+    team.decide(cy, "Print labels at noon", [a(4)])
+    shop.architect.send(Server.people.set_disabled(cy_id, true))
+    rivals = [shop.ann, shop.bo]
+    replies = simulate(
+      only: [],
+      () => tasks.map_index(2, i => rivals[i].post_call(Server.deciding.take_over(6))),
+    )
+    expect replies.count(reply => reply.status() == 403) == 1
+    for i, rival in rivals {
+      expect rival.send(Server.decisions.one(6)).may_revise == (replies[i].status() != 403)
+    }
+  })
+}

@@ -1,8 +1,13 @@
 // These read back what the lists and the entries' screens show. The answers were worked out by hand
 // from the log in team.tests.
+import calls { Edit }
 import test_tabs { css }
 import server/scenarios { wait }
+import ./account { joined, signed_in }
+import ./deciding
 import ./main { play }
+import ./people { invited }
+import ./records { Statement }
 import ./team { a, d }
 
 with scenarios
@@ -63,6 +68,32 @@ test "anyone can read each earlier wording and its grounds, even after a withdra
 
     tab.visit("/decisions/9")
     expect tab.is_visible("There's no decision D9.")
+  })
+}
+
+test "someone who joins later reads each wording's reasoning, though its author has left"
+    with test_tabs {
+  play(() => {
+    (cy, cy_id) = invited("Cy")
+    team.assume(cy, "The courier comes at five")
+    versions = ["noon", "two", "four"].map(hour => Statement {
+      title: "Print at {hour}",
+      reasoning: "It's quiet at {hour}.",
+      grounds: [a(1)],
+    })
+
+    _ = cy.send(Server.deciding.record(versions[0]))
+    for i in 1..3 {
+      _ = cy.send(Server.deciding.restate(1, Edit.of(versions[i - 1], versions[i]), "Try {i}."))
+    }
+
+    signed_in("admin").send(Server.people.set_disabled(cy_id, true))
+
+    tab = joined("Di").open_tab("/decisions/1")
+    expect tab.texts(css(".version .reasoning"))
+      == ["It's quiet at four.", "It's quiet at two.", "It's quiet at noon."]
+    expect tab.texts(css(".version .remark")) == ["Try 2.", "Try 1."]
+    expect tab.texts(css(".version .credit b")) == ["Cy", "Cy", "Cy"]
   })
 }
 
