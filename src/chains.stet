@@ -75,7 +75,6 @@ fn Snapshot.chains_from(self, ground: Ref) -> List<Chain> {
   reached = links.follow(@damage, [ground])
   var chains = List<Chain>()
   for ref, _ in reached {
-    invariant every chain in chains { is_reason(@entries, [ground], chain) }
     invariant every cause, _ in reached {
       _rest.has(cause) or @damage.has(cause) or any chain in chains { joins(chain, ground, cause) }
     }

@@ -20,7 +20,6 @@ proof fn cause_is_reached(
         reached.has(cause) and not snapshot.damage.has(cause)
       }
     } by {
-      prove is_link(snapshot.damage, from, ground)
       cause_is_reached(snapshot, reached, ground, cause, length - 1)
     }
   }
@@ -44,7 +43,6 @@ proof fn chain_has_a_reason(db: State, entries: Entries, from: Ref, end: Ref, le
   if db.has_given_way(from) {
     this_leads_somewhere(entries, from, from, state.Length { links: 0 })
   } else if length > 0 and db.has_chain(from, end, length) {
-    state.chain_reaches(db, from, end, state.Length { links: length })
     prove db.is_saved(from) and db.is_shaken(from)
     prove every ground in db.latest_grounds(from) {
       if db.has_chain(ground, end, length - 1) { leads_somewhere(entries, from) }

@@ -1,16 +1,6 @@
 // The inductions that show that no new wording closes a circle.
 part of state
 
-pub proof fn chain_reaches(db: State, from: Ref, to: Ref, length: Length) {
-  claim if db.has_chain(from, to, length.links) { db.reaches(from, to) }
-}
-
-proof fn reaches_itself(wordings: Wordings, ref: Ref) {
-  claim reaches_in(wordings, ref, ref)
-
-  this_reaches(wordings, ref, ref, Length { links: 0 })
-}
-
 proof fn this_reaches(wordings: Wordings, from: Ref, to: Ref, length: Length) {
   claim if has_chain(wordings, from, to, length.links) { reaches_in(wordings, from, to) }
 }
@@ -41,16 +31,13 @@ proof fn chain_is_old(was: Wordings, now: Wordings, moved: Ref, from: Ref, to: R
   require is_safe_move(was, now, moved)
   claim if has_chain(now, from, to, length) { is_old_or_leaves(was, moved, from, to) }
 
-  if length <= 0 {
-    reaches_itself(was, from)
-  } else {
+  if length > 0 {
     prove every ground in grounds_in(now, from) {
       if has_chain(now, ground, to, length - 1) { is_old_or_leaves(was, moved, from, to) }
     } by {
       chain_is_old(was, now, moved, ground, to, length - 1)
-      reaches_itself(was, moved)
       reaches_through(was, from, ground, to)
-      reaches_through(was, from, ground, moved)
+      reaches_through(was, from, ground, moved)  // No link leads in from outside.
     }
   }
 }
@@ -73,7 +60,6 @@ proof fn safe_move_closes_no_circle(was: Wordings, now: Wordings, moved: Ref) {
       }
     } by {
       chain_is_old(was, now, moved, ground, ref, length.links)
-      reaches_itself(was, moved)
       reaches_through(was, ref, ground, moved)
     }
   }

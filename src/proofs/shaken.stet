@@ -15,8 +15,6 @@ proof fn failed_chain_is_saved(db: State, entries: Entries, ref: Ref, length: In
     } by {
       failed_chain_is_saved(db, entries, ground, length - 1)
     }
-  } else {
-    prove db.has_chain(ref, ref, length)
   }
 }
 
@@ -28,11 +26,6 @@ proof fn marked_is_shaken(db: State, entries: Entries, ref: Ref) {
     }
   } by {
     failed_chain_is_saved(db, entries, ref, length)
-    prove every cause: Ref {
-      if db.has_chain(ref, cause, length) { db.reaches(ref, cause) }
-    } by {
-      state.chain_reaches(db, ref, cause, state.Length { links: length })
-    }
   }
 }
 
