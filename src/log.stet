@@ -8,7 +8,7 @@ import calls
 import server/backend { User }
 import ../share/entries { Entry, Kind, Ref, Standing }
 import ./links { Links, Reached, is_link }
-import ./records { Assumption, Decision, Remark, Signature }
+import ./records { Remark, Signature }
 import ./shaking { Entries }
 import ./state { State }
 
@@ -80,12 +80,14 @@ fn saved_entries(db: State, user: User) -> Entries {
   }
 
   var saved = Map<Ref, Entry>()
+  names = db.all_names()
   (assumptions, decisions) = (db.all_assumptions(user), db.all_decisions(user))
   for at, (number, assumption) in assumptions {
     invariant if db.is_in_order() { are_true_to_rows(saved, db) }
     invariant every i in 0..at { saved.has(Ref.assumption(assumptions[i].0)) }
 
-    saved[Ref.assumption(number)] = assumption_entry(db, user, number, assumption)
+    author = names.get(assumption.signed.user_id) else ""
+    saved[Ref.assumption(number)] = assumption_entry(db, user, number, assumption.title, author)
   }
 
   for at, (number, decision) in decisions {
@@ -93,13 +95,14 @@ fn saved_entries(db: State, user: User) -> Entries {
     invariant every row in assumptions { saved.has(Ref.assumption(row.0)) }
     invariant every i in 0..at { saved.has(Ref.decision(decisions[i].0)) }
 
-    saved[Ref.decision(number)] = decision_entry(db, user, number, decision)
+    author = names.get(decision.author_id) else ""
+    saved[Ref.decision(number)] = decision_entry(db, user, number, author)
   }
 
   saved
 }
 
-fn assumption_entry(db: State, user: User, number: Int, assumption: Assumption) -> Entry {
+fn assumption_entry(db: State, user: User, number: Int, title: Str, author: Str) -> Entry {
   claim if db.is_saved(Ref.assumption(number)) { succeeds }
   claim if succeeds {
     result.ref == Ref.assumption(number) and result.standing is not :shaken
@@ -109,14 +112,14 @@ fn assumption_entry(db: State, user: User, number: Int, assumption: Assumption) 
 
   Entry {
     ref: Ref.assumption(number),
-    title: assumption.title,
-    author: db.name_of(assumption.signed.user_id),
+    title,
+    author,
     standing: standing_after(db.remarks_on(user, number)),
     grounds: [],
   }
 }
 
-fn decision_entry(db: State, user: User, number: Int, decision: Decision) -> Entry {
+fn decision_entry(db: State, user: User, number: Int, author: Str) -> Entry {
   claim if db.is_saved(Ref.decision(number)) and db.is_in_order() {
     succeeds and is_true_to_rows(result, db)
   }
@@ -129,7 +132,7 @@ fn decision_entry(db: State, user: User, number: Int, decision: Decision) -> Ent
   Entry {
     ref: Ref.decision(number),
     title: statement.title,
-    author: db.name_of(decision.author_id),
+    author,
     standing: if db.withdrawal_of(user, number) is none { :stands } else { :withdrawn },
     grounds: statement.grounds,
   }

@@ -21,6 +21,11 @@ pub fn State.name_of(self, user_id: Str) -> Text {
   name
 }
 
+// By user id. A look is too slow to work out again for each entry in the log.
+pub fn State.all_names(self) -> Map<Text, Text> {
+  Map.of(@names.all().keys(), user_id => (user_id, @name_of(user_id)))
+}
+
 pub fn State.set_name(edit self, user_id: Str, name: UserName) {
   if not naming.is_plain(name) {
     fail calls.invalid(
