@@ -12,28 +12,49 @@ Open http://127.0.0.1:8080 and sign in. You're the architect, so give your name 
 To work on it, use `stet run --watch`, `stet prove` and `stet test --scripts`. Those need Node 22.15 or later, Chromium and Python 3.9 or later.
 
 ## What's proved
+The proofs take Stet's word for its store and for who's signed in. They're about calls that end without a panic, and they stop at the server's answers, so none covers the page.
+
+### What can be saved
 No mutation can break these, and each is also checked as a change is saved (src/rules.stet):
-- Only an architect rules on an assumption.
+- Only an architect rules on an assumption, or sets someone else's name.
 - No assumption, challenge, ruling, wording or withdrawal is ever edited or removed, and each is saved under the account that wrote it.
+- Nobody takes a name that has the same look as another's. Which names look alike is only tested, and goes by a short list of letters, so an unusual character may get past it (src/naming.stet).
 - Only its author restates or withdraws a decision, and it stays theirs until an architect marks them as having left.
 - A withdrawn decision isn't restated.
+- Every decision has a wording. Its wordings are numbered from 1 with no gap, and so are an assumption's challenges and rulings.
+- A decision rests only on what's in the log, and never on itself, even through others.
 
-These are proved of the functions that decide them. Reading the saved rows for the first two, and showing the answers, is only tested.
-- A decision that hasn't been withdrawn is marked as shaken exactly when some chain of its grounds reaches a fallen assumption or a withdrawn decision. None is marked as standing while one of its grounds is fallen, withdrawn or shaken (src/shaking.stet).
-- An assumption has fallen exactly when its latest ruling says so, whatever the challenges (src/log.stet).
-- The check of who may restate or withdraw a decision always passes its author, until it's withdrawn (src/access.stet).
+The last two are proved of an empty log, and of each change to a log that has kept them. If another build saved the rows, a start checks the wordings and the numbering, but doesn't look for circles or missing grounds.
+
+### What the team is told
+These are proved of a log that keeps those last two rules, from its saved rows (src/meaning.stet) to the answers for the list of decisions and for one decision (src/decisions.stet):
+- A decision that hasn't been withdrawn is shaken exactly when some chain of its grounds reaches a fallen assumption or a withdrawn decision. Only each decision's latest grounds count, and an assumption has fallen exactly when its latest ruling says so. The list leaves no decision out.
+- A decision has a chain of reasons exactly when it's shaken. Each chain runs from one of its grounds, through shaken decisions, to something that has given way. Wherever there's such a way from a ground to a cause, there's a chain between them.
+- Anyone who's signed in can ask for any decision, and gets every wording that it has had, in order. The last is the one that's given as current.
+
+The other screens start from the same proved standings and chains, but what they pick from those is only tested.
+
+### What's accepted
+- A well-formed decision is recorded, as it was worded, exactly when its grounds are all in the log and none has given way. A restatement's grounds have to pass that test too, and become the decision's latest (src/deciding.stet).
+- A challenge is accepted exactly when its assumption is in the log and hasn't fallen, and never fells it. After a ruling, the assumption has fallen just if that was the verdict (src/rulings.stet).
+- The check of who may restate or withdraw a decision always passes its author, until it's withdrawn (src/access.stet). That a fair restatement, withdrawal or ruling passes its other checks is only tested.
 
 ## What's only tested
-- That a decision rests on real entries, and never on itself. This is also checked at every save.
-- The chains of reasons and what's built on each entry, by hand and against a plain model.
-- That the team can read earlier wordings, that visitors and disabled accounts see nothing, and that only architects see email addresses.
+src/log.tests compares the server with a plain model, as four people record, challenge, rule, restate, withdraw, take over, rename themselves, leave and change roles. Beyond what's proved, that covers:
+- Which of those are accepted, and that disabling an account marks its owner as having left.
+- That each chain is the shortest, comes once, and quotes the right ruling or withdrawal.
+- The Review screen and its count, what's built on each entry, which assumptions are under challenge, and the titles and names that are shown.
+
+Other tests cover:
+- That visitors and disabled accounts see nothing, and that only architects see email addresses.
+- The limits on grounds and on text, and that no two assumptions have the same title.
 - Screens that are out of date, people acting at once, lost replies, crashes and restarts.
-- The page, including its figures, lists and map.
+- The page, including its figures, lists, earlier wordings and map.
 
 Queries work from the whole log, which suits a team's thousands of entries and not millions. test/large_log.py tries 1,700.
 
 ## Finding your way
-Start at src/records.stet for what's saved, and src/shaking.stet for the central rule. src/routes.stet lists the files that the page calls, and site/src/app.stet lists the screens.
+Start at src/records.stet for what's saved, src/meaning.stet for the central rule, and src/shaking.stet for how that's worked out. The longer inductions are in src/proofs/. src/routes.stet lists the files that the page calls, and site/src/app.stet lists the screens.
 
 The page uses Stet's look, data table, tree view, diff view, zoomable, combobox, dialogs, tabs, menus and toasts. It leaves these parts that might have fitted:
 - MultiSelect, since its choices are hidden until it's opened. Grounds are ticked in the same widget's always-open list, where an author can read through them.
