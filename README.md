@@ -18,7 +18,7 @@ The proofs take Stet's word for its store and for who's signed in. They're about
 No mutation can break these, and each is also checked as a change is saved (src/rules.stet):
 - Only an architect rules on an assumption, or sets someone else's name.
 - No assumption, challenge, ruling, wording or withdrawal is ever edited or removed, and each is saved under the account that wrote it.
-- Nobody takes a name that has the same look as another's. Which names look alike is only tested, and goes by a short list of letters, so an unusual character may get past it (src/naming.stet).
+- Nobody takes a name that has the same look as another's. Finding the names that look alike is only tested, and goes by a short list of letters, so an unusual character may get past it (src/naming.stet).
 - Only its author restates or withdraws a decision, and it stays theirs until an architect marks them as having left.
 - A withdrawn decision isn't restated.
 - Every decision has a wording. Its wordings are numbered from 1 with no gap, and so are an assumption's challenges and rulings.
