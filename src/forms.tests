@@ -94,3 +94,17 @@ test "nobody is offered the buttons for someone else's decision" with test_tabs 
     expect tab.is_visible("Back to the decision") and not tab.is_visible("Restate it")
   })
 }
+
+test "Enter in a search that finds no ground doesn't record the decision" with test_tabs {
+  play(() => {
+    shop = team.shop()
+    tab = shop.bo.open_tab("/decisions/new")
+    tab.type("The decision", "Print labels at noon")
+    tab.type("Find a ground", "courier")
+    tab.press("enter")
+    tab.type("Find a ground", "wharehouse")
+    tab.press("enter")
+    expect shop.bo.send(Server.decisions.list()).size == 5
+    expect tab.texts(css(".ticked .tag")) == ["A4"]
+  })
+}
