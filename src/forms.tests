@@ -108,3 +108,22 @@ test "Enter in a search that finds no ground doesn't record the decision" with t
     expect tab.texts(css(".ticked .tag")) == ["A4"]
   })
 }
+
+// What's saved can't be taken back, so a slip of the hand mustn't send either form.
+test "no key saves anything while an author is looking for a ground" with test_tabs {
+  play(() => {
+    shop = team.shop()
+    (outline, is_restating) = (shop.bo.send(Server.decisions.outline()), each(false, true))
+    tab = shop.bo.open_tab(if is_restating { "/decisions/3/restate" } else { "/decisions/new" })
+    tab.type("The decision", "Print labels at noon")
+    if is_restating { tab.type("Why are you restating it?", "It's quieter.") }
+    tick(tab, "The courier comes at five")
+    for search in ["", "slowly", "wharehouse"] {
+      for key in ["enter", "shift+enter", "down", "space", "escape", "tab"] {
+        tab.type("Find a ground", search)
+        tab.press_in("Find a ground", key)
+        expect shop.bo.send(Server.decisions.outline()) == outline
+      }
+    }
+  })
+}
