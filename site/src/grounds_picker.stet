@@ -30,6 +30,10 @@ pub view GroundsPicker(
       checked={@chosen[..]}
       on.input={@search = value}
       on.pick={on.toggle(value.ref)}
+      on.keydown={
+        // With nothing to tick, the browser would send the form.
+        if event.key == "Enter" { event.prevent_default() }
+      }
     >
       view row(entry) {
         <span class="tick-box"><Icon name={icons.check}/></span>
