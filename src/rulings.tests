@@ -130,3 +130,17 @@ test "a challenge that comes while the architect is typing stops the ruling once
     expect standing_of_first(ann) is :holds
   })
 }
+
+test "the architect can look at the other tab, and then send the reason they'd typed"
+    with test_tabs {
+  play(() => {
+    office = team.shop().architect.open_tab("/assumptions/1")
+    office.type("Your reason", "The lease is signed.")
+    office.click("Add a challenge")
+    expect not office.is_visible("It's false")
+    office.click("Rule on it")
+    expect not office.is_visible("Challenge it")
+    office.click("It's false")
+    expect office.texts(css(".remark p")) == ["The lease is signed."]
+  })
+}
