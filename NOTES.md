@@ -44,3 +44,4 @@ The log:
 - A name needs a letter or a digit, and can't mix alphabets in a word or reverse its own direction.
 - People who shared a name before that was refused are shown as "Ann (1 of 2 with this name)". An architect that the settings add is "The architect", with a number if that's taken.
 - The Review screen shows up to 20 entries in each list and 3 reasons for each decision, and links to the rest. The map draws up to 200 entries at once.
+- Only Escape or its own buttons close a dialog, and that discards what was typed in it.

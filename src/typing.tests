@@ -15,6 +15,7 @@ table Field   | address: Str           | button: Str?           | label: Str {
   withdrawal  | "/decisions/6"         | "Withdraw D6"          | "Why are you withdrawing it?"
 }
 
+// A reload comes last, since it closes a dialog.
 type Mishap = stray_click | change_of_tab | colleagues_write | reload
 
 fn suffer(mishap: Mishap, tab: BrowserTab, shop: Shop) {
@@ -41,14 +42,16 @@ test "after any mishap, what was typed is still in its field or is quoted"
     with scenarios, test_tabs {
   set_time_limit(3m)
   play(() => {
-    (shop, field, mishap) = (team.shop(), each(Field.all), each(Mishap.all))
+    (shop, field) = (team.shop(), each(Field.all))
     team.decide(shop.architect, "Print one picking list", [a(1)])
     tab = shop.architect.open_tab(field.address)
     if field.button is some(button) { tab.click(button) }
     tab.type(field.label, "An hour's thought")
-    suffer(mishap, tab, shop)
-    wait(2s)
-    in_field = if tab.is_visible(field.label) { tab.value(field.label) } else { "" }
-    expect in_field == "An hour's thought" or tab.screen().contains("An hour's thought")
+    for mishap in Mishap.all {
+      suffer(mishap, tab, shop)
+      wait(2s)
+      in_field = if tab.is_visible(field.label) { tab.value(field.label) } else { "" }
+      expect in_field == "An hour's thought" or tab.screen().contains("An hour's thought")
+    }
   })
 }

@@ -5,7 +5,7 @@ import ./layout { Field, TextArea }
 
 // Records a new assumption.
 pub view AssumptionDialog(on.record: Ref, on.close) {
-  <dialog.Dialog aria-label="New assumption" on.close={on.close()}>
+  <dialog.AlertDialog aria-label="New assumption" on.close={on.close()}>
     <form
       on.submit={
         recorded = await Server.assumptions.record(form)
@@ -31,5 +31,5 @@ pub view AssumptionDialog(on.record: Ref, on.close) {
         <button class="primary">"Record it"</button>
       </footer>
     </form>
-  </dialog.Dialog>
+  </dialog.AlertDialog>
 }

@@ -36,7 +36,7 @@ pub view ReviseButtons(title: Str, stakes: Stakes) {
 view WithdrawDialog(title: Str, stakes: Stakes, on.close) {
   live decision = calls.deciding_on(stakes)
 
-  <dialog.Dialog aria-label="Withdraw D{stakes.number}?" on.close={on.close()}>
+  <dialog.AlertDialog aria-label="Withdraw D{stakes.number}?" on.close={on.close()}>
     <form
       on.submit={
         await Server.deciding.withdraw(@decision.seen, form)
@@ -57,5 +57,5 @@ view WithdrawDialog(title: Str, stakes: Stakes, on.close) {
         <button class="danger">"Withdraw it"</button>
       </footer>
     </form>
-  </dialog.Dialog>
+  </dialog.AlertDialog>
 }

@@ -32,10 +32,9 @@ pub view Discussion(page: AssumptionPage) {
           view label(choice) { {choice.label} }
         </tabs.Tabs>
         <tabs.Panel id="reply">
-          match @reply {
-            :ruling => <RulingForm page={page}/>
-            :challenge => <ChallengeForm page={page}/>
-          }
+          // Both stay drawn, so that each keeps what's been typed in it.
+          <div hidden={@reply is not :ruling}><RulingForm page={page}/></div>
+          <div hidden={@reply is not :challenge}><ChallengeForm page={page}/></div>
         </tabs.Panel>
       </div>
     } else {
