@@ -2,6 +2,7 @@ import test_tabs { css }
 import server/scenarios { anonymous, kill, start }
 import ./account { joined }
 import ./main { play }
+import ./team
 
 test "an engineer records assumptions, and is told of a blank or a repeat"
     with scenarios, test_tabs {
@@ -35,5 +36,14 @@ test "an assumption is recorded once, even if it's sent again after a crash" wit
     expect same_call.send(recording).label() == "A1"
     expect ann.send(Server.assumptions.list()).size == 1
     expect anonymous().send(Server.assumptions.list()) fails e and e.kind is :signed_out
+  })
+}
+
+test "a second space doesn't make a second copy of an assumption" with scenarios {
+  play(() => {
+    ann = joined("ann")
+    team.assume(ann, "We have one warehouse")
+    expect team.assume(ann, "We have  one warehouse") fails e
+      and e.message == "That's already in the log, as A1."
   })
 }
