@@ -9,6 +9,7 @@ import ./log { Byline, Dependent }
 import ./records { Assumption, Prose, Title }
 import ./rulings { ShownRemark }
 import ./state { State }
+import ./titles
 
 pub data AssumptionRow {
   number: Int,
@@ -63,9 +64,9 @@ export mutation record(
   background: Prose,
 ) -> Ref {
   // If one of two copies fell, whatever rested on the other would still look sound.
-  key = unicode.name_key(title)
+  key = unicode.name_key(titles.as_read(title))
   for (number, other) in db.all_assumptions(user) {
-    if unicode.name_key(other.title) == key {
+    if unicode.name_key(titles.as_read(other.title)) == key {
       fail calls.invalid("That's already in the log, as A{number}.", field: "title")
     }
   }

@@ -1,11 +1,13 @@
 // What an author does with a decision.
 import calls { Edit, Seen }
+import unicode
 import server/backend { Tx, User }
 import ../share/entries { Ref }
 import ./decisions { Stakes }
 import ./log { Snapshot }
 import ./records { Note, Statement, Withdrawal, Wording }
 import ./state { State }
+import ./titles
 
 export mutation record(user: User, edit db: State, edit tx: Tx, statement: Statement) -> Ref {
   // The rules would all hold if every decision were refused, so this says exactly which aren't.
@@ -69,8 +71,8 @@ export mutation take_over(edit db: State, edit tx: Tx, number: Int) {
 }
 
 fn say_the_same(one: Statement, other: Statement) -> Bool {
-  one.title == other.title
-    and one.reasoning == other.reasoning
+  titles.as_read(one.title) == titles.as_read(other.title)
+    and unicode.trim(one.reasoning) == unicode.trim(other.reasoning)
     and Set.of(one.grounds) == Set.of(other.grounds)
 }
 
