@@ -169,3 +169,10 @@ test "the name with the longest look fits in the index" with scenarios {
     expect admin.send(renaming(admin, name)) == name
   })
 }
+
+test "Bo can't pass for Ann by a letter from an alphabet that has no capitals" with scenarios {
+  play(() => {
+    (_, bo) = (joined("Ann"), joined("Bo"))
+    expect bo.send(renaming(bo, "\u{A4EE}nn")) fails e and e.kind is :invalid
+  })
+}
