@@ -60,6 +60,7 @@ test "people who already share a name are told apart, until one of them changes 
   db.names.put("di", "Cy")
   expect db.name_of("cy") == "Cy (1 of 2 with this name)"
   expect db.name_of("di") == "Cy (2 of 2 with this name)"
+  for namesake in ["cy", "di"] { expect db.set_name("bo", db.name_of(namesake)) fails _ }
   db.set_name("di", "Di")
   expect db.name_of("cy") == "Cy"
 }
