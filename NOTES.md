@@ -41,7 +41,7 @@ The log:
 - A withdrawal is refused if the wording, or the number of decisions that rest on it, has changed since it was shown.
 - People can change their names, and the log shows the current one on all that they've written.
 - Names look alike if they differ only in case, spacing, punctuation, invisible characters or letters that are drawn alike, such as I and l. Accents count. Someone who has left, or has only been invited, still holds their name.
-- A name needs a letter or a digit, and can't mix alphabets in a word or reverse its own direction.
+- A name needs a letter or a digit, and can't reverse its own direction. A word of it can't mix alphabets, or letters with symbols such as emoji. Chinese, Japanese and Korean count as one alphabet.
 - People who shared a name before that was refused are shown as "Ann (1 of 2 with this name)". An architect that the settings add is "The architect", with a number if that's taken.
 - The Review screen shows up to 20 entries in each list and 3 reasons for each decision, and links to the rest. The map draws up to 200 entries at once.
 - Only Escape or its own buttons close a dialog, and that discards what was typed in it.

@@ -35,7 +35,7 @@ pub fn State.set_name(edit self, user_id: Str, name: UserName) {
   }
 
   @names.put(user_id, name)
-  if @count_named(name) > 1 {
+  if @count_named(name) > 1 or @is_shown_for_another(user_id, name) {
     fail calls.invalid(
       "That looks like someone else's name. Add a surname or an initial.",
       field: "name",
@@ -58,6 +58,12 @@ pub fn State.remove_name(edit self, user_id: Str) { @names.remove(user_id) }
 
 fn State.count_named(self, name: Str) -> Int {
   @names.count_by(it => it.look, naming.look_of(name))
+}
+
+// Namesakes aren't shown by the name that they saved.
+fn State.is_shown_for_another(self, user_id: Str, name: Str) -> Bool {
+  look = naming.look_of(name)
+  @all_names().any((other_id, shown) => other_id != user_id and naming.look_of(shown) == look)
 }
 
 fn State.ids_named(self, name: Str) -> List<Text> {
