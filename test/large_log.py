@@ -49,6 +49,10 @@ def ref(kind, number):
     return {"kind": kind, "number": number}
 
 
+def fell(number):
+    call("rulings/rule", seen={"number": number, "remark_count": 0}, verdict="is_false", note="No.")
+
+
 def fill():
     """Each decision rests on the one before, which makes the longest chain that there can be."""
     for number in range(1, ASSUMPTIONS + 1):
@@ -61,7 +65,7 @@ def fill():
 
 
 def check():
-    call("rulings/rule", seen={"number": 1, "remark_count": 0}, verdict="is_false", note="No.")
+    fell(1)
     assert timed("review/summary")["totals"]["shaken"] == DECISIONS
     assert len(timed("decisions/one", number=DECISIONS)["reasons"][0]["chain"]) == DECISIONS
     assert timed("assumptions/list")[0]["resting_on_it"] == DECISIONS
@@ -75,6 +79,15 @@ def check():
     assert timed("review/waiting_count") == 0
 
 
+def check_many_reasons():
+    """Each of 50 grounds leads to nearly 200 fallen assumptions, mostly by a long way."""
+    grounds = [ref("decision", DECISIONS - back) for back in range(50)]
+    top = call("deciding/record", statement={"title": "Top", "reasoning": "", "grounds": grounds})
+    for number in range(2, ASSUMPTIONS + 1):
+        fell(number)
+    assert timed("decisions/one", number=top["number"])["entry"]["standing"] == "shaken"
+
+
 settings = os.environ | {"ADMIN_EMAIL": "ines@example.com", "ADMIN_PASSWORD": "a-long-password"}
 server = subprocess.Popen([os.environ["PROGRAM"]], env=settings, stderr=subprocess.DEVNULL)
 try:
@@ -82,6 +95,7 @@ try:
     call("account/sign_in", email=settings["ADMIN_EMAIL"], password=settings["ADMIN_PASSWORD"])
     fill()
     check()
+    check_many_reasons()
 finally:
     server.terminate()
     server.wait()
