@@ -34,7 +34,7 @@ The log:
 - A new wording can't rest directly on a fallen assumption or a withdrawn decision. It can rest on a shaken decision, and is then shaken too.
 - A decision can be restated or withdrawn whether or not it's shaken. A restatement has to change its words or its grounds, and a title's spacing doesn't count.
 - Only a decision's latest grounds count. So restating one also steadies those that were shaken only through it, and their screens point out that it's been restated.
-- A shaken decision shows the shortest chain from each of its grounds to each thing that has given way beneath that. A chain stops at a withdrawn decision, even if something under it has fallen.
+- A shaken decision shows the shortest chain from each of its grounds to each thing that has given way beneath that. A chain stops at a withdrawn decision, even if something under it has fallen. The chains come 10 to a page.
 - An assumption can't be reworded, and no two have the same title, ignoring case, spacing and invisible characters.
 - A challenge shakes nothing, and a fallen assumption can't be challenged.
 - An architect can rule without a challenge, even on their own assumption. A ruling answers every open challenge, and is refused if one came that their screen hadn't shown.

@@ -4,10 +4,11 @@ part of log
 // Entries that each rest on the next, down to one that has fallen or been withdrawn.
 pub type Chain = List<Entry>
 
-// It starts at one of the grounds, and runs through shaken decisions to what has given way.
-pub spec fn is_reason(entries: Entries, grounds: [Ref], chain: [Entry]) -> Bool {
+// It runs from the trail's ground, through shaken decisions, to its cause, which has given way.
+spec fn is_reason(entries: Entries, trail: Trail, chain: [Entry]) -> Bool {
   chain.size > 0
-    and grounds.has(chain[0].ref)
+    and chain[0].ref == trail.ground
+    and chain[chain.size - 1].ref == trail.cause
     and chain[chain.size - 1].standing is :fallen | :withdrawn
     and (every link in chain { entries.get(link.ref) == link })
     and (every i in 1..chain.size {
@@ -26,62 +27,58 @@ pub spec fn leads_to(entries: Entries, from: Ref, cause: Ref, length: Int) -> Bo
     and any ground in entry.grounds { leads_to(entries, ground, cause, length - 1) }
 }
 
-pub spec fn joins(chain: [Entry], ground: Ref, cause: Ref) -> Bool {
-  chain.first()?.ref == ground and chain.last()?.ref == cause
+// The two ends of a chain. A decision's chains can be far larger than the log, so they're listed by
+// their ends, and only those that are shown are spelled out.
+pub data Trail { ground: Ref, cause: Ref }
+
+// There's a trail from each ground to each cause that it leads to.
+pub spec fn misses_no_cause(entries: Entries, grounds: [Ref], trails: [Trail]) -> Bool {
+  every ground in grounds { has_each_cause(entries, ground, trails) }
 }
 
-// Every chain is a reason, and there's one from each ground to each cause that it leads to.
-pub spec fn explains(entries: Entries, grounds: [Ref], chains: [Chain]) -> Bool {
-  (every chain in chains { is_reason(entries, grounds, chain) })
-    and (every ground in grounds { misses_no_cause(entries, ground, chains) })
-}
-
-spec fn misses_no_cause(entries: Entries, ground: Ref, chains: [Chain]) -> Bool {
+spec fn has_each_cause(entries: Entries, ground: Ref, trails: [Trail]) -> Bool {
   every cause: Ref {
     every length: state.Length {
-      if leads_to(entries, ground, cause, length.links) {
-        any chain in chains { joins(chain, ground, cause) }
-      }
+      if leads_to(entries, ground, cause, length.links) { trails.has(Trail { ground, cause }) }
     }
   }
 }
 
-// Why a decision is shaken: the shortest chain from each of its unsound grounds to each thing that
-// has given way beneath that ground.
-pub fn Snapshot.chains_under(self, decision: Entry) -> List<Chain> {
-  claim if @entries.get(decision.ref) is some(entry) and entry.standing is :shaken {
-    explains(@entries, entry.grounds, result)
+// Each trail has a chain, which is a reason and joins its two ends.
+pub spec fn spells_out(entries: Entries, trails: [Trail], chains: [Chain]) -> Bool {
+  chains.size == trails.size
+    and every i in 0..trails.size { is_reason(entries, trails[i], chains[i]) }
+}
+
+// Why a decision is shaken: each of its unsound grounds, with each thing that has given way beneath
+// that ground.
+pub fn Snapshot.trails_under(self, decision: Ref) -> List<Trail> {
+  claim every trail in result { @can_follow(trail) }
+  claim if @entries.get(decision) is some(entry) and entry.standing is :shaken {
+    misses_no_cause(@entries, entry.grounds, result)
+      and every trail in result { entry.grounds.has(trail.ground) }
   } else {
     result.is_empty()
   }
 
-  var chains = List<Chain>()
-  unsound = @damage.get(decision.ref) else []
+  var trails = List<Trail>()
+  unsound = @damage.get(decision) else []
   for at, ground in unsound {
-    invariant every chain in chains { is_reason(@entries, unsound, chain) }
-    invariant every i in 0..at { misses_no_cause(@entries, unsound[i], chains) }
+    invariant every trail in trails { @can_follow(trail) and unsound.has(trail.ground) }
+    invariant every i in 0..at { has_each_cause(@entries, unsound[i], trails) }
 
-    chains.append(@chains_from(ground))
+    trails.append(@trails_from(ground))
   }
 
-  chains
+  trails
 }
 
-fn Snapshot.chains_from(self, ground: Ref) -> List<Chain> {
+fn Snapshot.trails_from(self, ground: Ref) -> List<Trail> {
   proved require is_unsound(@entries, ground)
-  claim every chain in result { is_reason(@entries, [ground], chain) }
-  claim misses_no_cause(@entries, ground, result)
+  claim every trail in result { @can_follow(trail) and trail.ground == ground }
+  claim has_each_cause(@entries, ground, result)
 
   reached = links.follow(@damage, [ground])
-  var chains = List<Chain>()
-  for ref, _ in reached {
-    invariant every cause, _ in reached {
-      _rest.has(cause) or @damage.has(cause) or any chain in chains { joins(chain, ground, cause) }
-    }
-
-    if not @damage.has(ref) { chains.push(@chain_between(reached, ground, ref)) }
-  }
-
   prove every cause: Ref {
     every length: state.Length {
       if leads_to(@entries, ground, cause, length.links) {
@@ -92,16 +89,29 @@ fn Snapshot.chains_from(self, ground: Ref) -> List<Chain> {
     cause_is_reached(self, reached, ground, cause, length.links)
   }
 
-  chains
+  reached.keys().filter(ref => not @damage.has(ref)).map(cause => Trail { ground, cause })
 }
 
-fn Snapshot.chain_between(self, reached: Reached, ground: Ref, cause: Ref) -> Chain {
-  proved require is_unsound(@entries, ground) and links.is_traceable(reached, @damage, [ground])
-  proved require reached.has(cause) and not @damage.has(cause)
-  claim is_reason(@entries, [ground], result) and joins(result, ground, cause)
+pub spec fn Snapshot.can_follow(self, trail: Trail) -> Bool {
+  is_unsound(@entries, trail.ground)
+    and links.follow(@damage, [trail.ground]).has(trail.cause)
+    and not @damage.has(trail.cause)
+}
 
-  way = links.way_to(reached, cause)
-  prove way[0] == ground
+// The shortest chain for each trail.
+pub fn Snapshot.chains_along(self, trails: [Trail]) -> List<Chain> {
+  proved require every trail in trails { @can_follow(trail) }
+  claim spells_out(@entries, trails, result)
+
+  trails.map(trail => @chain_along(trail))
+}
+
+fn Snapshot.chain_along(self, trail: Trail) -> Chain {
+  proved require @can_follow(trail)
+  claim is_reason(@entries, trail, result)
+
+  way = links.way_to(links.follow(@damage, [trail.ground]), trail.cause)
+  prove way[0] == trail.ground
   prove every i in 1..way.size { is_link(@damage, way[i - 1], way[i]) }
   prove every i in 0..way.size { is_unsound(@entries, way[i]) }
   prove every i in 1..way.size {

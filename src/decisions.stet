@@ -3,6 +3,7 @@ import fields
 import server/backend { User }
 import ../share/entries { Entry, Ref, Standing }
 import ./log { Byline, Chain, Dependent, Snapshot }
+import ./paging { Span }
 import ./records { Statement, Wording }
 import ./state { State }
 
@@ -101,6 +102,7 @@ pub data DecisionPage {
   grounds: List<Entry>,
   restated_grounds: List<Ref>,
   reasons: List<Reason>,
+  reasons_span: Span,
   built_on_it: List<Dependent>,
   wordings: List<ShownWording>,  // Oldest first.
   withdrawal: Downfall?,
@@ -109,7 +111,7 @@ pub data DecisionPage {
   may_take_over: Bool,
 }
 
-export query one(user: User, db: State, number: Int) -> DecisionPage {
+export query one(user: User, db: State, number: Int, reasons_page: Int = 1) -> DecisionPage {
   // Nobody who's signed in is refused it, whoever wrote it and however it stands.
   claim if db.is_in_order() and db.is_grounded() { succeeds == db.is_saved(Ref.decision(number)) }
 
@@ -122,13 +124,15 @@ export query one(user: User, db: State, number: Int) -> DecisionPage {
     result.reasons.is_empty() != db.is_shaken(Ref.decision(number))
   }
 
-  // Each chain is real, and none is missing.
+  // No cause is missing from the trails, and the page that's asked for has a real chain for each of
+  // its share of them.
   claim if succeeds and result.entry.standing is :shaken {
-    log.explains(
-      log.snapshot(db, user).entries,
-      result.entry.grounds,
-      result.reasons.map(it => it.chain),
-    )
+    now = log.snapshot(db, user)
+    (all, span) = (now.trails_under(result.entry.ref), result.reasons_span)
+    log.misses_no_cause(now.entries, result.entry.grounds, all)
+      and (every trail in all { result.entry.grounds.has(trail.ground) })
+      and span == paging.from_first(all.size, reasons_page)
+      and log.spells_out(now.entries, all[span.start..span.end], result.reasons.map(it => it.chain))
   }
 
   // Whoever asks is sent every wording that was ever saved, in order, and no other.
@@ -154,8 +158,10 @@ export query one(user: User, db: State, number: Int) -> DecisionPage {
     by: log.byline(db, wording.signed),
   })
 
-  chains = snapshot.chains_under(entry)
-  proof log.an_explanation_has_a_chain(db, snapshot.entries, entry, chains)
+  trails = snapshot.trails_under(entry.ref)
+  proof log.shaken_has_a_trail(db, snapshot.entries, entry, trails)
+  reasons_span = paging.from_first(trails.size, reasons_page)
+  chains = snapshot.chains_along(trails[reasons_span.start..reasons_span.end])
 
   DecisionPage {
     entry,
@@ -164,6 +170,7 @@ export query one(user: User, db: State, number: Int) -> DecisionPage {
     grounds: entry.grounds.map(ground => snapshot.entry(ground)),
     restated_grounds: restated_since(db, user, current),
     reasons: with_causes(db, user, chains),
+    reasons_span,
     built_on_it: snapshot.built_on(entry.ref),
     wordings,
     withdrawal: downfall(db, user, entry),

@@ -141,8 +141,9 @@ fn Trial.compare_decision(self, who: Person, ref: Ref) -> List<Reason> {
   expect page.may_take_over == (item.downfall is none and @expected.departed.has(item.author))
   expect page.stakes.resting_on_it == @in_force_on(ref)
   @compare_dependents(ref, page.built_on_it)
-  @compare_reasons(ref, page.reasons)
-  page.reasons
+  reasons = team.all_reasons(@client(who), page)
+  @compare_reasons(ref, reasons)
+  reasons
 }
 
 fn Trial.downfall(self, ref: Ref) -> (Text, Text)? {

@@ -75,11 +75,12 @@ fn all_that(snapshot: Snapshot, standing: Standing) -> List<Entry> {
 fn first<T: Copy + Owned>(items: [T], count: Size) -> List<T> { items[..min(items.size, count)] }
 
 fn explain(db: State, user: User, snapshot: Snapshot, entry: Entry) -> ShakenDecision {
-  chains = snapshot.chains_under(entry)
+  trails = snapshot.trails_under(entry.ref)
+  chains = snapshot.chains_along(first(trails, most_reasons))
   ShakenDecision {
     entry,
-    reasons: decisions.with_causes(db, user, first(chains, most_reasons)),
-    more_reasons: max(0, chains.size - most_reasons),
+    reasons: decisions.with_causes(db, user, chains),
+    more_reasons: trails.size - chains.size,
     stakes: decisions.stakes(db, user, snapshot, entry.ref.number),
   }
 }

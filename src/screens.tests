@@ -127,3 +127,23 @@ test "a ground is marked if it's been restated since the decision was worded" wi
     expect tab.count(css("#grounds small")) == 0
   })
 }
+
+test "each of many reasons is on some page, even as they become fewer" with test_tabs {
+  play(() => {
+    (admin, grounds) = (signed_in("admin"), List.filled_by(11, i => a(i + 1)))
+    for ground in grounds { team.assume(admin, "Assumption {ground.number}") }
+    team.decide(admin, "Rest on them all", grounds)
+    for ground in grounds { team.rule(admin, ground.number, :is_false) }
+    tab = admin.open_tab("/")
+    tab.click("And 8 more")
+    expect tab.texts(css(".chain .tag")) == grounds[..10].map(it => it.label())
+    expect tab.is_visible("Reasons 1–10 of 11")
+    tab.click("Next page")
+    expect tab.texts(css(".chain .tag")) == ["A11"]
+
+    team.rule(admin, 1, :holds)
+    wait(2s)
+    expect tab.texts(css(".chain .tag")) == grounds[1..].map(it => it.label())
+    expect not tab.is_visible("Next page")
+  })
+}

@@ -5,7 +5,6 @@ import ./account { signed_in }
 import ./assumptions
 import ./decisions
 import ./main { play }
-import ./review
 import ./team { a, d }
 
 with scenarios

@@ -5,7 +5,7 @@ import ../share/entries { Ref }
 import ./account { joined, signed_in }
 import ./assumptions
 import ./deciding
-import ./decisions
+import ./decisions { DecisionPage, Reason }
 import ./records { Statement }
 import ./rulings { Hearing, Verdict }
 
@@ -58,6 +58,18 @@ pub fn withdrawing(who: TestClient, number: Int) -> ExportCall<()> {
 }
 
 pub fn withdraw(who: TestClient, number: Int) { who.send(withdrawing(who, number)) }
+
+// The reasons on a decision's first page, and on each that follows.
+pub fn all_reasons(who: TestClient, first: DecisionPage) -> List<Reason> {
+  var reasons = first.reasons
+  for page in 2..=first.reasons_span.page_count {
+    reasons.append(
+      who.send(Server.decisions.one(first.entry.ref.number, reasons_page: page)).reasons
+    )
+  }
+
+  reasons
+}
 
 // The shaken decisions, as in "D1 D4".
 pub fn shaken(who: TestClient) -> Text {

@@ -5,10 +5,11 @@ import ./author_buttons { ReviseButtons }
 import ./entry_views { Credit, EntryHeader, EntryLink }
 import ./history { History }
 import ./layout { Shell }
+import ./pager { Pager }
 import ./tracing { BuiltOnIt, ReasonView }
 
-view DecisionScreen(number: Int) at "/decisions/{number}" in Shell {
-  live page = await Server.decisions.one(number)
+view DecisionScreen(number: Int, edit reasons: Int = 1) at "/decisions/{number}" in Shell {
+  live page = await Server.decisions.one(number, reasons_page: @reasons)
 
   <EntryHeader entry={@page.entry} recorded={@page.recorded}>
     if @page.may_revise {
@@ -18,7 +19,7 @@ view DecisionScreen(number: Int) at "/decisions/{number}" in Shell {
   <div class="two-columns">
     <div>
       <Authorship page={@page}/>
-      <Trouble page={@page}/>
+      <Trouble page={@page} on.turn={@reasons = value}/>
       <section>
         <h2>"Reasoning"</h2>
         if @page.statement.reasoning.is_blank() {
@@ -63,7 +64,7 @@ view Authorship(page: DecisionPage) {
   }
 }
 
-view Trouble(page: DecisionPage) {
+view Trouble(page: DecisionPage, on.turn: Int) {
   if page.withdrawal is some(withdrawal) {
     <div class="remark withdrawal">
       <Credit by={withdrawal.by} did="withdrew it"/>
@@ -74,6 +75,7 @@ view Trouble(page: DecisionPage) {
     <section class="card shaken-card">
       <h2>"Why it's shaken"</h2>
       for i, reason in page.reasons key i { <ReasonView reason={reason}/> }
+      <Pager span={page.reasons_span} label="Reasons" on.turn={on.turn(value)}/>
     </section>
   }
 }

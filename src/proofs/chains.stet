@@ -74,19 +74,44 @@ proof fn shaken_has_a_reason(db: State, entries: Entries, ref: Ref) {
   }
 }
 
-pub proof fn an_explanation_has_a_chain(
-  db: State,
+proof fn this_cause_has_a_trail(
   entries: Entries,
-  entry: Entry,
-  chains: [Chain],
+  ground: Ref,
+  cause: Ref,
+  length: state.Length,
+  trails: [Trail],
 ) {
+  require has_each_cause(entries, ground, trails)
+  claim if leads_to(entries, ground, cause, length.links) { trails.size > 0 }
+}
+
+pub proof fn shaken_has_a_trail(db: State, entries: Entries, entry: Entry, trails: [Trail]) {
   require entries.get(entry.ref) == entry
   claim if db.is_in_order()
       and is_faithful(entries, db)
       and entry.standing is :shaken
-      and explains(entries, entry.grounds, chains) {
-    chains.size > 0
+      and misses_no_cause(entries, entry.grounds, trails) {
+    trails.size > 0
   }
 
   if db.is_in_order() and is_faithful(entries, db) { shaken_has_a_reason(db, entries, entry.ref) }
+  if entry.standing is :shaken and misses_no_cause(entries, entry.grounds, trails) {
+    prove every cause: Ref {
+      every length: state.Length {
+        if leads_to(entries, entry.ref, cause, length.links) { trails.size > 0 }
+      }
+    } by {
+      prove every ground in entry.grounds {
+        if leads_to(entries, ground, cause, length.links - 1) { trails.size > 0 }
+      } by {
+        this_cause_has_a_trail(
+          entries,
+          ground,
+          cause,
+          state.Length { links: length.links - 1 },
+          trails,
+        )
+      }
+    }
+  }
 }
