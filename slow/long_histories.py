@@ -1,0 +1,52 @@
+#!/usr/bin/env python3
+"""Writes more of each kind of text than a request may hold, and then opens each screen.
+
+Run it in an empty folder, with PROGRAM set to the built server, and PORT and URL to a free port.
+To try just some kinds, name them: wordings, challenges or backgrounds.
+"""
+import pathlib
+import sys
+
+sys.path.insert(0, str(pathlib.Path(__file__).resolve().parent.parent / "test"))
+from client import call, signed_in_as_architect, timed
+
+TOO_MANY_BYTES = 270 << 20
+PROSE, NOTE = "🏭" * 10_000, "🏭" * 2_000
+
+
+def enough_of(text):
+    return range(TOO_MANY_BYTES // len(text.encode()))
+
+
+def write_wordings():
+    was = call("decisions/one", number=1)["statement"]
+    for number in enough_of(PROSE + NOTE):
+        now = was | {"title": f"Wording {number}", "reasoning": PROSE}
+        was = call("deciding/restate", decision=1, change={"was": was, "now": now}, note=NOTE)
+
+
+def write_challenges():
+    for _ in enough_of(NOTE):
+        call("rulings/challenge", number=1, note=NOTE)
+
+
+def write_backgrounds():
+    for number in enough_of(PROSE):
+        call("assumptions/record", title=f"Assumption {number}", background=PROSE)
+
+
+def open_each_screen():
+    for export in ["review/waiting_count", "review/summary", "assumptions/list", "decisions/list"]:
+        timed(export)
+    for export in ["assumptions/one", "decisions/one"]:
+        timed(export, number=1)
+
+
+kinds = {"wordings": write_wordings, "challenges": write_challenges, "backgrounds": write_backgrounds}
+with signed_in_as_architect():
+    ground = call("assumptions/record", title="We have one warehouse", background="")
+    call("deciding/record", statement={"title": "Keep one count", "reasoning": "", "grounds": [ground]})
+    for kind in sys.argv[1:] or kinds:
+        print(f"Writing {kind}", flush=True)
+        kinds[kind]()
+        open_each_screen()
