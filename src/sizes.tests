@@ -6,6 +6,8 @@ import ./assumptions
 import ./decisions
 import ./main { play }
 import ./team { a, d }
+import ./rulings
+import ./review
 
 with scenarios
 
@@ -43,5 +45,49 @@ test "however its grounds tangle, an entry's screen is no larger than 12 outline
     for reply in replies {
       expect reply.status() == 200 and reply.body.size <= 12 * outline.body.size
     }
+  })
+}
+
+type Writing = challenge | ruling | restatement
+
+fn write(who: TestClient, writing: Writing, words: Str) {
+  match writing {
+    :challenge => who.send(Server.rulings.challenge(1, words))
+    :ruling => team.rule(who, 1, :holds, note: words)
+    :restatement => team.restate(who, 1, words, [a(1)])
+  }
+}
+
+fn screen_sizes(who: TestClient) -> List<Int> {
+  replies = [
+    who.post_call(Server.review.summary()),
+    who.post_call(Server.assumptions.list()),
+    who.post_call(Server.assumptions.one(1)),
+    who.post_call(Server.decisions.list()),
+    who.post_call(Server.decisions.one(1)),
+    who.post_call(Server.decisions.outline()),
+  ]
+  expect replies.all(reply => reply.status() == 200)
+  replies.map(reply => Int(reply.body.size))
+}
+
+test "whatever people go on writing, every screen stops growing" (habit: (Writing, Writing)) {
+  set_time_limit(3m)
+  play(() => {
+    admin = signed_in("admin")
+    team.assume(admin, "We have one warehouse")
+    team.decide(admin, "Keep one stock count", [a(1)])
+    var sizes = List<List<Int>>()
+    for _ in 0..2 {
+      for _ in 0..20 {
+        write(admin, habit.0, "Yes. ".repeat(20))
+        write(admin, habit.1, "No. ".repeat(20))
+      }
+
+      sizes.push(screen_sizes(admin))
+    }
+
+    // Only a count or a time may have gained some digits.
+    for i, size in sizes[1] { expect size <= sizes[0][i] + 80 }
   })
 }
