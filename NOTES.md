@@ -34,14 +34,15 @@ The log:
 - A new wording can't rest directly on a fallen assumption or a withdrawn decision. It can rest on a shaken decision, and is then shaken too.
 - A decision can be restated or withdrawn whether or not it's shaken. A restatement has to change its words or its grounds, and a title's spacing doesn't count.
 - Only a decision's latest grounds count. So restating one also steadies those that were shaken only through it, and their screens point out that it's been restated.
-- A shaken decision shows the shortest chain from each of its grounds to each thing that has given way beneath that. A chain stops at a withdrawn decision, even if something under it has fallen. The chains come 10 to a page.
+- A shaken decision shows the shortest chain from each of its grounds to each thing that has given way beneath that. A chain stops at a withdrawn decision, even if something under it has fallen.
 - An assumption can't be reworded, and no two have the same title, ignoring case, spacing and invisible characters.
 - A challenge shakes nothing, and a fallen assumption can't be challenged.
-- An architect can rule without a challenge, even on their own assumption. A ruling answers every open challenge, and is refused if one came that their screen hadn't shown.
+- An architect can rule without a challenge, even on their own assumption. A ruling answers every open challenge, and is refused if one came that their screen hadn't shown. They're warned if some are on other pages.
 - A withdrawal is refused if the wording, or the number of decisions that rest on it, has changed since it was shown.
 - People can change their names, and the log shows the current one on all that they've written.
 - Names look alike if they differ only in case, spacing, punctuation, invisible characters or letters that are drawn alike, such as I and l. Accents count. Someone who has left, or has only been invited, still holds their name.
 - A name needs a letter or a digit, and can't reverse its own direction. A word of it can't mix alphabets, or letters with symbols such as emoji. Chinese, Japanese and Korean count as one alphabet.
 - People who shared a name before that was refused are shown as "Ann (1 of 2 with this name)". An architect that the settings add is "The architect", with a number if that's taken.
+- A decision's chains and wordings, and an assumption's challenges and rulings, come 10 to a page. A history opens at its latest.
 - The Review screen shows up to 20 entries in each list and 3 reasons for each decision, and links to the rest. The map draws up to 200 entries at once.
 - Only Escape or its own buttons close a dialog, and that discards what was typed in it.

@@ -1,28 +1,64 @@
 // Who may see and do what. The whole team may read the whole log, and nobody else may. So each
 // function that reads it takes a User, which only a signed-in caller has.
+//
+// What's been written can outgrow a request's memory, so none of them copies a whole history.
 part of state
 
-pub fn State.all_assumptions(self, _user: User) -> List<(Int, Assumption)> {
+// All that every screen needs of an assumption.
+pub data Heading { title: Text, author_id: Text }
+
+pub fn State.all_assumptions(self, _user: User) -> List<(Int, Heading)> {
   claim every number: Int {
     @is_saved(Ref.assumption(number)) == any row in result { row.0 == number }
   }
 
-  @assumptions.all().to_list()
+  @assumptions.all().map(
+    row => (row.key(), row.read(it => Heading { title: it.title, author_id: it.signed.user_id }))
+  )
 }
 
 pub fn State.assumption(self, _user: User, number: Int) -> Assumption {
-  @assumptions.get(number) else fail calls.not_found("There's no assumption A{number}.")
+  @assumptions.get(number) else fail no_such_assumption(number)
 }
 
-// Oldest first. It fails if there's no such assumption.
-pub fn State.remarks_on(self, user: User, number: Int) -> List<Remark> {
+// Where the talk about an assumption has got to. Its last remarks are the open challenges.
+pub data Debate { remark_count: Size, open_challenges: Size, latest_ruling: Remark? }
+  where open_challenges <= remark_count
+
+// It fails if there's no such assumption.
+pub fn State.debate_on(self, _user: User, number: Int) -> Debate {
   claim succeeds == @is_saved(Ref.assumption(number))
   claim if succeeds and @is_in_order() {
-    every place: Int { result.get(place - 1) == @saved_remark(number, place) }
+    (result.standing() is :fallen) == @has_fallen(Ref.assumption(number))
   }
 
-  _ = @assumption(user, number)
-  rows_under(@remarks, number)
+  if not @assumptions.has(number) { fail no_such_assumption(number) }
+  remark_count = @remarks.count_under(number)
+  var place = remark_count
+  while place > 0 and @remarks.read((number, place), it => it.kind) == :challenge {
+    invariant 0 <= place <= remark_count
+    invariant every later in place + 1..=remark_count {
+      @saved_remark(number, later)?.kind == :challenge
+    }
+
+    place -= 1
+  }
+
+  Debate {
+    remark_count,
+    open_challenges: remark_count - place,
+    latest_ruling: @remarks.get((number, place)),
+  }
+}
+
+pub fn Debate.standing(self) -> Standing {
+  if @latest_ruling?.kind == :ruled_false { return :fallen }
+  if @open_challenges > 0 { :challenged } else { :holds }
+}
+
+// Oldest first, counting from 0.
+pub fn State.remarks_on(self, _user: User, number: Int, start: Size, end: Size) -> List<Remark> {
+  rows_under(@remarks, number, start, end)
 }
 
 pub fn State.all_decisions(self, _user: User) -> List<(Int, Decision)> {
@@ -33,13 +69,17 @@ pub fn State.all_decisions(self, _user: User) -> List<(Int, Decision)> {
   @decisions.all().to_list()
 }
 
-// Oldest first.
-pub fn State.wordings_of(self, _user: User, number: Int) -> List<Wording> {
-  claim if @is_in_order() {
-    every version: Int { result.get(version - 1) == @saved_wording(number, version) }
-  }
+pub fn State.count_wordings(self, _user: User, number: Int) -> Size {
+  @wordings.count_under(number)
+}
 
-  rows_under(@wordings, number)
+// Oldest first, counting from 0.
+pub fn State.wordings_of(self, _user: User, number: Int, start: Size, end: Size) -> List<Wording> {
+  rows_under(@wordings, number, start, end)
+}
+
+pub fn State.wording(self, _user: User, number: Int, version: Int) -> Wording? {
+  @wordings.get((number, version))
 }
 
 pub fn State.current_wording(self, _user: User, number: Int) -> Wording {
@@ -48,6 +88,10 @@ pub fn State.current_wording(self, _user: User, number: Int) -> Wording {
 
 pub fn State.withdrawal_of(self, _user: User, number: Int) -> Withdrawal? {
   @withdrawals.get(number)
+}
+
+fn no_such_assumption(number: Int) -> calls.CallError {
+  calls.not_found("There's no assumption A{number}.")
 }
 
 fn no_such_decision(number: Int) -> calls.CallError {

@@ -4,8 +4,8 @@ import fields
 import unicode
 import server/backend { Tx, User }
 import ../share/entries { Entry, Ref, Standing }
-import ./account
 import ./log { Byline, Dependent }
+import ./paging { Span }
 import ./records { Assumption, Prose, Title }
 import ./rulings { ShownRemark }
 import ./state { State }
@@ -38,19 +38,25 @@ pub data AssumptionPage {
   entry: Entry,
   background: Text,
   recorded: Byline,
-  remarks: List<ShownRemark>,
+  remarks: List<ShownRemark>,  // Oldest first.
+  remarks_span: Span,
+  open_challenges: Size,
   built_on_it: List<Dependent>,
   may_rule: Bool,
 }
 
-export query one(user: User, db: State, number: Int) -> AssumptionPage {
+export query one(user: User, db: State, number: Int, remarks_page: Int = 1) -> AssumptionPage {
   saved = db.assumption(user, number)
   snapshot = log.snapshot(db, user)
+  debate = db.debate_on(user, number)
+  span = paging.from_last(debate.remark_count, remarks_page)
   AssumptionPage {
     entry: snapshot.entry(Ref.assumption(number)),
     background: saved.background,
     recorded: log.byline(db, saved.signed),
-    remarks: rulings.shown_remarks(db, user, number),
+    remarks: rulings.shown_remarks(db, user, number, span.start, span.end),
+    remarks_span: span,
+    open_challenges: debate.open_challenges,
     built_on_it: snapshot.built_on(Ref.assumption(number)),
     may_rule: state.is_architect(user),
   }

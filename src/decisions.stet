@@ -53,9 +53,7 @@ pub data Downfall { note: Text, by: Byline }
 
 fn downfall(db: State, user: User, entry: Entry) -> Downfall? {
   (note, signed) = try match entry.standing {
-    :fallen => db.remarks_on(user, entry.ref.number)
-      .last_where(it => it.kind is :ruled_false)
-      .map(it => (it.note, it.signed))
+    :fallen => db.debate_on(user, entry.ref.number).latest_ruling.map(it => (it.note, it.signed))
     :withdrawn => db.withdrawal_of(user, entry.ref.number).map(it => (it.note, it.signed))
     else => none
   }
@@ -68,9 +66,10 @@ pub data Reason { chain: Chain, cause: Downfall }
 
 pub fn with_causes(db: State, user: User, chains: [Chain]) -> List<Reason> {
   claim if succeeds { result.map(it => it.chain) == chains }
-  claim if (every chain in chains {
-    every link in chain { log.is_true_to_rows(link, db) }
-  }) {
+  claim if db.is_in_order()
+      and (every chain in chains {
+        every link in chain { log.is_true_to_rows(link, db) }
+      }) {
     succeeds
   }
 
@@ -90,7 +89,7 @@ pub data Stakes { number: Int, version: Int, resting_on_it: Int }
 pub fn stakes(db: State, user: User, snapshot: Snapshot, number: Int) -> Stakes {
   Stakes {
     number,
-    version: db.wordings_of(user, number).size,
+    version: db.count_wordings(user, number),
     resting_on_it: snapshot.count_resting_on(Ref.decision(number)),
   }
 }
@@ -105,13 +104,21 @@ pub data DecisionPage {
   reasons_span: Span,
   built_on_it: List<Dependent>,
   wordings: List<ShownWording>,  // Oldest first.
+  wordings_span: Span,
+  earlier_statement: Statement?,  // What the first of those wordings replaced.
   withdrawal: Downfall?,
   stakes: Stakes,
   may_revise: Bool,
   may_take_over: Bool,
 }
 
-export query one(user: User, db: State, number: Int, reasons_page: Int = 1) -> DecisionPage {
+export query one(
+  user: User,
+  db: State,
+  number: Int,
+  reasons_page: Int = 1,
+  wordings_page: Int = 1,
+) -> DecisionPage {
   // Nobody who's signed in is refused it, whoever wrote it and however it stands.
   claim if db.is_in_order() and db.is_grounded() { succeeds == db.is_saved(Ref.decision(number)) }
 
@@ -135,28 +142,42 @@ export query one(user: User, db: State, number: Int, reasons_page: Int = 1) -> D
       and log.spells_out(now.entries, all[span.start..span.end], result.reasons.map(it => it.chain))
   }
 
-  // Whoever asks is sent every wording that was ever saved, in order, and no other.
+  // The pages share out every wording that was ever saved, and no other.
   claim if succeeds and db.is_in_order() {
-    every version: Int {
-      result.wordings.get(version - 1)
-        == db.saved_wording(number, version).map(saved => ShownWording {
-          statement: saved.statement,
-          note: saved.note,
-          by: Byline { name: db.name_of(saved.signed.user_id), at: saved.signed.at },
-        })
+    span = result.wordings_span
+    span == paging.from_last(span.total, wordings_page) and every version: Int {
+      (db.saved_wording(number, version) is not none) == (1 <= version <= span.total)
     }
   }
 
-  claim if succeeds and db.is_in_order() { result.wordings.last()?.statement == result.statement }
+  // Whoever asks for a page is sent all of its share, in order and as they were saved.
+  claim if succeeds {
+    span = result.wordings_span
+    result.wordings.size == span.end - span.start and every i in 0..result.wordings.size {
+      db.saved_wording(number, span.start + i + 1) is some(saved)
+        and result.wordings[i] == ShownWording {
+          statement: saved.statement,
+          note: saved.note,
+          by: Byline { name: db.name_of(saved.signed.user_id), at: saved.signed.at },
+        }
+    }
+  }
+
+  claim if succeeds {
+    db.saved_wording(number, result.wordings_span.total)?.statement == result.statement
+  }
 
   snapshot = log.snapshot(db, user)
   entry = snapshot.entry(Ref.decision(number))
   current = db.current_wording(user, number)
-  wordings = db.wordings_of(user, number).map(wording => ShownWording {
-    statement: wording.statement,
-    note: wording.note,
-    by: log.byline(db, wording.signed),
-  })
+  first = db.wording(user, number, 1) else panic("each decision has a wording")
+  wordings_span = paging.from_last(db.count_wordings(user, number), wordings_page)
+  wordings = db.wordings_of(user, number, wordings_span.start, wordings_span.end)
+    .map(wording => ShownWording {
+      statement: wording.statement,
+      note: wording.note,
+      by: log.byline(db, wording.signed),
+    })
 
   trails = snapshot.trails_under(entry.ref)
   proof log.shaken_has_a_trail(db, snapshot.entries, entry, trails)
@@ -165,7 +186,7 @@ export query one(user: User, db: State, number: Int, reasons_page: Int = 1) -> D
 
   DecisionPage {
     entry,
-    recorded: wordings[0].by,
+    recorded: log.byline(db, first.signed),
     statement: current.statement,
     grounds: entry.grounds.map(ground => snapshot.entry(ground)),
     restated_grounds: restated_since(db, user, current),
@@ -173,6 +194,8 @@ export query one(user: User, db: State, number: Int, reasons_page: Int = 1) -> D
     reasons_span,
     built_on_it: snapshot.built_on(entry.ref),
     wordings,
+    wordings_span,
+    earlier_statement: db.wording(user, number, wordings_span.start)?.statement,
     withdrawal: downfall(db, user, entry),
     stakes: stakes(db, user, snapshot, number),
     may_revise: db.may_revise(user.id, number),

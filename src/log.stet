@@ -8,7 +8,7 @@ import calls
 import server/backend { User }
 import ../share/entries { Entry, Kind, Ref, Standing }
 import ./links { Links, Reached, is_link }
-import ./records { Remark, Signature }
+import ./records { Signature }
 import ./shaking { Entries }
 import ./state { State }
 
@@ -86,7 +86,7 @@ fn saved_entries(db: State, user: User) -> Entries {
     invariant if db.is_in_order() { are_true_to_rows(saved, db) }
     invariant every i in 0..at { saved.has(Ref.assumption(assumptions[i].0)) }
 
-    author = names.get(assumption.signed.user_id) else ""
+    author = names.get(assumption.author_id) else ""
     saved[Ref.assumption(number)] = assumption_entry(db, user, number, assumption.title, author)
   }
 
@@ -114,7 +114,7 @@ fn assumption_entry(db: State, user: User, number: Int, title: Str, author: Str)
     ref: Ref.assumption(number),
     title,
     author,
-    standing: standing_after(db.remarks_on(user, number)),
+    standing: db.debate_on(user, number).standing(),
     grounds: [],
   }
 }
@@ -136,19 +136,6 @@ fn decision_entry(db: State, user: User, number: Int, author: Str) -> Entry {
     standing: if db.withdrawal_of(user, number) is none { :stands } else { :withdrawn },
     grounds: statement.grounds,
   }
-}
-
-// An assumption's standing, given all that's been said about it, oldest first.
-pub fn standing_after(remarks: [Remark]) -> Standing {
-  // It has fallen just when the latest ruling says so. No challenge can fell it, or bring it back.
-  claim (result is :fallen) == (any i in 0..remarks.size {
-    remarks[i].kind is :ruled_false
-      and (every j in i + 1..remarks.size { remarks[j].kind is :challenge })
-  })
-
-  ruling = remarks.last_where(remark => remark.kind is not :challenge)
-  if ruling?.kind == :ruled_false { return :fallen }
-  if remarks.last()?.kind == :challenge { :challenged } else { :holds }
 }
 
 pub fn Snapshot.entry(self, ref: Ref) -> Entry {

@@ -2,9 +2,9 @@
 import calls { Edit, Seen }
 import server/scenarios { TestClient }
 import ./account { signed_in }
-import ./assumptions
+import ./assumptions { AssumptionPage }
 import ./deciding
-import ./decisions { Reason }
+import ./decisions { DecisionPage, Reason }
 import ./main { play }
 import ./model { Deed, Model, Move, Person, statement_of }
 import ./people { invited }
@@ -121,8 +121,35 @@ fn Trial.in_force_on(self, base: Ref) -> Int {
   @expected.built_on(base).count(it => not @expected.is_gone(it))
 }
 
+// Its first page, with the remarks from all the others.
+fn whole_assumption(who: TestClient, number: Int) -> AssumptionPage {
+  var whole = who.send(Server.assumptions.one(number))
+  for page in 2..=whole.remarks_span.page_count {
+    whole.remarks =
+      who.send(Server.assumptions.one(number, remarks_page: page)).remarks + whole.remarks
+  }
+
+  whole
+}
+
+// Its first page, with the reasons and wordings from all the others.
+fn whole_decision(who: TestClient, number: Int) -> DecisionPage {
+  var whole = who.send(Server.decisions.one(number))
+  for page in 2..=whole.reasons_span.page_count {
+    whole.reasons += who.send(Server.decisions.one(number, reasons_page: page)).reasons
+  }
+
+  for page in 2..=whole.wordings_span.page_count {
+    whole.wordings =
+      who.send(Server.decisions.one(number, wordings_page: page)).wordings + whole.wordings
+  }
+
+  whole
+}
+
 fn Trial.compare_assumption(self, who: Person, ref: Ref) {
-  page = @client(who).send(Server.assumptions.one(ref.number))
+  page = whole_assumption(@client(who), ref.number)
+  expect page.open_challenges == @expected.items[ref].open_challenges.size
   expect page.entry == @expected.entry(ref) and page.may_rule == @expected.architects.has(who)
   expect page.remarks.map(it => (it.kind, it.note, it.by.name))
     == @expected.items[ref].remarks.map(it => (it.kind, it.note, @expected.name(it.by)))
@@ -131,7 +158,7 @@ fn Trial.compare_assumption(self, who: Person, ref: Ref) {
 
 // Returns the reasons that it's shaken.
 fn Trial.compare_decision(self, who: Person, ref: Ref) -> List<Reason> {
-  (page, item) = (@client(who).send(Server.decisions.one(ref.number)), @expected.items[ref])
+  (page, item) = (whole_decision(@client(who), ref.number), @expected.items[ref])
   expect page.entry == @expected.entry(ref) and item.versions.last()?.statement == page.statement
   expect page.grounds == item.grounds.map(it => @expected.entry(it))
   expect page.wordings.map(it => (it.statement, it.note, it.by.name))
@@ -141,9 +168,8 @@ fn Trial.compare_decision(self, who: Person, ref: Ref) -> List<Reason> {
   expect page.may_take_over == (item.downfall is none and @expected.departed.has(item.author))
   expect page.stakes.resting_on_it == @in_force_on(ref)
   @compare_dependents(ref, page.built_on_it)
-  reasons = team.all_reasons(@client(who), page)
-  @compare_reasons(ref, reasons)
-  reasons
+  @compare_reasons(ref, page.reasons)
+  page.reasons
 }
 
 fn Trial.downfall(self, ref: Ref) -> (Text, Text)? {
@@ -250,4 +276,17 @@ test "it agrees with the model as a shaken decision changes hands" with scenario
     :by(:cy, :restate(1, :one(:assumption(3)))),
     :by(:ann, :rename(:di)),
   ])
+}
+
+test "it agrees with the model when histories run to several pages" with scenarios {
+  play(() => {
+    var trial = Trial()
+    for _ in 0..11 {
+      trial.make(:by(:admin, :uphold(1)))
+      trial.make(:by(:cy, :challenge(1)))
+      trial.make(:by(:ann, :restate(1, :one(:assumption(1)))))
+    }
+
+    trial.compare()
+  })
 }

@@ -23,16 +23,19 @@ fn is_in_sequence<Row: Copy + Owned>(rows: store.Table<(Int, Int), Row>, key: (I
   1 <= key.1 <= rows.count_under(key.0)
 }
 
-// An entry's rows, oldest first.
+// Some of an entry's rows, oldest first. `start` and `end` count from 0, as a slice's do.
 fn rows_under<Row: Copy + Owned + Equal>(
   rows: store.Table<(Int, Int), Row>,
   number: Int,
+  start: Size,
+  end: Size,
 ) -> List<Row> {
-  claim result.size == rows.count_in(:under(number))
-  claim every place in 1..=result.size { rows.row((number, place)) == result[place - 1] }
+  require start <= end
+  claim result.size == end - start
+  claim every i in 0..result.size { rows.row((number, start + i + 1)) == result[i] }
 
   List.filled_by(
-    rows.count_under(number),
-    i => rows.get((number, i + 1)) else panic("the rows have a gap"),
+    end - start,
+    i => rows.get((number, start + i + 1)) else panic("the rows have a gap"),
   )
 }

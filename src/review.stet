@@ -14,7 +14,7 @@ pub data Totals { standing: Int, shaken: Int, challenged: Int, fallen: Int, shak
 
 pub data ShakenDecision { entry: Entry, reasons: List<Reason>, more_reasons: Int, stakes: Stakes }
 
-pub data Doubt { entry: Entry, open_challenges: List<ShownRemark> }
+pub data Doubt { entry: Entry, open_challenges: List<ShownRemark>, more_challenges: Int }
 
 pub data Review {
   is_log_empty: Bool,
@@ -86,10 +86,11 @@ fn explain(db: State, user: User, snapshot: Snapshot, entry: Entry) -> ShakenDec
 }
 
 fn doubt(db: State, user: User, entry: Entry) -> Doubt {
-  var open_challenges = List<ShownRemark>()
-  for remark in rulings.shown_remarks(db, user, entry.ref.number) {
-    if remark.kind is :challenge { open_challenges.push(remark) } else { open_challenges.clear() }
+  debate = db.debate_on(user, entry.ref.number)
+  (count, end) = (min(debate.open_challenges, most_listed), debate.remark_count)
+  Doubt {
+    entry,
+    open_challenges: rulings.shown_remarks(db, user, entry.ref.number, end - count, end),
+    more_challenges: debate.open_challenges - count,
   }
-
-  Doubt { entry, open_challenges }
 }

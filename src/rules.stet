@@ -107,7 +107,7 @@ fn State.is_well_founded(self, number: Int) -> Bool {
   // Wordings come in order, so each decision is left with the grounds of its latest.
   var downward = Map<Ref, List<Ref>>()
   for row in @wordings.all() {
-    downward[Ref.decision(row.key().0)] = row.value().statement.grounds
+    downward[Ref.decision(row.key().0)] = row.read(it => it.statement.grounds)
   }
 
   decision = Ref.decision(number)

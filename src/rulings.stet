@@ -14,8 +14,14 @@ pub data ShownRemark { kind: RemarkKind, note: Text, by: Byline }
 // their count is enough to tell that it has changed.
 pub data Hearing { number: Int, remark_count: Int }
 
-pub fn shown_remarks(db: State, user: User, number: Int) -> List<ShownRemark> {
-  db.remarks_on(user, number).map(remark => ShownRemark {
+pub fn shown_remarks(
+  db: State,
+  user: User,
+  number: Int,
+  start: Size,
+  end: Size,
+) -> List<ShownRemark> {
+  db.remarks_on(user, number, start, end).map(remark => ShownRemark {
     kind: remark.kind,
     note: remark.note,
     by: log.byline(db, remark.signed),
@@ -30,7 +36,7 @@ export mutation challenge(user: User, edit db: State, edit tx: Tx, number: Int, 
 
   claim if succeeds and (old db).is_in_order() { not db.has_fallen(assumption) }
 
-  if log.standing_after(db.remarks_on(user, number)) is :fallen {
+  if db.debate_on(user, number).standing() is :fallen {
     fail calls.invalid("The architect has already ruled that this is false.")
   }
 
@@ -52,12 +58,12 @@ export mutation rule(
 
   state.check_may_rule(tx)
   number = seen.value.number
-  remarks = db.remarks_on(user, number)
+  debate = db.debate_on(user, number)
   seen.check_unchanged(
-    Hearing { number, remark_count: remarks.size },
+    Hearing { number, remark_count: debate.remark_count },
     message: "Something new has been said about this. Read it, and then rule again.",
   )
-  if verdict is :is_false and log.standing_after(remarks) is :fallen {
+  if verdict is :is_false and debate.standing() is :fallen {
     fail calls.invalid("This has already been ruled false.")
   }
 

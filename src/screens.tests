@@ -9,6 +9,7 @@ import ./main { play }
 import ./people { invited }
 import ./records { Statement }
 import ./team { a, d }
+import ./rulings
 
 with scenarios
 
@@ -145,5 +146,39 @@ test "each of many reasons is on some page, even as they become fewer" with test
     wait(2s)
     expect tab.texts(css(".chain .tag")) == grounds[1..].map(it => it.label())
     expect not tab.is_visible("Next page")
+  })
+}
+
+test "the earliest wordings are on a later page, and each is compared with the one before"
+    with test_tabs {
+  play(() => {
+    shop = team.shop()
+    for version in 2..=12 { team.restate(shop.ann, 1, "Count {version}", [a(1)]) }
+    tab = shop.bo.open_tab("/decisions/1")
+    expect tab.texts(css(".version h3")) == List.filled_by(10, i => "Count {12 - i}")
+    tab.click("Compare with version 2")
+    expect tab.texts(css(".version del")) == ["2"] and tab.texts(css(".version ins")) == ["3"]
+    tab.click("Next page")
+    expect tab.texts(css(".version h3")) == ["Count 2", "Keep one stock count"]
+    expect tab.texts(css(".version .badge")) == ["Version 2", "Version 1"]
+    expect tab.texts(css("h1")) == ["Count 12"]
+  })
+}
+
+test "an architect is told of challenges on other pages, reads them and rules" with test_tabs {
+  play(() => {
+    (shop, warning) = (team.shop(), "This also answers open challenges that are on other pages.")
+    for number in 1..=22 { shop.bo.send(Server.rulings.challenge(1, "Doubt {number}")) }
+    tab = shop.architect.open_tab("/")
+    expect tab.texts(css("#doubts .remark p")) == List.filled_by(20, i => "Doubt {i + 3}")
+    tab.click("And 2 more")
+    expect tab.texts(css(".remark p")) == List.filled_by(10, i => "Doubt {i + 13}")
+    expect tab.is_visible(warning)
+    tab.type("Your reason", "I've read them all.")
+    tab.click("Page 3")
+    expect tab.texts(css(".remark p")) == ["Doubt 1", "Doubt 2"]
+    tab.click("It still holds")
+    expect tab.texts(css(".remark p")).last() == "I've read them all."
+      and not tab.is_visible(warning)
   })
 }

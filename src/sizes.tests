@@ -1,5 +1,4 @@
 // Nothing is ever removed from the log, so a screen that grew too large to send would stay so.
-import calls { ExportCall }
 import server/scenarios { TestClient }
 import ./account { signed_in }
 import ./assumptions
@@ -79,9 +78,9 @@ test "whatever people go on writing, every screen stops growing" (habit: (Writin
     team.decide(admin, "Keep one stock count", [a(1)])
     var sizes = List<List<Int>>()
     for _ in 0..2 {
-      for _ in 0..20 {
-        write(admin, habit.0, "Yes. ".repeat(20))
-        write(admin, habit.1, "No. ".repeat(20))
+      for turn in 10..30 {
+        write(admin, habit.0, "Yes {turn}")
+        write(admin, habit.1, "No {turn}")
       }
 
       sizes.push(screen_sizes(admin))

@@ -12,7 +12,7 @@ import server/backend { User }
 import server/members
 import server/saved_state { Tx }
 import server/store
-import ../share/entries { Ref }
+import ../share/entries { Ref, Standing }
 import ./links
 import ./naming
 import ./records { Assumption, Decision, Remark, Signature, UserName, Withdrawal, Wording }

@@ -5,7 +5,7 @@ import ../share/entries { Ref }
 import ./account { joined, signed_in }
 import ./assumptions
 import ./deciding
-import ./decisions { DecisionPage, Reason }
+import ./decisions
 import ./records { Statement }
 import ./rulings { Hearing, Verdict }
 
@@ -59,18 +59,6 @@ pub fn withdrawing(who: TestClient, number: Int) -> ExportCall<()> {
 
 pub fn withdraw(who: TestClient, number: Int) { who.send(withdrawing(who, number)) }
 
-// The reasons on a decision's first page, and on each that follows.
-pub fn all_reasons(who: TestClient, first: DecisionPage) -> List<Reason> {
-  var reasons = first.reasons
-  for page in 2..=first.reasons_span.page_count {
-    reasons.append(
-      who.send(Server.decisions.one(first.entry.ref.number, reasons_page: page)).reasons
-    )
-  }
-
-  reasons
-}
-
 // The shaken decisions, as in "D1 D4".
 pub fn shaken(who: TestClient) -> Text {
   rows = who.send(Server.decisions.list())
@@ -80,7 +68,10 @@ pub fn shaken(who: TestClient) -> Text {
 pub fn assume(who: TestClient, title: Str) { _ = who.send(Server.assumptions.record(title, "")) }
 
 pub fn hearing(who: TestClient, number: Int) -> Seen<Hearing> {
-  Seen.of(Hearing { number, remark_count: who.send(Server.assumptions.one(number)).remarks.size })
+  Seen.of(Hearing {
+    number,
+    remark_count: who.send(Server.assumptions.one(number)).remarks_span.total,
+  })
 }
 
 pub fn rule(who: TestClient, number: Int, verdict: Verdict, note: Str = "I checked.") {

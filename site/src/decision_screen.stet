@@ -8,8 +8,12 @@ import ./layout { Shell }
 import ./pager { Pager }
 import ./tracing { BuiltOnIt, ReasonView }
 
-view DecisionScreen(number: Int, edit reasons: Int = 1) at "/decisions/{number}" in Shell {
-  live page = await Server.decisions.one(number, reasons_page: @reasons)
+view DecisionScreen(
+  number: Int,
+  edit reasons: Int = 1,
+  edit wordings: Int = 1,
+) at "/decisions/{number}" in Shell {
+  live page = await Server.decisions.one(number, reasons_page: @reasons, wordings_page: @wordings)
 
   <EntryHeader entry={@page.entry} recorded={@page.recorded}>
     if @page.may_revise {
@@ -28,7 +32,7 @@ view DecisionScreen(number: Int, edit reasons: Int = 1) at "/decisions/{number}"
           <p class="written">{@page.statement.reasoning}</p>
         }
       </section>
-      if @page.wordings.size > 1 { <History wordings={@page.wordings}/> }
+      if @page.wordings_span.total > 1 { <History page={@page} on.turn={@wordings = value}/> }
     </div>
     <div>
       <section id="grounds">

@@ -6,19 +6,21 @@ import ../../src/records { RemarkKind }
 import ../../src/rulings { Hearing, ShownRemark }
 import ./entry_views { Credit }
 import ./layout { TextArea }
+import ./pager { Pager }
 
 table Reply | label: Str {
   ruling    | "Rule on it"
   challenge | "Add a challenge"
 }
 
-pub view Discussion(page: AssumptionPage) {
+pub view Discussion(page: AssumptionPage, on.turn: Int) {
   var reply = Reply.ruling
 
   <section>
     <h2>"Challenges and rulings"</h2>
     if page.remarks.is_empty() { <p class="muted">"Nobody has challenged this."</p> }
     for i, remark in page.remarks key i { <RemarkView remark={remark}/> }
+    <Pager span={page.remarks_span} label="Remarks" on.turn={on.turn(value)}/>
 
     if page.may_rule {
       <div class="card stack">
@@ -33,12 +35,14 @@ pub view Discussion(page: AssumptionPage) {
         </tabs.Tabs>
         <tabs.Panel id="reply">
           // Both stay drawn, so that each keeps what's been typed in it.
-          <div hidden={@reply is not :ruling}><RulingForm page={page}/></div>
-          <div hidden={@reply is not :challenge}><ChallengeForm page={page}/></div>
+          <div hidden={@reply is not :ruling}><RulingForm page={page} on.sent={on.turn(1)}/></div>
+          <div hidden={@reply is not :challenge}>
+            <ChallengeForm page={page} on.sent={on.turn(1)}/>
+          </div>
         </tabs.Panel>
       </div>
     } else {
-      <div class="card"><ChallengeForm page={page}/></div>
+      <div class="card"><ChallengeForm page={page} on.sent={on.turn(1)}/></div>
     }
   </section>
 }
@@ -56,7 +60,7 @@ pub view RemarkView(remark: ShownRemark) {
   </div>
 }
 
-view ChallengeForm(page: AssumptionPage) {
+view ChallengeForm(page: AssumptionPage, on.sent) {
   if page.entry.standing is :fallen {
     <p class="muted">"This has been ruled false, so there's nothing left to challenge."</p>
   } else {
@@ -64,6 +68,7 @@ view ChallengeForm(page: AssumptionPage) {
       on.submit={
         await Server.rulings.challenge(page.entry.ref.number, form)
         form.reset()
+        await on.sent()
       }
     >
       <TextArea label="What makes you doubt it?" name="note" required/>
@@ -72,17 +77,23 @@ view ChallengeForm(page: AssumptionPage) {
   }
 }
 
-view RulingForm(page: AssumptionPage) {
+view RulingForm(page: AssumptionPage, on.sent) {
   live has_fallen = page.entry.standing is :fallen
-  live hearing =
-    calls.deciding_on(Hearing { number: page.entry.ref.number, remark_count: page.remarks.size })
+  live hearing = calls.deciding_on(Hearing {
+    number: page.entry.ref.number,
+    remark_count: page.remarks_span.total,
+  })
 
   <form
     on.submit={
       await Server.rulings.rule(@hearing.seen, form)
       form.reset()
+      await on.sent()
     }
   >
+    if page.open_challenges > (if page.remarks_span.page == 1 { page.remarks.size } else { 0 }) {
+      <p class="alert warning">"This also answers open challenges that are on other pages."</p>
+    }
     <TextArea label="Your reason" name="note" required/>
     <footer>
       <button name="verdict" value="holds">

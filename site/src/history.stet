@@ -1,22 +1,25 @@
 // Every wording that a decision has had, newest first.
 import extra/diff_view
 import extra/prose_diff { Paragraph }
-import ../../src/decisions { ShownWording }
+import ../../src/decisions { DecisionPage, ShownWording }
 import ../../src/records { Statement }
 import ./entry_views { Credit, Tag, address }
+import ./pager { Pager }
 
-pub view History(wordings: List<ShownWording>) {
+pub view History(page: DecisionPage, on.turn: Int) {
   <section>
     <h2>"Every wording"</h2>
-    for i in reverse 0..wordings.size {
-      wording = wordings.get(i) else continue
-      <Version number={i + 1} wording={wording} previous={wordings.get(i - 1)?.statement}/>
+    for i, wording in reverse page.wordings key page.wordings_span.start + i {
+      previous = if i == 0 { page.earlier_statement } else { page.wordings.get(i - 1)?.statement }
+      <Version number={page.wordings_span.start + i + 1} wording={wording} previous={previous}/>
     }
+    <Pager span={page.wordings_span} label="Versions" on.turn={on.turn(value)}/>
   </section>
 }
 
 view Version(number: Int, wording: ShownWording, previous: read Statement?) {
   live statement = wording.statement
+  var was_opened = false
 
   <article class="card version">
     <p class="row">
@@ -35,9 +38,12 @@ view Version(number: Int, wording: ShownWording, previous: read Statement?) {
       }
     </p>
     if previous is some(earlier) {
-      <details>
+      <details on.toggle={@was_opened = true}>
         <summary>"Compare with version {number - 1}"</summary>
-        <diff_view.Prose before={paragraphs(earlier)} after={paragraphs(@statement)}/>
+        // Comparing two long wordings can take a second or more.
+        if @was_opened {
+          <diff_view.Prose before={paragraphs(earlier)} after={paragraphs(@statement)}/>
+        }
       </details>
     }
   </article>

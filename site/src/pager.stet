@@ -4,7 +4,7 @@ import ../../src/paging { Span }
 // Goes with a list that the server sends a page at a time. It draws nothing if there's only one.
 pub view Pager(span: Span, label: Str, on.turn: Int) {
   if span.page_count > 1 {
-    <div class="row pager">
+    <div class="row">
       <p class="muted">"{label} {span.start + 1}–{span.end} of {span.total}"</p>
       <Pagination
         page={span.page}

@@ -91,6 +91,7 @@ view Doubts(summary: Review) {
       <article class="card stack">
         <h3><EntryLink entry={doubt.entry}/></h3>
         for i, challenge in doubt.open_challenges key i { <RemarkView remark={challenge}/> }
+        <More count={doubt.more_challenges} href="/assumptions/{doubt.entry.ref.number}"/>
       </article>
     }
     <More count={summary.totals.challenged - summary.doubts.size} href={all_challenged}/>
