@@ -1,3 +1,4 @@
+import tasks
 import test_tabs { open_tab }
 import server/scenarios { TestClient, anonymous, checkpoint }
 import ./account { mailed_code, signed_in }
@@ -59,5 +60,20 @@ test "an architect can disable another, even the first, but not themselves" with
     ann.send(Server.people.set_disabled(id_of(ann, "admin"), true))
     expect first.send(Server.people.list()) fails e and e.kind is :signed_out
     expect ann.send(Server.people.set_disabled(ann_id, true)) fails e and e.kind is :forbidden
+  })
+}
+
+test "when two architects remove each other at once, one of them is left" with scenarios {
+  play(() => {
+    ((ann, ann_id), first) = (invited("ann", :architect), signed_in("admin"))
+    (rivals, targets, disables) = ([ann, first], [id_of(ann, "admin"), ann_id], each(false, true))
+    replies = simulate(only: [], () => tasks.map_index(2, i => if disables {
+      rivals[i].post_call(Server.people.set_disabled(targets[i], true))
+    } else {
+      rivals[i].post_call(Server.people.set_role(targets[i], :engineer))
+    }))
+
+    expect replies.count(reply => reply.status() == 200) == 1
+    expect rivals.count(who => who.post_call(Server.people.list()).status() == 200) == 1
   })
 }
