@@ -18,6 +18,11 @@ pub data DecisionRow {
 
 pub DecisionRow is fields.Fields
 
+spec fn is_standing_of(shown: Standing, db: State, decision: Ref) -> Bool {
+  (shown is :shaken) == db.is_shaken(decision)
+    and (shown is :withdrawn) == db.is_withdrawn(decision)
+}
+
 export query list(user: User, db: State) -> List<DecisionRow> {
   claim if db.is_in_order() {
     succeeds and every number: Int {
@@ -26,9 +31,7 @@ export query list(user: User, db: State) -> List<DecisionRow> {
   }
 
   claim if db.is_in_order() {
-    succeeds and every row in result {
-      (row.standing is :shaken) == db.is_shaken(Ref.decision(row.number))
-    }
+    succeeds and every row in result { is_standing_of(row.standing, db, Ref.decision(row.number)) }
   }
 
   snapshot = log.snapshot(db, user)
@@ -123,7 +126,7 @@ export query one(
   claim if db.is_in_order() and db.is_grounded() { succeeds == db.is_saved(Ref.decision(number)) }
 
   claim if succeeds and db.is_in_order() {
-    (result.entry.standing is :shaken) == db.is_shaken(Ref.decision(number))
+    is_standing_of(result.entry.standing, db, Ref.decision(number))
   }
 
   // Nobody is told that a decision is shaken without being told why.
