@@ -7,8 +7,10 @@ The brief leaves these open. Each says what the app does today.
 - **Is a withdrawn decision also shaken, if its own grounds fall?** It's shown and counted only as withdrawn, since there's nothing left to do about it.
 - **Can a fallen assumption come back?** Yes. The architect may rule that it holds after all, and both rulings stay on record.
 - **Is there just one architect?** There's one at first, who may appoint others, so that the job can be covered or handed on.
-- **What if an author leaves?** Once an architect has disabled their account, anyone may take over one of their decisions, and is then its author. Its wordings keep the names of those who wrote them.
-- **Should people choose their own names?** They do, but not one that looks like another's. So Bo can't be "Ann", though he can be "Ann L", or take "Ann" once she has given it up. Only having architects set all names would stop that.
+- **What if an author leaves?** Once an architect has disabled their account, anyone may take over one of their decisions, and is then its author. Its wordings keep the names of those who wrote them. So an architect can take any decision, by disabling its author for a moment, and it doesn't go back when they return. The alternative is to hand it back then.
+- **Should people choose their own names?** They do, but not one that looks like another's. So Bo can't be "Ann", though he can be "Ann L", spell "ANN" wholly in an unusual alphabet such as Lisu, or take "Ann" or "The architect" once it's been given up. Only having architects set all names would stop that.
+- **Should there be a limit on how much one person writes?** There's none, and nothing can be removed. So someone on the team with a script could fill the server's memory, or add entries until every screen is slow. A daily quota would stop that, but could also refuse a real import.
+- **Should a restatement shake what rests on it?** It doesn't, by the brief's rule, even if it now says the opposite. The decisions that rest directly on it only get a mark on their own screens. The alternative is to list those under Review too.
 - **Who is "anyone"?** Anyone on the team. A design log is confidential, so people join by invitation.
 
 ## Rules that always hold
@@ -33,7 +35,7 @@ The log:
 - A challenge, a ruling, a restatement and a withdrawal each need a note that says why.
 - A new wording can't rest directly on a fallen assumption or a withdrawn decision. It can rest on a shaken decision, and is then shaken too.
 - A decision can be restated or withdrawn whether or not it's shaken. A restatement has to change its words or its grounds, and a title's spacing doesn't count.
-- Only a decision's latest grounds count. So restating one also steadies those that were shaken only through it, and their screens point out that it's been restated.
+- Only a decision's latest grounds count. So restating one also steadies those that were shaken only through it.
 - A shaken decision shows the shortest chain from each of its grounds to each thing that has given way beneath that. A chain stops at a withdrawn decision, even if something under it has fallen.
 - An assumption can't be reworded, and no two have the same title, ignoring case, spacing and invisible characters.
 - A challenge shakes nothing, and a fallen assumption can't be challenged.
@@ -44,5 +46,5 @@ The log:
 - A name needs a letter or a digit, and can't reverse its own direction. A word of it can't mix alphabets, or letters with symbols such as emoji. Chinese, Japanese and Korean count as one alphabet.
 - People who shared a name before that was refused are shown as "Ann (1 of 2 with this name)". An architect that the settings add is "The architect", with a number if that's taken.
 - A decision's chains and wordings, and an assumption's challenges and rulings, come 10 to a page. A history opens at its latest.
-- The Review screen shows up to 20 entries in each list and 3 reasons for each decision, and links to the rest. The map draws up to 200 entries at once.
+- The Review screen shows up to 20 entries in each list, the latest 20 challenges to each assumption and 3 reasons for each decision, and links to the rest. The map draws up to 200 entries at once.
 - Only Escape or its own buttons close a dialog, and that discards what was typed in it.

@@ -12,7 +12,7 @@ Open http://127.0.0.1:8080 and sign in. You're the architect, so give your name 
 To work on it, use `stet run --watch`, `stet prove` and `stet test --scripts`. Those need Node 22.15 or later, Chromium and Python 3.9 or later.
 
 ## What's proved
-The proofs take Stet's word for its store and for who's signed in. They're about calls that end without a panic, and they stop at the server's answers, so none covers the page.
+The proofs take Stet's word for its store and for who's signed in. They're about calls that end without a panic and don't run out of memory, and they stop at the server's answers, so none covers the page.
 
 ### What can be saved
 No mutation can break these, and each is also checked as a change is saved (src/rules.stet):
@@ -28,14 +28,14 @@ The last two are proved of an empty log, and of each change to a log that has ke
 
 ### What the team is told
 These are proved of a log that keeps those last two rules, from its saved rows (src/meaning.stet) to the answers for the list of decisions and for one decision (src/decisions.stet):
-- A decision that hasn't been withdrawn is shaken exactly when some chain of its grounds reaches a fallen assumption or a withdrawn decision. Only each decision's latest grounds count, and an assumption has fallen exactly when its latest ruling says so. The list leaves no decision out.
-- A decision has a chain of reasons exactly when it's shaken. Each chain runs from one of its grounds, through shaken decisions, to something that has given way. Wherever there's such a way from a ground to a cause, there's a chain between them.
-- Anyone who's signed in can ask for any decision, and gets every wording that it has had, in order. The last is the one that's given as current.
+- A decision that hasn't been withdrawn is shaken exactly when some chain of its grounds reaches a fallen assumption or a withdrawn decision. Only each decision's latest grounds count, and an assumption has fallen exactly when its latest ruling says so. The list leaves no decision out, and one is shown as withdrawn exactly when it is.
+- A decision has a chain of reasons exactly when it's shaken. Each chain runs from one of its grounds, through shaken decisions, to something that has given way. Wherever there's such a way from a ground to a cause, one of the decision's pages has a chain between them.
+- Anyone who's signed in can ask for any decision, and each wording that it has had is on one of the pages that they're offered, in order (src/paging.stet). The last is the one that's given as current.
 
 The other screens start from the same proved standings and chains, but what they pick from those is only tested.
 
 ### What's accepted
-- A well-formed decision is recorded, as it was worded, exactly when its grounds are all in the log and none has given way. A restatement's grounds have to pass that test too, and become the decision's latest (src/deciding.stet).
+- A well-formed decision is recorded, as it was worded, exactly when its grounds are all in the log and none has given way. A restatement's grounds have to pass that test too, and become the decision's latest. It's saved with its note, just as it's sent back (src/deciding.stet).
 - A challenge is accepted exactly when its assumption is in the log and hasn't fallen, and never fells it. After a ruling, the assumption has fallen just if that was the verdict (src/rulings.stet).
 - The check of who may restate or withdraw a decision always passes its author, until it's withdrawn (src/access.stet). That a fair restatement, withdrawal or ruling passes its other checks is only tested.
 
@@ -49,14 +49,15 @@ Other tests cover:
 - That visitors and disabled accounts see nothing, and that only architects see email addresses.
 - The limits on grounds and on text, and that no two assumptions have the same title.
 - Screens that are out of date, people acting at once, lost replies, crashes and restarts.
-- The page, including its figures, lists, earlier wordings and map.
+- The page, including its figures, lists, earlier wordings and map, and that it keeps what's typed.
+- That no screen grows with the length of a history, or faster than the log (src/sizes.tests).
 
-Queries work from the whole log, which suits a team's thousands of entries and not millions. test/large_log.py tries 1,700.
+Queries work from the whole log, which suits a team's thousands of entries and not millions. test/large_log.py tries 1,700. slow/long_histories.py tries 800 MB of wordings, challenges and backgrounds. It takes about nine minutes, so the gate doesn't run it.
 
 ## Finding your way
 Start at src/records.stet for what's saved, src/meaning.stet for the central rule, and src/shaking.stet for how that's worked out. The longer inductions are in src/proofs/. src/routes.stet lists the files that the page calls, and site/src/app.stet lists the screens.
 
-The page uses Stet's look, data table, tree view, diff view, zoomable, combobox, dialogs, tabs, menus and toasts. It leaves these parts that might have fitted:
+The page uses Stet's look, data table and its pagination, tree view, diff view, zoomable, combobox, dialogs, tabs, menus and toasts. It leaves these parts that might have fitted:
 - MultiSelect, since its choices are hidden until it's opened. Grounds are ticked in the same widget's always-open list, where an author can read through them.
 - The tree view for a chain of reasons, since that has no branches, and reads as a sentence.
 - Panes, tooltips and shortcuts, since no screen has anything to resize, or enough commands to need keys.
