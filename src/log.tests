@@ -231,8 +231,12 @@ fn Trial.compare_review(self, who: Person, reasons: Map<Ref, List<Reason>>) {
   }
 
   expect shown.others.map(it => it.ref) == up_to(20, shaken.filter(it => not mine.has(it)))
-  expect shown.doubts.map(it => (it.entry.ref, it.open_challenges.map(remark => remark.note)))
-    == challenged.map(it => (it, @expected.items[it].open_challenges))
+  expect shown.doubts.map(it => it.entry.ref) == up_to(20, challenged)
+  for doubt in shown.doubts {
+    open = @expected.items[doubt.entry.ref].open_challenges
+    expect doubt.more_challenges == max(0, open.size - 20)
+    expect doubt.open_challenges.map(it => it.note) == open[doubt.more_challenges..]
+  }
 }
 
 fn run_trial(moves: [Move]) {
@@ -283,7 +287,7 @@ test "it agrees with the model when histories run to several pages" with scenari
     var trial = Trial()
     for _ in 0..11 {
       trial.make(:by(:admin, :uphold(1)))
-      trial.make(:by(:cy, :challenge(1)))
+      for number in [1, 2, 2] { trial.make(:by(:cy, :challenge(number))) }
       trial.make(:by(:ann, :restate(1, :one(:assumption(1)))))
     }
 
