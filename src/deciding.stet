@@ -30,9 +30,7 @@ export mutation restate(
 ) -> Statement {
   claim if succeeds { db.latest_grounds(Ref.decision(decision)) == result.grounds }
   claim if succeeds {
-    db.saved_wording(decision, db.count_wordings(user, decision)) is some(saved)
-      and saved.statement == result
-      and saved.note == note
+    db.latest_wording(decision) is some(saved) and saved.statement == result and saved.note == note
   }
 
   claim if succeeds and (old db).is_in_order() { can_be_built_on(old db, result.grounds) }

@@ -6,6 +6,11 @@ pub spec fn State.saved_wording(self, number: Int, version: Int) -> Wording? {
   @wordings.row((number, version))
 }
 
+pub spec fn State.latest_wording(self, number: Int) -> Wording? {
+  count = @wordings.count_in(:under(number))
+  if count > Int.max_value() { none } else { @wordings.row((number, count)) }
+}
+
 pub spec fn State.saved_remark(self, number: Int, place: Int) -> Remark? {
   @remarks.row((number, place))
 }

@@ -87,6 +87,7 @@ pub fn State.add_decision(edit self, take first: Wording) -> Ref {
 pub fn State.add_wording(edit self, number: Int, take wording: Wording) {
   spec decision = Ref.decision(number)
   spec grounds = (old wording).statement.grounds
+  claim @latest_wording(number) == old wording
   claim @latest_grounds(decision) == grounds
   claim if (old self).is_grounded()
       and (every ground in grounds {
