@@ -17,7 +17,7 @@ export mutation record(user: User, edit db: State, edit tx: Tx, statement: State
   }
 
   check_grounds(log.snapshot(db, user), statement.grounds)
-  db.add_decision(Wording { statement, note: "", signed: state.sign(tx) })
+  db.add_decision(Wording { statement, note: "", signed: state.sign(tx), serial: db.next_serial() })
 }
 
 export mutation restate(
@@ -48,7 +48,8 @@ export mutation restate(
   check_no_circle(above, statement.grounds)
   prove if db.is_in_order() { db.is_all_built_on(above, Ref.decision(decision)) }
   proof state.nothing_else_reaches(db, above, Ref.decision(decision))
-  db.add_wording(decision, Wording { statement, note, signed: state.sign(tx) })
+  wording = Wording { statement, note, signed: state.sign(tx), serial: db.next_serial() }
+  db.add_wording(decision, wording)
   statement
 }
 

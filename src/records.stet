@@ -30,7 +30,8 @@ pub type Grounds = List<Ref>
 pub data Statement { title: Title, reasoning: Prose, grounds: Grounds }
 
 // One version of a decision. `note` says why it was restated, and is empty for the first.
-pub data Wording { statement: Statement, note: Text, signed: Signature }
+// `serial` is its place in the order of saving, or 0 if it was saved before that was kept.
+pub data Wording { statement: Statement, note: Text, signed: Signature, serial: Int = 0 }
 
 // `author_id` is whoever recorded it, until they leave and someone else takes it over.
 pub data Decision { author_id: Text }

@@ -73,6 +73,11 @@ pub State is saved_state.Stored {
     kept_withdrawals = tx.keeps_rule("a withdrawn decision isn't restated", stays_withdrawn)
     proved require kept_withdrawals
 
+    next = before.next_serial()
+    are_next = wordings.all_new_values(before.wordings, it => it.serial, it => it == next)
+    kept_serials = tx.keeps_rule("serials follow the order of saving", are_next)
+    proved require kept_serials
+
     is_well_founded =
       wordings.all_changes(before.wordings, (key, _, _) => after.is_well_founded(key.0))
     tx.guard_rule("a decision rests on what's in the log, and never on itself", is_well_founded)

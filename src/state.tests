@@ -13,8 +13,14 @@ fn remark_by(user_id: Str, kind: RemarkKind) -> Remark {
   Remark { kind, note: "Porto", signed: by(user_id) }
 }
 
-fn wording_by(user_id: Str, ground: Ref = a(1)) -> Wording {
-  Wording { statement: statement("Keep one count", [ground]), note: "", signed: by(user_id) }
+// By default, its serial is the one that follows the sample's.
+fn wording_by(user_id: Str, ground: Ref = a(1), serial: Int = 5) -> Wording {
+  Wording {
+    statement: statement("Keep one count", [ground]),
+    note: "",
+    signed: by(user_id),
+    serial,
+  }
 }
 
 fn withdrawal_by(user_id: Str) -> Withdrawal { Withdrawal { note: "No use", signed: by(user_id) } }
@@ -25,11 +31,11 @@ fn sample_state() -> State {
   var sample = State {}
   sample.assumptions.insert(1, assumption_by("ann"))
   sample.add_remark(1, remark_by("bo", :challenge))
-  _ = sample.add_decision(wording_by("ann"))
-  _ = sample.add_decision(wording_by("bo", ground: d(1)))
-  _ = sample.add_decision(wording_by("ann"))
+  _ = sample.add_decision(wording_by("ann", serial: 1))
+  _ = sample.add_decision(wording_by("bo", ground: d(1), serial: 2))
+  _ = sample.add_decision(wording_by("ann", serial: 3))
   sample.add_withdrawal(3, withdrawal_by("ann"))
-  _ = sample.add_decision(wording_by("cy"))
+  _ = sample.add_decision(wording_by("cy", serial: 4))
   sample.names.put("cy", "Cy")
   sample.set_departed("cy", Moment.epoch())
   sample
@@ -125,4 +131,10 @@ test "wordings and remarks are numbered from 1, with no gap" {
 test "each decision has a wording" {
   expect is_allowed("ann", db => { _ = db.add_decision(wording_by("ann")) })
   expect not is_allowed("ann", db => db.decisions.put(5, Decision { author_id: "ann" }))
+}
+
+test "serials follow the order of saving" {
+  serial = each(0, 4, 5, 6)
+  expect is_allowed("ann", db => db.add_wording(1, wording_by("ann", serial: serial)))
+    == (serial == 5)
 }
