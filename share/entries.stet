@@ -28,5 +28,15 @@ pub fn Standing.has_given_way(self) -> Bool { self is :fallen | :withdrawn }
 // Whether a decision that rests on such an entry is shaken by it.
 pub fn Standing.is_unsound(self) -> Bool { @has_given_way() or self is :shaken }
 
-// An entry in brief. `grounds` is what it rests on, which for an assumption is nothing.
-pub data Entry { key ref: Ref, title: Text, author: Text, standing: Standing, grounds: List<Ref> }
+// An entry in brief. `grounds` is what it rests on, which for an assumption is nothing. A ground
+// has changed if it's been restated since the decision was last recorded, restated or confirmed.
+pub data Entry {
+  key ref: Ref,
+  title: Text,
+  author: Text,
+  standing: Standing,
+  grounds: List<Ref>,
+  has_changed_ground: Bool = false,
+}
+
+pub fn Entry.is_to_recheck(self) -> Bool { @standing is :stands and @has_changed_ground }

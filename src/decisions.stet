@@ -12,6 +12,7 @@ pub data DecisionRow {
   label: Text,
   title: Text,
   standing: Standing,
+  is_to_recheck: Bool,
   author: Text,
   rests_on: Text,
 }
@@ -41,6 +42,7 @@ export query list(user: User, db: State) -> List<DecisionRow> {
     label: entry.ref.label(),
     title: entry.title,
     standing: entry.standing,
+    is_to_recheck: entry.is_to_recheck(),
     author: entry.author,
     rests_on: entry.grounds.map(ground => ground.label()).join(", "),
   })

@@ -10,7 +10,7 @@ import ../share/entries { Entry, Kind, Ref, Standing }
 import ./links { Links, Reached, is_link }
 import ./records { Signature }
 import ./shaking { Entries }
-import ./state { State }
+import ./state { Restatements, State }
 
 pub type Snapshot {
   pub readonly entries: Entries,
@@ -80,7 +80,7 @@ fn saved_entries(db: State, user: User) -> Entries {
   }
 
   var saved = Map<Ref, Entry>()
-  names = db.all_names()
+  (names, restated) = (db.all_names(), db.restatements(user))
   (assumptions, decisions) = (db.all_assumptions(user), db.all_decisions(user))
   for at, (number, assumption) in assumptions {
     invariant if db.is_in_order() { are_true_to_rows(saved, db) }
@@ -96,7 +96,7 @@ fn saved_entries(db: State, user: User) -> Entries {
     invariant every i in 0..at { saved.has(Ref.decision(decisions[i].0)) }
 
     author = names.get(decision.author_id) else ""
-    saved[Ref.decision(number)] = decision_entry(db, user, number, author)
+    saved[Ref.decision(number)] = decision_entry(db, user, number, author, restated)
   }
 
   saved
@@ -119,7 +119,13 @@ fn assumption_entry(db: State, user: User, number: Int, title: Str, author: Str)
   }
 }
 
-fn decision_entry(db: State, user: User, number: Int, author: Str) -> Entry {
+fn decision_entry(
+  db: State,
+  user: User,
+  number: Int,
+  author: Str,
+  restated: Restatements,
+) -> Entry {
   claim if db.is_saved(Ref.decision(number)) and db.is_in_order() {
     succeeds and is_true_to_rows(result, db)
   }
@@ -129,11 +135,15 @@ fn decision_entry(db: State, user: User, number: Int, author: Str) -> Entry {
   }
 
   statement = db.current_wording(user, number).statement
+  checked = db.last_checked(user, number)
   Entry {
     ref: Ref.decision(number),
     title: statement.title,
     author,
     standing: if db.withdrawal_of(user, number) is none { :stands } else { :withdrawn },
+    has_changed_ground: statement.grounds.any(
+      it => restated.get(it) is some(turn) and turn > checked
+    ),
     grounds: statement.grounds,
   }
 }

@@ -107,8 +107,11 @@ fn Trial.compare(self) {
 fn Trial.compare_lists(self, who: Person) {
   all = @expected.assumptions() + @expected.decisions()
   expect @client(who).send(Server.decisions.outline()) == all.map(it => @expected.entry(it))
-  expect @client(who).send(Server.decisions.list()).map(row => (row.number, row.standing))
-    == @expected.decisions().map(it => (it.number, @expected.standing(it)))
+  expect @client(who)
+      .send(Server.decisions.list())
+      .map(row => (row.number, row.standing, row.is_to_recheck))
+    == @expected.decisions()
+      .map(it => (it.number, @expected.standing(it), @expected.is_to_recheck(it)))
   expect @client(who).send(Server.assumptions.list()).map(row => (row.standing, row.resting_on_it))
     == @expected.assumptions().map(it => (@expected.standing(it), @in_force_on(it)))
 

@@ -70,6 +70,8 @@ pub data Item {
   open_challenges: List<Text> = [],
   versions: List<Version> = [],
   downfall: (Person, Text)? = none,
+  // How many versions each ground had when its author last looked.
+  relied_on: Map<Ref, Int> = Map(),
 }
 
 pub data Model {
@@ -106,6 +108,14 @@ pub fn Model.standing(self, ref: Ref) -> Standing {
   if @items.keys().any(it => @is_gone(it) and @reaches(ref, it)) { :shaken } else { :stands }
 }
 
+pub fn Model.changed_grounds(self, ref: Ref) -> List<Ref> {
+  @items[ref].grounds.filter(it => @items[it].versions.size > @items[ref].relied_on[it])
+}
+
+pub fn Model.is_to_recheck(self, ref: Ref) -> Bool {
+  @standing(ref) is :stands and not @changed_grounds(ref).is_empty()
+}
+
 pub fn Model.entry(self, ref: Ref) -> Entry {
   item = @items[ref]
   Entry {
@@ -114,6 +124,7 @@ pub fn Model.entry(self, ref: Ref) -> Entry {
     author: @name(item.author),
     standing: @standing(ref),
     grounds: item.grounds,
+    has_changed_ground: not @changed_grounds(ref).is_empty(),
   }
 }
 
@@ -168,6 +179,10 @@ fn Model.refusal_of_grounds(self, ticks: Ticks) -> CallErrorKind? {
   none
 }
 
+fn Model.versions_of(self, refs: [Ref]) -> Map<Ref, Int> {
+  Map.of(refs, it => (it, Int(@items[it].versions.size)))
+}
+
 pub fn Model.apply(edit self, who: Person, deed: Deed, words: Str) {
   match deed {
     :assume => @items[a(@assumptions().size + 1)] = Item { title: words, author: who }
@@ -189,9 +204,11 @@ pub fn Model.apply(edit self, who: Person, deed: Deed, words: Str) {
         author: who,
         grounds: refs_of(ticks),
         versions: [first],
+        relied_on: @versions_of(refs_of(ticks)),
       }
     }
     :restate(number, ticks) => {
+      @items[d(number)].relied_on = @versions_of(refs_of(ticks))
       edit item = @items[d(number)]
       item.title = words
       item.grounds = refs_of(ticks)

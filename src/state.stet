@@ -1,6 +1,7 @@
 // What the server saves. Rows are held in memory, and each change is synced to disk before the
 // reply is sent. rules.stet says which changes are allowed, and access.stet who may see what.
 part access
+part changes
 part meaning
 part names
 part numbering

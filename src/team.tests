@@ -27,6 +27,30 @@ pub fn shop() -> Shop {
   Shop { architect, ann, bo }
 }
 
+// Ann's D1 rests on A1, which has fallen. Bo's D2 rests on D1 and A3, and Ann's D3 on D2.
+pub fn lyon_opens() -> Shop {
+  (architect, ann, bo) = (signed_in("admin"), joined("Ann"), joined("Bo"))
+  assume(ann, "We have one warehouse")
+  assume(ann, "Each site counts its own stock")
+  assume(bo, "Orders come slowly")
+  decide(ann, "Keep one stock count", [a(1)])
+  decide(bo, "Reserve stock at checkout", [d(1), a(3)])
+  decide(ann, "Ship one parcel", [d(2)])
+  rule(architect, 1, :is_false, note: "Lyon opens in May")
+  Shop { architect, ann, bo }
+}
+
+// The same log, once Ann has restated D1 to rest on A2.
+pub fn after_lyon() -> Shop {
+  people = lyon_opens()
+  change = Edit.of(
+    statement("Keep one stock count", [a(1)]),
+    statement("Keep a count for each warehouse", [a(2)]),
+  )
+  _ = people.ann.send(Server.deciding.restate(1, change, "One count can't serve two sites"))
+  people
+}
+
 pub fn a(number: Int) -> Ref { Ref.assumption(number) }
 pub fn d(number: Int) -> Ref { Ref.decision(number) }
 
@@ -63,6 +87,10 @@ pub fn withdraw(who: TestClient, number: Int) { who.send(withdrawing(who, number
 pub fn shaken(who: TestClient) -> Text {
   rows = who.send(Server.decisions.list())
   rows.filter(row => row.standing is :shaken).map(row => row.label).join(" ")
+}
+
+pub fn to_recheck(who: TestClient) -> Text {
+  who.send(Server.decisions.list()).filter(row => row.is_to_recheck).map(row => row.label).join(" ")
 }
 
 pub fn assume(who: TestClient, title: Str) { _ = who.send(Server.assumptions.record(title, "")) }

@@ -1,10 +1,15 @@
 // Every decision, to search, sort and filter.
-import extra/data_table { DataTable, Query }
+import extra/data_table { DataTable, FilterOption, Query }
 import ../../share/entries { Ref }
 import ../../src/decisions
 import ./author_buttons { RecordButton }
-import ./entry_views { StandingBadge, Tag, standing_column }
+import ./entry_views { RecheckBadge, StandingBadge, Tag, standing_column }
 import ./layout { Shell }
+
+const recheck_options: List<FilterOption> = [
+  FilterOption { value: "true", label: "To recheck" },
+  FilterOption { value: "false", label: "Not to recheck" },
+]
 
 view DecisionsScreen(
   edit search: Text = "",
@@ -20,6 +25,13 @@ view DecisionsScreen(
     standing_column([:stands, :shaken, :withdrawn]),
     data_table.column("rests_on", "Rests on", sortable: false, width: 160),
     data_table.column("author", "Author", filter: true, width: 180),
+    data_table.column(
+      "is_to_recheck",
+      "Recheck",
+      options: recheck_options[..],
+      width: 130,
+      searchable: false,
+    ),
   ]
   live query = Query {
     search: @search,
@@ -49,6 +61,7 @@ view DecisionsScreen(
         "number" => <Tag ref={Ref.decision(row.number)}/>
         "title" => <a class="row-link title" href="/decisions/{row.number}">{row.title}</a>
         "standing" => <StandingBadge standing={row.standing}/>
+        "is_to_recheck" => if row.is_to_recheck { <RecheckBadge/> }
         else => "{@table.cell_text(row, field)}"
       }
     }

@@ -22,6 +22,8 @@ pub view StandingBadge(standing: Standing) {
   <span class="badge {tone(standing)}">{standing.label}</span>
 }
 
+pub view RecheckBadge() { <span class="badge primary">"To recheck"</span> }
+
 pub fn standing_column(choices: [Standing]) -> Column {
   options = choices.map(standing => FilterOption { value: standing.name, label: standing.label })
   data_table.column("standing", "Standing", options: options[..], width: 130)
@@ -54,6 +56,7 @@ pub view EntryHeader(entry: Entry, recorded: Byline, children: view()) {
       <p class="row">
         <Tag ref={entry.ref}/>
         <StandingBadge standing={entry.standing}/>
+        if entry.is_to_recheck() { <RecheckBadge/> }
         <a href="/map?around={entry.ref.label()}">"See it on the map"</a>
       </p>
       <h1>{entry.title}</h1>

@@ -61,12 +61,11 @@ view MapDrawing(entries: List<Entry>) {
 
 view EntryBox(box: Placed) {
   live entry = box.entry
+  live status = if @entry.is_to_recheck() { "Stands, to recheck" } else { @entry.standing.label }
+  live color: Literal = if @entry.is_to_recheck() { "primary" } else { tone(@entry.standing) }
 
-  <g class="box {tone(@entry.standing)}" transform="translate({box.corner.x} {box.corner.y})">
-    <a
-      href={address(@entry.ref)}
-      aria-label="{@entry.ref.label()} {@entry.title}: {@entry.standing.label}"
-    >
+  <g class="box {@color}" transform="translate({box.corner.x} {box.corner.y})">
+    <a href={address(@entry.ref)} aria-label="{@entry.ref.label()} {@entry.title}: {@status}">
       <rect
         width={box_width}
         height={box_height}
@@ -75,9 +74,7 @@ view EntryBox(box: Placed) {
       // The inner picture clips a word that's too long for the box.
       <svg width={box_width - 6} height={box_height}>
         <text class="label" x="14" y="21">{@entry.ref.label()}</text>
-        <text class="standing" x={box_width - 14} y="21" text-anchor="end">
-          {@entry.standing.label}
-        </text>
+        <text class="standing" x={box_width - 14} y="21" text-anchor="end">{@status}</text>
         for i, line in map_layout.wrap(@entry.title) key i {
           <text x="14" y={41 + 16 * i}>{line}</text>
         }
