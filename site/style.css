@@ -71,13 +71,13 @@ h1, .title, .written { overflow-wrap: anywhere }
 .entry-link:hover .title { text-decoration: underline }
 .under-title { padding-inline-start: 3rem }
 .version { display: grid; grid-template-columns: minmax(0, 1fr); gap: .6rem }
-.version details { border: 0 }
+:is(.version, .change) details { border: 0 }
 
 /* Tracing */
 .dependents { max-height: 32rem }
 .dependents .title { overflow: hidden; text-overflow: ellipsis; white-space: nowrap }
-.shaken-card { display: grid; grid-template-columns: minmax(0, 1fr); gap: .75rem; border-inline-start: 4px solid var(--warning-mark) }
-.reason { padding: .75rem; border-radius: var(--radius); background: var(--muted) }
+.shaken-card, .recheck-card { display: grid; grid-template-columns: minmax(0, 1fr); gap: .75rem; border-inline-start: 4px solid var(--warning-mark) }
+.reason, .change { padding: .75rem; border-radius: var(--radius); background: var(--muted) }
 .cause { margin-top: .5rem; font-size: .875rem }
 .chain { display: grid; gap: .5rem; margin: 0; padding: 0; list-style: none }
 .chain li { display: grid; gap: 0 .75rem; align-items: baseline; margin: 0 }
@@ -88,6 +88,14 @@ h1, .title, .written { overflow-wrap: anywhere }
   .joint { text-align: end }
   .cause { margin-inline-start: 7.85rem }
 }
+
+/* Rechecking */
+.recheck-card { border-inline-start-color: var(--primary) }
+.change, .then-and-now > div { display: grid; grid-template-columns: minmax(0, 1fr); gap: .6rem; align-content: start }
+.then-and-now { display: grid; grid-template-columns: repeat(auto-fit, minmax(min(14rem, 100%), 1fr)); gap: .6rem }
+.then-and-now > div { gap: .3rem; padding: .6rem .75rem; border-radius: var(--radius); background: var(--card) }
+.swapped { display: flex; align-items: baseline; gap: .6rem; max-width: none }
+.swapped .joint { min-width: 3.5rem }
 
 /* Writing a decision */
 textarea.tall { min-height: 12rem }

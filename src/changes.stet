@@ -29,3 +29,32 @@ pub fn State.restatements(self, _user: User) -> Restatements {
 
   latest
 }
+
+// A ground that has changed: the decision's number, and which of its wordings are compared.
+pub data Change { number: Int, relied_on: Int, current: Int } where 1 <= relied_on < current
+
+// In the order of the decision's grounds.
+pub fn State.changes_under(self, user: User, number: Int) -> List<Change> {
+  grounds = @current_wording(user, number).statement.grounds
+  checked = @last_checked(user, number)
+  grounds.filter_map(ground => @change_since(ground, checked))
+}
+
+fn State.change_since(self, ground: Ref, checked: Turn) -> Change? {
+  if ground.kind is :assumption { return none }
+  current = @wordings.count_under(ground.number)
+  if current <= 1 or @turn_of_wording(ground.number, current) <= checked { return none }
+
+  // A history can be long, so this halves it until the two are side by side.
+  var relied_on = 1, unseen = current
+  while relied_on + 1 < unseen {
+    middle = relied_on + (unseen - relied_on) / 2
+    if @turn_of_wording(ground.number, middle) > checked {
+      unseen = middle
+    } else {
+      relied_on = middle
+    }
+  }
+
+  Change { number: ground.number, relied_on, current }
+}

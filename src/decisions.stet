@@ -4,7 +4,8 @@ import server/backend { User }
 import ../share/entries { Entry, Ref, Standing }
 import ./log { Byline, Chain, Dependent, Snapshot }
 import ./paging { Span }
-import ./records { Statement, Wording }
+import ./rechecks { ChangedGround }
+import ./records { Statement }
 import ./state { State }
 
 pub data DecisionRow {
@@ -104,7 +105,8 @@ pub data DecisionPage {
   recorded: Byline,
   statement: Statement,
   grounds: List<Entry>,
-  restated_grounds: List<Ref>,
+  changed_grounds: List<ChangedGround>,
+  under_changed_grounds: List<Entry>,
   reasons: List<Reason>,
   reasons_span: Span,
   built_on_it: List<Dependent>,
@@ -188,13 +190,15 @@ export query one(
   proof log.shaken_has_a_trail(db, snapshot.entries, entry, trails)
   reasons_span = paging.from_first(trails.size, reasons_page)
   chains = snapshot.chains_along(trails[reasons_span.start..reasons_span.end])
+  changed_grounds = db.changes_under(user, number).map(it => rechecks.spell_out(db, user, it))
 
   DecisionPage {
     entry,
     recorded: log.byline(db, first.signed),
     statement: current.statement,
     grounds: entry.grounds.map(ground => snapshot.entry(ground)),
-    restated_grounds: restated_since(db, user, current),
+    under_changed_grounds: rechecks.entries_under(snapshot, changed_grounds),
+    changed_grounds,
     reasons: with_causes(db, user, chains),
     reasons_span,
     built_on_it: snapshot.built_on(entry.ref),
@@ -206,19 +210,6 @@ export query one(
     may_revise: db.may_revise(user.id, number),
     may_take_over: db.may_take_over(number),
   }
-}
-
-// Restating a ground shakes nothing, but it may no longer say what this author relied on.
-fn restated_since(db: State, user: User, wording: Wording) -> List<Ref> {
-  claim if db.is_in_order()
-      and (every ground in wording.statement.grounds { db.is_saved(ground) }) {
-    succeeds
-  }
-
-  wording.statement.grounds.filter(
-    ground => ground.kind is :decision
-      and db.current_wording(user, ground.number).signed.at > wording.signed.at
-  )
 }
 
 // Every entry in brief, with the assumptions first.

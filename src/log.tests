@@ -172,7 +172,24 @@ fn Trial.compare_decision(self, who: Person, ref: Ref) -> List<Reason> {
   expect page.stakes.resting_on_it == @in_force_on(ref)
   @compare_dependents(ref, page.built_on_it)
   @compare_reasons(ref, page.reasons)
+  @compare_changes(ref, page)
   page.reasons
+}
+
+fn Trial.compare_changes(self, ref: Ref, page: DecisionPage) {
+  changed = @expected.changed_grounds(ref)
+  expect page.changed_grounds.map(it => team.d(it.change.number)) == changed
+  for i, shown in page.changed_grounds {
+    versions = @expected.items[changed[i]].versions
+    relied_on = @expected.items[ref].relied_on[changed[i]]
+    expect shown.change.relied_on == relied_on and shown.change.current == versions.size
+    expect shown.was == versions[relied_on - 1].statement
+    expect versions.last().map(it => (it.statement, it.note, @expected.name(it.by)))
+      == (shown.now, shown.note, shown.by.name)
+    for ground in shown.was.grounds + shown.now.grounds {
+      expect page.under_changed_grounds.has(@expected.entry(ground))
+    }
+  }
 }
 
 fn Trial.downfall(self, ref: Ref) -> (Text, Text)? {

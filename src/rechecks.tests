@@ -1,6 +1,8 @@
 // Which decisions are to recheck, and what the screens show of that.
+import calls { Edit }
 import test_tabs { css }
-import server/scenarios { move_clock }
+import server/scenarios { move_clock, wait }
+import ./deciding
 import ./decisions
 import ./main { play }
 import ./team { a, d, shaken, to_recheck }
@@ -62,5 +64,49 @@ test "everyone sees the mark on its screen, on the map and in the list, which fi
     expect tab.texts(css("tbody .badge")) == ["Stands", "Stands", "To recheck", "Stands"]
     tab.visit("/decisions?filter=is_to_recheck:true")
     expect tab.texts(css("tbody .tag")) == ["D2"]
+  })
+}
+
+test "its screen compares the wording that was relied on with the current one, even if it's shaken"
+    with test_tabs {
+  play(() => {
+    shop = team.after_lyon()
+    tab = shop.architect.open_tab("/decisions/2")
+    expect tab.texts(css(".change h3"))
+      == ["Keep one stock count", "Keep a count for each warehouse"]
+    expect tab.texts(css(".swapped .joint")) == ["dropped", "added"]
+    expect tab.texts(css(".swapped .tag")) == ["A1", "A2"]
+    expect tab.texts(css(".change .remark p")) == ["One count can't serve two sites"]
+    expect tab.texts(css(".change .credit b")) == ["Ann"]
+    expect tab.is_visible("1 restatement since it was relied on")
+
+    team.restate(shop.ann, 1, "Count by shelf", [a(2)])
+    fourth = Statement { title: "Count by bin", reasoning: "Shelves move.", grounds: [a(2)] }
+    change = Edit.of(team.statement("Count by shelf", [a(2)]), fourth)
+    _ = shop.ann.send(Server.deciding.restate(1, change, "Bins are finer."))
+    team.rule(shop.architect, 3, :is_false)
+    wait(2s)
+    expect tab.texts(css(".entry-header .badge")) == ["Shaken"]
+    expect tab.texts(css(".change small")) == ["Relied on: wording 1", "Now: wording 4"]
+    expect tab.texts(css(".change h3")) == ["Keep one stock count", "Count by bin"]
+    expect tab.texts(css(".change .written")) == ["Bins are finer.", "Shelves move."]
+    expect tab.is_visible("3 restatements since it was relied on")
+    tab.click("Mark what changed in D1")
+    expect tab.texts(css(".change ins")).join(" ").contains("Shelves move.")
+  })
+}
+
+test "whichever of a ground's wordings was relied on, that's the one that's compared" {
+  play(() => {
+    shop = team.after_lyon()
+    for version in 3..=9 {
+      team.decide(shop.bo, "Rely on {version - 1}", [d(1)])
+      team.restate(shop.ann, 1, "Count {version}", [a(2)])
+    }
+
+    for relied_on in 2..=8 {
+      expect shop.bo.send(Server.decisions.one(relied_on + 2)).changed_grounds.map(it => it.change)
+        == [Change { number: 1, relied_on, current: 9 }]
+    }
   })
 }

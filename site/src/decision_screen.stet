@@ -1,7 +1,9 @@
 // One decision: how it stands, what it rests on, and how it used to be worded.
+import ../../share/entries { Ref }
 import ../../src/deciding
 import ../../src/decisions { DecisionPage }
 import ./author_buttons { ReviseButtons }
+import ./changed_grounds { ChangedGrounds }
 import ./entry_views { Credit, EntryHeader, EntryLink }
 import ./history { History }
 import ./layout { Shell }
@@ -24,6 +26,7 @@ view DecisionScreen(
     <div>
       <Authorship page={@page}/>
       <Trouble page={@page} on.turn={@reasons = value}/>
+      <ChangedGrounds page={@page}/>
       <section>
         <h2>"Reasoning"</h2>
         if @page.statement.reasoning.is_blank() {
@@ -42,7 +45,7 @@ view DecisionScreen(
             <li>
               <div>
                 <EntryLink entry={ground}/>
-                if @page.restated_grounds.has(ground.ref) {
+                if @page.changed_grounds.any(it => Ref.decision(it.change.number) == ground.ref) {
                   <small class="under-title">"Restated since this decision was worded"</small>
                 }
               </div>

@@ -18,35 +18,46 @@ pub view History(page: DecisionPage, on.turn: Int) {
 }
 
 view Version(number: Int, wording: ShownWording, previous: read Statement?) {
-  live statement = wording.statement
-  var was_opened = false
-
   <article class="card version">
     <p class="row">
       <span class="badge">"Version {number}"</span>
       <Credit by={wording.by} did={if previous is none { "wrote it" } else { "restated it" }}/>
     </p>
     if previous is not none { <p class="remark written">{wording.note}</p> }
-    <h3 class="title">{@statement.title}</h3>
-    if not @statement.reasoning.is_blank() {
-      <p class="reasoning written">{@statement.reasoning}</p>
-    }
-    <p class="row muted">
-      "Grounds"
-      for ground in @statement.grounds key ground {
-        <a href={address(ground)}><Tag ref={ground}/></a>
-      }
-    </p>
+    <StatementView statement={wording.statement}/>
     if previous is some(earlier) {
-      <details on.toggle={@was_opened = true}>
-        <summary>"Compare with version {number - 1}"</summary>
-        // Comparing two long wordings can take a second or more.
-        if @was_opened {
-          <diff_view.Prose before={paragraphs(earlier)} after={paragraphs(@statement)}/>
-        }
-      </details>
+      <Comparison
+        label="Compare with version {number - 1}"
+        before={earlier}
+        after={wording.statement}
+      />
     }
   </article>
+}
+
+pub view StatementView(statement: Statement) {
+  <h3 class="title">{statement.title}</h3>
+  if not statement.reasoning.is_blank() {
+    <p class="reasoning written">{statement.reasoning}</p>
+  }
+  <p class="row muted">
+    "Grounds"
+    for ground in statement.grounds key ground {
+      <a href={address(ground)}><Tag ref={ground}/></a>
+    }
+  </p>
+}
+
+pub view Comparison(label: Str, before: Statement, after: Statement) {
+  var was_opened = false
+
+  <details on.toggle={@was_opened = true}>
+    <summary>{label}</summary>
+    // Comparing two long wordings can take a second or more.
+    if @was_opened {
+      <diff_view.Prose before={paragraphs(before)} after={paragraphs(after)}/>
+    }
+  </details>
 }
 
 fn paragraphs(statement: Statement) -> List<Paragraph> {
