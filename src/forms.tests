@@ -1,9 +1,10 @@
 // Recording, restating and withdrawing decisions through the page.
 import test_tabs { BrowserTab, css }
 import server/scenarios { wait }
+import ./account { signed_in }
 import ./decisions
 import ./main { play }
-import ./team { d, shaken }
+import ./team { a, d, shaken }
 
 with scenarios
 
@@ -125,5 +126,40 @@ test "no key saves anything while an author is looking for a ground" with test_t
         expect shop.bo.send(Server.decisions.outline()) == outline
       }
     }
+  })
+}
+
+test "the restate form shows why the decision is shaken, and then how its ground has changed"
+    with test_tabs {
+  play(() => {
+    shop = team.lyon_opens()
+    ann = shop.ann.open_tab("/decisions/1/restate")
+    expect ann.texts(css(".cause p")) == ["Lyon opens in May"] and ann.count(css(".change")) == 0
+
+    bo = shop.bo.open_tab("/decisions/2/restate")
+    expect bo.texts(css(".chain .tag")) == ["D1", "A1"]
+    team.restate(shop.ann, 1, "Count by site", [a(2)])
+    wait(2s)
+    expect bo.texts(css(".change h3")) == ["Keep one stock count", "Count by site"]
+    expect bo.count(css(".chain")) == 0
+    team.withdraw(shop.ann, 1)
+    wait(2s)
+    expect bo.texts(css(".cause p")) == ["It's no use."] and bo.count(css(".change")) == 1
+  })
+}
+
+test "an author turns the pages of reasons without losing their restatement" with test_tabs {
+  play(() => {
+    (admin, grounds) = (signed_in("admin"), List.filled_by(11, i => a(i + 1)))
+    for ground in grounds { team.assume(admin, "Assumption {ground.number}") }
+    team.decide(admin, "Rest on them all", grounds)
+    for ground in grounds { team.rule(admin, ground.number, :is_false) }
+    tab = admin.open_tab("/decisions/1/restate")
+    tab.type("The decision", "Rest on none")
+    tab.type("Why are you restating it?", "They all fell.")
+    tab.click("Next page")
+    expect tab.texts(css(".chain .tag")) == ["A11"]
+    expect tab.value("The decision") == "Rest on none"
+    expect tab.value("Why are you restating it?") == "They all fell."
   })
 }

@@ -7,8 +7,7 @@ import ./changed_grounds { ChangedGrounds }
 import ./entry_views { Credit, EntryHeader, EntryLink }
 import ./history { History }
 import ./layout { Shell }
-import ./pager { Pager }
-import ./tracing { BuiltOnIt, ReasonView }
+import ./tracing { BuiltOnIt, Reasons }
 
 view DecisionScreen(
   number: Int,
@@ -78,11 +77,5 @@ view Trouble(page: DecisionPage, on.turn: Int) {
       <p class="written">{withdrawal.note}</p>
     </div>
   }
-  if not page.reasons.is_empty() {
-    <section class="card shaken-card">
-      <h2>"Why it's shaken"</h2>
-      for i, reason in page.reasons key i { <ReasonView reason={reason}/> }
-      <Pager span={page.reasons_span} label="Reasons" on.turn={on.turn(value)}/>
-    </section>
-  }
+  <Reasons page={page} on.turn={on.turn(value)}/>
 }

@@ -8,9 +8,11 @@ import ../../src/deciding
 import ../../src/decisions { DecisionPage }
 import ../../src/records { Statement }
 import ./assumption_dialog { AssumptionDialog }
+import ./changed_grounds { ChangedGrounds }
 import ./entry_views { address }
 import ./grounds_picker { GroundsPicker }
 import ./layout { Field, Shell, TextArea }
+import ./tracing { Reasons }
 
 view RecordScreen() at "/decisions/new" in Shell {
   live entries = await Server.decisions.outline()
@@ -50,8 +52,8 @@ view RecordScreen() at "/decisions/new" in Shell {
   }
 }
 
-view RestateScreen(number: Int) at "/decisions/{number}/restate" in Shell {
-  live page = await Server.decisions.one(number)
+view RestateScreen(number: Int, edit reasons: Int = 1) at "/decisions/{number}/restate" in Shell {
+  live page = await Server.decisions.one(number, reasons_page: @reasons)
   live entries = await Server.decisions.outline()
 
   <title>"Restate D{number}"</title>
@@ -60,6 +62,8 @@ view RestateScreen(number: Int) at "/decisions/{number}/restate" in Shell {
     <p>"Its earlier wording stays on record, for everyone to read."</p>
   </hgroup>
   if @page.may_revise {
+    <Reasons page={@page} on.turn={@reasons = value}/>
+    <ChangedGrounds page={@page}/>
     <RestateForm page={@page} entries={@entries}/>
   } else {
     <p class="alert">"Only its author can restate a decision, and only until it's withdrawn."</p>

@@ -2,9 +2,20 @@
 import router
 import extra/tree_view
 import extra/viewers/trees
-import ../../src/decisions { Reason }
+import ../../src/decisions { DecisionPage, Reason }
 import ../../src/log { Dependent }
 import ./entry_views { Credit, EntryLink, EntryLabel, address }
+import ./pager { Pager }
+
+pub view Reasons(page: DecisionPage, on.turn: Int) {
+  if not page.reasons.is_empty() {
+    <section class="card shaken-card">
+      <h2>"Why it's shaken"</h2>
+      for i, reason in page.reasons key i { <ReasonView reason={reason}/> }
+      <Pager span={page.reasons_span} label="Reasons" on.turn={on.turn(value)}/>
+    </section>
+  }
+}
 
 pub view ReasonView(reason: Reason) {
   live is_withdrawal = reason.chain.last()?.standing == :withdrawn
