@@ -230,8 +230,11 @@ fn up_to<T: Copy + Owned>(most: Size, items: [T]) -> List<T> { items[..min(most,
 fn Trial.compare_review(self, who: Person, reasons: Map<Ref, List<Reason>>) {
   (shaken, challenged) = (@all_that(:shaken), @all_that(:challenged))
   mine = shaken.filter(it => @expected.items[it].author == who)
+  to_recheck = @expected.decisions().filter(it => @expected.is_to_recheck(it))
+  mine_to_recheck = to_recheck.filter(it => @expected.items[it].author == who)
   rulings_due = if @expected.architects.has(who) { challenged.size } else { 0 }
-  expect @client(who).send(Server.review.waiting_count()) == mine.size + rulings_due
+  expect @client(who).send(Server.review.waiting_count())
+    == mine.size + mine_to_recheck.size + rulings_due
 
   shown = @client(who).send(Server.review.summary())
   expect shown.totals == review.Totals {
@@ -240,6 +243,17 @@ fn Trial.compare_review(self, who: Person, reasons: Map<Ref, List<Reason>>) {
     challenged: challenged.size,
     fallen: @all_that(:fallen).size,
     shaken_and_mine: mine.size,
+    to_recheck: to_recheck.size,
+    to_recheck_and_mine: mine_to_recheck.size,
+  }
+
+  expect shown.mine_to_recheck.map(it => it.entry.ref) == up_to(20, mine_to_recheck)
+  for card in shown.mine_to_recheck {
+    all = @client(who).send(Server.decisions.one(card.entry.ref.number)).changed_grounds
+    expect card.changes.size + card.more_changes == all.size
+    expect card.changes.map(it => (it.ground.number, it.was, it.now, it.note, it.by))
+      == up_to(3, all)
+        .map(it => (it.change.number, Text(it.was.title), Text(it.now.title), it.note, it.by))
   }
 
   direct = mine.filter(it => @expected.items[it].grounds.any(ground => @expected.is_gone(ground)))

@@ -2,17 +2,37 @@
 import server/backend { User }
 import ../share/entries { Entry, Ref, Standing }
 import ./decisions { Reason, Stakes }
-import ./log { Snapshot }
+import ./log { Byline, Snapshot }
+import ./rechecks
 import ./rulings { ShownRemark }
 import ./state { State }
 
 // One fall can shake most of the log, so each list stops here, and the page links to the rest.
 const most_listed = 20
 const most_reasons = 3
+const most_changes = 3
 
-pub data Totals { standing: Int, shaken: Int, challenged: Int, fallen: Int, shaken_and_mine: Int }
+pub data Totals {
+  standing: Int,
+  shaken: Int,
+  challenged: Int,
+  fallen: Int,
+  shaken_and_mine: Int,
+  to_recheck: Int,
+  to_recheck_and_mine: Int,
+}
 
 pub data ShakenDecision { entry: Entry, reasons: List<Reason>, more_reasons: Int, stakes: Stakes }
+
+// A changed ground in brief. `was` and `now` are its titles.
+pub data BriefChange { ground: Ref, was: Text, now: Text, note: Text, by: Byline }
+
+pub data DecisionToRecheck {
+  entry: Entry,
+  changes: List<BriefChange>,
+  more_changes: Int,
+  stakes: Stakes,
+}
 
 pub data Doubt { entry: Entry, open_challenges: List<ShownRemark>, more_challenges: Int }
 
@@ -20,6 +40,7 @@ pub data Review {
   is_log_empty: Bool,
   totals: Totals,
   mine: List<ShakenDecision>,
+  mine_to_recheck: List<DecisionToRecheck>,
   others: List<Entry>,
   doubts: List<Doubt>,
 }
@@ -37,6 +58,9 @@ export query summary(user: User, db: State) -> Review {
       )
     )
 
+  to_recheck = snapshot.entries.values().filter(entry => entry.is_to_recheck())
+  mine_to_recheck = to_recheck.filter(entry => db.is_author(user, entry.ref.number))
+
   Review {
     is_log_empty: snapshot.entries.is_empty(),
     totals: Totals {
@@ -45,14 +69,19 @@ export query summary(user: User, db: State) -> Review {
       challenged: challenged.size,
       fallen: all_that(snapshot, :fallen).size,
       shaken_and_mine: mine.size,
+      to_recheck: to_recheck.size,
+      to_recheck_and_mine: mine_to_recheck.size,
     },
     mine: first(mine, most_listed).map(entry => explain(db, user, snapshot, entry)),
+    mine_to_recheck: first(mine_to_recheck, most_listed)
+      .map(entry => with_changes(db, user, snapshot, entry)),
     others: first(shaken.filter(entry => not db.is_author(user, entry.ref.number)), most_listed),
     doubts: first(challenged, most_listed).map(entry => doubt(db, user, entry)),
   }
 }
 
-// How many things are waiting for this person: their shaken decisions, and an architect's rulings.
+// How many things are waiting for this person: their decisions that are shaken or to recheck, and
+// an architect's rulings.
 export query waiting_count(user: User, db: State) -> Int {
   // Nobody whose decision is shaken is told that nothing's waiting.
   claim every number: Int {
@@ -63,6 +92,7 @@ export query waiting_count(user: User, db: State) -> Int {
 
   log.snapshot(db, user).entries.count((ref, entry) => match entry.standing {
     :shaken => db.is_author(user, ref.number)
+    :stands => entry.is_to_recheck() and db.is_author(user, ref.number)
     :challenged => state.is_architect(user)
     else => false
   })
@@ -81,6 +111,27 @@ fn explain(db: State, user: User, snapshot: Snapshot, entry: Entry) -> ShakenDec
     entry,
     reasons: decisions.with_causes(db, user, chains),
     more_reasons: trails.size - chains.size,
+    stakes: decisions.stakes(db, user, snapshot, entry.ref.number),
+  }
+}
+
+fn with_changes(db: State, user: User, snapshot: Snapshot, entry: Entry) -> DecisionToRecheck {
+  all = db.changes_under(user, entry.ref.number)
+  changes = first(all, most_changes).map(change => {
+    ground = rechecks.spell_out(db, user, change)
+    BriefChange {
+      ground: Ref.decision(change.number),
+      was: ground.was.title,
+      now: ground.now.title,
+      note: ground.note,
+      by: ground.by,
+    }
+  })
+
+  DecisionToRecheck {
+    entry,
+    more_changes: all.size - changes.size,
+    changes,
     stakes: decisions.stakes(db, user, snapshot, entry.ref.number),
   }
 }

@@ -21,7 +21,7 @@ test "when an assumption falls, each author sees their own decisions, and why" w
     expect bo.is_visible("None of your decisions is shaken.")
     team.rule(shop.architect, 1, :is_false, note: "Porto has opened.")
     wait(2s)
-    expect bo.texts(css(".stats dd")) == ["5", "1", "0", "1"]
+    expect bo.texts(css(".stats dd")) == ["5", "0", "1", "0", "1"]
     expect bo.texts(css("#mine h3 .tag")) == ["D6", "D2"] and bo.texts(css("nav .badge")) == ["2"]
     expect bo.texts(css("#mine .chain .tag")) == ["A1", "D1", "A1"]
     expect bo.texts(css("#mine .cause p")) == ["Porto has opened.", "Porto has opened."]
@@ -47,7 +47,7 @@ test "only challenges since the last ruling wait, and only for the architect" wi
     shop.bo.send(Server.rulings.challenge(2, "Danish shops."))
     tab = shop.architect.open_tab("/")
     expect tab.texts(css("#doubts .remark p")) == ["Swiss shops.", "Danish shops."]
-    expect tab.texts(css(".stats dd")) == ["0", "5", "1", "0"]
+    expect tab.texts(css(".stats dd")) == ["0", "0", "5", "1", "0"]
       and tab.texts(css("nav .badge")) == ["1"]
     expect shop.ann.send(Server.review.waiting_count()) == 0
   })
@@ -64,5 +64,56 @@ test "a long list says how many more there are, and links to them all" with test
     tab.click("And 3 more")
     expect tab.texts(css("tbody .badge")) == List.filled(24, Text("Shaken"))
     expect shop.ann.open_tab("/").texts(css("#mine > a")) == ["And 2 more"]
+  })
+}
+
+test "a decision to recheck waits for its author alone, and is counted once if it's shaken"
+    with test_tabs {
+  play(() => {
+    shop = team.after_lyon()
+    (ann, bo) = (shop.ann.open_tab("/"), shop.bo.open_tab("/"))
+    expect ann.texts(css(".stats dd")) == ["0", "1", "3", "0", "1"]
+    expect ann.is_visible("None of your decisions is to recheck.")
+      and ann.count(css("nav .badge")) == 0
+    expect bo.texts(css("#rechecks h3 .tag")) == ["D2"] and bo.texts(css("nav .badge")) == ["1"]
+    expect bo.texts(css(".change .title"))
+      == ["Keep one stock count", "Keep a count for each warehouse"]
+    expect bo.texts(css(".change .written")) == ["One count can't serve two sites"]
+
+    team.rule(shop.architect, 3, :is_false)
+    wait(2s)
+    expect bo.texts(css(".stats dd")) == ["2", "0", "1", "0", "2"]
+    expect bo.count(css("#rechecks article")) == 0 and bo.texts(css("nav .badge")) == ["1"]
+
+    team.rule(shop.architect, 3, :holds)
+    team.restate(shop.bo, 2, "Reserve at the nearest one", [d(1), a(3)])
+    wait(2s)
+    expect bo.count(css("nav .badge")) == 0 and ann.texts(css("nav .badge")) == ["1"]
+    expect ann.texts(css("#rechecks h3 .tag")) == ["D3"]
+
+    team.withdraw(shop.bo, 2)
+    wait(2s)
+    expect ann.count(css("#rechecks article")) == 0 and ann.texts(css("nav .badge")) == ["1"]
+  })
+}
+
+test "Review has the first 20 decisions to recheck and three grounds of each, and links to the rest"
+    with test_tabs {
+  play(() => {
+    shop = team.shop()
+    _ = shop.architect.send(account.renaming(shop.architect, "Ines, R&D"))
+    team.decide(shop.architect, "Rest on everything", [d(5), d(4), d(3), d(2), d(1)])
+    for number in 7..=27 { team.decide(shop.architect, "Shelf {number}", [d(1)]) }
+    team.restate(shop.bo, 3, "Store a currency too", [a(2)])
+    for number in [1, 4, 5] { team.restate(shop.ann, number, "Second thoughts", [a(1)]) }
+    tab = shop.architect.open_tab("/")
+    expect tab.texts(css("nav .badge")) == ["22"] and tab.texts(css(".stats dd"))[1] == "23"
+    expect tab.texts(css("#rechecks h3 .tag")) == List.filled_by(20, i => "D{i + 6}")
+    expect tab.texts(css("#rechecks article:first-of-type .change .tag")) == ["D5", "D4", "D3"]
+    tab.click("And 1 more")
+    expect tab.count(css(".change")) == 4
+    tab.back()
+    tab.click("And 2 more")
+    expect tab.texts(css("tbody .tag")) == List.filled_by(22, i => "D{i + 6}")
   })
 }

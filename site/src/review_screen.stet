@@ -1,9 +1,10 @@
 // The first screen, which shows what needs another look.
 import icons { Icon }
-import ../../src/review { Review, ShakenDecision, Totals }
+import extra/data_table { Query }
+import ../../src/review { DecisionToRecheck, Review, ShakenDecision, Totals }
 import ./author_buttons { RecordButton, ReviseButtons }
 import ./discussion { RemarkView }
-import ./entry_views { EntryLink }
+import ./entry_views { Credit, EntryLink, Tag, address }
 import ./layout { Shell }
 import ./tracing { ReasonView }
 
@@ -24,7 +25,7 @@ view ReviewScreen() at "/" in Shell {
   } else {
     <Figures totals={@summary.totals}/>
     <div class="two-columns">
-      <MyShaken summary={@summary}/>
+      <div><MyShaken summary={@summary}/><MyRechecks summary={@summary}/></div>
       <div><Doubts summary={@summary}/><OthersShaken summary={@summary}/></div>
     </div>
   }
@@ -59,6 +60,7 @@ view Figures(totals: Totals) {
     <div>
       <dt>"Decisions shaken"</dt><dd class.warning={totals.shaken > 0}>"{totals.shaken}"</dd>
     </div>
+    <div><dt>"Decisions to recheck"</dt><dd>"{totals.to_recheck}"</dd></div>
     <div><dt>"Decisions standing"</dt><dd>"{totals.standing}"</dd></div>
     <div><dt>"Assumptions challenged"</dt><dd>"{totals.challenged}"</dd></div>
     <div><dt>"Assumptions fallen"</dt><dd>"{totals.fallen}"</dd></div>
@@ -80,6 +82,48 @@ view ShakenCard(shaken: ShakenDecision) {
     for i, reason in shaken.reasons key i { <ReasonView reason={reason}/> }
     <More count={shaken.more_reasons} href="/decisions/{shaken.entry.ref.number}"/>
     <ReviseButtons title={shaken.entry.title} stakes={shaken.stakes}/>
+  </article>
+}
+
+view MyRechecks(summary: Review) {
+  <section id="rechecks">
+    <h2>"Your decisions to recheck"</h2>
+    for decision in summary.mine_to_recheck key decision.entry.ref {
+      <RecheckCard decision={decision}/>
+    }
+    if summary.mine_to_recheck.first() is some(first) {
+      query = Query { filter: "is_to_recheck:true" }.with_filter("author", first.entry.author, true)
+      <More
+        count={summary.totals.to_recheck_and_mine - summary.mine_to_recheck.size}
+        href="/decisions?sort=number&filter={query.filter}"
+      />
+    } else {
+      <p class="empty">"None of your decisions is to recheck."</p>
+    }
+  </section>
+}
+
+view RecheckCard(decision: DecisionToRecheck) {
+  <article class="card recheck-card">
+    <h3><EntryLink entry={decision.entry}/></h3>
+    for change in decision.changes key change.ground {
+      <div class="change">
+        <p class="row">
+          <span class="joint">"rests on"</span>
+          <a href={address(change.ground)}><Tag ref={change.ground}/></a>
+        </p>
+        <div class="then-and-now">
+          <div><small>"Relied on"</small><p class="title">{change.was}</p></div>
+          <div><small>"Now"</small><p class="title">{change.now}</p></div>
+        </div>
+        <div class="remark">
+          <Credit by={change.by} did="last restated it"/>
+          <p class="written">{change.note}</p>
+        </div>
+      </div>
+    }
+    <More count={decision.more_changes} href="/decisions/{decision.entry.ref.number}"/>
+    <ReviseButtons title={decision.entry.title} stakes={decision.stakes}/>
   </article>
 }
 
