@@ -90,6 +90,21 @@ pub fn State.withdrawal_of(self, _user: User, number: Int) -> Withdrawal? {
   @withdrawals.get(number)
 }
 
+pub fn State.count_confirmations(self, _user: User, number: Int) -> Size {
+  @confirmations.count_under(number)
+}
+
+// Oldest first, counting from 0.
+pub fn State.confirmations_of(
+  self,
+  _user: User,
+  number: Int,
+  start: Size,
+  end: Size,
+) -> List<Confirmation> {
+  rows_under(@confirmations, number, start, end)
+}
+
 fn no_such_assumption(number: Int) -> calls.CallError {
   calls.not_found("There's no assumption A{number}.")
 }
@@ -132,6 +147,22 @@ pub fn State.check_may_revise(self, user_id: Str, number: Int) {
   }
 
   if @withdrawals.has(number) { fail calls.invalid("D{number} has already been withdrawn.") }
+}
+
+// Whether someone may confirm a decision. The page offers just what this allows.
+pub fn State.may_confirm(self, user_id: Str, decision: Entry) -> Bool {
+  @check_may_confirm(user_id, decision) catch _ { return false }
+  true
+}
+
+pub fn State.check_may_confirm(self, user_id: Str, decision: Entry) {
+  if @decisions.get(decision.ref.number)?.author_id != user_id {
+    fail calls.forbidden("Only its author can confirm a decision.")
+  }
+
+  if not decision.is_to_recheck() {
+    fail calls.invalid("{decision.ref.label()} isn't to recheck, so it can't be confirmed.")
+  }
 }
 
 // Without this, a decision whose author has left would stay shaken for good.

@@ -38,10 +38,12 @@ test "only an architect can tell what a member's email address is" with scenario
       () => admin.post_call(Server.people.invite("Ann", "amy@example.com", :engineer)),
     )
 
-    // The test can't make up a restatement by itself.
+    // The test can't make up a restatement or a confirmation by itself.
     team.assume(bo, "We have one warehouse")
     team.decide(bo, "Keep one stock count", [team.a(1)])
+    team.decide(bo, "Reserve stock at checkout", [team.d(1)])
     team.restate(bo, 1, "Count stock by site", [team.a(1)])
+    team.confirm(bo, 2)
   })
 }
 
@@ -69,13 +71,15 @@ fn set_up_users(name: Str) -> Customer {
   expect signed_out.post("/_calls/sign_out", "").status() == 204
   (leaver, leaver_id) = invited("left-{name}", :architect)
   ground = user.send(Server.assumptions.record("{name} has one warehouse", ""))
+  orphan = leaver.send(Server.deciding.record(team.statement("{name} left this", [ground])))
+  admin.send(Server.people.set_disabled(leaver_id, true))
   kept = user.send(Server.deciding.record(team.statement("{name} keeps one count", [ground])))
   dropped =
     user.send(Server.deciding.record(team.statement("{name} ships one parcel", [ground, kept])))
   team.restate(user, dropped.number, "{name} ships two parcels", [ground, kept])
+  team.restate(user, kept.number, "{name} keeps two counts", [ground])
+  team.confirm(user, dropped.number)
   team.withdraw(user, dropped.number)
-  orphan = leaver.send(Server.deciding.record(team.statement("{name} left this", [ground])))
-  admin.send(Server.people.set_disabled(leaver_id, true))
   user.send(Server.deciding.take_over(orphan.number))
   Customer {
     people: [user],

@@ -10,9 +10,12 @@ fn State.turn_of_wording(self, number: Int, version: Int) -> Turn {
     else panic("the wordings have a gap")
 }
 
-// When its author last vouched for a decision.
+// When a decision was last recorded, restated or confirmed.
 pub fn State.last_checked(self, _user: User, number: Int) -> Turn {
-  @turn_of_wording(number, @wordings.count_under(number))
+  worded = @turn_of_wording(number, @wordings.count_under(number))
+  latest = (number, @confirmations.count_under(number))
+  confirmed = @confirmations.read(latest, it => (it.serial, it.signed.at)) else return worded
+  if confirmed > worded { confirmed } else { worded }
 }
 
 // When each decision was last restated. It leaves out those that never were.

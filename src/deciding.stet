@@ -5,7 +5,8 @@ import server/backend { Tx, User }
 import ../share/entries { Ref }
 import ./decisions { Stakes }
 import ./log { Snapshot }
-import ./records { Note, Statement, Withdrawal, Wording }
+import ./rechecks { Recheck }
+import ./records { Confirmation, Note, Statement, Withdrawal, Wording, WordingRef }
 import ./state { State }
 import ./titles
 
@@ -63,6 +64,19 @@ export mutation withdraw(user: User, edit db: State, edit tx: Tx, seen: Seen<Sta
     message: "This decision, or what rests on it, has changed. Look again before you withdraw it.",
   )
   db.add_withdrawal(number, Withdrawal { note, signed: state.sign(tx) })
+}
+
+export mutation confirm(user: User, edit db: State, edit tx: Tx, seen: Seen<Recheck>, note: Note) {
+  number = seen.value.number
+  db.check_may_confirm(tx.user_id, log.snapshot(db, user).entry(Ref.decision(number)))
+  current = rechecks.recheck(db, user, number)
+  seen.check_unchanged(
+    current,
+    message: "This decision, or one of its grounds, has a newer wording. Read it, and confirm again.",
+  )
+  accepted = current.changes.map(it => WordingRef { number: it.number, version: it.current })
+  confirmation = Confirmation { accepted, note, signed: state.sign(tx), serial: db.next_serial() }
+  db.add_confirmation(number, confirmation)
 }
 
 export mutation take_over(edit db: State, edit tx: Tx, number: Int) {

@@ -4,7 +4,7 @@ import server/backend { User }
 import ../share/entries { Entry, Ref, Standing }
 import ./log { Byline, Chain, Dependent, Snapshot }
 import ./paging { Span }
-import ./rechecks { ChangedGround }
+import ./rechecks { ChangedGround, Recheck, ShownConfirmation }
 import ./records { Statement }
 import ./state { State }
 
@@ -112,9 +112,13 @@ pub data DecisionPage {
   built_on_it: List<Dependent>,
   wordings: List<ShownWording>,  // Oldest first.
   wordings_span: Span,
-  earlier_statement: Statement?,  // What the first of those wordings replaced.
+  earlier_statement: Statement?,           // What the first of those wordings replaced.
+  confirmations: List<ShownConfirmation>,  // Oldest first.
+  confirmations_span: Span,
   withdrawal: Downfall?,
   stakes: Stakes,
+  recheck: Recheck,
+  may_confirm: Bool,
   may_revise: Bool,
   may_take_over: Bool,
 }
@@ -125,6 +129,7 @@ export query one(
   number: Int,
   reasons_page: Int = 1,
   wordings_page: Int = 1,
+  confirmations_page: Int = 1,
 ) -> DecisionPage {
   // Nobody who's signed in is refused it, whoever wrote it and however it stands.
   claim if db.is_in_order() and db.is_grounded() { succeeds == db.is_saved(Ref.decision(number)) }
@@ -190,7 +195,12 @@ export query one(
   proof log.shaken_has_a_trail(db, snapshot.entries, entry, trails)
   reasons_span = paging.from_first(trails.size, reasons_page)
   chains = snapshot.chains_along(trails[reasons_span.start..reasons_span.end])
-  changed_grounds = db.changes_under(user, number).map(it => rechecks.spell_out(db, user, it))
+
+  recheck = rechecks.recheck(db, user, number)
+  changed_grounds = recheck.changes.map(it => rechecks.spell_out(db, user, it))
+  confirmations_span = paging.from_last(db.count_confirmations(user, number), confirmations_page)
+  confirmations =
+    db.confirmations_of(user, number, confirmations_span.start, confirmations_span.end)
 
   DecisionPage {
     entry,
@@ -205,8 +215,12 @@ export query one(
     wordings,
     wordings_span,
     earlier_statement: db.wording(user, number, wordings_span.start)?.statement,
+    confirmations: confirmations.map(it => rechecks.shown_confirmation(db, user, it)),
+    confirmations_span,
     withdrawal: downfall(db, user, entry),
     stakes: stakes(db, user, snapshot, number),
+    recheck,
+    may_confirm: db.may_confirm(user.id, entry),
     may_revise: db.may_revise(user.id, number),
     may_take_over: db.may_take_over(number),
   }

@@ -1,6 +1,6 @@
 // Compares the whole server with the model in model.tests, on generated histories.
 import calls { Edit, Seen }
-import server/scenarios { TestClient }
+import server/scenarios { TestClient, move_clock }
 import ./account { signed_in }
 import ./assumptions { AssumptionPage }
 import ./deciding
@@ -48,6 +48,7 @@ fn Trial.make(edit self, move: Move) {
   match move {
     :by(who, deed) => @attempt(who, deed)
     :by_the_right_person(deed) => @attempt(@expected.right_person(deed), deed)
+    :set_clock_back => move_clock(-45s)  // One step stops the server's time, and two reverse it.
     :switch_role(who) => {
       is_promoted = toggle(edit @expected.architects, who)
       @client(:admin).send(
@@ -87,6 +88,7 @@ fn send(who: TestClient, deed: Deed, words: Str) {
       seen = Seen.of(who.send(Server.decisions.one(number)).stakes)
       who.send(Server.deciding.withdraw(seen, words))
     }
+    :confirm(number) => team.confirm(who, number, note: words)
     :take_over(number) => who.send(Server.deciding.take_over(number))
     :rename(name) => _ = who.send(account.renaming(who, name.name))
   }
@@ -135,7 +137,7 @@ fn whole_assumption(who: TestClient, number: Int) -> AssumptionPage {
   whole
 }
 
-// Its first page, with the reasons and wordings from all the others.
+// Its first page, with the reasons, wordings and confirmations from all the others.
 fn whole_decision(who: TestClient, number: Int) -> DecisionPage {
   var whole = who.send(Server.decisions.one(number))
   for page in 2..=whole.reasons_span.page_count {
@@ -145,6 +147,11 @@ fn whole_decision(who: TestClient, number: Int) -> DecisionPage {
   for page in 2..=whole.wordings_span.page_count {
     whole.wordings =
       who.send(Server.decisions.one(number, wordings_page: page)).wordings + whole.wordings
+  }
+
+  for page in 2..=whole.confirmations_span.page_count {
+    earlier = who.send(Server.decisions.one(number, confirmations_page: page)).confirmations
+    whole.confirmations = earlier + whole.confirmations
   }
 
   whole
@@ -168,6 +175,14 @@ fn Trial.compare_decision(self, who: Person, ref: Ref) -> List<Reason> {
     == item.versions.map(it => (it.statement, it.note, @expected.name(it.by)))
   expect page.withdrawal.map(it => (it.by.name, it.note)) == @downfall(ref)
   expect page.may_revise == (item.downfall is none and item.author == who)
+  expect page.may_confirm == (@expected.is_to_recheck(ref) and item.author == who)
+  expect page.confirmations.map(it => (it.note, it.by.name))
+    == item.confirmations.map(it => (it.note, @expected.name(it.by)))
+  for i, shown in page.confirmations {
+    expect shown.accepted.map(it => (team.d(it.wording.number), it.wording.version))
+      == item.confirmations[i].accepted
+  }
+
   expect page.may_take_over == (item.downfall is none and @expected.departed.has(item.author))
   expect page.stakes.resting_on_it == @in_force_on(ref)
   @compare_dependents(ref, page.built_on_it)
@@ -316,6 +331,29 @@ test "it agrees with the model as a shaken decision changes hands" with scenario
   ])
 }
 
+test "it agrees with the model as rechecks come and go, and the clock goes back" with scenarios {
+  run_trial([
+    :set_clock_back,
+    :by(:bo, :restate(2, :one(:decision(1)))),
+    :by(:cy, :restate(3, :one(:assumption(2)))),
+    :by(:admin, :fell(2)),
+    :by(:ann, :confirm(4)),
+    :set_clock_back,
+    :by(:cy, :restate(3, :one(:assumption(3)))),
+    :by(:bo, :confirm(4)),
+    :by(:ann, :confirm(4)),
+    :by(:ann, :confirm(4)),
+    :by(:cy, :restate(3, :one(:assumption(1)))),
+    :leave_or_return(:ann),
+    :by(:cy, :take_over(4)),
+    :by(:cy, :confirm(4)),
+    :by(:bo, :restate(2, :one(:decision(3)))),
+    :by(:cy, :restate(4, :one(:decision(2)))),
+    :by(:bo, :withdraw(5)),
+    :by(:bo, :confirm(5)),
+  ])
+}
+
 test "it agrees with the model when histories run to several pages" with scenarios {
   play(() => {
     var trial = Trial()
@@ -323,6 +361,7 @@ test "it agrees with the model when histories run to several pages" with scenari
       trial.make(:by(:admin, :uphold(1)))
       for number in [1, 2, 2] { trial.make(:by(:cy, :challenge(number))) }
       trial.make(:by(:ann, :restate(1, :one(:assumption(1)))))
+      trial.make(:by(:bo, :confirm(2)))
     }
 
     trial.compare()

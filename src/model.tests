@@ -24,6 +24,7 @@ pub type Deed =
   | decide(Ticks)
   | restate(DecisionNumber, Ticks)
   | withdraw(DecisionNumber)
+  | confirm(DecisionNumber)
   | take_over(DecisionNumber)
   | rename(Name)
 
@@ -32,6 +33,7 @@ pub type Move =
   | by_the_right_person(Deed)  // Otherwise most would be refused.
   | switch_role(Colleague)
   | leave_or_return(Colleague)
+  | set_clock_back
 
 pub fn refs_of(ticks: Ticks) -> List<Ref> {
   ticked: List<Ground> = match ticks {
@@ -60,6 +62,7 @@ pub fn statement_of(words: Str, ticks: Ticks) -> Statement {
 
 pub data Said { kind: RemarkKind, note: Text, by: Person }
 pub data Version { statement: Statement, note: Text, by: Person }
+pub data Confirmed { accepted: List<(Ref, Int)>, note: Text, by: Person }
 
 // An assumption or a decision. `downfall` is who felled or withdrew it, and their note.
 pub data Item {
@@ -69,6 +72,7 @@ pub data Item {
   remarks: List<Said> = [],
   open_challenges: List<Text> = [],
   versions: List<Version> = [],
+  confirmations: List<Confirmed> = [],
   downfall: (Person, Text)? = none,
   // How many versions each ground had when its author last looked.
   relied_on: Map<Ref, Int> = Map(),
@@ -138,7 +142,8 @@ pub fn Model.chains_from(self, ref: Ref) -> List<List<Ref>> {
 
 pub fn Model.right_person(self, deed: Deed) -> Person {
   match deed {
-    :restate(number, _) | :withdraw(number) => @items.get(d(number))?.author else :admin
+    :restate(number, _) | :withdraw(number) | :confirm(number) =>
+      @items.get(d(number))?.author else :admin
     else => :admin
   }
 }
@@ -161,6 +166,11 @@ pub fn Model.refusal(self, who: Person, deed: Deed) -> CallErrorKind? {
       :restate(_, ticks) = deed else return none
       if @refusal_of_grounds(ticks) is some(kind) { return kind }
       if refs_of(ticks).any(it => @reaches(it, d(number))) { :invalid } else { none }
+    }
+    :confirm(number) => {
+      item = @items.get(d(number)) else return :not_found
+      if item.author != who { return :forbidden }
+      if @is_to_recheck(d(number)) { none } else { :invalid }
     }
     :take_over(number) => {
       item = @items.get(d(number)) else return :forbidden
@@ -215,6 +225,11 @@ pub fn Model.apply(edit self, who: Person, deed: Deed, words: Str) {
       item.versions.push(Version { statement: statement_of(words, ticks), note: words, by: who })
     }
     :withdraw(number) => @items[d(number)].downfall = (who, Text(words))
+    :confirm(number) => {
+      accepted = @changed_grounds(d(number)).map(it => (it, Int(@items[it].versions.size)))
+      @items[d(number)].confirmations.push(Confirmed { accepted, note: words, by: who })
+      @items[d(number)].relied_on = @versions_of(@items[d(number)].grounds)
+    }
     :take_over(number) => @items[d(number)].author = who
     :rename(name) => @names[Int(who)] = name.name
   }

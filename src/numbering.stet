@@ -11,7 +11,7 @@ pub spec fn State.is_in_order(self) -> Bool {
 pub proof fn an_empty_log_is_in_order() { claim State {}.is_in_order() }
 
 // Nothing is ever removed, so this is above every serial that's been saved.
-pub fn State.next_serial(self) -> Int { @wordings.size() + 1 }
+pub fn State.next_serial(self) -> Int { @wordings.size() + @confirmations.size() + 1 }
 
 // Each entry's rows are numbered from 1 up to their count.
 spec fn is_numbered<Row: Copy + Owned>(rows: store.Table<(Int, Int), Row>) -> Bool {

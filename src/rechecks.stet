@@ -1,16 +1,17 @@
-// What a decision's screens say about the grounds that have changed beneath it.
+// What a decision's screens say about the grounds that have changed beneath it, and about the
+// changes that its author has accepted.
 import server/backend { User }
 import ../share/entries { Entry, Ref }
 import ./log { Byline, Snapshot }
-import ./records { Statement }
+import ./records { Confirmation, Statement, Wording, WordingRef }
 import ./state { Change, State }
 
 // `note` and `by` are the latest restatement's.
 pub data ChangedGround { change: Change, was: Statement, now: Statement, note: Text, by: Byline }
 
 pub fn spell_out(db: State, user: User, change: Change) -> ChangedGround {
-  was = db.wording(user, change.number, change.relied_on) else panic("the wordings have a gap")
-  now = db.wording(user, change.number, change.current) else panic("the wordings have a gap")
+  was = wording(db, user, change.number, change.relied_on)
+  now = wording(db, user, change.number, change.current)
   ChangedGround {
     change,
     was: was.statement,
@@ -29,4 +30,35 @@ pub fn entries_under(snapshot: Snapshot, changed: [ChangedGround]) -> List<Entry
   }
 
   found
+}
+
+// What an author knows when they confirm a decision: how it's worded, and how its grounds are. A
+// new wording of any ground adds to `changes`, or alters one of them.
+pub data Recheck { number: Int, version: Int, changes: List<Change> }
+
+pub fn recheck(db: State, user: User, number: Int) -> Recheck {
+  Recheck {
+    number,
+    version: db.count_wordings(user, number),
+    changes: db.changes_under(user, number),
+  }
+}
+
+pub data AcceptedWording { wording: WordingRef, title: Text }
+
+pub data ShownConfirmation { accepted: List<AcceptedWording>, note: Text, by: Byline }
+
+pub fn shown_confirmation(db: State, user: User, saved: Confirmation) -> ShownConfirmation {
+  ShownConfirmation {
+    accepted: saved.accepted.map(it => AcceptedWording {
+      wording: it,
+      title: wording(db, user, it.number, it.version).statement.title,
+    }),
+    note: saved.note,
+    by: log.byline(db, saved.signed),
+  }
+}
+
+fn wording(db: State, user: User, number: Int, version: Int) -> Wording {
+  db.wording(user, number, version) else panic("no wording is ever removed")
 }

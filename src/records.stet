@@ -37,3 +37,10 @@ pub data Wording { statement: Statement, note: Text, signed: Signature, serial: 
 pub data Decision { author_id: Text }
 
 pub data Withdrawal { note: Note, signed: Signature }
+
+// One wording of one decision.
+pub data WordingRef { number: Int, version: Int }
+
+// An author's word that a decision is still right. `accepted` has the wording that each changed
+// ground had then. Its `serial` is from the same series as a wording's.
+pub data Confirmation { accepted: List<WordingRef>, note: Note, signed: Signature, serial: Int }

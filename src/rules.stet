@@ -9,7 +9,17 @@ pub State is saved_state.Stored {
 
   fn rules(before: State, after: State, edit tx: Tx) {
     // A new table won't compile until it's listed here.
-    State { names, departed, assumptions, remarks, decisions, wordings, withdrawals } = after
+    State {
+      names,
+      departed,
+      assumptions,
+      remarks,
+      decisions,
+      wordings,
+      withdrawals,
+      confirmations,
+    } = after
+
     by_architect = tx.role >= Role.architect.rank()
 
     only_own_name = names.all_changes(before.names, (member_id, _, _) => member_id == tx.user_id)
@@ -30,6 +40,7 @@ pub State is saved_state.Stored {
       and remarks.all_old_rows(before.remarks, _ => false)
       and wordings.all_old_rows(before.wordings, _ => false)
       and withdrawals.all_old_rows(before.withdrawals, _ => false)
+      and confirmations.all_old_rows(before.confirmations, _ => false)
     kept_history = tx.keeps_rule("nothing that's been written is edited or removed", only_adds)
     proved require kept_history
 
@@ -41,6 +52,7 @@ pub State is saved_state.Stored {
       and remarks.all_new_values(before.remarks, it => it.signed, it => is_own(it, tx))
       and wordings.all_new_values(before.wordings, it => it.signed, it => is_own(it, tx))
       and withdrawals.all_new_values(before.withdrawals, it => it.signed, it => is_own(it, tx))
+      and confirmations.all_new_values(before.confirmations, it => it.signed, it => is_own(it, tx))
       and decisions.all_new_values(before.decisions, it => it.author_id, it => it == tx.user_id)
     kept_signatures = tx.keeps_rule("nobody writes in someone else's name", is_signed)
     proved require kept_signatures
@@ -55,6 +67,13 @@ pub State is saved_state.Stored {
       )
     kept_authors = tx.keeps_rule("only its author restates or withdraws a decision", by_author)
     proved require kept_authors
+
+    confirmed_by_author = confirmations.all_changes(
+      before.confirmations,
+      (key, _, _) => before.decisions.get(key.0)?.author_id == tx.user_id,
+    )
+    kept_confirmers = tx.keeps_rule("only its author confirms a decision", confirmed_by_author)
+    proved require kept_confirmers
 
     only_orphans = decisions.all_changes(before.decisions, (_, old_row, new_row) => {
       previous = old_row else return true
@@ -75,6 +94,7 @@ pub State is saved_state.Stored {
 
     next = before.next_serial()
     are_next = wordings.all_new_values(before.wordings, it => it.serial, it => it == next)
+      and confirmations.all_new_values(before.confirmations, it => it.serial, it => it == next)
     kept_serials = tx.keeps_rule("serials follow the order of saving", are_next)
     proved require kept_serials
 
@@ -91,10 +111,17 @@ pub State is saved_state.Stored {
 
   // These are also checked of all the rows at a start, if another build may have saved them.
   fn invariants(before: State, after: State, edit checks: saved_state.Checks) {
-    State { remarks, decisions, wordings, .. } = after
+    State { remarks, decisions, wordings, confirmations, .. } = after
     no_gaps = wordings.all_changes(before.wordings, (key, _, _) => is_in_sequence(wordings, key))
       and remarks.all_changes(before.remarks, (key, _, _) => is_in_sequence(remarks, key))
-    checks.guard_rule("wordings and remarks are numbered from 1, with no gap", no_gaps)
+      and confirmations.all_changes(
+        before.confirmations,
+        (key, _, _) => is_in_sequence(confirmations, key),
+      )
+    checks.guard_rule(
+      "wordings, remarks and confirmations are numbered from 1, with no gap",
+      no_gaps,
+    )
 
     are_worded = decisions.all_changes(
       before.decisions,

@@ -13,10 +13,12 @@ import server/backend { User }
 import server/members
 import server/saved_state { Tx }
 import server/store
-import ../share/entries { Ref, Standing }
+import ../share/entries { Entry, Ref, Standing }
 import ./links
 import ./naming
-import ./records { Assumption, Decision, Remark, Signature, UserName, Withdrawal, Wording }
+import ./records {
+  Assumption, Confirmation, Decision, Remark, Signature, UserName, Withdrawal, Wording,
+}
 import ./roles { Role }
 
 // The tables are private, so other modules can only read the log through access.stet.
@@ -29,6 +31,7 @@ pub type State {
   decisions: store.Table<Int, Decision> = store.Table(),  // by number
   wordings: store.Table<(Int, Int), Wording> = store.Table(),  // by decision, and then in order
   withdrawals: store.Table<Int, Withdrawal> = store.Table(),  // by decision
+  confirmations: store.Table<(Int, Int), Confirmation> = store.Table(),  // keyed like wordings
 }
 
 pub State is store.Tables
@@ -107,6 +110,10 @@ pub fn State.add_wording(edit self, number: Int, take wording: Wording) {
 
 pub fn State.add_withdrawal(edit self, number: Int, take withdrawal: Withdrawal) {
   @withdrawals.insert(number, withdrawal)
+}
+
+pub fn State.add_confirmation(edit self, number: Int, take confirmation: Confirmation) {
+  @confirmations.insert((number, @confirmations.count_under(number) + 1), confirmation)
 }
 
 pub fn State.set_author(edit self, number: Int, author_id: Str) {

@@ -14,7 +14,7 @@ fn remark_by(user_id: Str, kind: RemarkKind) -> Remark {
 }
 
 // By default, its serial is the one that follows the sample's.
-fn wording_by(user_id: Str, ground: Ref = a(1), serial: Int = 5) -> Wording {
+fn wording_by(user_id: Str, ground: Ref = a(1), serial: Int = 6) -> Wording {
   Wording {
     statement: statement("Keep one count", [ground]),
     note: "",
@@ -25,8 +25,12 @@ fn wording_by(user_id: Str, ground: Ref = a(1), serial: Int = 5) -> Wording {
 
 fn withdrawal_by(user_id: Str) -> Withdrawal { Withdrawal { note: "No use", signed: by(user_id) } }
 
+fn confirmation_by(user_id: Str, serial: Int = 6) -> Confirmation {
+  Confirmation { accepted: [], note: "It fits", signed: by(user_id), serial }
+}
+
 // Ann has recorded A1, and Bo has challenged it. Ann's D1 rests on it, and Bo's D2 on D1. Ann has
-// withdrawn her D3. Cy recorded D4, and has left.
+// withdrawn her D3. Cy recorded D4, and has left. Bo has confirmed D2.
 fn sample_state() -> State {
   var sample = State {}
   sample.assumptions.insert(1, assumption_by("ann"))
@@ -36,6 +40,7 @@ fn sample_state() -> State {
   _ = sample.add_decision(wording_by("ann", serial: 3))
   sample.add_withdrawal(3, withdrawal_by("ann"))
   _ = sample.add_decision(wording_by("cy", serial: 4))
+  sample.add_confirmation(2, confirmation_by("bo", serial: 5))
   sample.names.put("cy", "Cy")
   sample.set_departed("cy", Moment.epoch())
   sample
@@ -79,6 +84,9 @@ test "nothing that's been written is edited or removed" {
   expect not is_allowed("ann", db => db.decisions.remove(1))
   expect not is_allowed("bo", db => db.wordings.put((2, 1), wording_by("bo")))
   expect not is_allowed("bo", :architect, db => db.remarks.remove((1, 1)))
+  expect not is_allowed("bo", db => db.confirmations.remove((2, 1)))
+  amended = Confirmation { ..confirmation_by("bo", serial: 5), note: "It never did" }
+  expect not is_allowed("bo", db => db.confirmations.put((2, 1), amended))
   expect not is_allowed("bo", :architect, db => db.remarks.put((1, 1), remark_by("bo", :upheld)))
 }
 
@@ -88,6 +96,7 @@ test "nobody writes in someone else's name" {
   expect is_allowed(writer, db => db.assumptions.put(2, assumption_by("ann"))) == is_ann
   expect is_allowed("ann", db => db.add_withdrawal(1, withdrawal_by(writer))) == is_ann
   expect is_allowed("ann", db => db.add_wording(1, wording_by(writer))) == is_ann
+  expect is_allowed("ann", db => db.add_confirmation(1, confirmation_by(writer))) == is_ann
   expect is_allowed(writer, db => db.set_author(4, "ann")) == is_ann
   expect is_allowed(writer, db => db.add_remark(1, remark_by("ann", :challenge))) == is_ann
 }
@@ -109,6 +118,11 @@ test "only its author restates or withdraws a decision" {
   expect not is_allowed("bo", :architect, db => db.add_withdrawal(1, withdrawal_by("bo")))
 }
 
+test "only its author confirms a decision" {
+  expect is_allowed("bo", db => db.add_confirmation(2, confirmation_by("bo")))
+  expect not is_allowed("ann", :architect, db => db.add_confirmation(2, confirmation_by("ann")))
+}
+
 test "a withdrawn decision isn't restated" {
   expect not is_allowed("ann", db => db.add_wording(3, wording_by("ann")))
 }
@@ -128,13 +142,21 @@ test "wordings and remarks are numbered from 1, with no gap" {
     == (place == 2)
 }
 
+test "confirmations are numbered from 1, with no gap" {
+  place = each(0, 2, 3)
+  expect is_allowed("bo", db => db.confirmations.put((2, place), confirmation_by("bo")))
+    == (place == 2)
+}
+
 test "each decision has a wording" {
   expect is_allowed("ann", db => { _ = db.add_decision(wording_by("ann")) })
   expect not is_allowed("ann", db => db.decisions.put(5, Decision { author_id: "ann" }))
 }
 
 test "serials follow the order of saving" {
-  serial = each(0, 4, 5, 6)
+  serial = each(0, 5, 6, 7)
   expect is_allowed("ann", db => db.add_wording(1, wording_by("ann", serial: serial)))
-    == (serial == 5)
+    == (serial == 6)
+  expect is_allowed("bo", db => db.add_confirmation(2, confirmation_by("bo", serial: serial)))
+    == (serial == 6)
 }

@@ -83,6 +83,14 @@ pub fn withdrawing(who: TestClient, number: Int) -> ExportCall<()> {
 
 pub fn withdraw(who: TestClient, number: Int) { who.send(withdrawing(who, number)) }
 
+pub fn confirming(who: TestClient, number: Int, note: Str = "It still fits.") -> ExportCall<()> {
+  Server.deciding.confirm(Seen.of(who.send(Server.decisions.one(number)).recheck), note)
+}
+
+pub fn confirm(who: TestClient, number: Int, note: Str = "It still fits.") {
+  who.send(confirming(who, number, note: note))
+}
+
 // The shaken decisions, as in "D1 D4".
 pub fn shaken(who: TestClient) -> Text {
   rows = who.send(Server.decisions.list())
