@@ -94,8 +94,10 @@ h1, .title, .written { overflow-wrap: anywhere }
 .change, .then-and-now > div { display: grid; grid-template-columns: minmax(0, 1fr); gap: .6rem; align-content: start }
 .then-and-now { display: grid; grid-template-columns: repeat(auto-fit, minmax(min(14rem, 100%), 1fr)); gap: .6rem }
 .then-and-now > div { gap: .3rem; padding: .6rem .75rem; border-radius: var(--radius); background: var(--card) }
+.change > *, .then-and-now > div > * { margin-block: 0 }
 .swapped { display: flex; align-items: baseline; gap: .6rem; max-width: none }
 .swapped .joint { min-width: 3.5rem }
+.accepted { font-size: .875rem }
 
 /* Writing a decision */
 textarea.tall { min-height: 12rem }

@@ -1,7 +1,8 @@
 // Saying that a decision is still right.
 import json
 import tasks
-import server/scenarios { TestClient, kill, move_clock, start }
+import test_tabs { css }
+import server/scenarios { TestClient, kill, move_clock, start, wait }
 import ./decisions
 import ./main { play }
 import ./people
@@ -120,5 +121,109 @@ test "whoever takes a decision over takes its recheck, and confirms in their own
     expect to_recheck(shop.ann) == "D2" and shop.ann.send(Server.review.waiting_count()) == 1
     team.confirm(shop.ann, 2)
     expect confirmations(shop.architect) == ["Ann accepted D1.2: It still fits."]
+  })
+}
+
+// ## Through the page
+
+const note_field = "Why is it still right?"
+
+test "an author confirms from Review or the decision's screen, and everyone can read that"
+    with test_tabs {
+  play(() => {
+    shop = team.after_lyon()
+    (ann, bo) = (shop.ann.open_tab("/decisions/2"), shop.bo.open_tab(each("/", "/decisions/2")))
+    expect not ann.is_visible("Still right: D2")
+    bo.click("Still right: D2")
+    bo.type(note_field, " ")
+    bo.click("Confirm it")
+    expect to_recheck(shop.bo) == "D2"
+    bo.type(note_field, "We reserve at the nearest one")
+    bo.set_network(:lost_reply(1))
+    bo.click("Confirm it")
+    wait(45s)
+    expect bo.address() == "/decisions/2" and bo.count(css("nav .badge")) == 0
+    expect not bo.is_visible("Still right: D2")
+    expect ann.texts(css(".entry-header .badge")) == ["Stands"]
+    expect ann.count(css(".change, #grounds small")) == 0
+    expect ann.texts(css("#confirmations :is(b, p)")) == [
+      "Bo",
+      "We reserve at the nearest one",
+      "Accepted wording 2 of D1: Keep a count for each warehouse",
+    ]
+  })
+}
+
+test "a ground that's restated while the note is typed stops the press, and the note is kept"
+    with test_tabs {
+  play(() => {
+    (shop, hears_of_it) = (team.after_lyon(), each(true, false))
+    tab = shop.bo.open_tab("/")
+    tab.click("Still right: D2")
+    tab.type(note_field, "We reserve at the nearest one")
+    if not hears_of_it {
+      tab.set_network(:late_request(5s))
+      tab.click("Confirm it")
+    }
+
+    team.restate(shop.ann, 1, "Count by shelf", [a(2)])
+    wait(20s)
+    if hears_of_it { tab.click("Confirm it") } else { tab.set_network(:ok) }
+    expect to_recheck(shop.bo) == "D2" and tab.value(note_field) == "We reserve at the nearest one"
+    expect tab.is_visible("Now: wording 3") and tab.count(css("form [role=alert]")) == 1
+    tab.click("Confirm it")
+    expect confirmations(shop.ann) == ["Bo accepted D1.3: We reserve at the nearest one"]
+  })
+}
+
+test "the form outlasts a shake, and still stops the press if a restatement ended that"
+    with test_tabs {
+  play(() => {
+    shop = team.after_lyon()
+    tab = shop.bo.open_tab("/decisions/2/confirm")
+    tab.type(note_field, "It fits.")
+    team.rule(shop.architect, 2, :is_false)
+    wait(2s)
+    expect tab.is_disabled("Confirm it")
+    team.restate(shop.ann, 1, "Count overnight", [a(3)])
+    wait(15m)
+    tab.click("Confirm it")
+    expect to_recheck(shop.bo) == "D2"
+    tab.click("Confirm it")
+    expect confirmations(shop.ann) == ["Bo accepted D1.3: It fits."]
+  })
+}
+
+test "the form shows the grounds that a card leaves out, and one confirmation covers them all"
+    with test_tabs {
+  play(() => {
+    shop = team.shop()
+    team.decide(shop.architect, "Rest on everything", [d(1), d(2), d(3), d(4), d(5)])
+    team.restate(shop.bo, 3, "Store a currency too", [a(2)])
+    for number in [1, 4, 5] { team.restate(shop.ann, number, "Second thoughts", [a(1)]) }
+    tab = shop.architect.open_tab("/")
+    tab.click("Still right: D6")
+    expect tab.count(css(".change")) == 4
+    tab.type(note_field, "They all fit.")
+    tab.click("Confirm it")
+    expect tab.texts(css(".accepted a")) == ["D1", "D3", "D4", "D5"] and to_recheck(shop.bo) == "D2"
+  })
+}
+
+test "confirmations come ten to a page, also after a restatement and a withdrawal" with test_tabs {
+  play(() => {
+    shop = team.after_lyon()
+    for version in 2..=12 {
+      team.confirm(shop.bo, 2, note: "Fits {version}")
+      team.restate(shop.ann, 1, "Count {version + 1}", [a(2)])
+    }
+
+    team.restate(shop.bo, 2, "Reserve nothing", [a(3)])
+    team.withdraw(shop.bo, 2)
+    tab = shop.ann.open_tab("/decisions/2")
+    expect tab.texts(css("#confirmations .written")) == List.filled_by(10, i => "Fits {12 - i}")
+    tab.click("Next page")
+    expect tab.texts(css("#confirmations .remark p"))
+      == ["Fits 2", "Accepted wording 2 of D1: Keep a count for each warehouse"]
   })
 }

@@ -13,6 +13,7 @@ table Field   | address: Str           | button: Str?           | label: Str {
   reasoning   | "/decisions/new"       | none                   | "Reasoning (optional)"
   restatement | "/decisions/6/restate" | none                   | "Why are you restating it?"
   withdrawal  | "/decisions/6"         | "Withdraw D6"          | "Why are you withdrawing it?"
+  confirming  | "/decisions/6"         | "Still right: D6"      | "Why is it still right?"
 }
 
 // A reload comes last, since it closes a dialog.
@@ -43,7 +44,8 @@ test "after any mishap, what was typed is still in its field or is quoted"
   set_time_limit(3m)
   play(() => {
     (shop, field) = (team.shop(), each(Field.all))
-    team.decide(shop.architect, "Print one picking list", [a(1)])
+    team.decide(shop.architect, "Print one picking list", [a(1), d(1)])
+    team.restate(shop.ann, 1, "Count stock by site", [a(1)])
     tab = shop.architect.open_tab(field.address)
     if field.button is some(button) { tab.click(button) }
     tab.type(field.label, "An hour's thought")

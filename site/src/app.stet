@@ -6,6 +6,7 @@ import ./layout { Layout, Lobby }
 import ./account_screen
 import ./assumption_screen
 import ./assumptions_screen
+import ./confirm_screen
 import ./decision_screen
 import ./decisions_screen
 import ./map_screen

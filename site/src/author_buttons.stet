@@ -1,4 +1,4 @@
-// The buttons that record, restate and withdraw a decision.
+// The buttons that record, confirm, restate and withdraw a decision.
 import calls
 import icons { Icon }
 import widgets/dialog
@@ -11,10 +11,19 @@ pub view RecordButton() {
   <a class="button primary" href="/decisions/new"><Icon name={icons.plus}/>"Record a decision"</a>
 }
 
-pub view ReviseButtons(title: Str, stakes: Stakes) {
+pub view ReviseButtons(title: Str, stakes: Stakes, may_confirm: Bool = false) {
   var is_withdrawing = false
 
   <div class="row">
+    if may_confirm {
+      <a
+        class="button"
+        href="/decisions/{stakes.number}/confirm"
+        aria-label="Still right: D{stakes.number}"
+      >
+        <Icon name={icons.check}/>"Still right"
+      </a>
+    }
     <a
       class="button"
       href="/decisions/{stakes.number}/restate"

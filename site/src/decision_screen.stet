@@ -5,7 +5,7 @@ import ../../src/decisions { DecisionPage }
 import ./author_buttons { ReviseButtons }
 import ./changed_grounds { ChangedGrounds }
 import ./entry_views { Credit, EntryHeader, EntryLink }
-import ./history { History }
+import ./history { Confirmations, History }
 import ./layout { Shell }
 import ./tracing { BuiltOnIt, Reasons }
 
@@ -13,12 +13,22 @@ view DecisionScreen(
   number: Int,
   edit reasons: Int = 1,
   edit wordings: Int = 1,
+  edit confirmations: Int = 1,
 ) at "/decisions/{number}" in Shell {
-  live page = await Server.decisions.one(number, reasons_page: @reasons, wordings_page: @wordings)
+  live page = await Server.decisions.one(
+    number,
+    reasons_page: @reasons,
+    wordings_page: @wordings,
+    confirmations_page: @confirmations,
+  )
 
   <EntryHeader entry={@page.entry} recorded={@page.recorded}>
     if @page.may_revise {
-      <ReviseButtons title={@page.entry.title} stakes={@page.stakes}/>
+      <ReviseButtons
+        title={@page.entry.title}
+        stakes={@page.stakes}
+        may_confirm={@page.may_confirm}
+      />
     }
   </EntryHeader>
   <div class="two-columns">
@@ -34,6 +44,9 @@ view DecisionScreen(
           <p class="written">{@page.statement.reasoning}</p>
         }
       </section>
+      if @page.confirmations_span.total > 0 {
+        <Confirmations page={@page} on.turn={@confirmations = value}/>
+      }
       if @page.wordings_span.total > 1 { <History page={@page} on.turn={@wordings = value}/> }
     </div>
     <div>

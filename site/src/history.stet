@@ -1,6 +1,7 @@
-// Every wording that a decision has had, newest first.
+// Every wording that a decision has had, and every confirmation, newest first.
 import extra/diff_view
 import extra/prose_diff { Paragraph }
+import ../../share/entries { Ref }
 import ../../src/decisions { DecisionPage, ShownWording }
 import ../../src/records { Statement }
 import ./entry_views { Credit, Tag, address }
@@ -63,4 +64,25 @@ pub view Comparison(label: Str, before: Statement, after: Statement) {
 fn paragraphs(statement: Statement) -> List<Paragraph> {
   grounds = statement.grounds.map(ground => ground.label()).join(", ")
   prose_diff.from_text("{statement.title}\n{statement.reasoning}\nRests on {grounds}")
+}
+
+pub view Confirmations(page: DecisionPage, on.turn: Int) {
+  <section id="confirmations">
+    <h2>"Confirmations"</h2>
+    for i, confirmation in reverse page.confirmations key page.confirmations_span.start + i {
+      <div class="remark upheld">
+        <Credit by={confirmation.by} did="said it's still right"/>
+        <p class="written">{confirmation.note}</p>
+        for accepted in confirmation.accepted key accepted.wording.number {
+          ground = Ref.decision(accepted.wording.number)
+          <p class="accepted muted title">
+            "Accepted wording {accepted.wording.version} of "
+            <a href={address(ground)}>{ground.label()}</a>
+            ": {accepted.title}"
+          </p>
+        }
+      </div>
+    }
+    <Pager span={page.confirmations_span} label="Confirmations" on.turn={on.turn(value)}/>
+  </section>
 }

@@ -70,7 +70,7 @@ view Figures(totals: Totals) {
 view MyShaken(summary: Review) {
   <section id="mine">
     <h2>"Your shaken decisions"</h2>
-    if summary.mine.is_empty() { <p class="empty">"None of your decisions is shaken."</p> }
+    if summary.mine.is_empty() { <p class="muted">"None of your decisions is shaken."</p> }
     for shaken in summary.mine key shaken.entry.ref { <ShakenCard shaken={shaken}/> }
     <More count={summary.totals.shaken_and_mine - summary.mine.size} href={all_shaken}/>
   </section>
@@ -98,7 +98,7 @@ view MyRechecks(summary: Review) {
         href="/decisions?sort=number&filter={query.filter}"
       />
     } else {
-      <p class="empty">"None of your decisions is to recheck."</p>
+      <p class="muted">"None of your decisions is to recheck."</p>
     }
   </section>
 }
@@ -123,7 +123,7 @@ view RecheckCard(decision: DecisionToRecheck) {
       </div>
     }
     <More count={decision.more_changes} href="/decisions/{decision.entry.ref.number}"/>
-    <ReviseButtons title={decision.entry.title} stakes={decision.stakes}/>
+    <ReviseButtons title={decision.entry.title} stakes={decision.stakes} may_confirm={true}/>
   </article>
 }
 
