@@ -160,3 +160,37 @@ test "serials follow the order of saving" {
   expect is_allowed("bo", db => db.add_confirmation(2, confirmation_by("bo", serial: serial)))
     == (serial == 6)
 }
+
+// ## Wordings from before there were serials
+
+fn hour(count: Int) -> Moment { Moment.epoch() + 1h * count }
+
+// A log in which D1's wordings have these serials, and were saved at these hours.
+fn log_with(turns: [(Int, Int)]) -> State {
+  var db = State {}
+  for (serial, at) in turns {
+    db.add_wording(1, Wording {
+      ..wording_by("ann"),
+      signed: Signature { user_id: "ann", at: hour(at) },
+      serial,
+    })
+  }
+
+  db
+}
+
+test "the clock orders old wordings, and a tie or a first wording isn't a change" {
+  db = log_with([(0, 1), (0, 3), (0, 5)])
+  for (at, relied_on) in [(0, 1), (2, 1), (3, 2), (4, 2)] {
+    expect db.change_since(d(1), (0, hour(at))) == Change { number: 1, relied_on, current: 3 }
+  }
+
+  expect db.change_since(d(1), (0, hour(5))) is none
+  expect log_with([(0, 1)]).change_since(d(1), (0, hour(0))) is none
+}
+
+test "an old wording comes before every new one, whatever the clock said" {
+  expect log_with([(0, 1), (0, 9_000)]).change_since(d(1), (4, hour(2))) is none
+  expect log_with([(0, 1), (0, 3), (4, 2)]).change_since(d(1), (0, hour(9_000)))
+    == Change { number: 1, relied_on: 2, current: 3 }
+}
