@@ -2,13 +2,13 @@
 """Writes more of each kind of text than a request may hold, and then opens each screen.
 
 Run it in an empty folder, with PROGRAM set to the built server, and PORT and URL to a free port.
-To try just some kinds, name them: wordings, challenges or backgrounds.
+To try just some kinds, name them: confirmations, wordings, challenges or backgrounds.
 """
 import pathlib
 import sys
 
 sys.path.insert(0, str(pathlib.Path(__file__).resolve().parent.parent / "test"))
-from client import call, signed_in_as_architect, timed
+from client import call, confirm, signed_in_as_architect, timed
 
 TOO_MANY_BYTES = 270 << 20
 PROSE, NOTE = "🏭" * 10_000, "🏭" * 2_000
@@ -23,6 +23,15 @@ def write_wordings():
     for number in enough_of(PROSE + NOTE):
         now = was | {"title": f"Wording {number}", "reasoning": PROSE}
         was = call("deciding/restate", decision=1, change={"was": was, "now": now}, note=NOTE)
+
+
+def write_confirmations():
+    """Each needs a restatement, which takes too long to write more than a request may hold."""
+    was = call("decisions/one", number=1)["statement"]
+    for number in range(2_000):
+        change = {"was": was, "now": was | {"title": f"To confirm {number}"}}
+        was = call("deciding/restate", decision=1, change=change, note="Again.")
+        confirm(2, NOTE)
 
 
 def write_challenges():
@@ -40,12 +49,19 @@ def open_each_screen():
         timed(export)
     for export in ["assumptions/one", "decisions/one"]:
         timed(export, number=1)
+    timed("decisions/one", number=2)
 
 
-kinds = {"wordings": write_wordings, "challenges": write_challenges, "backgrounds": write_backgrounds}
+kinds = {
+    "confirmations": write_confirmations,
+    "wordings": write_wordings,
+    "challenges": write_challenges,
+    "backgrounds": write_backgrounds,
+}
 with signed_in_as_architect():
     ground = call("assumptions/record", title="We have one warehouse", background="")
-    call("deciding/record", statement={"title": "Keep one count", "reasoning": "", "grounds": [ground]})
+    for title in ["Keep one count", "Reserve at checkout"]:
+        ground = call("deciding/record", statement={"title": title, "reasoning": "", "grounds": [ground]})
     for kind in sys.argv[1:] or kinds:
         print(f"Writing {kind}", flush=True)
         kinds[kind]()

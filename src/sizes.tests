@@ -47,13 +47,17 @@ test "however its grounds tangle, an entry's screen is no larger than 12 outline
   })
 }
 
-type Writing = challenge | ruling | restatement
+type Writing = challenge | ruling | restatement | confirmation
 
 fn write(who: TestClient, writing: Writing, words: Str) {
   match writing {
     :challenge => who.send(Server.rulings.challenge(1, words))
     :ruling => team.rule(who, 1, :holds, note: words)
     :restatement => team.restate(who, 1, words, [a(1)])
+    :confirmation => {
+      team.restate(who, 1, words, [a(1)])
+      team.confirm(who, 2, note: words)
+    }
   }
 }
 
@@ -64,6 +68,7 @@ fn screen_sizes(who: TestClient) -> List<Int> {
     who.post_call(Server.assumptions.one(1)),
     who.post_call(Server.decisions.list()),
     who.post_call(Server.decisions.one(1)),
+    who.post_call(Server.decisions.one(2)),
     who.post_call(Server.decisions.outline()),
   ]
   expect replies.all(reply => reply.status() == 200)
@@ -76,6 +81,7 @@ test "whatever people go on writing, every screen stops growing" (habit: (Writin
     admin = signed_in("admin")
     team.assume(admin, "We have one warehouse")
     team.decide(admin, "Keep one stock count", [a(1)])
+    team.decide(admin, "Reserve stock at checkout", [d(1)])
     var sizes = List<List<Int>>()
     for _ in 0..2 {
       for turn in 10..30 {

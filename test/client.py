@@ -52,6 +52,10 @@ def fell(number):
     call("rulings/rule", seen={"number": number, "remark_count": 0}, verdict="is_false", note="No.")
 
 
+def confirm(number, note):
+    call("deciding/confirm", seen=call("decisions/one", number=number)["recheck"], note=note)
+
+
 @contextlib.contextmanager
 def signed_in_as_architect():
     settings = os.environ | {"ADMIN_EMAIL": "ines@example.com", "ADMIN_PASSWORD": "a-long-password"}

@@ -1,6 +1,6 @@
 #!/usr/bin/env python3
 """Fills the built server with years' worth of decisions, and with the longest that it allows."""
-from client import call, fell, ref, signed_in_as_architect, timed
+from client import call, confirm, fell, ref, signed_in_as_architect, timed
 
 ASSUMPTIONS, DECISIONS = 200, 1500
 
@@ -28,7 +28,29 @@ def check():
         was = call("decisions/one", number=1)["statement"]
         now = {"title": letter * 200, "reasoning": letter * 10_000, "grounds": grounds}
         timed("deciding/restate", decision=1, change={"was": was, "now": now}, note=letter * 2_000)
+    assert timed("review/summary")["totals"]["shaken"] == 0
+    assert timed("review/waiting_count") == 1  # D2 rests on D1.
+    confirm(2, "It fits.")
     assert timed("review/waiting_count") == 0
+
+
+def check_many_changes():
+    """21 decisions share 50 of the longest grounds, and each of those changes in every way."""
+
+    def longest(letter, first):
+        grounds = [ref("assumption", number) for number in range(first, first + 50)]
+        return {"title": letter * 200, "reasoning": letter * 10_000, "grounds": grounds}
+
+    change = {"was": longest("🏭", 2), "now": longest("🚚", 52)}
+    grounds = [call("deciding/record", statement=change["was"]) for _ in range(50)]
+    for _ in range(21):
+        top = call("deciding/record", statement=change["was"] | {"grounds": grounds})["number"]
+    for ground in grounds:
+        call("deciding/restate", decision=ground["number"], change=change, note="🚚" * 2_000)
+    assert len(timed("review/summary")["mine_to_recheck"]) == 20
+    assert len(timed("decisions/one", number=top)["changed_grounds"]) == 50
+    confirm(top, "🚚" * 2_000)
+    assert len(timed("decisions/one", number=top)["confirmations"][0]["accepted"]) == 50
 
 
 def check_many_reasons():
@@ -43,4 +65,5 @@ def check_many_reasons():
 with signed_in_as_architect():
     fill()
     check()
+    check_many_changes()
     check_many_reasons()

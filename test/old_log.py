@@ -7,7 +7,7 @@ import os
 import pathlib
 import tarfile
 
-from client import call, ref, signed_in_as_architect
+from client import call, confirm, ref, signed_in_as_architect
 
 
 def sign_in(name):
@@ -31,7 +31,7 @@ with signed_in_as_architect():
     sign_in("bo")
     assert to_recheck() == ["D2"] and compared() == (1, 2) and call("review/waiting_count") == 1
     assert call("assumptions/one", number=1)["remarks"][0]["note"] == "Lyon opens in May"
-    call("deciding/confirm", seen=call("decisions/one", number=2)["recheck"], note="It fits.")
+    confirm(2, "It fits.")
     statement = {"title": "Ship from the nearest", "reasoning": "", "grounds": [ref("decision", 1)]}
     call("deciding/record", statement=statement)
 
