@@ -10,9 +10,9 @@ fn State.turn_of_wording(self, number: Int, version: Int) -> Turn {
     else panic("the wordings have a gap")
 }
 
-// When a decision was last recorded, restated or confirmed.
-pub fn State.last_checked(self, _user: User, number: Int) -> Turn {
-  worded = @turn_of_wording(number, @wordings.count_under(number))
+// When a decision was last recorded, restated or confirmed, given its current wording.
+pub fn State.last_checked(self, _user: User, number: Int, current: Wording) -> Turn {
+  worded = (current.serial, current.signed.at)
   latest = (number, @confirmations.count_under(number))
   confirmed = @confirmations.read(latest, it => (it.serial, it.signed.at)) else return worded
   if confirmed > worded { confirmed } else { worded }
@@ -24,9 +24,8 @@ pub type Restatements = Map<Ref, Turn>
 pub fn State.restatements(self, _user: User) -> Restatements {
   var latest = Map<Ref, Turn>()
   for number in @decisions.all().keys() {
-    count = @wordings.count_under(number)
-    if count > 1 {
-      latest[Ref.decision(number)] = @turn_of_wording(number, count)
+    if @wordings.has((number, 2)) {
+      latest[Ref.decision(number)] = @turn_of_wording(number, @wordings.count_under(number))
     }
   }
 
@@ -38,9 +37,9 @@ pub data Change { number: Int, relied_on: Int, current: Int } where 1 <= relied_
 
 // In the order of the decision's grounds.
 pub fn State.changes_under(self, user: User, number: Int) -> List<Change> {
-  grounds = @current_wording(user, number).statement.grounds
-  checked = @last_checked(user, number)
-  grounds.filter_map(ground => @change_since(ground, checked))
+  current = @current_wording(user, number)
+  checked = @last_checked(user, number, current)
+  current.statement.grounds.filter_map(ground => @change_since(ground, checked))
 }
 
 fn State.change_since(self, ground: Ref, checked: Turn) -> Change? {

@@ -134,8 +134,9 @@ fn decision_entry(
     result.ref == Ref.decision(number) and result.standing is not :shaken
   }
 
-  statement = db.current_wording(user, number).statement
-  checked = db.last_checked(user, number)
+  current = db.current_wording(user, number)
+  checked = db.last_checked(user, number, current)
+  statement = current.statement
   Entry {
     ref: Ref.decision(number),
     title: statement.title,
