@@ -21,9 +21,25 @@ pub fn State.last_checked(self, _user: User, number: Int, current: Wording) -> T
 // When each decision was last restated. It leaves out those that never were.
 pub type Restatements = Map<Ref, Turn>
 
+pub spec fn State.last_restated(self, ref: Ref) -> Turn? {
+  if ref.kind is :assumption or @saved_wording(ref.number, 2) is none { return none }
+  latest = try @latest_wording(ref.number)
+  (latest.serial, latest.signed.at)
+}
+
 pub fn State.restatements(self, _user: User) -> Restatements {
+  claim if @is_in_order() {
+    every ref: Ref { result.get(ref) == @last_restated(ref) }
+  }
+
   var latest = Map<Ref, Turn>()
-  for number in @decisions.all().keys() {
+  numbers = @decisions.all().keys()
+  for at, number in numbers {
+    invariant every ref, turn in latest { @last_restated(ref) == turn }
+    invariant every i in 0..at {
+      @saved_wording(numbers[i], 2) is none or latest.has(Ref.decision(numbers[i]))
+    }
+
     if @wordings.has((number, 2)) {
       latest[Ref.decision(number)] = @turn_of_wording(number, @wordings.count_under(number))
     }
@@ -35,14 +51,41 @@ pub fn State.restatements(self, _user: User) -> Restatements {
 // A ground that has changed: the decision's number, and which of its wordings are compared.
 pub data Change { number: Int, relied_on: Int, current: Int } where 1 <= relied_on < current
 
+// They're all of a decision's changed grounds and no others, each at its latest wording.
+pub spec fn State.are_changes_under(self, changes: [Change], number: Int) -> Bool {
+  grounds = @latest_grounds(Ref.decision(number))
+  (every change in changes {
+    grounds.has(Ref.decision(change.number))
+      and @is_restated_since(Ref.decision(change.number), number)
+      and @is_latest_version(change.number, change.current)
+  })
+    and (every ground in grounds {
+      if @is_restated_since(ground, number) {
+        any change in changes { change.number == ground.number }
+      }
+    })
+}
+
 // In the order of the decision's grounds.
 pub fn State.changes_under(self, user: User, number: Int) -> List<Change> {
+  claim if @is_in_order() and @is_saved(Ref.decision(number)) {
+    succeeds and @are_changes_under(result, number)
+  }
+
   current = @current_wording(user, number)
   checked = @last_checked(user, number, current)
   current.statement.grounds.filter_map(ground => @change_since(ground, checked))
 }
 
 fn State.change_since(self, ground: Ref, checked: Turn) -> Change? {
+  claim if @is_in_order() {
+    (result is not none) == (@last_restated(ground) is some(turn) and turn > checked)
+  }
+
+  claim if result is some(change) {
+    change.number == ground.number and @is_latest_version(change.number, change.current)
+  }
+
   if ground.kind is :assumption { return none }
   current = @wordings.count_under(ground.number)
   if current <= 1 or @turn_of_wording(ground.number, current) <= checked { return none }

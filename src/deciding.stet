@@ -17,6 +17,8 @@ export mutation record(user: User, edit db: State, edit tx: Tx, statement: State
     db.saved_wording(result.number, 1)?.statement == statement
   }
 
+  claim if succeeds and (old db).is_next_serial_highest() { not db.has_changed_ground(result) }
+
   check_grounds(log.snapshot(db, user), statement.grounds)
   db.add_decision(Wording { statement, note: "", signed: state.sign(tx), serial: db.next_serial() })
 }
@@ -35,6 +37,11 @@ export mutation restate(
   }
 
   claim if succeeds and (old db).is_in_order() { can_be_built_on(old db, result.grounds) }
+
+  // Whatever the clock says, this ends its own recheck, and is a change to all that rest on it.
+  claim if succeeds and (old db).is_in_order() and (old db).is_next_serial_highest() {
+    db.is_last_word(decision)
+  }
 
   db.check_may_revise(tx.user_id, decision)
   current = db.current_wording(user, decision).statement
@@ -67,6 +74,31 @@ export mutation withdraw(user: User, edit db: State, edit tx: Tx, seen: Seen<Sta
 }
 
 export mutation confirm(user: User, edit db: State, edit tx: Tx, seen: Seen<Recheck>, note: Note) {
+  spec shown = seen.value
+  spec decision = Ref.decision(shown.number)
+
+  // It was to recheck, and neither it nor a changed ground has a wording that wasn't shown.
+  claim if succeeds and (old db).is_in_order() {
+    (old db).is_to_recheck(decision)
+      and (old db).is_latest_version(shown.number, shown.version)
+      and (old db).are_changes_under(shown.changes, shown.number)
+  }
+
+  claim if succeeds {
+    db.latest_confirmation(shown.number) is some(saved)
+      and saved.note == note
+      and saved.accepted
+        == shown.changes.map(it => WordingRef { number: it.number, version: it.current })
+  }
+
+  claim if succeeds and (old db).is_next_serial_highest() { not db.is_to_recheck(decision) }
+
+  // It shakes nothing, steadies nothing, and leaves every other recheck as it was.
+  claim every ref: Ref { db.is_shaken(ref) == (old db).is_shaken(ref) }
+  claim every ref: Ref {
+    ref == decision or db.is_to_recheck(ref) == (old db).is_to_recheck(ref)
+  }
+
   number = seen.value.number
   db.check_may_confirm(tx.user_id, log.snapshot(db, user).entry(Ref.decision(number)))
   current = rechecks.recheck(db, user, number)

@@ -36,6 +36,12 @@ export query list(user: User, db: State) -> List<DecisionRow> {
     succeeds and every row in result { is_standing_of(row.standing, db, Ref.decision(row.number)) }
   }
 
+  claim if db.is_in_order() {
+    succeeds and every row in result {
+      row.is_to_recheck == db.is_to_recheck(Ref.decision(row.number))
+    }
+  }
+
   snapshot = log.snapshot(db, user)
   all = snapshot.all(:decision)
   rows = all.map(entry => DecisionRow {
@@ -136,6 +142,20 @@ export query one(
 
   claim if succeeds and db.is_in_order() {
     is_standing_of(result.entry.standing, db, Ref.decision(number))
+  }
+
+  claim if succeeds and db.is_in_order() {
+    result.entry.is_to_recheck() == db.is_to_recheck(Ref.decision(number))
+  }
+
+  // What an author would confirm is every changed ground, and they're sent each one's latest words.
+  claim if succeeds and db.is_in_order() { db.are_changes_under(result.recheck.changes, number) }
+  claim if succeeds {
+    changes = result.recheck.changes
+    result.changed_grounds.size == changes.size and every i in 0..changes.size {
+      db.saved_wording(changes[i].number, changes[i].current)?.statement
+        == result.changed_grounds[i].now
+    }
   }
 
   // Nobody is told that a decision is shaken without being told why.

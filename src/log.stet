@@ -68,6 +68,7 @@ spec fn are_true_to_rows(entries: Entries, db: State) -> Bool {
 pub spec fn is_true_to_rows(entry: Entry, db: State) -> Bool {
   db.is_saved(entry.ref)
     and entry.grounds == db.latest_grounds(entry.ref)
+    and entry.has_changed_ground == db.has_changed_ground(entry.ref)
     and (entry.standing is :fallen) == db.has_fallen(entry.ref)
     and (entry.standing is :withdrawn) == db.is_withdrawn(entry.ref)
     and (entry.standing is :stands | :shaken | :withdrawn) == (entry.ref.kind is :decision)
@@ -126,6 +127,10 @@ fn decision_entry(
   author: Str,
   restated: Restatements,
 ) -> Entry {
+  proved require if db.is_in_order() {
+    every ref: Ref { restated.get(ref) == db.last_restated(ref) }
+  }
+
   claim if db.is_saved(Ref.decision(number)) and db.is_in_order() {
     succeeds and is_true_to_rows(result, db)
   }

@@ -64,6 +64,50 @@ pub spec fn State.is_grounded(self) -> Bool {
 
 pub proof fn an_empty_log_is_grounded() { claim State {}.is_grounded() }
 
+// ## Rechecks
+
+pub spec fn State.latest_confirmation(self, number: Int) -> Confirmation? {
+  count = @confirmations.count_in(:under(number))
+  if count > Int.max_value() { none } else { @confirmations.row((number, count)) }
+}
+
+pub spec fn State.is_latest_version(self, number: Int, version: Int) -> Bool {
+  version == @wordings.count_in(:under(number))
+}
+
+// The clock only orders the old wordings, which share a serial.
+spec fn is_saved_after(wording: Wording, serial: Int, at: Moment) -> Bool {
+  if wording.serial == serial { wording.signed.at > at } else { wording.serial > serial }
+}
+
+// The ground has been restated since that decision was last recorded, restated or confirmed.
+pub spec fn State.is_restated_since(self, ground: Ref, number: Int) -> Bool {
+  if ground.kind is :assumption or @saved_wording(ground.number, 2) is none { return false }
+  restated = @latest_wording(ground.number) else return false
+  worded = @latest_wording(number) else return false
+  is_saved_after(restated, worded.serial, worded.signed.at) and match @latest_confirmation(number) {
+    none => true
+    some(confirmed) => is_saved_after(restated, confirmed.serial, confirmed.signed.at)
+  }
+}
+
+pub spec fn State.has_changed_ground(self, ref: Ref) -> Bool {
+  any ground in @latest_grounds(ref) { @is_restated_since(ground, ref.number) }
+}
+
+pub spec fn State.is_to_recheck(self, ref: Ref) -> Bool {
+  @has_changed_ground(ref) and not @is_withdrawn(ref) and not @is_shaken(ref)
+}
+
+// None of its grounds has changed, and it's a change to any other decision that rests on it.
+pub spec fn State.is_last_word(self, number: Int) -> Bool {
+  not @has_changed_ground(Ref.decision(number)) and every other: Int {
+    if other != number and @latest_grounds(Ref.decision(other)).has(Ref.decision(number)) {
+      @is_restated_since(Ref.decision(number), other)
+    }
+  }
+}
+
 // ## Chains of grounds
 // These take only the wordings, so a proof can see that no other table matters to them.
 

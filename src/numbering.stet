@@ -3,15 +3,28 @@
 part of state
 
 pub spec fn State.is_in_order(self) -> Bool {
-  is_numbered(@wordings) and is_numbered(@remarks) and every number: Int {
-    (@decisions.row(number) is not none) == (@wordings.row((number, 1)) is not none)
-  }
+  is_numbered(@wordings)
+    and is_numbered(@remarks)
+    and is_numbered(@confirmations)
+    and every number: Int {
+      (@decisions.row(number) is not none) == (@wordings.row((number, 1)) is not none)
+    }
 }
 
 pub proof fn an_empty_log_is_in_order() { claim State {}.is_in_order() }
 
 // Nothing is ever removed, so this is above every serial that's been saved.
 pub fn State.next_serial(self) -> Int { @wordings.size() + @confirmations.size() + 1 }
+
+pub spec fn State.is_next_serial_highest(self) -> Bool {
+  used = @wordings.count_in(:all) + @confirmations.count_in(:all)
+  every key: (Int, Int) {
+    (if @wordings.row(key) is some(saved) { saved.serial <= used })
+      and (if @confirmations.row(key) is some(saved) { saved.serial <= used })
+  }
+}
+
+pub proof fn an_empty_log_has_no_serial() { claim State {}.is_next_serial_highest() }
 
 // Each entry's rows are numbered from 1 up to their count.
 spec fn is_numbered<Row: Copy + Owned>(rows: store.Table<(Int, Int), Row>) -> Bool {

@@ -90,6 +90,13 @@ export query waiting_count(user: User, db: State) -> Int {
     }
   }
 
+  // Nor is anyone whose decision is to recheck.
+  claim every number: Int {
+    if db.is_in_order() and db.is_author(user, number) and db.is_to_recheck(Ref.decision(number)) {
+      succeeds and result > 0
+    }
+  }
+
   log.snapshot(db, user).entries.count((ref, entry) => match entry.standing {
     :shaken => db.is_author(user, ref.number)
     :stands => entry.is_to_recheck() and db.is_author(user, ref.number)

@@ -102,10 +102,11 @@ pub State is saved_state.Stored {
       wordings.all_changes(before.wordings, (key, _, _) => after.is_well_founded(key.0))
     tx.guard_rule("a decision rests on what's in the log, and never on itself", is_well_founded)
 
-    // An empty log has both of these, and the queries' claims rest on them.
+    // An empty log has all of these, and the exports' claims rest on them.
     if not tx.skips_proof {
       proved require if before.is_in_order() { after.is_in_order() }
       proved require if before.is_in_order() and before.is_grounded() { after.is_grounded() }
+      proved require if before.is_next_serial_highest() { after.is_next_serial_highest() }
     }
   }
 

@@ -75,6 +75,7 @@ pub fn State.add_remark(edit self, number: Int, take remark: Remark) {
 }
 
 pub fn State.add_decision(edit self, take first: Wording) -> Ref {
+  claim if (old self).is_in_order() { @saved_wording(result.number, 1) == old first }
   claim if (old self).is_grounded()
       and (every ground in (old first).statement.grounds { (old self).is_saved(ground) }) {
     @is_grounded()
@@ -100,9 +101,20 @@ pub fn State.add_wording(edit self, number: Int, take wording: Wording) {
     @is_grounded()
   }
 
+  claim if (old self).is_in_order()
+      and (old self).is_next_serial_highest()
+      and (old self).is_saved(decision)
+      and (old wording).serial == (old self).next_serial() {
+    @is_last_word(number)
+  }
+
   @wordings.insert((number, @wordings.count_under(number) + 1), wording)
   prove every ref: Ref {
     ref == decision or @latest_grounds(ref) == (old self).latest_grounds(ref)
+  }
+
+  prove every other: Int {
+    other == number or @latest_wording(other) == (old self).latest_wording(other)
   }
 
   proof safe_move_closes_no_circle(old @wordings, @wordings, decision)
@@ -113,7 +125,15 @@ pub fn State.add_withdrawal(edit self, number: Int, take withdrawal: Withdrawal)
 }
 
 pub fn State.add_confirmation(edit self, number: Int, take confirmation: Confirmation) {
+  claim @latest_confirmation(number) == old confirmation
+  claim every ref: Ref {
+    ref == Ref.decision(number) or @is_to_recheck(ref) == (old self).is_to_recheck(ref)
+  }
+
   @confirmations.insert((number, @confirmations.count_under(number) + 1), confirmation)
+  prove every other: Int {
+    other == number or @latest_confirmation(other) == (old self).latest_confirmation(other)
+  }
 }
 
 pub fn State.set_author(edit self, number: Int, author_id: Str) {
