@@ -1,6 +1,6 @@
 # What We Assumed
 
-A team's log of design decisions, each tied to the assumptions and earlier decisions that it rests on. Anyone can challenge an assumption, and the architect rules on it. When one falls, every decision built on it is *shaken*: its author sees the chain of reasons, and restates or withdraws it. A map shows what rests on what. [NOTES.md](NOTES.md) has the rules.
+A team's log of design decisions, each tied to the assumptions and earlier decisions that it rests on. Anyone can challenge an assumption, and the architect rules on it. When one falls, every decision built on it is *shaken*: its author sees the chain of reasons, and restates or withdraws it. When a decision is restated, those that rest directly on it are *to recheck*: their authors compare the wordings, and restate, withdraw or confirm them. A map shows what rests on what. [NOTES.md](NOTES.md) has the rules.
 
 ## Starting it
 
@@ -17,32 +17,39 @@ The proofs take Stet's word for its store and for who's signed in. They're about
 ### What can be saved
 No mutation can break these, and each is also checked as a change is saved (src/rules.stet):
 - Only an architect rules on an assumption, or sets someone else's name.
-- No assumption, challenge, ruling, wording or withdrawal is ever edited or removed, and each is saved under the account that wrote it.
+- No assumption, challenge, ruling, wording, confirmation or withdrawal is ever edited or removed, and each is saved under the account that wrote it.
 - Nobody takes a name that has the same look as another's. Finding the names that look alike is only tested, and goes by a short list of letters, so an unusual character may get past it (src/naming.stet).
-- Only its author restates or withdraws a decision, and it stays theirs until an architect marks them as having left.
+- Only its author restates, confirms or withdraws a decision, and it stays theirs until an architect marks them as having left.
 - A withdrawn decision isn't restated.
-- Every decision has a wording. Its wordings are numbered from 1 with no gap, and so are an assumption's challenges and rulings.
+- Each new wording or confirmation gets a serial that's above all the earlier ones.
+- Every decision has a wording. Its wordings are numbered from 1 with no gap, and so are its confirmations, and an assumption's challenges and rulings.
 - A decision rests only on what's in the log, and never on itself, even through others.
 
-The last two are proved of an empty log, and of each change to a log that has kept them. If another build saved the rows, a start checks the wordings and the numbering, but doesn't look for circles or missing grounds.
+The last three are proved of an empty log, and of each change to a log that has kept them. If another build saved the rows, a start checks the wordings and the numbering, but doesn't look for circles, missing grounds or serials that are too high.
 
 ### What the team is told
-These are proved of a log that keeps those last two rules, from its saved rows (src/meaning.stet) to the answers for the list of decisions and for one decision (src/decisions.stet):
+These are proved of a log that keeps those last three rules, from its saved rows (src/meaning.stet) to the answers for the list of decisions and for one decision (src/decisions.stet):
 - A decision that hasn't been withdrawn is shaken exactly when some chain of its grounds reaches a fallen assumption or a withdrawn decision. Only each decision's latest grounds count, and an assumption has fallen exactly when its latest ruling says so. The list leaves no decision out, and one is shown as withdrawn exactly when it is.
 - A decision has a chain of reasons exactly when it's shaken. Each chain runs from one of its grounds, through shaken decisions, to something that has given way. Wherever there's such a way from a ground to a cause, one of the decision's pages has a chain between them.
 - Anyone who's signed in can ask for any decision, and each wording that it has had is on one of the pages that they're offered, in order (src/paging.stet). The last is the one that's given as current.
+- A decision is marked to recheck exactly when it stands, and a decision among its latest grounds has been restated since it was last recorded, restated or confirmed. That goes by serials, and by the clock only between wordings from before there were any.
+- A decision's answer has all of its changed grounds and no others, each with its latest words. Finding the wording that was relied on is only tested.
+- The count beside Review is never 0 for someone whose decision is shaken or to recheck (src/review.stet).
 
-The other screens start from the same proved standings and chains, but what they pick from those is only tested.
+The other screens start from the same proved standings, marks and chains, but what they pick from those is only tested.
 
 ### What's accepted
 - A well-formed decision is recorded, as it was worded, exactly when its grounds are all in the log and none has given way. A restatement's grounds have to pass that test too, and become the decision's latest. It's saved with its note, just as it's sent back (src/deciding.stet).
+- Whatever the clock says, a decision has no changed ground just after it's recorded or restated, and a restatement is a change to every decision that rests directly on it.
+- A confirmation is accepted only for a decision that's to recheck, and only if the caller names its latest wording and that of each changed ground. It's saved with its note and those grounds' wordings, and ends the recheck. It never changes what's shaken, or whether any other decision is to recheck. That the page names only wordings that it has shown, and that a fair confirmation is accepted, are only tested.
 - A challenge is accepted exactly when its assumption is in the log and hasn't fallen, and never fells it. After a ruling, the assumption has fallen just if that was the verdict (src/rulings.stet).
 - The check of who may restate or withdraw a decision always passes its author, until it's withdrawn (src/access.stet). That a fair restatement, withdrawal or ruling passes its other checks is only tested.
 
 ## What's only tested
-src/log.tests compares the server with a plain model, as four people record, challenge, rule, restate, withdraw, take over, rename themselves, leave and change roles. Beyond what's proved, that covers:
+src/log.tests compares the server with a plain model, as four people record, challenge, rule, restate, confirm, withdraw, take over, rename themselves, leave and change roles, and as the clock is set back. Beyond what's proved, that covers:
 - Which of those are accepted, and that disabling an account marks its owner as having left.
 - That each chain is the shortest, comes once, and quotes the right ruling or withdrawal.
+- Which wording of a changed ground was relied on, and that every confirmation can be read back.
 - The Review screen and its count, what's built on each entry, which assumptions are under challenge, and the titles and names that are shown.
 
 Other tests cover:
@@ -50,20 +57,24 @@ Other tests cover:
 - The limits on grounds and on text, and that no two assumptions have the same title.
 - Screens that are out of date, people acting at once, lost replies, crashes and restarts.
 - The page, including its figures, lists, earlier wordings and map, and that it keeps what's typed.
+- That a log from before there were rechecks opens, with the right ones marked (test/old_log.py).
 - That no screen grows with the length of a history, or faster than the log (src/sizes.tests).
 
-Queries work from the whole log, which suits a team's thousands of entries and not millions. test/large_log.py tries 1,700. slow/long_histories.py tries 800 MB of wordings, challenges and backgrounds. It takes about nine minutes, so the gate doesn't run it.
+Queries work from the whole log, which suits a team's thousands of entries and not millions. test/large_log.py tries 1,700. slow/long_histories.py tries 800 MB of wordings, challenges and backgrounds, and 2,000 confirmations. It takes about nine minutes, so the gate doesn't run it.
 
 ## Finding your way
-Start at src/records.stet for what's saved, src/meaning.stet for the central rule, and src/shaking.stet for how that's worked out. The longer inductions are in src/proofs/. src/routes.stet lists the files that the page calls, and site/src/app.stet lists the screens.
+Start at src/records.stet for what's saved, src/meaning.stet for the central rules, and src/shaking.stet and src/changes.stet for how those are worked out. The longer inductions are in src/proofs/. src/routes.stet lists the files that the page calls, and site/src/app.stet lists the screens.
 
 The page uses Stet's look, data table and its pagination, tree view, diff view, zoomable, combobox, dialogs, tabs, menus and toasts. It leaves these parts that might have fitted:
 - MultiSelect, since its choices are hidden until it's opened. Grounds are ticked in the same widget's always-open list, where an author can read through them.
 - The tree view for a chain of reasons, since that has no branches, and reads as a sentence.
+- A dialog for "Still right", since that form compares up to 50 grounds, and has to outlast the card that opened it.
 - Panes, tooltips and shortcuts, since no screen has anything to resize, or enough commands to need keys.
 
 ## Putting it online
 Stet's pages are experimental, and `stet doc KNOWN.pages` lists their known bugs.
+
+Back up a log before you upgrade from a build that has no rechecks. That build won't open it again once a wording or a confirmation has been added.
 
 For a hosting service, run `stet release --verify --target x86_64-linux-gnu` and then `stet deploy docker`, which adds a Dockerfile and out/backup. Ship everything in out/, and give it these settings. `stet doc DEPLOY BACKUPS` has the rest.
 - HOST=0.0.0.0 serves other machines, and PORT is 8080 by default. HOSTS lists the names that people call it by, separated by commas, such as notes.example.com or a router's nas.lan or nas.fritz.box. The server refuses any other, apart from an address or a local name such as localhost.
