@@ -1,10 +1,7 @@
 # Notes
 
 ## Open questions
-Each says what the app does today.
-
-- **In an old log, is a decision to recheck if its ground only looked restated?** If the clock was set back between recording a ground and building on it, the old program said "Restated since this decision was worded" of a ground with just one wording. That isn't to recheck, since rule 10 needs a restatement and there's nothing to compare.
-- **Should a restatement be refused if a ground changes while it's being written?** It isn't, though a confirmation is. The form shows the change as it comes, and the restatement clears the recheck, whether or not its author noticed.
+There are none.
 
 ## Rules that always hold
 Who may see and do what:
@@ -25,6 +22,7 @@ The log:
 10. A decision is *to recheck* exactly when it stands, and a decision among its latest grounds has been restated since it was last recorded, restated or confirmed. "Since" goes by the order of saving, whatever the clock says. Its author is then never told that nothing's waiting.
 11. A decision is confirmed only while it's to recheck, and never against a wording that its author wasn't shown.
 12. A confirmation isn't a wording. It never changes what's shaken, and gives nobody else anything to recheck.
+13. Of the decisions that are chosen to be confirmed together, either all are confirmed or none is. One that wasn't chosen is left as it was.
 
 ## Other rules
 - "Anyone" is anyone on the team, and people join by invitation. There's one architect at first, who may appoint others.
@@ -43,9 +41,16 @@ The log:
 - Review lists a person's decisions to recheck, lowest number first, and has a figure for the whole team's. Each adds one to its author's count.
 - For each changed ground, a decision's screen compares the wording that was last relied on with the current one, counts the restatements since, and says who made the latest, when and why. It does so for a shaken or withdrawn decision too, though neither is to recheck.
 - The restate form shows the changed grounds, and the reasons that the decision is shaken.
+- A restatement is refused if one of the decision's present grounds was restated after the form was opened, even one that's being unticked. The form keeps all that was typed and ticked, names the ground, and can be sent again.
 - "Still right" opens a form that shows all the changed grounds, and one confirmation covers them all. It's refused, keeping the note, if the decision or a ground has had a new wording since the form was opened. The form then shows that, and it can be sent again.
+- Under "Also confirm", that form lists the author's other decisions that are to recheck and share a changed ground with this one. The ground has to have changed for both. It lists up to 20, lowest number first, and says how many more there are. With none, there's no "Also confirm".
+- Each is unticked at first, and one control ticks all that are listed. Sending the form gives this decision and each ticked one a confirmation of its own, with the same note, just as if it were made singly.
+- Ticking a decision shows those of its changed grounds that the form didn't show yet, as rule 11 needs, and the form can't be sent until they've come.
+- The form is refused if a ticked decision is no longer to recheck, and then names it and unticks it. It's also refused if a ticked decision, or one of its grounds, has had a new wording since the tick. Any refusal keeps the note and the remaining ticks.
+- A ticked decision stays in view if it drops off the list, as when lower numbers push it past the first 20.
 - The whole team can read a decision's confirmations, also after it's restated or withdrawn: who, when, the note, and which wording of each changed ground was accepted.
 - Wordings from before there were rechecks have only the clock to order them, and a tie isn't a change. They all come before whatever has been saved since.
+- In such an old log, a ground that only looked restated, because the clock had been set back, gives nothing to recheck.
 - An assumption can't be reworded, and no two have the same title, ignoring case, spacing and invisible characters.
 - A challenge shakes nothing, and a fallen assumption can't be challenged.
 - An architect may rule that a fallen assumption holds after all, and both rulings stay on record.
