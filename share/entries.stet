@@ -13,6 +13,16 @@ pub fn Ref.assumption(number: Int) -> Ref { Ref { kind: :assumption, number } }
 pub fn Ref.decision(number: Int) -> Ref { Ref { kind: :decision, number } }
 pub fn Ref.label(self) -> Text { "{@kind.letter}{@number}" }
 
+// As in "D3, D4 and D7".
+pub fn labels(refs: [Ref]) -> Text {
+  last = refs.last()?.label() else return ""
+  if refs.size == 1 { return last }
+  "{refs[..refs.size - 1].map(ref => ref.label()).join(", ")} and {last}"
+}
+
+expect labels([Ref.decision(3)]) == "D3"
+expect labels([Ref.decision(3), Ref.decision(4), Ref.assumption(7)]) == "D3, D4 and A7"
+
 // An assumption holds, is challenged or has fallen. A decision stands, is shaken or is withdrawn.
 pub table Standing | label: Str {
   holds            | "Holds"
@@ -40,3 +50,6 @@ pub data Entry {
 }
 
 pub fn Entry.is_to_recheck(self) -> Bool { @standing is :stands and @has_changed_ground }
+
+// The code of a refusal to restate a decision, since a ground changed while it was being written.
+pub const ground_restated = "ground_restated"

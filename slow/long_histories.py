@@ -18,19 +18,23 @@ def enough_of(text):
     return range(TOO_MANY_BYTES // len(text.encode()))
 
 
+def restate(was, now, note):
+    """D1 rests only on an assumption, so it doesn't matter when its form was opened."""
+    return call("deciding/restate", decision=1, as_of=1, change={"was": was, "now": now}, note=note)
+
+
 def write_wordings():
     was = call("decisions/one", number=1)["statement"]
     for number in enough_of(PROSE + NOTE):
         now = was | {"title": f"Wording {number}", "reasoning": PROSE}
-        was = call("deciding/restate", decision=1, change={"was": was, "now": now}, note=NOTE)
+        was = restate(was, now, NOTE)
 
 
 def write_confirmations():
     """Each needs a restatement, which takes too long to write more than a request may hold."""
     was = call("decisions/one", number=1)["statement"]
     for number in range(2_000):
-        change = {"was": was, "now": was | {"title": f"To confirm {number}"}}
-        was = call("deciding/restate", decision=1, change=change, note="Again.")
+        was = restate(was, was | {"title": f"To confirm {number}"}, "Again.")
         confirm(2, NOTE)
 
 

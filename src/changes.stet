@@ -48,6 +48,13 @@ pub fn State.restatements(self, _user: User) -> Restatements {
   latest
 }
 
+// Whether its latest restatement has that serial, or a later one.
+pub fn State.was_restated_from(self, _user: User, ground: Ref, serial: Int) -> Bool {
+  if ground.kind is :assumption { return false }
+  current = @wordings.count_under(ground.number)
+  current > 1 and @turn_of_wording(ground.number, current).0 >= serial
+}
+
 // A ground that has changed: the decision's number, and which of its wordings are compared.
 pub data Change { number: Int, relied_on: Int, current: Int } where 1 <= relied_on < current
 

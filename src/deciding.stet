@@ -23,11 +23,13 @@ export mutation record(user: User, edit db: State, edit tx: Tx, statement: State
   db.add_decision(Wording { statement, note: "", signed: state.sign(tx), serial: db.next_serial() })
 }
 
+// `as_of` is that of the page which the form was opened with.
 export mutation restate(
   user: User,
   edit db: State,
   edit tx: Tx,
   decision: Int,
+  as_of: Int,
   change: Edit<Statement>,
   note: Note,
 ) -> Statement {
@@ -46,6 +48,7 @@ export mutation restate(
   db.check_may_revise(tx.user_id, decision)
   current = db.current_wording(user, decision).statement
   statement = change.over(current)
+  check_none_restated(current.grounds.filter(it => db.was_restated_from(user, it, as_of)))
   if say_the_same(statement, current) {
     fail calls.invalid("Nothing has changed. Reword the decision, or change what it rests on.")
   }
@@ -144,6 +147,14 @@ fn check_grounds(snapshot: Snapshot, grounds: [Ref]) {
       else => {}
     }
   }
+}
+
+fn check_none_restated(restated: [Ref]) {
+  if restated.is_empty() { return }
+  verb = if restated.size == 1 { "has" } else { "have" }
+  fail calls.invalid(
+    "{entries.labels(restated)} {verb} been restated since you opened this form. Read what has changed, and send it again."
+  ).with_code(entries.ground_restated)
 }
 
 fn check_no_circle(above: [Ref], grounds: [Ref]) {

@@ -137,3 +137,44 @@ test "of two people who take over a decision at once, only one gets it" {
     }
   })
 }
+
+test "a restatement is refused after one of any present ground, even one that it drops" {
+  play(() => {
+    shop = team.shop()
+    late = team.restating(shop.ann, 5, "Charge later", [each(d(2), a(4))])
+    team.restate(shop.bo, 3, "Store a currency too", [a(2)])
+    expect shop.ann.send(late) fails e and e.message.starts_with("D3 has been restated since")
+
+    // Nor does it help to have confirmed that elsewhere.
+    team.restate(shop.bo, 2, "Reserve at payment", [d(1)])
+    team.confirm(shop.ann, 5)
+    expect shop.ann.send(late) fails e and e.message.starts_with("D2 and D3 have been restated")
+    expect shop.ann.send(Server.decisions.one(5)).wordings.size == 1
+  })
+}
+
+test "no other restatement stops one, and nor does a confirmation" {
+  play(() => {
+    shop = team.shop()
+    team.restate(shop.bo, 2, "Reserve at payment", [d(1)])
+    late = team.restating(shop.ann, 4, "Ship two parcels", [d(2), d(3)])
+    team.restate(shop.ann, 1, "Count stock by site", [a(1)])  // It's beneath a ground.
+    team.restate(shop.bo, 3, "Store a currency too", [a(2)])  // It isn't a ground yet.
+    team.confirm(shop.bo, 2)
+    team.confirm(shop.ann, 4)
+    expect shop.ann.send(late).title == "Ship two parcels"
+  })
+}
+
+test "a restatement that races with its ground's never clears the recheck unseen" {
+  play(() => {
+    shop = team.shop()
+    authors = [shop.bo, shop.ann]
+    changes = [
+      team.restating(shop.bo, 2, "Reserve at payment", [d(1)]),
+      team.restating(shop.ann, 1, "Count stock by site", [a(1)]),
+    ]
+    replies = simulate(only: [], () => tasks.map_index(2, i => authors[i].post_call(changes[i])))
+    expect team.to_recheck(shop.bo) == if replies[0].status() == 200 { "D2 D4 D5" } else { "D2" }
+  })
+}

@@ -124,6 +124,7 @@ pub data DecisionPage {
   withdrawal: Downfall?,
   stakes: Stakes,
   recheck: Recheck,
+  as_of: Int,  // It shows no wording that has this serial, or a later one.
   may_confirm: Bool,
   may_revise: Bool,
   may_take_over: Bool,
@@ -240,6 +241,7 @@ export query one(
     withdrawal: downfall(db, user, entry),
     stakes: stakes(db, user, snapshot, number),
     recheck,
+    as_of: db.next_serial(),
     may_confirm: db.may_confirm(user.id, entry),
     may_revise: db.may_revise(user.id, number),
     may_take_over: db.may_take_over(number),

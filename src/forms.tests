@@ -163,3 +163,34 @@ test "an author turns the pages of reasons without losing their restatement" wit
     expect tab.value("Why are you restating it?") == "They all fell."
   })
 }
+
+test "a ground that's restated while the form is open stops it once, and all that's in it is kept"
+    with test_tabs {
+  play(() => {
+    (shop, hears_of_it) = (team.many_to_recheck(), each(true, false))
+    tab = shop.bo.open_tab("/decisions/2/restate")
+    tab.type("The decision", "Reserve at the nearest one")
+    tab.type("Why are you restating it?", "There are two now.")
+    tick(tab, "Orders come slowly")
+    if not hears_of_it {
+      tab.set_network(:late_request(5s))
+      tab.click("Restate it")
+    }
+
+    team.restate(shop.ann, 1, "Count by shelf", [a(1)])
+    wait(20s)
+    if hears_of_it { tab.click("Restate it") } else { tab.set_network(:ok) }
+    expect tab.texts(css("form [role=alert]")) == [
+      "D1 has been restated since you opened this form. Read what has changed, and send it again.",
+    ]
+    expect tab.is_visible("Now: wording 3") and tab.texts(css(".ticked .tag")) == ["A3", "D1"]
+    expect tab.value("The decision") == "Reserve at the nearest one"
+    expect tab.value("Why are you restating it?") == "There are two now."
+    expect shop.bo.send(Server.decisions.one(2)).wordings.size == 1
+
+    tab.click("Restate it")
+    expect shop.bo.send(Server.decisions.one(2)).statement
+      == team.statement("Reserve at the nearest one", [d(1), a(3)])
+    expect team.to_recheck(shop.bo) == "D3 D4 D5 D6"
+  })
+}

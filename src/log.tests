@@ -1,5 +1,5 @@
 // Compares the whole server with the model in model.tests, on generated histories.
-import calls { Edit, Seen }
+import calls { Seen }
 import server/scenarios { TestClient, move_clock }
 import ./account { signed_in }
 import ./assumptions { AssumptionPage }
@@ -80,10 +80,8 @@ fn send(who: TestClient, deed: Deed, words: Str) {
     :uphold(number) => team.rule(who, number, :holds, note: words)
     :fell(number) => team.rule(who, number, :is_false, note: words)
     :decide(ticks) => _ = who.send(Server.deciding.record(statement_of(words, ticks)))
-    :restate(number, ticks) => {
-      change = Edit.of(who.send(Server.decisions.one(number)).statement, statement_of(words, ticks))
-      _ = who.send(Server.deciding.restate(number, change, words))
-    }
+    :restate(number, ticks) =>
+      _ = who.send(team.rewording(who, number, statement_of(words, ticks), words))
     :withdraw(number) => {
       seen = Seen.of(who.send(Server.decisions.one(number)).stakes)
       who.send(Server.deciding.withdraw(seen, words))

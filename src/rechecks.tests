@@ -1,8 +1,6 @@
 // Which decisions are to recheck, and what the screens show of that.
-import calls { Edit }
 import test_tabs { css }
 import server/scenarios { move_clock, wait }
-import ./deciding
 import ./decisions
 import ./main { play }
 import ./team { a, d, shaken, to_recheck }
@@ -82,8 +80,7 @@ test "its screen compares the wording that was relied on with the current one, e
 
     team.restate(shop.ann, 1, "Count by shelf", [a(2)])
     fourth = Statement { title: "Count by bin", reasoning: "Shelves move.", grounds: [a(2)] }
-    change = Edit.of(team.statement("Count by shelf", [a(2)]), fourth)
-    _ = shop.ann.send(Server.deciding.restate(1, change, "Bins are finer."))
+    _ = shop.ann.send(team.rewording(shop.ann, 1, fourth, "Bins are finer."))
     team.rule(shop.architect, 3, :is_false)
     wait(2s)
     expect tab.texts(css(".entry-header .badge")) == ["Shaken"]

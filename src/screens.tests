@@ -84,9 +84,7 @@ test "someone who joins later reads each wording's reasoning, though its author 
     })
 
     _ = cy.send(Server.deciding.record(versions[0]))
-    for i in 1..3 {
-      _ = cy.send(Server.deciding.restate(1, Edit.of(versions[i - 1], versions[i]), "Try {i}."))
-    }
+    for i in 1..3 { _ = cy.send(team.rewording(cy, 1, versions[i], "Try {i}.")) }
 
     signed_in("admin").send(Server.people.set_disabled(cy_id, true))
 

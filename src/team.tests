@@ -43,12 +43,27 @@ pub fn lyon_opens() -> Shop {
 // The same log, once Ann has restated D1 to rest on A2.
 pub fn after_lyon() -> Shop {
   people = lyon_opens()
-  change = Edit.of(
-    statement("Keep one stock count", [a(1)]),
-    statement("Keep a count for each warehouse", [a(2)]),
-  )
-  _ = people.ann.send(Server.deciding.restate(1, change, "One count can't serve two sites"))
+  by_site = statement("Keep a count for each warehouse", [a(2)])
+  _ = people.ann.send(rewording(people.ann, 1, by_site, "One count can't serve two sites"))
   people
+}
+
+// Ann has restated her D1. Bo's D2, D3 and D4 and her own D5 rest on it, and D3 on A3 too. Bo's D6
+// rests on D2. Any more of his, from D7 on, rest on D1.
+pub fn many_to_recheck(more: Int = 0) -> Shop {
+  (architect, ann, bo) = (signed_in("admin"), joined("Ann"), joined("Bo"))
+  assume(ann, "We have one warehouse")
+  assume(ann, "Each site counts its own stock")
+  assume(bo, "Orders come slowly")
+  decide(ann, "Keep one stock count", [a(1)])
+  decide(bo, "Reserve stock at checkout", [d(1)])
+  decide(bo, "Reorder once a week", [d(1), a(3)])
+  decide(bo, "Show what's left", [d(1)])
+  decide(ann, "Ship one parcel", [d(1)])
+  decide(bo, "Charge at once", [d(2)])
+  for number in 7..7 + more { decide(bo, "Decision {number}", [d(1)]) }
+  restate(ann, 1, "Keep a count for each warehouse", [a(1)])
+  Shop { architect, ann, bo }
 }
 
 pub fn a(number: Int) -> Ref { Ref.assumption(number) }
@@ -63,14 +78,18 @@ pub fn decide(who: TestClient, title: Str, grounds: List<Ref>) {
 }
 
 // The call that a screen would make, if it showed the decision as it is now.
+pub fn rewording(who: TestClient, number: Int, now: Statement, note: Str) -> ExportCall<Statement> {
+  page = who.send(Server.decisions.one(number))
+  Server.deciding.restate(number, page.as_of, Edit.of(page.statement, now), note)
+}
+
 pub fn restating(
   who: TestClient,
   number: Int,
   title: Str,
   grounds: List<Ref>,
 ) -> ExportCall<Statement> {
-  seen = who.send(Server.decisions.one(number)).statement
-  Server.deciding.restate(number, Edit.of(seen, statement(title, grounds)), "Things changed.")
+  rewording(who, number, statement(title, grounds), "Things changed.")
 }
 
 pub fn restate(who: TestClient, number: Int, title: Str, grounds: List<Ref>) {

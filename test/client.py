@@ -52,6 +52,12 @@ def fell(number):
     call("rulings/rule", seen={"number": number, "remark_count": 0}, verdict="is_false", note="No.")
 
 
+def restating(number, change, note):
+    """The arguments that a form would send, if it was opened just now."""
+    as_of = call("decisions/one", number=number)["as_of"]
+    return {"decision": number, "as_of": as_of, "change": change, "note": note}
+
+
 def confirm(number, note):
     call("deciding/confirm", seen=call("decisions/one", number=number)["recheck"], note=note)
 

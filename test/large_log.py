@@ -1,6 +1,6 @@
 #!/usr/bin/env python3
 """Fills the built server with years' worth of decisions, and with the longest that it allows."""
-from client import call, confirm, fell, ref, signed_in_as_architect, timed
+from client import call, confirm, fell, ref, restating, signed_in_as_architect, timed
 
 ASSUMPTIONS, DECISIONS = 200, 1500
 
@@ -27,7 +27,7 @@ def check():
     for letter in "🏭🚚":
         was = call("decisions/one", number=1)["statement"]
         now = {"title": letter * 200, "reasoning": letter * 10_000, "grounds": grounds}
-        timed("deciding/restate", decision=1, change={"was": was, "now": now}, note=letter * 2_000)
+        timed("deciding/restate", **restating(1, {"was": was, "now": now}, letter * 2_000))
     assert timed("review/summary")["totals"]["shaken"] == 0
     assert timed("review/waiting_count") == 1  # D2 rests on D1.
     confirm(2, "It fits.")
@@ -46,7 +46,7 @@ def check_many_changes():
     for _ in range(21):
         top = call("deciding/record", statement=change["was"] | {"grounds": grounds})["number"]
     for ground in grounds:
-        call("deciding/restate", decision=ground["number"], change=change, note="🚚" * 2_000)
+        call("deciding/restate", **restating(ground["number"], change, "🚚" * 2_000))
     assert len(timed("review/summary")["mine_to_recheck"]) == 20
     assert len(timed("decisions/one", number=top)["changed_grounds"]) == 50
     confirm(top, "🚚" * 2_000)

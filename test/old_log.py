@@ -7,7 +7,7 @@ import os
 import pathlib
 import tarfile
 
-from client import call, confirm, ref, signed_in_as_architect
+from client import call, confirm, ref, restating, signed_in_as_architect
 
 
 def sign_in(name):
@@ -41,5 +41,5 @@ with signed_in_as_architect():
     first, second = [it["statement"] for it in call("decisions/one", number=1)["wordings"]]
     assert first["title"] == "Keep one stock count"
     change = {"was": second, "now": second | {"title": first["title"]}}
-    call("deciding/restate", decision=1, change=change, note="Back again.")
+    call("deciding/restate", **restating(1, change, "Back again."))
     assert to_recheck() == ["D2", "D4"] and compared() == (2, 3)

@@ -3,7 +3,7 @@ import drafts
 import editing { Draft }
 import icons { Icon }
 import router
-import ../../share/entries { Entry, Ref }
+import ../../share/entries { Entry, Ref, ground_restated }
 import ../../src/deciding
 import ../../src/decisions { DecisionPage }
 import ../../src/records { Statement }
@@ -75,13 +75,22 @@ view RestateForm(page: DecisionPage, entries: List<Entry>) {
   live ref = page.entry.ref
   live circular = page.built_on_it.map(it => it.entry.ref) + [@ref]
   var draft = Draft.of(page.statement)
+  var as_of = page.as_of
   var is_assuming = false
 
   <form
     edits={edit @draft}
     key={@ref.number}
     on.submit={
-      await Server.deciding.restate(@ref.number, form)
+      await Server.deciding.restate(@ref.number, @as_of, form) catch refusal {
+        // Telling them is as good as opening the form again. `page` may not have caught up yet.
+        if refusal.code == ground_restated {
+          now = await Server.decisions.one(@ref.number)
+          @as_of = now.as_of
+        }
+
+        fail refusal
+      }
       router.push(address(@ref))
     }
   >
