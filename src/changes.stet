@@ -1,8 +1,8 @@
 // What has been restated since what. Like a standing, none of this is saved.
 part of state
 
-// A place in the order of saving: a serial and a time. No two rows share a serial, apart from the
-// old ones that have 0, so the clock only decides between those.
+// A place in the order of saving: a serial and a time. Only rows that were saved together share a
+// serial, apart from the old ones that have 0, so the clock only decides between those.
 pub type Turn = (Int, Moment)
 
 fn State.turn_of_wording(self, number: Int, version: Int) -> Turn {

@@ -7,18 +7,10 @@ import ./decisions
 import ./main { play }
 import ./people
 import ./review
-import ./team { a, d, to_recheck }
+import ./team { a, confirmations, d, to_recheck }
 import ./deciding
 
 with scenarios
-
-// Each confirmation of D2, as in "Bo accepted D1.2: It still fits."
-fn confirmations(who: TestClient) -> List<Text> {
-  who.send(Server.decisions.one(2)).confirmations.map(shown => {
-    accepted = shown.accepted.map(it => "D{it.wording.number}.{it.wording.version}").join(" ")
-    "{shown.by.name} accepted {accepted}: {shown.note}"
-  })
-}
 
 fn compared(who: TestClient) -> List<(Int, Int)> {
   who.send(Server.decisions.one(2)).changed_grounds
@@ -36,7 +28,7 @@ test "only its author confirms a decision, just once, and that outlasts a restar
     kill()
     start([])
     expect to_recheck(shop.ann) == "" and shop.ann.send(Server.decisions.one(2)).wordings.size == 1
-    expect confirmations(shop.ann) == ["Bo accepted D1.2: We reserve at the nearest one"]
+    expect confirmations(shop.ann, 2) == ["Bo accepted D1.2: We reserve at the nearest one"]
     expect team.confirm(shop.bo, 2) fails e and e.kind is :invalid
   })
 }
@@ -120,7 +112,7 @@ test "whoever takes a decision over takes its recheck, and confirms in their own
     shop.ann.send(Server.deciding.take_over(2))
     expect to_recheck(shop.ann) == "D2" and shop.ann.send(Server.review.waiting_count()) == 1
     team.confirm(shop.ann, 2)
-    expect confirmations(shop.architect) == ["Ann accepted D1.2: It still fits."]
+    expect confirmations(shop.architect, 2) == ["Ann accepted D1.2: It still fits."]
   })
 }
 
@@ -172,7 +164,7 @@ test "a ground that's restated while the note is typed stops the press, and the 
     expect to_recheck(shop.bo) == "D2" and tab.value(note_field) == "We reserve at the nearest one"
     expect tab.is_visible("Now: wording 3") and tab.count(css("form [role=alert]")) == 1
     tab.click("Confirm it")
-    expect confirmations(shop.ann) == ["Bo accepted D1.3: We reserve at the nearest one"]
+    expect confirmations(shop.ann, 2) == ["Bo accepted D1.3: We reserve at the nearest one"]
   })
 }
 
@@ -190,7 +182,7 @@ test "the form outlasts a shake, and still stops the press if a restatement ende
     tab.click("Confirm it")
     expect to_recheck(shop.bo) == "D2"
     tab.click("Confirm it")
-    expect confirmations(shop.ann) == ["Bo accepted D1.3: It fits."]
+    expect confirmations(shop.ann, 2) == ["Bo accepted D1.3: It fits."]
   })
 }
 

@@ -76,42 +76,68 @@ export mutation withdraw(user: User, edit db: State, edit tx: Tx, seen: Seen<Sta
   db.add_withdrawal(number, Withdrawal { note, signed: state.sign(tx) })
 }
 
-export mutation confirm(user: User, edit db: State, edit tx: Tx, seen: Seen<Recheck>, note: Note) {
-  spec shown = seen.value
-  spec decision = Ref.decision(shown.number)
+// Confirms the decision that was seen, and each of `also`. They're all saved at once, so they share
+// a serial.
+export mutation confirm(
+  user: User,
+  edit db: State,
+  edit tx: Tx,
+  seen: Seen<Recheck>,
+  note: Note,
+  also: List<Recheck> = [],
+) {
+  spec chosen = [seen.value] + also
 
-  // It was to recheck, and neither it nor a changed ground has a wording that wasn't shown.
+  // Each was to recheck, and neither it nor a changed ground has a wording that wasn't shown.
   claim if succeeds and (old db).is_in_order() {
-    (old db).is_to_recheck(decision)
-      and (old db).is_latest_version(shown.number, shown.version)
-      and (old db).are_changes_under(shown.changes, shown.number)
+    every shown in chosen { was_fairly_shown(old db, shown) }
   }
 
   claim if succeeds {
-    db.latest_confirmation(shown.number) is some(saved)
-      and saved.note == note
-      and saved.accepted
-        == shown.changes.map(it => WordingRef { number: it.number, version: it.current })
+    every shown in chosen {
+      db.latest_confirmation(shown.number) is some(saved)
+        and saved.note == note
+        and saved.accepted
+          == shown.changes.map(it => WordingRef { number: it.number, version: it.current })
+    }
   }
 
-  claim if succeeds and (old db).is_next_serial_highest() { not db.is_to_recheck(decision) }
+  claim if succeeds and (old db).is_next_serial_highest() {
+    every shown in chosen { not db.is_to_recheck(Ref.decision(shown.number)) }
+  }
 
   // It shakes nothing, steadies nothing, and leaves every other recheck as it was.
   claim every ref: Ref { db.is_shaken(ref) == (old db).is_shaken(ref) }
   claim every ref: Ref {
-    ref == decision or db.is_to_recheck(ref) == (old db).is_to_recheck(ref)
+    (any shown in chosen { ref == Ref.decision(shown.number) })
+      or db.is_to_recheck(ref) == (old db).is_to_recheck(ref)
   }
 
-  number = seen.value.number
-  db.check_may_confirm(tx.user_id, log.snapshot(db, user).entry(Ref.decision(number)))
-  current = rechecks.recheck(db, user, number)
-  seen.check_unchanged(
-    current,
-    message: "This decision, or one of its grounds, has a newer wording. Read it, and confirm again.",
-  )
-  accepted = current.changes.map(it => WordingRef { number: it.number, version: it.current })
-  confirmation = Confirmation { accepted, note, signed: state.sign(tx), serial: db.next_serial() }
-  db.add_confirmation(number, confirmation)
+  snapshot = log.snapshot(db, user)
+  var confirmations = Map<Int, Confirmation>()
+  for shown in [seen.value] + also {
+    number = shown.number
+    db.check_may_confirm(tx.user_id, snapshot.entry(Ref.decision(number)))
+    name = if number == seen.value.number { "This decision" } else { "D{number}" }
+    Seen.of(shown).check_unchanged(
+      rechecks.recheck(db, user, number),
+      message: "{name}, or one of its grounds, has a newer wording. Read it, and confirm again.",
+    )
+    confirmations[number] = Confirmation {
+      accepted: shown.changes.map(it => WordingRef { number: it.number, version: it.current }),
+      note,
+      signed: state.sign(tx),
+      serial: db.next_serial(),
+    }
+  }
+
+  db.add_confirmations(confirmations)
+}
+
+spec fn was_fairly_shown(db: State, shown: Recheck) -> Bool {
+  db.is_to_recheck(Ref.decision(shown.number))
+    and db.is_latest_version(shown.number, shown.version)
+    and db.are_changes_under(shown.changes, shown.number)
 }
 
 export mutation take_over(edit db: State, edit tx: Tx, number: Int) {

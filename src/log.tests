@@ -87,6 +87,7 @@ fn send(who: TestClient, deed: Deed, words: Str) {
       who.send(Server.deciding.withdraw(seen, words))
     }
     :confirm(number) => team.confirm(who, number, note: words)
+    :confirm_both(first, second) => team.confirm(who, first, note: words, also: [second])
     :take_over(number) => who.send(Server.deciding.take_over(number))
     :rename(name) => _ = who.send(account.renaming(who, name.name))
   }
@@ -349,6 +350,26 @@ test "it agrees with the model as rechecks come and go, and the clock goes back"
     :by(:cy, :restate(4, :one(:decision(2)))),
     :by(:bo, :withdraw(5)),
     :by(:bo, :confirm(5)),
+  ])
+}
+
+test "it agrees with the model as decisions are confirmed together" with scenarios {
+  run_trial([
+    :by(:bo, :decide(:two(:decision(3), :decision(1)))),
+    :by(:ann, :restate(1, :one(:assumption(1)))),
+    :by(:cy, :restate(3, :one(:assumption(2)))),
+    :by(:bo, :confirm_both(2, 4)),
+    :by(:bo, :confirm_both(2, 5)),
+    :by(:bo, :confirm_both(2, 7)),
+    :set_clock_back,
+    :by(:bo, :confirm_both(2, 6)),
+    :by(:ann, :restate(1, :one(:assumption(3)))),
+    :by(:bo, :confirm_both(6, 6)),
+    :by(:bo, :confirm_both(2, 6)),
+    :by(:cy, :restate(3, :one(:assumption(2)))),
+    :by(:ann, :restate(1, :one(:assumption(1)))),
+    :by(:admin, :fell(2)),
+    :by(:bo, :confirm_both(2, 6)),
   ])
 }
 

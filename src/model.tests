@@ -25,6 +25,7 @@ pub type Deed =
   | restate(DecisionNumber, Ticks)
   | withdraw(DecisionNumber)
   | confirm(DecisionNumber)
+  | confirm_both(DecisionNumber, DecisionNumber)
   | take_over(DecisionNumber)
   | rename(Name)
 
@@ -142,7 +143,7 @@ pub fn Model.chains_from(self, ref: Ref) -> List<List<Ref>> {
 
 pub fn Model.right_person(self, deed: Deed) -> Person {
   match deed {
-    :restate(number, _) | :withdraw(number) | :confirm(number) =>
+    :restate(number, _) | :withdraw(number) | :confirm(number) | :confirm_both(number, _) =>
       @items.get(d(number))?.author else :admin
     else => :admin
   }
@@ -171,6 +172,11 @@ pub fn Model.refusal(self, who: Person, deed: Deed) -> CallErrorKind? {
       item = @items.get(d(number)) else return :not_found
       if item.author != who { return :forbidden }
       if @is_to_recheck(d(number)) { none } else { :invalid }
+    }
+    :confirm_both(first, second) => {
+      if not @items.has(d(second)) { return :not_found }
+      if @refusal(who, :confirm(first)) is some(kind) { return kind }
+      @refusal(who, :confirm(second))
     }
     :take_over(number) => {
       item = @items.get(d(number)) else return :forbidden
@@ -229,6 +235,10 @@ pub fn Model.apply(edit self, who: Person, deed: Deed, words: Str) {
       accepted = @changed_grounds(d(number)).map(it => (it, Int(@items[it].versions.size)))
       @items[d(number)].confirmations.push(Confirmed { accepted, note: words, by: who })
       @items[d(number)].relied_on = @versions_of(@items[d(number)].grounds)
+    }
+    :confirm_both(first, second) => {
+      @apply(who, :confirm(first), words)
+      if second != first { @apply(who, :confirm(second), words) }
     }
     :take_over(number) => @items[d(number)].author = who
     :rename(name) => @names[Int(who)] = name.name

@@ -136,6 +136,11 @@ pub fn State.add_confirmation(edit self, number: Int, take confirmation: Confirm
   }
 }
 
+// Each decision, by its number, gets its own.
+pub fn State.add_confirmations(edit self, confirmations: Map<Int, Confirmation>) {
+  for number, confirmation in confirmations { @add_confirmation(number, confirmation) }
+}
+
 pub fn State.set_author(edit self, number: Int, author_id: Str) {
   @decisions.put(number, Decision { author_id })
 }

@@ -102,12 +102,27 @@ pub fn withdrawing(who: TestClient, number: Int) -> ExportCall<()> {
 
 pub fn withdraw(who: TestClient, number: Int) { who.send(withdrawing(who, number)) }
 
-pub fn confirming(who: TestClient, number: Int, note: Str = "It still fits.") -> ExportCall<()> {
-  Server.deciding.confirm(Seen.of(who.send(Server.decisions.one(number)).recheck), note)
+pub fn confirming(
+  who: TestClient,
+  number: Int,
+  note: Str = "It still fits.",
+  also: List<Int> = [],
+) -> ExportCall<()> {
+  seen = Seen.of(who.send(Server.decisions.one(number)).recheck)
+  ticked = also.map(it => who.send(Server.decisions.one(it)).recheck)
+  Server.deciding.confirm(seen, note, also: ticked)
 }
 
-pub fn confirm(who: TestClient, number: Int, note: Str = "It still fits.") {
-  who.send(confirming(who, number, note: note))
+pub fn confirm(who: TestClient, number: Int, note: Str = "It still fits.", also: List<Int> = []) {
+  who.send(confirming(who, number, note: note, also: also))
+}
+
+// Each confirmation of a decision, as in "Bo accepted D1.2: It still fits."
+pub fn confirmations(who: TestClient, number: Int) -> List<Text> {
+  who.send(Server.decisions.one(number)).confirmations.map(shown => {
+    accepted = shown.accepted.map(it => "D{it.wording.number}.{it.wording.version}").join(" ")
+    "{shown.by.name} accepted {accepted}: {shown.note}"
+  })
 }
 
 // The shaken decisions, as in "D1 D4".
