@@ -1,8 +1,10 @@
 // Confirming several decisions with one note.
 import tasks
-import server/scenarios { kill, start }
+import server/scenarios { TestClient, kill, start }
+import ./decisions
 import ./main { play }
 import ./team { a, confirmations, d, to_recheck }
+import ./review
 
 with scenarios
 
@@ -76,5 +78,36 @@ test "whatever fails as they're saved, all are confirmed or none is" {
     reply = simulate(() => bo.post_call(form))
     counts = [2, 3, 4].map(number => Int(confirmations(bo, number).size))
     expect counts == [1, 1, 1] or (counts == [0, 0, 0] and reply.end is not :status(200))
+  })
+}
+
+// ## Which are listed
+
+fn listed(who: TestClient, number: Int) -> List<Int> {
+  who.send(Server.decisions.one(number, with_also: true)).also.listed.map(it => it.recheck.number)
+}
+
+test "only its author's other decisions to recheck are listed, and only for them" {
+  play(() => {
+    shop = team.many_to_recheck()
+    expect listed(shop.bo, 2) == [3, 4] and listed(shop.bo, 4) == [2, 3]
+    expect listed(shop.ann, 5).is_empty() and listed(shop.ann, 2).is_empty()
+    team.rule(shop.architect, 3, :is_false)
+    expect listed(shop.bo, 2) == [4]
+  })
+}
+
+test "a decision is listed only if the same ground has changed for both" {
+  play(() => {
+    shop = team.many_to_recheck()
+    team.decide(shop.ann, "Count by site", [a(2)])
+    team.decide(shop.bo, "Order by site", [d(7)])
+    team.restate(shop.ann, 7, "Count by shelf", [a(2)])
+    expect shop.bo.send(Server.review.waiting_count()) == 4 and listed(shop.bo, 2) == [3, 4]
+
+    // D9 rests on D1 too, but on its latest wording.
+    team.decide(shop.bo, "Refund by site", [d(1), d(7)])
+    team.restate(shop.ann, 7, "Count by bin", [a(2)])
+    expect listed(shop.bo, 2) == [3, 4] and listed(shop.bo, 9) == [8]
   })
 }

@@ -84,6 +84,17 @@ pub fn State.changes_under(self, user: User, number: Int) -> List<Change> {
   current.statement.grounds.filter_map(ground => @change_since(ground, checked))
 }
 
+// Those of `entries` for which one of these grounds has changed too.
+pub fn State.also_changed_by(self, user: User, changes: [Change], entries: [Entry]) -> List<Entry> {
+  restated =
+    Map.of(changes, it => (Ref.decision(it.number), @turn_of_wording(it.number, it.current)))
+  entries.filter(entry => {
+    number = entry.ref.number
+    checked = @last_checked(user, number, @current_wording(user, number))
+    entry.grounds.any(it => restated.get(it) is some(turn) and turn > checked)
+  })
+}
+
 fn State.change_since(self, ground: Ref, checked: Turn) -> Change? {
   claim if @is_in_order() {
     (result is not none) == (@last_restated(ground) is some(turn) and turn > checked)

@@ -4,7 +4,7 @@ import server/backend { User }
 import ../share/entries { Entry, Ref, Standing }
 import ./log { Byline, Chain, Dependent, Snapshot }
 import ./paging { Span }
-import ./rechecks { ChangedGround, Recheck, ShownConfirmation }
+import ./rechecks { AlsoConfirm, ChangedGround, Recheck, ShownConfirmation }
 import ./records { Statement }
 import ./state { State }
 
@@ -124,7 +124,8 @@ pub data DecisionPage {
   withdrawal: Downfall?,
   stakes: Stakes,
   recheck: Recheck,
-  as_of: Int,  // It shows no wording that has this serial, or a later one.
+  also: AlsoConfirm,  // It's empty unless it was asked for.
+  as_of: Int,         // It shows no wording that has this serial, or a later one.
   may_confirm: Bool,
   may_revise: Bool,
   may_take_over: Bool,
@@ -137,6 +138,7 @@ export query one(
   reasons_page: Int = 1,
   wordings_page: Int = 1,
   confirmations_page: Int = 1,
+  with_also: Bool = false,
 ) -> DecisionPage {
   // Nobody who's signed in is refused it, whoever wrote it and however it stands.
   claim if db.is_in_order() and db.is_grounded() { succeeds == db.is_saved(Ref.decision(number)) }
@@ -240,6 +242,11 @@ export query one(
     confirmations_span,
     withdrawal: downfall(db, user, entry),
     stakes: stakes(db, user, snapshot, number),
+    also: if with_also {
+      rechecks.also_confirm(db, user, snapshot, recheck)
+    } else {
+      AlsoConfirm {}
+    },
     recheck,
     as_of: db.next_serial(),
     may_confirm: db.may_confirm(user.id, entry),

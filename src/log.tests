@@ -8,6 +8,7 @@ import ./decisions { DecisionPage, Reason }
 import ./main { play }
 import ./model { Deed, Model, Move, Person, statement_of }
 import ./people { invited }
+import ./rechecks { AlsoConfirm }
 import ./review
 import ./rulings
 import ./team
@@ -138,7 +139,7 @@ fn whole_assumption(who: TestClient, number: Int) -> AssumptionPage {
 
 // Its first page, with the reasons, wordings and confirmations from all the others.
 fn whole_decision(who: TestClient, number: Int) -> DecisionPage {
-  var whole = who.send(Server.decisions.one(number))
+  var whole = who.send(Server.decisions.one(number, with_also: true))
   for page in 2..=whole.reasons_span.page_count {
     whole.reasons += who.send(Server.decisions.one(number, reasons_page: page)).reasons
   }
@@ -187,6 +188,7 @@ fn Trial.compare_decision(self, who: Person, ref: Ref) -> List<Reason> {
   @compare_dependents(ref, page.built_on_it)
   @compare_reasons(ref, page.reasons)
   @compare_changes(ref, page)
+  @compare_also(who, ref, page.also)
   page.reasons
 }
 
@@ -203,6 +205,16 @@ fn Trial.compare_changes(self, ref: Ref, page: DecisionPage) {
     for ground in shown.was.grounds + shown.now.grounds {
       expect page.under_changed_grounds.has(@expected.entry(ground))
     }
+  }
+}
+
+fn Trial.compare_also(self, who: Person, ref: Ref, shown: AlsoConfirm) {
+  all = @expected.also_confirm(who, ref)
+  expect shown.more == max(0, all.size - 20)
+  expect shown.listed.map(it => (team.d(it.recheck.number), it.title))
+    == up_to(20, all).map(it => (it, @expected.items[it].title))
+  for other in shown.listed {
+    expect other.recheck == @client(who).send(Server.decisions.one(other.recheck.number)).recheck
   }
 }
 
@@ -263,7 +275,9 @@ fn Trial.compare_review(self, who: Person, reasons: Map<Ref, List<Reason>>) {
 
   expect shown.mine_to_recheck.map(it => it.entry.ref) == up_to(20, mine_to_recheck)
   for card in shown.mine_to_recheck {
-    all = @client(who).send(Server.decisions.one(card.entry.ref.number)).changed_grounds
+    page = @client(who).send(Server.decisions.one(card.entry.ref.number, with_also: true))
+    all = page.changed_grounds
+    @compare_also(who, card.entry.ref, page.also)
     expect card.changes.size + card.more_changes == all.size
     expect card.changes.map(it => (it.ground.number, it.was, it.now, it.note, it.by))
       == up_to(3, all)

@@ -121,6 +121,16 @@ pub fn Model.is_to_recheck(self, ref: Ref) -> Bool {
   @standing(ref) is :stands and not @changed_grounds(ref).is_empty()
 }
 
+pub fn Model.also_confirm(self, who: Person, ref: Ref) -> List<Ref> {
+  if @items[ref].author != who { return [] }
+  @decisions().filter(
+    other => other != ref
+      and @items[other].author == who
+      and @is_to_recheck(other)
+      and @changed_grounds(other).any(it => @changed_grounds(ref).has(it))
+  )
+}
+
 pub fn Model.entry(self, ref: Ref) -> Entry {
   item = @items[ref]
   Entry {

@@ -44,6 +44,28 @@ pub fn recheck(db: State, user: User, number: Int) -> Recheck {
   }
 }
 
+// A decision that its author may confirm along with another.
+pub data Candidate { title: Text, recheck: Recheck }
+
+pub fn candidate(db: State, user: User, entry: Entry) -> Candidate {
+  Candidate { title: entry.title, recheck: recheck(db, user, entry.ref.number) }
+}
+
+const most_candidates = 20
+
+pub data AlsoConfirm { listed: List<Candidate> = [], more: Int = 0 }
+
+// The author's other decisions to recheck that share a changed ground with this one, in order.
+pub fn also_confirm(db: State, user: User, snapshot: Snapshot, first: Recheck) -> AlsoConfirm {
+  if not db.is_author(user, first.number) { return AlsoConfirm {} }
+  others = snapshot.all(:decision).filter(
+    it => it.is_to_recheck() and it.ref.number != first.number and db.is_author(user, it.ref.number)
+  )
+  all = db.also_changed_by(user, first.changes, others)
+  listed = all[..min(all.size, most_candidates)].map(it => candidate(db, user, it))
+  AlsoConfirm { more: all.size - listed.size, listed }
+}
+
 pub data AcceptedWording { wording: WordingRef, title: Text }
 
 pub data ShownConfirmation { accepted: List<AcceptedWording>, note: Text, by: Byline }
