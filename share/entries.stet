@@ -53,3 +53,6 @@ pub fn Entry.is_to_recheck(self) -> Bool { @standing is :stands and @has_changed
 
 // The code of a refusal to restate a decision, since a ground changed while it was being written.
 pub const ground_restated = "ground_restated"
+
+// One query compares this many changed grounds, which is all that one decision can have.
+pub const most_compared = 50

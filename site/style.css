@@ -97,6 +97,9 @@ h1, .title, .written { overflow-wrap: anywhere }
 .change > *, .then-and-now > div > * { margin-block: 0 }
 .swapped { display: flex; align-items: baseline; gap: .6rem; max-width: none }
 .swapped .joint { min-width: 3.5rem }
+.also label { display: flex; align-items: baseline; gap: .6rem }
+.also input { flex: none; align-self: start }
+.also small { display: block }
 .accepted { font-size: .875rem }
 
 /* Writing a decision */

@@ -1,9 +1,11 @@
 // Confirming several decisions with one note.
 import tasks
-import server/scenarios { TestClient, kill, start }
+import test_tabs { BrowserTab, css }
+import server/scenarios { TestClient, kill, start, wait }
 import ./decisions
 import ./main { play }
-import ./team { a, confirmations, d, to_recheck }
+import ./state { Change }
+import ./team { Shop, a, confirmations, d, to_recheck }
 import ./review
 
 with scenarios
@@ -109,5 +111,132 @@ test "a decision is listed only if the same ground has changed for both" {
     team.decide(shop.bo, "Refund by site", [d(1), d(7)])
     team.restate(shop.ann, 7, "Count by bin", [a(2)])
     expect listed(shop.bo, 2) == [3, 4] and listed(shop.bo, 9) == [8]
+  })
+}
+
+// ## Through the page
+
+const note_field = "Why is it still right?"
+
+fn rows(tab: BrowserTab) -> Text { tab.texts(css("#also .tag")).join(" ") }
+fn ticks(tab: BrowserTab) -> Text { tab.texts(css("#also :checked + .tag")).join(" ") }
+fn tick(tab: BrowserTab, label: Str) { tab.click(css("#also .tag", text: label)) }
+fn count(who: TestClient) -> Int { who.send(Server.review.waiting_count()) }
+
+fn send(tab: BrowserTab, note: Str) {
+  tab.type(note_field, note)
+  tab.click("Confirm it")
+}
+
+test "the form lists the others unticked, and confirms none that isn't ticked" with test_tabs {
+  play(() => {
+    shop = team.many_to_recheck()
+    expect count(shop.bo) == 3 and count(shop.ann) == 1
+    tab = shop.bo.open_tab("/")
+    tab.click("Still right: D2")
+    expect rows(tab) == "D3 D4" and ticks(tab) == "" and tab.count(css("#also p")) == 0
+    expect tab.texts(css("#also .title")) == ["Reorder once a week", "Show what's left"]
+    if each(false, true) {
+      for _ in 0..2 { tab.click("Tick all") }
+      for _ in 0..2 { tick(tab, "D3") }
+    }
+
+    send(tab, "It fits.")
+    expect to_recheck(shop.bo) == "D3 D4 D5" and count(shop.bo) == 2
+    ann = shop.ann.open_tab("/decisions/5/confirm")
+    expect ann.is_visible(note_field) and not ann.is_visible("Also confirm")
+  })
+}
+
+test "one control ticks them all, and each is confirmed once, even if the reply is lost"
+    with test_tabs {
+  play(() => {
+    shop = team.many_to_recheck()
+    tab = shop.bo.open_tab("/decisions/2/confirm")
+    tab.click("Tick all")
+    expect ticks(tab) == "D3 D4" and tab.count(css("#further")) == 0
+    tab.set_network(each(:ok, :lost_reply(1)))
+    send(tab, "We reserve at the nearest one")
+    wait(45s)
+    expect tab.address() == "/decisions/2"
+    kill()
+    start([])
+    for number in 2..=4 {
+      expect confirmations(shop.ann, number) == ["Bo accepted D1.2: We reserve at the nearest one"]
+    }
+
+    expect to_recheck(shop.bo) == "D5" and count(shop.bo) == 0
+  })
+}
+
+test "a blank note is refused, and the ticks are kept" with test_tabs {
+  play(() => {
+    bo = team.many_to_recheck().bo
+    tab = bo.open_tab("/decisions/4/confirm")
+    expect rows(tab) == "D2 D3"
+    tick(tab, "D3")
+    send(tab, each("", " "))
+    expect ticks(tab) == "D3" and to_recheck(bo) == "D2 D3 D4 D5"
+    send(tab, "They fit.")
+    expect to_recheck(bo) == "D2 D5"
+    tab.visit("/decisions/2/confirm")
+    expect tab.is_visible(note_field) and not tab.is_visible("Also confirm")
+  })
+}
+
+test "the form lists 20, and says how many more there are" with test_tabs {
+  play(() => {
+    bo = team.many_to_recheck(more: 25).bo
+    tab = bo.open_tab("/decisions/2/confirm")
+    expect rows(tab) == "D3 D4 " + List.filled_by(18, i => "D{7 + i}").join(" ")
+    expect tab.is_visible("There are 7 more.")
+    tab.click("Tick all")
+    send(tab, "They fit.")
+    expect to_recheck(bo) == "D5 D25 D26 D27 D28 D29 D30 D31" and count(bo) == 7
+  })
+}
+
+// Bo's D7 and D8 rest on D1 and D5, and Ann has restated both since.
+fn with_a_second_change() -> Shop {
+  shop = team.many_to_recheck()
+  for title in ["Refund by card", "Refund in cash"] { team.decide(shop.bo, title, [d(1), d(5)]) }
+  team.restate(shop.ann, 1, "Count by shelf", [a(1)])
+  team.restate(shop.ann, 5, "Ship two parcels", [a(2)])
+  shop
+}
+
+test "a tick shows whatever else it would accept, and the form waits for that" with test_tabs {
+  play(() => {
+    bo = with_a_second_change().bo
+    tab = bo.open_tab("/decisions/2/confirm")
+    expect tab.count(css("#also small", text: "This also accepts what has changed in D1 and D5."))
+      == 2
+    tab.set_network(:late_request(5s), only: "decisions/compare")
+    tab.click("Tick all")
+    tab.type(note_field, "They fit.")
+    tab.press_in("Tick all", "enter")
+    expect tab.is_disabled("Confirm it")
+    tab.set_network(:ok)
+    wait(20s)
+    expect to_recheck(bo) == "D2 D3 D4 D7 D8"
+
+    // They relied on a later wording of D1 than D2 did.
+    expect tab.texts(css("#further h3")) == [
+      "Keep a count for each warehouse",
+      "Count by shelf",
+      "Ship one parcel",
+      "Ship two parcels",
+    ]
+    expect tab.texts(css("#further .swapped .tag")) == ["A2", "D1"]
+    tab.click("Confirm it")
+    expect confirmations(bo, 8) == ["Bo accepted D1.3 D5.2: They fit."]
+  })
+}
+
+test "a wording that doesn't exist can't be compared" {
+  play(() => {
+    change = Change { number: each(1, 99), relied_on: 1, current: 3 }
+    expect team.many_to_recheck().bo.send(Server.decisions.compare([change])) fails e
+      and e.kind is :not_found
   })
 }

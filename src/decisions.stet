@@ -1,12 +1,13 @@
 // Reading decisions. deciding.stet writes them.
+import calls
 import fields
 import server/backend { User }
-import ../share/entries { Entry, Ref, Standing }
+import ../share/entries { Entry, Ref, Standing, most_compared }
 import ./log { Byline, Chain, Dependent, Snapshot }
 import ./paging { Span }
 import ./rechecks { AlsoConfirm, ChangedGround, Recheck, ShownConfirmation }
 import ./records { Statement }
-import ./state { State }
+import ./state { Change, State }
 
 pub data DecisionRow {
   number: Int,
@@ -253,6 +254,21 @@ export query one(
     may_revise: db.may_revise(user.id, number),
     may_take_over: db.may_take_over(number),
   }
+}
+
+pub type Changes = List<Change> where it.size <= most_compared
+
+pub data Comparisons { grounds: List<ChangedGround>, beneath: List<Entry> }
+
+// The changed grounds of 20 decisions may be too long for one reply, so they're asked for as
+// needed.
+export query compare(user: User, db: State, changes: Changes) -> Comparisons {
+  if changes.any(it => it.current > db.count_wordings(user, it.number)) {
+    fail calls.not_found("There's no such wording.")
+  }
+
+  grounds = changes.map(it => rechecks.spell_out(db, user, it))
+  Comparisons { beneath: rechecks.entries_under(log.snapshot(db, user), grounds), grounds }
 }
 
 // Every entry in brief, with the assumptions first.

@@ -16,7 +16,7 @@ pub view ChangedGrounds(page: DecisionPage) {
   }
 }
 
-view ChangedGroundView(ground: ChangedGround, beneath: List<Entry>) {
+pub view ChangedGroundView(ground: ChangedGround, beneath: List<Entry>) {
   live change = ground.change
   live ref = Ref.decision(@change.number)
   live swapped =

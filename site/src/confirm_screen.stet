@@ -4,13 +4,21 @@ import calls
 import router
 import ../../src/deciding
 import ../../src/decisions
+import ../../src/rechecks { Candidate }
+import ../../src/state { Change }
+import ./also_confirm { AlsoConfirm, further_changes }
 import ./changed_grounds { ChangedGrounds }
 import ./history { StatementView }
 import ./layout { Shell, TextArea }
 
 view ConfirmScreen(number: Int) at "/decisions/{number}/confirm" in Shell {
-  live page = await Server.decisions.one(number)
+  live page = await Server.decisions.one(number, with_also: true)
   live recheck = calls.deciding_on(@page.recheck)
+  var ticked: List<Candidate> = []
+  var shown = Set<Change>()
+
+  // Nobody may accept a wording that they weren't shown.
+  live is_all_shown = further_changes(@page.recheck.changes, @ticked).all(it => @shown.has(it))
 
   <title>"Is D{number} still right?"</title>
   <hgroup>
@@ -25,10 +33,11 @@ view ConfirmScreen(number: Int) at "/decisions/{number}/confirm" in Shell {
       // This stays drawn if the decision is shaken meanwhile, so that it keeps what's been typed.
       <form
         on.submit={
-          await Server.deciding.confirm(@recheck.seen, form)
+          await Server.deciding.confirm(@recheck.seen, form, also: @ticked.map(it => it.recheck))
           router.push("/decisions/{number}")
         }
       >
+        <AlsoConfirm page={@page} ticked={edit @ticked} shown={edit @shown}/>
         <TextArea label="Why is it still right?" name="note" required/>
         if not @page.may_confirm {
           <p class="alert">
@@ -45,7 +54,9 @@ view ConfirmScreen(number: Int) at "/decisions/{number}/confirm" in Shell {
           >
             "Cancel"
           </button>
-          <button class="primary" disabled={not @page.may_confirm}>"Confirm it"</button>
+          <button class="primary" disabled={not @page.may_confirm or not @is_all_shown}>
+            "Confirm it"
+          </button>
         </footer>
       </form>
     </section>
