@@ -240,3 +240,108 @@ test "a wording that doesn't exist can't be compared" {
       and e.kind is :not_found
   })
 }
+
+// ## Forms that are out of date
+
+fn alerts(tab: BrowserTab) -> List<Text> { tab.texts(css("form [role=alert]")) }
+
+// The change comes either before the press, which gives the page time to hear of it, or just after.
+fn press_despite(tab: BrowserTab, change: fn()) {
+  hears_of_it = each(true, false)
+  tab.type(note_field, "They fit.")
+  if not hears_of_it {
+    tab.set_network(:late_request(5s))
+    tab.click("Confirm it")
+  }
+
+  change()
+  wait(20s)
+  if hears_of_it { tab.click("Confirm it") } else { tab.set_network(:ok) }
+  expect tab.value(note_field) == "They fit."
+}
+
+test "a ticked decision that's no longer to recheck is named and unticked, and the rest is kept"
+    with test_tabs {
+  play(() => {
+    shop = team.many_to_recheck()
+    tab = shop.bo.open_tab("/decisions/2/confirm")
+    for label in ["D3", "D4"] { tick(tab, label) }
+    press_despite(tab, () => team.rule(shop.architect, 3, :is_false))
+    expect alerts(tab)
+      == ["Nothing was confirmed. D3 is no longer to recheck, so it's been unticked."]
+    expect rows(tab) == "D4" and ticks(tab) == "D4" and to_recheck(shop.bo) == "D2 D4 D5"
+
+    tab.click("Confirm it")
+    for number in [2, 4] {
+      expect confirmations(shop.bo, number) == ["Bo accepted D1.2: They fit."]
+    }
+
+    expect team.shaken(shop.bo) == "D3" and confirmations(shop.bo, 3).is_empty()
+    expect count(shop.bo) == 1
+  })
+}
+
+test "a new wording of a shared ground, or of a ticked decision's own, stops the form once"
+    with test_tabs {
+  play(() => {
+    (shop, ground) = (with_a_second_change(), each(1, 5))
+    tab = shop.bo.open_tab("/decisions/2/confirm")
+    tick(tab, "D7")
+    press_despite(tab, () => team.restate(shop.ann, ground, "Think again", [a(2)]))
+    expect alerts(tab).size == 1 and ticks(tab) == "D7" and count(shop.bo) == 5
+    expect tab.texts(css("#further h3")).has("Think again")
+
+    tab.click("Confirm it")
+    accepted = if ground == 1 { "D1.4 D5.2" } else { "D1.3 D5.3" }
+    expect confirmations(shop.bo, 7) == ["Bo accepted {accepted}: They fit."]
+  })
+}
+
+test "one refusal tells of all that has happened" with test_tabs {
+  play(() => {
+    (shop, ground) = (with_a_second_change(), each(1, 5))
+    tab = shop.bo.open_tab("/decisions/2/confirm")
+    tab.click("Tick all")
+    press_despite(tab, () => {
+      team.withdraw(shop.bo, 3)
+      team.withdraw(shop.bo, 4)
+      team.restate(shop.ann, ground, "Think again", [a(2)])
+    })
+
+    expect alerts(tab) == [
+      "Nothing was confirmed. D3 and D4 are no longer to recheck, so they've been unticked."
+        + " There's a newer wording too, so read it before you confirm again.",
+    ]
+    tab.click("Confirm it")
+    expect count(shop.bo) == 0 and confirmations(shop.bo, 8).size == 1
+  })
+}
+
+test "what becomes of a decision that isn't ticked doesn't stop the form" with test_tabs {
+  play(() => {
+    shop = team.many_to_recheck()
+    tab = shop.bo.open_tab("/decisions/2/confirm")
+    tick(tab, "D4")
+    team.rule(shop.architect, 3, :is_false)
+    wait(2s)
+    send(tab, "They fit.")
+    expect to_recheck(shop.bo) == "D5"
+  })
+}
+
+test "a tick that's pushed past the first 20 stays in view, and outlasts a refusal" with test_tabs {
+  play(() => {
+    shop = team.many_to_recheck(more: 19)
+    team.rule(shop.architect, 3, :is_false)
+    tab = shop.bo.open_tab("/decisions/2/confirm")
+    tick(tab, "D25")
+    press_despite(tab, () => {
+      team.rule(shop.architect, 3, :holds)
+      team.restate(shop.ann, 1, "Count by shelf", [a(1)])
+    })
+
+    expect alerts(tab).size == 1 and ticks(tab) == "D25"
+    tab.click("Confirm it")
+    expect confirmations(shop.bo, 25) == ["Bo accepted D1.3: They fit."] and count(shop.bo) == 20
+  })
+}

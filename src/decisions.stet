@@ -5,7 +5,7 @@ import server/backend { User }
 import ../share/entries { Entry, Ref, Standing, most_compared }
 import ./log { Byline, Chain, Dependent, Snapshot }
 import ./paging { Span }
-import ./rechecks { AlsoConfirm, ChangedGround, Recheck, ShownConfirmation }
+import ./rechecks { AlsoConfirm, Candidate, ChangedGround, Recheck, ShownConfirmation }
 import ./records { Statement }
 import ./state { Change, State }
 
@@ -254,6 +254,15 @@ export query one(
     may_revise: db.may_revise(user.id, number),
     may_take_over: db.may_take_over(number),
   }
+}
+
+// Those of these decisions that the caller may confirm, as they are now.
+export query candidates(user: User, db: State, numbers: List<Int>) -> List<Candidate> {
+  wanted = Set.of(numbers)
+  log.snapshot(db, user)
+    .all(:decision)
+    .filter(it => wanted.has(it.ref.number) and db.may_confirm(user.id, it))
+    .map(it => rechecks.candidate(db, user, it))
 }
 
 pub type Changes = List<Change> where it.size <= most_compared

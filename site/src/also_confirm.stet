@@ -1,4 +1,5 @@
 // The part of the "Still right" form where an author ticks other decisions to confirm.
+import calls { CallError }
 import ../../share/entries { Ref, labels, most_compared }
 import ../../src/decisions { Changes, DecisionPage }
 import ../../src/rechecks { Candidate }
@@ -85,6 +86,21 @@ view FurtherChanges(changes: Changes, edit shown: Set<Change>) {
   } else {
     <p class="muted">"Fetching the changes…"</p>
   }
+}
+
+// Why a form was refused, given its ticks as they were sent and those that could be confirmed now.
+// The server stops at the first problem, so this names every decision that has lost its tick.
+pub fn explain(refusal: CallError, sent: [Candidate], left: [Candidate]) -> CallError {
+  lost = sent.filter(it => not is_among(it, left)).map(it => Ref.decision(it.recheck.number))
+  if lost.is_empty() { return refusal }
+  (are, they) = if lost.size == 1 { ("is", "it's") } else { ("are", "they've") }
+  var message =
+    "Nothing was confirmed. {labels(lost)} {are} no longer to recheck, so {they} been unticked."
+  if refusal.code == "changed_elsewhere" or left.any(it => not sent.has(it)) {
+    message += " There's a newer wording too, so read it before you confirm again."
+  }
+
+  calls.invalid(message)
 }
 
 fn is_among(one: Candidate, all: [Candidate]) -> Bool {

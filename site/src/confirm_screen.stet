@@ -6,7 +6,7 @@ import ../../src/deciding
 import ../../src/decisions
 import ../../src/rechecks { Candidate }
 import ../../src/state { Change }
-import ./also_confirm { AlsoConfirm, further_changes }
+import ./also_confirm { AlsoConfirm, explain, further_changes }
 import ./changed_grounds { ChangedGrounds }
 import ./history { StatementView }
 import ./layout { Shell, TextArea }
@@ -33,7 +33,14 @@ view ConfirmScreen(number: Int) at "/decisions/{number}/confirm" in Shell {
       // This stays drawn if the decision is shaken meanwhile, so that it keeps what's been typed.
       <form
         on.submit={
-          await Server.deciding.confirm(@recheck.seen, form, also: @ticked.map(it => it.recheck))
+          also = @ticked.map(it => it.recheck)
+          await Server.deciding.confirm(@recheck.seen, form, also: also) catch refusal {
+            if also.is_empty() or refusal.kind is not :invalid | :forbidden { fail refusal }
+
+            // The ticks are brought up to date, so that the form can be sent again.
+            left = await Server.decisions.candidates(also.map(it => it.number))
+            fail explain(refusal, replace(edit @ticked, left), left)
+          }
           router.push("/decisions/{number}")
         }
       >
