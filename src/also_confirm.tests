@@ -233,6 +233,22 @@ test "a tick shows whatever else it would accept, and the form waits for that" w
   })
 }
 
+test "ticks that bring more changes than one query compares show them all" with test_tabs {
+  set_time_limit(3m)
+  play(() => {
+    shop = team.many_to_recheck()
+    grounds = List.filled_by(52, i => d(7 + i))
+    for _ in grounds { team.decide(shop.ann, "Before", [a(1)]) }
+    for half in grounds.chunks(26) { team.decide(shop.bo, "On many", half + [d(1)]) }
+    for ground in grounds + [d(1)] { team.restate(shop.ann, ground.number, "After", [a(1)]) }
+    tab = shop.bo.open_tab("/decisions/2/confirm")
+    tab.click("Tick all")
+    expect tab.count(css("#further .change")) == 53
+    send(tab, "They fit.")
+    expect count(shop.bo) == 0
+  })
+}
+
 test "a wording that doesn't exist can't be compared" {
   play(() => {
     change = Change { number: each(1, 99), relied_on: 1, current: 3 }

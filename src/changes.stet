@@ -12,7 +12,10 @@ fn State.turn_of_wording(self, number: Int, version: Int) -> Turn {
 
 // When a decision was last recorded, restated or confirmed, given its current wording.
 pub fn State.last_checked(self, _user: User, number: Int, current: Wording) -> Turn {
-  worded = (current.serial, current.signed.at)
+  @or_confirmed(number, (current.serial, current.signed.at))
+}
+
+fn State.or_confirmed(self, number: Int, worded: Turn) -> Turn {
   latest = (number, @confirmations.count_under(number))
   confirmed = @confirmations.read(latest, it => (it.serial, it.signed.at)) else return worded
   if confirmed > worded { confirmed } else { worded }
@@ -84,15 +87,23 @@ pub fn State.changes_under(self, user: User, number: Int) -> List<Change> {
   current.statement.grounds.filter_map(ground => @change_since(ground, checked))
 }
 
-// Those of `entries` for which one of these grounds has changed too.
-pub fn State.also_changed_by(self, user: User, changes: [Change], entries: [Entry]) -> List<Entry> {
-  restated =
-    Map.of(changes, it => (Ref.decision(it.number), @turn_of_wording(it.number, it.current)))
-  entries.filter(entry => {
-    number = entry.ref.number
-    checked = @last_checked(user, number, @current_wording(user, number))
-    entry.grounds.any(it => restated.get(it) is some(turn) and turn > checked)
-  })
+// When each of these changed grounds was last restated.
+pub fn State.restatements_in(self, _user: User, changes: [Change]) -> Restatements {
+  Map.of(changes, it => (Ref.decision(it.number), @turn_of_wording(it.number, it.current)))
+}
+
+// Whether one of those is a changed ground of this decision too.
+pub fn State.is_changed_by(self, _user: User, decision: Entry, restated: Restatements) -> Bool {
+  if not decision.grounds.any(it => restated.has(it)) { return false }
+
+  // If no other ground could have changed, its mark is the answer, which saves three lookups.
+  if decision.grounds.all(it => it.kind is :assumption or restated.has(it)) {
+    return decision.has_changed_ground
+  }
+
+  number = decision.ref.number
+  checked = @or_confirmed(number, @turn_of_wording(number, @wordings.count_under(number)))
+  decision.grounds.any(it => restated.get(it) is some(turn) and turn > checked)
 }
 
 fn State.change_since(self, ground: Ref, checked: Turn) -> Change? {

@@ -58,12 +58,22 @@ pub data AlsoConfirm { listed: List<Candidate> = [], more: Int = 0 }
 // The author's other decisions to recheck that share a changed ground with this one, in order.
 pub fn also_confirm(db: State, user: User, snapshot: Snapshot, first: Recheck) -> AlsoConfirm {
   if not db.is_author(user, first.number) { return AlsoConfirm {} }
-  others = snapshot.all(:decision).filter(
-    it => it.is_to_recheck() and it.ref.number != first.number and db.is_author(user, it.ref.number)
-  )
-  all = db.also_changed_by(user, first.changes, others)
-  listed = all[..min(all.size, most_candidates)].map(it => candidate(db, user, it))
-  AlsoConfirm { more: all.size - listed.size, listed }
+  restated = db.restatements_in(user, first.changes)
+  var also = AlsoConfirm {}
+  for ref, entry in snapshot.entries {
+    if not entry.is_to_recheck() or ref.number == first.number { continue }
+    if not db.is_changed_by(user, entry, restated) or not db.is_author(user, ref.number) {
+      continue
+    }
+
+    if also.listed.size < most_candidates {
+      also.listed.push(candidate(db, user, entry))
+    } else {
+      also.more += 1
+    }
+  }
+
+  also
 }
 
 pub data AcceptedWording { wording: WordingRef, title: Text }

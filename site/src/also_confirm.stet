@@ -64,7 +64,7 @@ pub view AlsoConfirm(page: DecisionPage, edit ticked: List<Candidate>, edit show
     <section id="further" class="card recheck-card">
       <h2>"What else has changed beneath those you ticked"</h2>
       for i, batch in @further.chunks(most_compared) key i {
-        <FurtherChanges changes={batch} shown={edit @shown}/>
+        <FurtherChanges changes={copy batch} shown={edit @shown}/>
       }
     </section>
   }
