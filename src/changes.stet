@@ -53,6 +53,10 @@ pub fn State.restatements(self, _user: User) -> Restatements {
 
 // Whether its latest restatement has that serial, or a later one.
 pub fn State.was_restated_from(self, _user: User, ground: Ref, serial: Int) -> Bool {
+  claim if @is_in_order() {
+    result == (@last_restated(ground) is some(turn) and turn.0 >= serial)
+  }
+
   if ground.kind is :assumption { return false }
   current = @wordings.count_under(ground.number)
   current > 1 and @turn_of_wording(ground.number, current).0 >= serial

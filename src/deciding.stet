@@ -40,6 +40,13 @@ export mutation restate(
 
   claim if succeeds and (old db).is_in_order() { can_be_built_on(old db, result.grounds) }
 
+  // It can't clear a recheck that came after its form was opened.
+  claim if succeeds and (old db).is_in_order() {
+    every ground in (old db).latest_grounds(Ref.decision(decision)) {
+      if (old db).last_restated(ground) is some(turn) { turn.0 < as_of }
+    }
+  }
+
   // Whatever the clock says, this ends its own recheck, and is a change to all that rest on it.
   claim if succeeds and (old db).is_in_order() and (old db).is_next_serial_highest() {
     db.is_last_word(decision)
@@ -88,6 +95,13 @@ export mutation confirm(
 ) {
   spec chosen = [seen.value] + also
 
+  // Either each that was chosen gains one confirmation, or none does. Nothing else is touched.
+  claim db.differs_only_in_confirmations(old db)
+  claim every number: Int {
+    gained = if succeeds and (any shown in chosen { shown.number == number }) { 1 } else { 0 }
+    db.times_confirmed(number) == (old db).times_confirmed(number) + gained
+  }
+
   // Each was to recheck, and neither it nor a changed ground has a wording that wasn't shown.
   claim if succeeds and (old db).is_in_order() {
     every shown in chosen { was_fairly_shown(old db, shown) }
@@ -113,25 +127,43 @@ export mutation confirm(
       or db.is_to_recheck(ref) == (old db).is_to_recheck(ref)
   }
 
-  snapshot = log.snapshot(db, user)
-  var confirmations = Map<Int, Confirmation>()
-  for shown in [seen.value] + also {
-    number = shown.number
-    db.check_may_confirm(tx.user_id, snapshot.entry(Ref.decision(number)))
-    name = if number == seen.value.number { "This decision" } else { "D{number}" }
-    Seen.of(shown).check_unchanged(
-      rechecks.recheck(db, user, number),
-      message: "{name}, or one of its grounds, has a newer wording. Read it, and confirm again.",
-    )
-    confirmations[number] = Confirmation {
-      accepted: shown.changes.map(it => WordingRef { number: it.number, version: it.current }),
-      note,
-      signed: state.sign(tx),
-      serial: db.next_serial(),
-    }
+  all = [seen.value] + also
+  check_confirmable(db, user, tx.user_id, all)
+  (signed, serial) = (state.sign(tx), db.next_serial())
+  db.add_confirmations(Map.of(all, shown => {
+    accepted = shown.changes.map(it => WordingRef { number: it.number, version: it.current })
+    (shown.number, Confirmation { accepted, note, signed, serial })
+  }))
+}
+
+fn check_confirmable(db: State, user: User, user_id: Str, chosen: [Recheck]) {
+  claim if succeeds {
+    every shown in chosen { is_current_and_own(db, user, user_id, shown) }
   }
 
-  db.add_confirmations(confirmations)
+  claim if succeeds and db.is_in_order() {
+    every shown in chosen { was_fairly_shown(db, shown) }
+  }
+
+  snapshot = log.snapshot(db, user)
+  for at, shown in chosen {
+    invariant every i in 0..at { is_current_and_own(db, user, user_id, chosen[i]) }
+    invariant every i in 0..at {
+      if db.is_in_order() { was_fairly_shown(db, chosen[i]) }
+    }
+
+    db.check_may_confirm(user_id, snapshot.entry(Ref.decision(shown.number)))
+    name = if at == 0 { "This decision" } else { "D{shown.number}" }
+    Seen.of(shown).check_unchanged(
+      rechecks.recheck(db, user, shown.number),
+      message: "{name}, or one of its grounds, has a newer wording. Read it, and confirm again.",
+    )
+  }
+}
+
+spec fn is_current_and_own(db: State, user: User, user_id: Str, shown: Recheck) -> Bool {
+  current = rechecks.recheck(db, user, shown.number) catch _ { return false }
+  shown == current and db.author_of(shown.number) == user_id
 }
 
 spec fn was_fairly_shown(db: State, shown: Recheck) -> Bool {

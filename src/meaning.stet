@@ -33,6 +33,8 @@ pub spec fn State.has_fallen(self, ref: Ref) -> Bool {
   }
 }
 
+pub spec fn State.author_of(self, number: Int) -> Text? { @decisions.row(number)?.author_id }
+
 pub spec fn State.is_withdrawn(self, ref: Ref) -> Bool {
   ref.kind is :decision and @is_saved(ref) and @withdrawals.row(ref.number) is not none
 }
@@ -69,6 +71,14 @@ pub proof fn an_empty_log_is_grounded() { claim State {}.is_grounded() }
 pub spec fn State.latest_confirmation(self, number: Int) -> Confirmation? {
   count = @confirmations.count_in(:under(number))
   if count > Int.max_value() { none } else { @confirmations.row((number, count)) }
+}
+
+pub spec fn State.times_confirmed(self, number: Int) -> Int {
+  @confirmations.count_in(:under(number))
+}
+
+pub spec fn State.differs_only_in_confirmations(self, before: State) -> Bool {
+  identical(self, State { ..before, confirmations: @confirmations })
 }
 
 pub spec fn State.is_latest_version(self, number: Int, version: Int) -> Bool {

@@ -124,21 +124,38 @@ pub fn State.add_withdrawal(edit self, number: Int, take withdrawal: Withdrawal)
   @withdrawals.insert(number, withdrawal)
 }
 
-pub fn State.add_confirmation(edit self, number: Int, take confirmation: Confirmation) {
-  claim @latest_confirmation(number) == old confirmation
-  claim every ref: Ref {
-    ref == Ref.decision(number) or @is_to_recheck(ref) == (old self).is_to_recheck(ref)
-  }
+// Each decision, by its number, gets its own.
+pub fn State.add_confirmations(edit self, added: Map<Int, Confirmation>) {
+  claim @differs_only_in_confirmations(old self)
+  claim every number: Int { @has_gained(old self, number, added.get(number)) }
+  claim @confirmations.count_in(:all) == (old @confirmations).count_in(:all) + added.size
 
-  @confirmations.insert((number, @confirmations.count_under(number) + 1), confirmation)
-  prove every other: Int {
-    other == number or @latest_confirmation(other) == (old self).latest_confirmation(other)
+  for number, confirmation in added {
+    invariant @differs_only_in_confirmations(old self)
+    invariant every other: Int {
+      @has_gained(old self, other, if _rest.has(other) { none } else { added.get(other) })
+    }
+
+    invariant @confirmations.count_in(:all) + _rest.size()
+      == (old @confirmations).count_in(:all) + added.size
+
+    @confirmations.insert((number, @confirmations.count_under(number) + 1), confirmation)
   }
 }
 
-// Each decision, by its number, gets its own.
-pub fn State.add_confirmations(edit self, confirmations: Map<Int, Confirmation>) {
-  for number, confirmation in confirmations { @add_confirmation(number, confirmation) }
+// The decision has the confirmations that it had before, followed by any that was `added`.
+spec fn State.has_gained(self, before: State, number: Int, added: Confirmation?) -> Bool {
+  count = before.times_confirmed(number)
+  @times_confirmed(number) == count + (if added is none { 0 } else { 1 })
+    and (added is none or count < Int.max_value())
+    and every place: Int {
+      (was, now) = (before.confirmations.row((number, place)), @confirmations.row((number, place)))
+      if added is not none and place == count + 1 {
+        was is none and now == added
+      } else {
+        now == was
+      }
+    }
 }
 
 pub fn State.set_author(edit self, number: Int, author_id: Str) {

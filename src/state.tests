@@ -29,6 +29,10 @@ fn confirmation_by(user_id: Str, serial: Int = 6) -> Confirmation {
   Confirmation { accepted: [], note: "It fits", signed: by(user_id), serial }
 }
 
+fn State.add_confirmation(edit self, number: Int, confirmation: Confirmation) {
+  @add_confirmations(Map.of([number], it => (it, confirmation)))
+}
+
 // Ann has recorded A1, and Bo has challenged it. Ann's D1 rests on it, and Bo's D2 on D1. Ann has
 // withdrawn her D3. Cy recorded D4, and has left. Bo has confirmed D2.
 fn sample_state() -> State {
