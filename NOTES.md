@@ -41,7 +41,7 @@ The log:
 - Review lists a person's decisions to recheck, lowest number first, and has a figure for the whole team's. Each adds one to its author's count.
 - For each changed ground, a decision's screen compares the wording that was last relied on with the current one, counts the restatements since, and says who made the latest, when and why. It does so for a shaken or withdrawn decision too, though neither is to recheck.
 - The restate form shows the changed grounds, and the reasons that the decision is shaken.
-- A restatement is refused if one of the decision's present grounds was restated after the form was opened, even one that's being unticked. The form keeps all that was typed and ticked, names the ground, and can be sent again.
+- A restatement is refused if one of the decision's present grounds was restated after the form was opened, even one that's being unticked. The form keeps all that was typed and ticked, names the ground, and can be sent again. A reload counts as opening it afresh.
 - "Still right" opens a form that shows all the changed grounds, and one confirmation covers them all. It's refused, keeping the note, if the decision or a ground has had a new wording since the form was opened. The form then shows that, and it can be sent again.
 - Under "Also confirm", that form lists the author's other decisions that are to recheck and share a changed ground with this one. The ground has to have changed for both. It lists up to 20, lowest number first, and says how many more there are. With none, there's no "Also confirm".
 - Each is unticked at first, and one control ticks all that are listed. Sending the form gives this decision and each ticked one a confirmation of its own, with the same note, just as if it were made singly.

@@ -1,6 +1,6 @@
 # What We Assumed
 
-A team's log of design decisions, each tied to the assumptions and earlier decisions that it rests on. Anyone can challenge an assumption, and the architect rules on it. When one falls, every decision built on it is *shaken*: its author sees the chain of reasons, and restates or withdraws it. When a decision is restated, those that rest directly on it are *to recheck*: their authors compare the wordings, and restate, withdraw or confirm them. A map shows what rests on what. [NOTES.md](NOTES.md) has the rules.
+A team's log of design decisions, each tied to the assumptions and earlier decisions that it rests on. Anyone can challenge an assumption, and the architect rules on it. When one falls, every decision built on it is *shaken*: its author sees the chain of reasons, and restates or withdraws it. When a decision is restated, those that rest directly on it are *to recheck*: their authors compare the wordings, and restate, withdraw or confirm them, singly or several with one note. A map shows what rests on what. [NOTES.md](NOTES.md) has the rules.
 
 ## Starting it
 
@@ -21,7 +21,7 @@ No mutation can break these, and each is also checked as a change is saved (src/
 - Nobody takes a name that has the same look as another's. Finding the names that look alike is only tested, and goes by a short list of letters, so an unusual character may get past it (src/naming.stet).
 - Only its author restates, confirms or withdraws a decision, and it stays theirs until an architect marks them as having left.
 - A withdrawn decision isn't restated.
-- Each new wording or confirmation gets a serial that's above all the earlier ones.
+- Each new wording or confirmation gets a serial that's above all the earlier ones. Confirmations that are saved together share theirs.
 - Every decision has a wording. Its wordings are numbered from 1 with no gap, and so are its confirmations, and an assumption's challenges and rulings.
 - A decision rests only on what's in the log, and never on itself, even through others.
 
@@ -41,26 +41,30 @@ The other screens start from the same proved standings, marks and chains, but wh
 ### What's accepted
 - A well-formed decision is recorded, as it was worded, exactly when its grounds are all in the log and none has given way. A restatement's grounds have to pass that test too, and become the decision's latest. It's saved with its note, just as it's sent back (src/deciding.stet).
 - Whatever the clock says, a decision has no changed ground just after it's recorded or restated, and a restatement is a change to every decision that rests directly on it.
-- A confirmation is accepted only for a decision that's to recheck, and only if the caller names its latest wording and that of each changed ground. It's saved with its note and those grounds' wordings, and ends the recheck. It never changes what's shaken, or whether any other decision is to recheck. That the page names only wordings that it has shown, and that a fair confirmation is accepted, are only tested.
+- A restatement is refused if one of the decision's present grounds has been restated since the point at which the caller says that their form was opened. That the page gives the right point is only tested.
+- When decisions are confirmed together, either each that was chosen gains exactly one confirmation, or none does. No other decision gains one, and nothing else in the log changes.
+- A confirmation is accepted only for a decision that's to recheck, and only if the caller names its latest wording and that of each changed ground. It's saved with its note and those grounds' wordings, and ends the recheck. It never changes what's shaken, or whether a decision that wasn't chosen is to recheck. That the page names only wordings that it has shown, and that a fair confirmation is accepted, are only tested.
 - A challenge is accepted exactly when its assumption is in the log and hasn't fallen, and never fells it. After a ruling, the assumption has fallen just if that was the verdict (src/rulings.stet).
 - The check of who may restate or withdraw a decision always passes its author, until it's withdrawn (src/access.stet). That a fair restatement, withdrawal or ruling passes its other checks is only tested.
 
 ## What's only tested
-src/log.tests compares the server with a plain model, as four people record, challenge, rule, restate, confirm, withdraw, take over, rename themselves, leave and change roles, and as the clock is set back. Beyond what's proved, that covers:
+src/log.tests compares the server with a plain model, as four people record, challenge, rule, restate, confirm one decision or two, withdraw, take over, rename themselves, leave and change roles, and as the clock is set back. Beyond what's proved, that covers:
 - Which of those are accepted, and that disabling an account marks its owner as having left.
 - That each chain is the shortest, comes once, and quotes the right ruling or withdrawal.
 - Which wording of a changed ground was relied on, and that every confirmation can be read back.
+- Which decisions are listed under "Also confirm".
 - The Review screen and its count, what's built on each entry, which assumptions are under challenge, and the titles and names that are shown.
 
 Other tests cover:
 - That visitors and disabled accounts see nothing, and that only architects see email addresses.
 - The limits on grounds and on text, and that no two assumptions have the same title.
 - Screens that are out of date, people acting at once, lost replies, crashes and restarts.
-- The page, including its figures, lists, earlier wordings and map, and that it keeps what's typed.
+- The page, including its figures, lists, earlier wordings and map, and that it keeps what's typed and ticked.
+- That "Also confirm" stops at 20, shows all that a tick accepts, and names a ticked decision that's no longer to recheck.
 - That a log from before there were rechecks opens, with the right ones marked (test/old_log.py).
 - That no screen grows with the length of a history, or faster than the log (src/sizes.tests).
 
-Queries work from the whole log, which suits a team's thousands of entries and not millions. test/large_log.py tries 1,700. slow/long_histories.py tries 800 MB of wordings, challenges and backgrounds, and 2,000 confirmations. It takes about nine minutes, so the gate doesn't run it.
+Queries work from the whole log, which suits a team's thousands of entries and not millions. test/large_log.py tries 1,700, and test/many_ticks.py confirms 21 decisions that have 1,030 changed grounds between them. slow/long_histories.py tries 800 MB of wordings, challenges and backgrounds, and 2,000 confirmations. It takes about nine minutes, so the gate doesn't run it.
 
 ## Finding your way
 Start at src/records.stet for what's saved, src/meaning.stet for the central rules, and src/shaking.stet and src/changes.stet for how those are worked out. The longer inductions are in src/proofs/. src/routes.stet lists the files that the page calls, and site/src/app.stet lists the screens.
@@ -69,6 +73,7 @@ The page uses Stet's look, data table and its pagination, tree view, diff view, 
 - MultiSelect, since its choices are hidden until it's opened. Grounds are ticked in the same widget's always-open list, where an author can read through them.
 - The tree view for a chain of reasons, since that has no branches, and reads as a sentence.
 - A dialog for "Still right", since that form compares up to 50 grounds, and has to outlast the card that opened it.
+- The data table's selection and the combobox for "Also confirm", since that's 20 tick boxes at most, with nothing to sort or search.
 - Panes, tooltips and shortcuts, since no screen has anything to resize, or enough commands to need keys.
 
 ## Putting it online
