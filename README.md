@@ -21,31 +21,38 @@ No mutation can break these, and each is also checked as a change is saved (src/
 - Nobody takes a name that has the same look as another's. Finding the names that look alike is only tested, and goes by a short list of letters, so an unusual character may get past it (src/naming.stet).
 - Only its author restates, confirms or withdraws a decision, and it stays theirs until an architect marks them as having left.
 - A withdrawn decision isn't restated.
-- Each new wording or confirmation gets a serial that's above all the earlier ones. Confirmations that are saved together share theirs.
+- Each new wording or confirmation gets a *serial*, its place in the order of saving, that's above all the earlier ones. Confirmations that are saved together share one.
 - Every decision has a wording. Its wordings are numbered from 1 with no gap, and so are its confirmations, and an assumption's challenges and rulings.
 - A decision rests only on what's in the log, and never on itself, even through others.
 
-The last three are proved of an empty log, and of each change to a log that has kept them. If another build saved the rows, a start checks the wordings and the numbering, but doesn't look for circles, missing grounds or serials that are too high.
+The last three are proved of an empty log, and of each change to a log that has kept them. If another build saved the rows, a start checks the wordings and the numbering, but doesn't look for circles, missing grounds or serials that are too high. The next two lists take it that the log keeps those three rules.
 
 ### What the team is told
-These are proved of a log that keeps those last three rules, from its saved rows (src/meaning.stet) to the answers for the list of decisions and for one decision (src/decisions.stet):
+These are proved from the saved rows (src/meaning.stet) to what the server sends for the list of decisions and for one decision (src/decisions.stet):
 - A decision that hasn't been withdrawn is shaken exactly when some chain of its grounds reaches a fallen assumption or a withdrawn decision. Only each decision's latest grounds count, and an assumption has fallen exactly when its latest ruling says so. The list leaves no decision out, and one is shown as withdrawn exactly when it is.
-- A decision has a chain of reasons exactly when it's shaken. Each chain runs from one of its grounds, through shaken decisions, to something that has given way. Wherever there's such a way from a ground to a cause, one of the decision's pages has a chain between them.
-- Anyone who's signed in can ask for any decision, and each wording that it has had is on one of the pages that they're offered, in order (src/paging.stet). The last is the one that's given as current.
-- A decision is marked to recheck exactly when it stands, and a decision among its latest grounds has been restated since it was last recorded, restated or confirmed. That goes by serials, and by the clock only between wordings from before there were any.
-- A decision's answer has all of its changed grounds and no others, each with its latest words. Finding the wording that was relied on is only tested.
-- The count beside Review is never 0 for someone whose decision is shaken or to recheck (src/review.stet).
+- A decision has a chain of reasons exactly when it's shaken. Each chain runs from one of its grounds, through shaken decisions, to something that has given way. None is missed: for each ground, and each thing that it leads to in that way, one of the decision's pages has a chain.
+- Anyone who's signed in can read every wording of any decision, in order and a page at a time (src/paging.stet). The last is the one that's given as current.
+- A decision is marked to recheck exactly when it stands, and a decision among its latest grounds has been restated since it was last recorded, restated or confirmed. That goes by the order of saving. The clock only orders wordings from before there were rechecks.
+- A decision comes with all of its changed grounds and no others, each with its latest words. Finding the wording that was relied on is only tested, and so is fetching the changed grounds of a decision that's ticked under "Also confirm".
+- The count beside Review is never 0 for someone whose decision is shaken or to recheck (src/review.stet). Telling which decisions are theirs is only tested, and so is the exact count.
 
 The other screens start from the same proved standings, marks and chains, but what they pick from those is only tested.
 
 ### What's accepted
-- A well-formed decision is recorded, as it was worded, exactly when its grounds are all in the log and none has given way. A restatement's grounds have to pass that test too, and become the decision's latest. It's saved with its note, just as it's sent back (src/deciding.stet).
+- A decision that's within the limits on text and grounds is recorded, as it was worded, exactly when its grounds are all in the log and none has given way (src/deciding.stet).
+- A restatement's grounds have to pass that test too. It becomes the decision's latest wording, and is saved with its note. That it has the words and grounds that its author sent is only tested.
 - Whatever the clock says, a decision has no changed ground just after it's recorded or restated, and a restatement is a change to every decision that rests directly on it.
-- A restatement is refused if one of the decision's present grounds has been restated since the point at which the caller says that their form was opened. That the page gives the right point is only tested.
+- A restatement is refused if one of the decision's present grounds has been restated since its form was opened. The server takes the page's word for when that was, and that part is only tested.
 - When decisions are confirmed together, either each that was chosen gains exactly one confirmation, or none does. No other decision gains one, and nothing else in the log changes.
-- A confirmation is accepted only for a decision that's to recheck, and only if the caller names its latest wording and that of each changed ground. It's saved with its note and those grounds' wordings, and ends the recheck. It never changes what's shaken, or whether a decision that wasn't chosen is to recheck. That the page names only wordings that it has shown, and that a fair confirmation is accepted, are only tested.
-- A challenge is accepted exactly when its assumption is in the log and hasn't fallen, and never fells it. After a ruling, the assumption has fallen just if that was the verdict (src/rulings.stet).
-- The check of who may restate or withdraw a decision always passes its author, until it's withdrawn (src/access.stet). That a fair restatement, withdrawal or ruling passes its other checks is only tested.
+- A confirmation is accepted only for a decision that's to recheck, and only if the page names its latest wording and that of each changed ground. That the page names only wordings that it has shown is only tested.
+- A confirmation is saved with its note and those grounds' wordings, and ends the recheck. It never changes what's shaken, or whether a decision that wasn't chosen is to recheck.
+- A challenge is accepted exactly when its assumption is in the log and hasn't fallen, and never makes it fall. After a ruling, the assumption has fallen exactly when it was ruled false (src/rulings.stet).
+- The check of who may restate or withdraw a decision always passes its author, until it's withdrawn (src/access.stet).
+
+Three things about these are only tested:
+- That a restatement, confirmation, withdrawal or ruling is accepted whenever it should be.
+- That an accepted challenge is saved at all, and that a ruling or a withdrawal is saved with its note.
+- That recording, restating, withdrawing, challenging and ruling add nothing to any other entry.
 
 ## What's only tested
 src/log.tests compares the server with a plain model, as four people record, challenge, rule, restate, confirm one decision or two, withdraw, take over, rename themselves, leave and change roles, and as the clock is set back. Beyond what's proved, that covers:
