@@ -66,6 +66,20 @@ pub fn many_to_recheck(more: Int = 0) -> Shop {
   Shop { architect, ann, bo }
 }
 
+// Ann has restated her D1. Bo's D2 rests on it, and his D3 on it and A3. Her D4 rests on A2.
+pub fn two_to_recheck() -> Shop {
+  (architect, ann, bo) = (signed_in("admin"), joined("Ann"), joined("Bo"))
+  assume(ann, "We have one warehouse")
+  assume(ann, "The courier comes at five")
+  assume(bo, "Orders come slowly")
+  decide(ann, "Keep one stock count", [a(1)])
+  decide(bo, "Reserve stock at checkout", [d(1)])
+  decide(bo, "Reorder once a week", [d(1), a(3)])
+  decide(ann, "Ship one parcel", [a(2)])
+  restate(ann, 1, "Keep a count for each warehouse", [a(1)])
+  Shop { architect, ann, bo }
+}
+
 pub fn a(number: Int) -> Ref { Ref.assumption(number) }
 pub fn d(number: Int) -> Ref { Ref.decision(number) }
 
