@@ -160,3 +160,85 @@ test "being told of one ground outlasts a reload, and doesn't cover another" {
     expect is_told_of(tab, [d(4)])
   })
 }
+
+// ## Any way of writing one
+
+type AnnsDecision = Int where it == 1 or it == 4
+type Step = toggle(AnnsDecision) | ann_restates(AnnsDecision) | look_away(WayBack) | cancel | send
+
+// Bo's form, what's ticked on it, and what has been restated since he began that he wasn't told of.
+type Author {
+  tab: BrowserTab,
+  is_restating: Bool,
+  ticked: Set<Ref> = Set(),
+  untold: Set<Ref> = Set(),
+}
+
+fn Author.open_form(edit self) {
+  @tab.click(css("nav a[href='/']"))
+  @tab.click(@link())
+  @tab.type("The decision", "Reserve at the nearest one")
+  toggle(@tab, a(2))
+  @ticked = Set.of(@present())
+  @untold = Set()
+}
+
+fn Author.link(self) -> Str {
+  if @is_restating { "Restate D2" } else { "Record a decision" }
+}
+
+fn Author.present(self) -> List<Ref> {
+  if @is_restating { [d(1)] } else { [] }
+}
+
+// Returns whether it was saved.
+fn Author.send(edit self) -> Bool {
+  due = [d(1), d(4)].filter(it => @untold.has(it) and (@ticked.has(it) or @present().has(it)))
+  if @is_restating { @tab.type(note_field, "There are two now.") }
+  @tab.click(if @is_restating { "Restate it" } else { "Record the decision" })
+  if due.is_empty() {
+    expect @tab.texts(css("h1")) == ["Reserve at the nearest one"]
+    expect @tab.count(css("#grounds .tag")) == @ticked.size + 1
+    return true
+  }
+
+  expect is_told_of(@tab, due) or is_told_of(@tab, due.reversed())
+  for ground in due { _ = @untold.swap_remove(ground) }
+  false
+}
+
+test "however it's written, a form is refused just for the grounds that its author wasn't told of" (
+  is_restating: Bool,
+  steps: List<Step>,
+) {
+  set_time_limit(5m)
+  play(() => {
+    shop = team.two_to_recheck()
+    var bo = Author { tab: shop.bo.open_tab("/"), is_restating }
+    bo.open_form()
+    for turn, step in steps {
+      match step {
+        :toggle(number) => {
+          toggle(bo.tab, d(number))
+          if not bo.ticked.swap_remove(d(number)) { _ = bo.ticked.add(d(number)) }
+        }
+        :ann_restates(number) => {
+          team.restate(shop.ann, number, "Thought {turn}", [a(1)])
+          _ = bo.untold.add(d(number))
+          wait(2s)
+        }
+        :look_away(way) => {
+          leave(bo.tab, way)
+          come_back(bo.tab, way, bo.link())
+        }
+        :cancel => {
+          bo.tab.click("Cancel")
+          bo.open_form()
+        }
+        :send => if bo.send() { return }
+      }
+    }
+
+    expect bo.send() or bo.send()
+  })
+}
