@@ -23,6 +23,7 @@ The log:
 11. A decision is confirmed only while it's to recheck, and never against a wording that its author wasn't shown.
 12. A confirmation isn't a wording. It never changes what's shaken, and gives nobody else anything to recheck.
 13. Of the decisions that are chosen to be confirmed together, either all are confirmed or none is. One that wasn't chosen is left as it was.
+14. Nobody records or restates a decision without first being told of a ground that was restated since they began.
 
 ## Other rules
 - "Anyone" is anyone on the team, and people join by invitation. There's one architect at first, who may appoint others.
@@ -41,7 +42,9 @@ The log:
 - Review lists a person's decisions to recheck, lowest number first, and has a figure for the whole team's. Each adds one to its author's count.
 - For each changed ground, a decision's screen compares the wording that was last relied on with the current one, counts the restatements since, and says who made the latest, when and why. It does so for a shaken or withdrawn decision too, though neither is to recheck.
 - The restate form shows the changed grounds, and the reasons that the decision is shaken.
-- A restatement is refused if one of the decision's present grounds was restated after the form was opened, even one that's being unticked. The form keeps all that was typed and ticked, names the ground, and can be sent again. A reload counts as opening it afresh.
+- Recording or restating is refused if a ticked ground, or a present one that's being unticked, was restated after the form was begun. The form keeps all that was typed and ticked, names those grounds, and can be sent again. That covers only the wordings that it named, so ticking another such ground, or a further restatement, stops it again.
+- A draft that comes back, by a link, Back, a reload or "Continue here", was begun when its form was first opened. It keeps its note, and what its author has been told. Cancel or Discard ends it, and a form in which nothing was entered leaves none.
+- A draft from before that was kept, or a direct request that doesn't say, counts as begun before every restatement.
 - "Still right" opens a form that shows all the changed grounds, and one confirmation covers them all. It's refused, keeping the note, if the decision or a ground has had a new wording since the form was opened. The form then shows that, and it can be sent again.
 - Under "Also confirm", that form lists the author's other decisions that are to recheck and share a changed ground with this one. The ground has to have changed for both. It lists up to 20, lowest number first, and says how many more there are. With none, there's no "Also confirm".
 - Each is unticked at first, and one control ticks all that are listed. Sending the form gives this decision and each ticked one a confirmation of its own, with the same note, just as if it were made singly.

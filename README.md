@@ -39,10 +39,10 @@ These are proved from the saved rows (src/meaning.stet) to what the server sends
 The other screens start from the same proved standings, marks and chains, but what they pick from those is only tested.
 
 ### What's accepted
-- A decision that's within the limits on text and grounds is recorded, as it was worded, exactly when its grounds are all in the log and none has given way (src/deciding.stet).
-- A restatement's grounds have to pass that test too. It becomes the decision's latest wording, and is saved with its note. That it has the words and grounds that its author sent is only tested.
+- A decision that's within the limits on text and grounds is recorded, as it was worded, exactly when its grounds are all in the log, none has given way, and none has been restated without its author's knowing (src/deciding.stet).
+- A restatement's grounds have to pass that test too. It becomes the decision's latest wording, with the words, grounds and note that its author sent.
 - Whatever the clock says, a decision has no changed ground just after it's recorded or restated, and a restatement is a change to every decision that rests directly on it.
-- A restatement is refused if one of the decision's present grounds has been restated since its form was opened. The server takes the page's word for when that was, and that part is only tested.
+- Recording or restating is refused if a ticked ground, or a present one, has been restated since the form was begun, unless its author has been told of its latest wording. The server takes the page's word for when they began and what they've been told. That the page gets those right, however a draft comes back, is only tested (src/unseen.tests).
 - When decisions are confirmed together, either each that was chosen gains exactly one confirmation, or none does. No other decision gains one, and nothing else in the log changes.
 - A confirmation is accepted only for a decision that's to recheck, and only if the page names its latest wording and that of each changed ground. That the page names only wordings that it has shown is only tested.
 - A confirmation is saved with its note and those grounds' wordings, and ends the recheck. It never changes what's shaken, or whether a decision that wasn't chosen is to recheck.

@@ -51,8 +51,14 @@ pub data Entry {
 
 pub fn Entry.is_to_recheck(self) -> Bool { @standing is :stands and @has_changed_ground }
 
-// The code of a refusal to restate a decision, since a ground changed while it was being written.
+// The code of a refusal to record or restate a decision, since a ground changed while it was being
+// written.
 pub const ground_restated = "ground_restated"
+
+pub fn tell_of_restated(grounds: [Ref]) -> Text {
+  verb = if grounds.size == 1 { "has" } else { "have" }
+  "{labels(grounds)} {verb} been restated since you opened this form. Read what has changed, and send it again."
+}
 
 // One query compares this many changed grounds, which is all that one decision can have.
 pub const most_compared = 50

@@ -8,7 +8,7 @@ import pathlib
 import sys
 
 sys.path.insert(0, str(pathlib.Path(__file__).resolve().parent.parent / "test"))
-from client import call, confirm, signed_in_as_architect, timed
+from client import call, confirm, restating, signed_in_as_architect, timed
 
 TOO_MANY_BYTES = 270 << 20
 PROSE, NOTE = "🏭" * 10_000, "🏭" * 2_000
@@ -19,8 +19,8 @@ def enough_of(text):
 
 
 def restate(was, now, note):
-    """D1 rests only on an assumption, so it doesn't matter when its form was opened."""
-    return call("deciding/restate", decision=1, as_of=1, change={"was": was, "now": now}, note=note)
+    call("deciding/restate", **restating(1, {"was": was, "now": now}, note))
+    return now
 
 
 def write_wordings():

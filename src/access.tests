@@ -53,7 +53,7 @@ test "a visitor can't tell what's in the log" with scenarios {
     ann = joined("ann")
     _ = worlds.secretly(owner: ann, outsiders: [anonymous()], () => {
       team.assume(ann, "We have one warehouse")
-      ann.post_call(Server.deciding.record(team.statement("Keep one stock count", [team.a(1)])))
+      ann.post_call(team.recording(ann, team.statement("Keep one stock count", [team.a(1)])))
     })
   })
 }
@@ -71,11 +71,11 @@ fn set_up_users(name: Str) -> Customer {
   expect signed_out.post("/_calls/sign_out", "").status() == 204
   (leaver, leaver_id) = invited("left-{name}", :architect)
   ground = user.send(Server.assumptions.record("{name} has one warehouse", ""))
-  orphan = leaver.send(Server.deciding.record(team.statement("{name} left this", [ground])))
+  orphan = leaver.send(team.recording(leaver, team.statement("{name} left this", [ground])))
   admin.send(Server.people.set_disabled(leaver_id, true))
-  kept = user.send(Server.deciding.record(team.statement("{name} keeps one count", [ground])))
+  kept = user.send(team.recording(user, team.statement("{name} keeps one count", [ground])))
   dropped =
-    user.send(Server.deciding.record(team.statement("{name} ships one parcel", [ground, kept])))
+    user.send(team.recording(user, team.statement("{name} ships one parcel", [ground, kept])))
   team.restate(user, dropped.number, "{name} ships two parcels", [ground, kept])
   team.restate(user, kept.number, "{name} keeps two counts", [ground])
   team.confirm(user, dropped.number)

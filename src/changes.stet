@@ -51,15 +51,28 @@ pub fn State.restatements(self, _user: User) -> Restatements {
   latest
 }
 
-// Whether its latest restatement has that serial, or a later one.
-pub fn State.was_restated_from(self, _user: User, ground: Ref, serial: Int) -> Bool {
+// What the author of a draft knows. `begun` is the serial that was next as its form was first
+// opened, and `told` has the later wordings that a refusal has told them of. With no `begun`, they
+// know of no other restatement.
+pub data Known { begun: Int? = none, told: List<WordingRef> = [] }
+
+// The latest wording of each of these grounds that has been restated without their knowing.
+pub fn State.unseen_among(self, _user: User, grounds: [Ref], known: Known) -> List<WordingRef> {
   claim if @is_in_order() {
-    result == (@last_restated(ground) is some(turn) and turn.0 >= serial)
+    result.is_empty() == every ground in grounds { not @is_news(ground, known) }
   }
 
-  if ground.kind is :assumption { return false }
-  current = @wordings.count_under(ground.number)
-  current > 1 and @turn_of_wording(ground.number, current).0 >= serial
+  grounds.filter_map(ground => @unseen_wording(ground, known))
+}
+
+fn State.unseen_wording(self, ground: Ref, known: Known) -> WordingRef? {
+  claim if @is_in_order() { (result is not none) == @is_news(ground, known) }
+
+  if ground.kind is :assumption { return none }
+  latest = WordingRef { number: ground.number, version: @wordings.count_under(ground.number) }
+  if latest.version <= 1 or known.told.has(latest) { return none }
+  serial = @turn_of_wording(latest.number, latest.version).0
+  if known.begun is some(begun) and serial < begun { none } else { latest }
 }
 
 // A ground that has changed: the decision's number, and which of its wordings are compared.

@@ -6,45 +6,79 @@ import ../share/entries { Ref }
 import ./decisions { Stakes }
 import ./log { Snapshot }
 import ./rechecks { Recheck }
-import ./records { Confirmation, Note, Statement, Withdrawal, Wording, WordingRef }
-import ./state { State }
+import ./records {
+  Confirmation, Grounds, Note, Prose, Statement, Title, Withdrawal, Wording, WordingRef,
+}
+import ./state { Known, State }
 import ./titles
 
-export mutation record(user: User, edit db: State, edit tx: Tx, statement: Statement) -> Ref {
+// All that a form's draft holds, so `known` comes back whenever the rest does. Only a restatement
+// has a note.
+pub data Proposal {
+  title: Title,
+  reasoning: Prose,
+  grounds: Grounds,
+  note: Note? = none,
+  known: Known = Known {},
+}
+
+fn Proposal.of(statement: Statement) -> Proposal {
+  Proposal { title: statement.title, reasoning: statement.reasoning, grounds: statement.grounds }
+}
+
+fn Proposal.statement(self) -> Statement {
+  Statement { title: @title, reasoning: @reasoning, grounds: @grounds }
+}
+
+export mutation record(user: User, edit db: State, edit tx: Tx, statement: Proposal) -> Ref {
   // The rules would all hold if every decision were refused, so this says exactly which aren't.
-  claim if (old db).is_in_order() { succeeds == can_be_built_on(old db, statement.grounds) }
+  claim if (old db).is_in_order() {
+    succeeds
+      == (can_be_built_on(old db, statement.grounds)
+        and are_all_known(old db, statement.grounds, statement.known))
+  }
+
   claim if succeeds and (old db).is_in_order() {
-    db.saved_wording(result.number, 1)?.statement == statement
+    db.saved_wording(result.number, 1)?.statement == Statement {
+      title: statement.title,
+      reasoning: statement.reasoning,
+      grounds: statement.grounds,
+    }
   }
 
   claim if succeeds and (old db).is_next_serial_highest() { not db.has_changed_ground(result) }
 
+  check_none_unseen(db.unseen_among(user, statement.grounds, statement.known))
   check_grounds(log.snapshot(db, user), statement.grounds)
-  db.add_decision(Wording { statement, note: "", signed: state.sign(tx), serial: db.next_serial() })
+  db.add_decision(Wording {
+    statement: statement.statement(),
+    note: "",
+    signed: state.sign(tx),
+    serial: db.next_serial(),
+  })
 }
 
-// `as_of` is that of the page which the form was opened with.
 export mutation restate(
   user: User,
   edit db: State,
   edit tx: Tx,
   decision: Int,
-  as_of: Int,
-  change: Edit<Statement>,
-  note: Note,
-) -> Statement {
+  change: Edit<Proposal>,
+) -> Proposal {
+  claim if succeeds { sent_in(change, old db, decision) == result }
   claim if succeeds { db.latest_grounds(Ref.decision(decision)) == result.grounds }
   claim if succeeds {
-    db.latest_wording(decision) is some(saved) and saved.statement == result and saved.note == note
+    db.latest_wording(decision) is some(saved)
+      and saved.statement == result.statement()
+      and saved.note == result.note
   }
 
   claim if succeeds and (old db).is_in_order() { can_be_built_on(old db, result.grounds) }
 
-  // It can't clear a recheck that came after its form was opened.
+  // Its author knows how all its grounds are worded, both those that it had and those that it has.
   claim if succeeds and (old db).is_in_order() {
-    every ground in (old db).latest_grounds(Ref.decision(decision)) {
-      if (old db).last_restated(ground) is some(turn) { turn.0 < as_of }
-    }
+    are_all_known(old db, (old db).latest_grounds(Ref.decision(decision)), result.known)
+      and are_all_known(old db, result.grounds, result.known)
   }
 
   // Whatever the clock says, this ends its own recheck, and is a change to all that rest on it.
@@ -54,8 +88,11 @@ export mutation restate(
 
   db.check_may_revise(tx.user_id, decision)
   current = db.current_wording(user, decision).statement
-  statement = change.over(current)
-  check_none_restated(current.grounds.filter(it => db.was_restated_from(user, it, as_of)))
+  proposal = change.over(Proposal.of(current))
+  statement = proposal.statement()
+  note = proposal.note else fail calls.invalid("Say why you're restating it.")
+  added = statement.grounds.filter(it => not current.grounds.has(it))
+  check_none_unseen(db.unseen_among(user, current.grounds + added, proposal.known))
   if say_the_same(statement, current) {
     fail calls.invalid("Nothing has changed. Reword the decision, or change what it rests on.")
   }
@@ -68,7 +105,7 @@ export mutation restate(
   proof state.nothing_else_reaches(db, above, Ref.decision(decision))
   wording = Wording { statement, note, signed: state.sign(tx), serial: db.next_serial() }
   db.add_wording(decision, wording)
-  statement
+  proposal
 }
 
 export mutation withdraw(user: User, edit db: State, edit tx: Tx, seen: Seen<Stakes>, note: Note) {
@@ -207,12 +244,19 @@ fn check_grounds(snapshot: Snapshot, grounds: [Ref]) {
   }
 }
 
-fn check_none_restated(restated: [Ref]) {
-  if restated.is_empty() { return }
-  verb = if restated.size == 1 { "has" } else { "have" }
-  fail calls.invalid(
-    "{entries.labels(restated)} {verb} been restated since you opened this form. Read what has changed, and send it again."
-  ).with_code(entries.ground_restated)
+spec fn are_all_known(db: State, grounds: [Ref], known: Known) -> Bool {
+  every ground in grounds { not db.is_news(ground, known) }
+}
+
+spec fn sent_in(change: Edit<Proposal>, db: State, decision: Int) -> Proposal? {
+  current = try db.latest_wording(decision)
+  change.over(Proposal.of(current.statement)) catch _ { return none }
+}
+
+fn check_none_unseen(unseen: [WordingRef]) {
+  if unseen.is_empty() { return }
+  fail calls.invalid(entries.tell_of_restated(unseen.map(it => Ref.decision(it.number))))
+    .with_code(entries.ground_restated)
 }
 
 fn check_no_circle(above: [Ref], grounds: [Ref]) {

@@ -72,9 +72,10 @@ test "two authors who restate at once can't make a circle between them" {
   play(() => {
     shop = team.shop()
     authors = [shop.ann, shop.bo]
+    begun = Int.max_value()  // So neither is stopped just because the other has restated a ground.
     changes = [
-      team.restating(shop.ann, 1, "On D3", [d(3)]),
-      team.restating(shop.bo, 3, "On D1", [d(1)]),
+      team.rewording(shop.ann, 1, statement("On D3", [d(3)]), "Things changed.", begun: begun),
+      team.rewording(shop.bo, 3, statement("On D1", [d(1)]), "Things changed.", begun: begun),
     ]
     replies = simulate(only: [], () => tasks.map_index(2, i => authors[i].post_call(changes[i])))
     expect replies.count(reply => reply.status() == 200) == 1
@@ -157,9 +158,9 @@ test "no other restatement stops one, and nor does a confirmation" {
   play(() => {
     shop = team.shop()
     team.restate(shop.bo, 2, "Reserve at payment", [d(1)])
-    late = team.restating(shop.ann, 4, "Ship two parcels", [d(2), d(3)])
+    late = team.restating(shop.ann, 4, "Ship two parcels", [d(2)])
     team.restate(shop.ann, 1, "Count stock by site", [a(1)])  // It's beneath a ground.
-    team.restate(shop.bo, 3, "Store a currency too", [a(2)])  // It isn't a ground yet.
+    team.restate(shop.bo, 3, "Store a currency too", [a(2)])  // It isn't a ground.
     team.confirm(shop.bo, 2)
     team.confirm(shop.ann, 4)
     expect shop.ann.send(late).title == "Ship two parcels"
@@ -176,5 +177,31 @@ test "a restatement that races with its ground's never clears the recheck unseen
     ]
     replies = simulate(only: [], () => tasks.map_index(2, i => authors[i].post_call(changes[i])))
     expect team.to_recheck(shop.bo) == if replies[0].status() == 200 { "D2 D4 D5" } else { "D2" }
+  })
+}
+
+test "a new decision that races with its ground's restatement is either refused or to recheck" {
+  play(() => {
+    shop = team.shop()
+    recording = team.recording(shop.bo, statement("Refund by card", [d(5)]))
+    restating = team.restating(shop.ann, 5, "Charge later", [d(2)])
+    replies = simulate(only: [], () => tasks.map_index(2, i => if i == 0 {
+      shop.bo.post_call(recording)
+    } else {
+      shop.ann.post_call(restating)
+    }))
+
+    expect team.to_recheck(shop.bo) == if replies[0].status() == 200 { "D6" } else { "" }
+  })
+}
+
+test "a restatement needs a note, and a caller who doesn't say when they began knows of no change" {
+  play(() => {
+    (shop, was) =
+      (team.two_to_recheck(), Proposal.of(statement("Reserve stock at checkout", [d(1)])))
+    now = Proposal { ..was, title: "Reserve at payment" }
+    expect shop.bo.send(Server.deciding.restate(2, Edit.of(was, now))) fails e
+      and e.message == "Say why you're restating it."
+    expect shop.bo.send(Server.deciding.record(now)) fails e and e.code == entries.ground_restated
   })
 }

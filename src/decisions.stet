@@ -6,8 +6,8 @@ import ../share/entries { Entry, Ref, Standing, most_compared }
 import ./log { Byline, Chain, Dependent, Snapshot }
 import ./paging { Span }
 import ./rechecks { AlsoConfirm, Candidate, ChangedGround, Recheck, ShownConfirmation }
-import ./records { Statement }
-import ./state { Change, State }
+import ./records { Statement, WordingRef }
+import ./state { Change, Known, State }
 
 pub data DecisionRow {
   number: Int,
@@ -126,7 +126,6 @@ pub data DecisionPage {
   stakes: Stakes,
   recheck: Recheck,
   also: AlsoConfirm,  // It's empty unless it was asked for.
-  as_of: Int,         // It shows no wording that has this serial, or a later one.
   may_confirm: Bool,
   may_revise: Bool,
   may_take_over: Bool,
@@ -249,11 +248,18 @@ export query one(
       AlsoConfirm {}
     },
     recheck,
-    as_of: db.next_serial(),
     may_confirm: db.may_confirm(user.id, entry),
     may_revise: db.may_revise(user.id, number),
     may_take_over: db.may_take_over(number),
   }
+}
+
+// A form that's opened now was begun before any wording that has this serial, or a later one.
+export query next_serial(_user: User, db: State) -> Int { db.next_serial() }
+
+// What a draft's author has yet to be told about these grounds.
+export query unseen(user: User, db: State, grounds: List<Ref>, known: Known) -> List<WordingRef> {
+  db.unseen_among(user, grounds, known)
 }
 
 // Those of these decisions that the caller may confirm, as they are now.

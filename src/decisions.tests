@@ -5,7 +5,6 @@ import ./account { joined }
 import ./main { play }
 import ./team { a, assume, d, shaken, statement }
 import ./rulings
-import ./deciding
 
 with scenarios
 
@@ -60,7 +59,7 @@ test "a decision that races with a ruling is either refused or shaken" {
   play(() => {
     shop = team.shop()
     ruling = Server.rulings.rule(team.hearing(shop.ann, 4), :is_false, "It varies.")
-    deciding = Server.deciding.record(statement("Print labels at noon", [a(4)]))
+    deciding = team.recording(shop.ann, statement("Print labels at noon", [a(4)]))
     replies = simulate(only: [], () => tasks.map_index(2, i => if i == 0 {
       shop.ann.post_call(deciding)
     } else {
@@ -76,7 +75,7 @@ test "a decision is saved whole and once, even if the server crashes or its disk
     ann = joined("ann")
     assume(ann, "We have one warehouse")
     same_call = ann.with_header("idempotency-key", "k1")
-    deciding = Server.deciding.record(statement("Keep one stock count", [a(1)]))
+    deciding = team.recording(ann, statement("Keep one stock count", [a(1)]))
     _ = simulate(() => same_call.post_call(deciding))
     expect same_call.send(deciding) == d(1)
     expect ann.send(Server.decisions.list()).map(row => row.rests_on) == ["A1"]

@@ -80,7 +80,7 @@ fn send(who: TestClient, deed: Deed, words: Str) {
     :challenge(number) => who.send(Server.rulings.challenge(number, words))
     :uphold(number) => team.rule(who, number, :holds, note: words)
     :fell(number) => team.rule(who, number, :is_false, note: words)
-    :decide(ticks) => _ = who.send(Server.deciding.record(statement_of(words, ticks)))
+    :decide(ticks) => _ = who.send(team.recording(who, statement_of(words, ticks)))
     :restate(number, ticks) =>
       _ = who.send(team.rewording(who, number, statement_of(words, ticks), words))
     :withdraw(number) => {

@@ -109,6 +109,15 @@ pub spec fn State.is_to_recheck(self, ref: Ref) -> Bool {
   @has_changed_ground(ref) and not @is_withdrawn(ref) and not @is_shaken(ref)
 }
 
+// The ground has been restated since a draft was begun, and its author hasn't been told of that.
+pub spec fn State.is_news(self, ground: Ref, known: Known) -> Bool {
+  if ground.kind is :assumption or @saved_wording(ground.number, 2) is none { return false }
+  restated = @latest_wording(ground.number) else return false
+  (if known.begun is some(begun) { restated.serial >= begun }) and not any told in known.told {
+    told.number == ground.number and @is_latest_version(told.number, told.version)
+  }
+}
+
 // None of its grounds has changed, and it's a change to any other decision that rests on it.
 pub spec fn State.is_last_word(self, number: Int) -> Bool {
   not @has_changed_ground(Ref.decision(number)) and every other: Int {

@@ -4,7 +4,6 @@ import calls { Edit }
 import test_tabs { css }
 import server/scenarios { wait }
 import ./account { joined, signed_in }
-import ./deciding
 import ./main { play }
 import ./people { invited }
 import ./records { Statement }
@@ -83,7 +82,7 @@ test "someone who joins later reads each wording's reasoning, though its author 
       grounds: [a(1)],
     })
 
-    _ = cy.send(Server.deciding.record(versions[0]))
+    _ = cy.send(team.recording(cy, versions[0]))
     for i in 1..3 { _ = cy.send(team.rewording(cy, 1, versions[i], "Try {i}.")) }
 
     signed_in("admin").send(Server.people.set_disabled(cy_id, true))

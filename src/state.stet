@@ -17,7 +17,7 @@ import ../share/entries { Entry, Ref, Standing }
 import ./links
 import ./naming
 import ./records {
-  Assumption, Confirmation, Decision, Remark, Signature, UserName, Withdrawal, Wording,
+  Assumption, Confirmation, Decision, Remark, Signature, UserName, Withdrawal, Wording, WordingRef,
 }
 import ./roles { Role }
 

@@ -4,10 +4,11 @@ import server/scenarios { TestClient }
 import ../share/entries { Ref }
 import ./account { joined, signed_in }
 import ./assumptions
-import ./deciding
+import ./deciding { Proposal }
 import ./decisions
-import ./records { Statement }
+import ./records { Note, Statement }
 import ./rulings { Hearing, Verdict }
+import ./state { Known }
 
 pub data Shop { architect: TestClient, ann: TestClient, bo: TestClient }
 
@@ -87,14 +88,34 @@ pub fn statement(title: Str, grounds: List<Ref>) -> Statement {
   Statement { title, reasoning: "", grounds }
 }
 
-pub fn decide(who: TestClient, title: Str, grounds: List<Ref>) {
-  _ = who.send(Server.deciding.record(statement(title, grounds)))
+fn proposal(statement: Statement, begun: Int? = none) -> Proposal {
+  Proposal {
+    title: statement.title,
+    reasoning: statement.reasoning,
+    grounds: statement.grounds,
+    known: Known { begun },
+  }
 }
 
-// The call that a screen would make, if it showed the decision as it is now.
-pub fn rewording(who: TestClient, number: Int, now: Statement, note: Str) -> ExportCall<Statement> {
-  page = who.send(Server.decisions.one(number))
-  Server.deciding.restate(number, page.as_of, Edit.of(page.statement, now), note)
+// The call that a form would make, if it was opened just now.
+pub fn recording(who: TestClient, first: Statement) -> ExportCall<Ref> {
+  Server.deciding.record(proposal(first, begun: who.send(Server.decisions.next_serial())))
+}
+
+pub fn decide(who: TestClient, title: Str, grounds: List<Ref>) {
+  _ = who.send(recording(who, statement(title, grounds)))
+}
+
+pub fn rewording(
+  who: TestClient,
+  number: Int,
+  now: Statement,
+  note: Str,
+  begun: Int? = none,
+) -> ExportCall<Proposal> {
+  was = proposal(who.send(Server.decisions.one(number)).statement)
+  sent = proposal(now, begun: begun else who.send(Server.decisions.next_serial()))
+  Server.deciding.restate(number, Edit.of(was, Proposal { ..sent, note: Note(note) }))
 }
 
 pub fn restating(
@@ -102,7 +123,7 @@ pub fn restating(
   number: Int,
   title: Str,
   grounds: List<Ref>,
-) -> ExportCall<Statement> {
+) -> ExportCall<Proposal> {
   rewording(who, number, statement(title, grounds), "Things changed.")
 }
 

@@ -17,7 +17,7 @@ fn toggle(tab: BrowserTab, ground: Ref) {
 
 fn is_told_of(tab: BrowserTab, grounds: [Ref]) -> Bool {
   verb = if grounds.size == 1 { "has" } else { "have" }
-  tab.texts(css("form [role=alert]")) == [
+  tab.texts(css(".form-error")) == [
     "{entries.labels(grounds)} {verb} been restated since you opened this form. Read what has changed, and send it again.",
   ]
 }
@@ -62,7 +62,7 @@ test "a draft that comes back was begun when its form was first opened" {
 
 test "a note alone is a draft, and was begun when its form was first opened" {
   play(() => {
-    (shop, way) = (team.two_to_recheck(), each(WayBack.back, WayBack.reload))
+    (shop, way) = (team.two_to_recheck(), each(WayBack.all))
     tab = shop.bo.open_tab("/decisions/2/restate")
     tab.type(note_field, "There are two now.")
     leave(tab, way)
@@ -154,10 +154,27 @@ test "being told of one ground outlasts a reload, and doesn't cover another" {
     tab.click("Restate it")
     expect is_told_of(tab, [d(1)])
     come_back(tab, :reload, "Restate D2")
-    tab.type(note_field, "It's about parcels too.")
     toggle(tab, d(4))
     tab.click("Restate it")
     expect is_told_of(tab, [d(4)])
+  })
+}
+
+test "a form that's been saved or discarded leaves no draft behind" {
+  play(() => {
+    (shop, ending) = (team.two_to_recheck(), each("Restate it", "Discard"))
+    tab = shop.bo.open_tab("/decisions/2/restate")
+    tab.type("The decision", "Reserve at the nearest one")
+    tab.type(note_field, "There are two now.")
+    come_back(tab, :reload, "Restate D2")
+    tab.click(ending)
+    team.restate(shop.ann, 1, "Count by shelf", [a(1)])
+    tab.visit("/decisions/2/restate")
+    expect not tab.is_visible("Discard")
+    tab.type("The decision", "Reserve by shelf")
+    tab.type(note_field, "There are shelves now.")
+    tab.click("Restate it")
+    expect tab.texts(css("h1")) == ["Reserve by shelf"]
   })
 }
 

@@ -52,10 +52,14 @@ def fell(number):
     call("rulings/rule", seen={"number": number, "remark_count": 0}, verdict="is_false", note="No.")
 
 
+def begun_now(statement):
+    """What a form would send, if it was opened just now."""
+    return statement | {"known": {"begun": call("decisions/next_serial")}}
+
+
 def restating(number, change, note):
-    """The arguments that a form would send, if it was opened just now."""
-    as_of = call("decisions/one", number=number)["as_of"]
-    return {"decision": number, "as_of": as_of, "change": change, "note": note}
+    now = begun_now(change["now"]) | {"note": note}
+    return {"decision": number, "change": {"was": change["was"], "now": now}}
 
 
 def confirm(number, note):

@@ -3,7 +3,7 @@
 
 21 decisions share one changed ground, and each has 49 of its own, all with the longest wordings.
 """
-from client import call, signed_in_as_architect, timed
+from client import call, restating, signed_in_as_architect, timed
 
 NOTE = "🚚" * 2_000
 
@@ -19,9 +19,8 @@ def fill():
     change = {"was": was, "now": was | {"reasoning": "🚚" * 10_000}}
     grounds = [record(was) for _ in range(1 + 21 * 49)]
     tops = [record(was | {"grounds": [grounds[0], *grounds[1 + i :: 21]]}) for i in range(21)]
-    as_of = call("decisions/one", number=1)["as_of"]
     for ground in grounds:
-        call("deciding/restate", decision=ground["number"], as_of=as_of, change=change, note=NOTE)
+        call("deciding/restate", **restating(ground["number"], change, NOTE))
     return tops[0]["number"]
 
 

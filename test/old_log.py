@@ -7,7 +7,7 @@ import os
 import pathlib
 import tarfile
 
-from client import call, confirm, ref, restating, signed_in_as_architect
+from client import begun_now, call, confirm, ref, restating, signed_in_as_architect
 
 
 def sign_in(name):
@@ -33,7 +33,7 @@ with signed_in_as_architect():
     assert call("assumptions/one", number=1)["remarks"][0]["note"] == "Lyon opens in May"
     confirm(2, "It fits.")
     statement = {"title": "Ship from the nearest", "reasoning": "", "grounds": [ref("decision", 1)]}
-    call("deciding/record", statement=statement)
+    call("deciding/record", statement=begun_now(statement))
 
 with signed_in_as_architect():
     sign_in("ann")

@@ -1,12 +1,14 @@
 // The screens that record a decision and restate one, which have the same fields.
+import calls { CallError }
 import drafts
 import editing { Draft }
+import form_state
 import icons { Icon }
 import router
-import ../../share/entries { Entry, Ref, ground_restated }
-import ../../src/deciding
+import ../../share/entries { Entry, Ref, ground_restated, tell_of_restated }
+import ../../src/deciding { Proposal }
 import ../../src/decisions { DecisionPage }
-import ../../src/records { Statement }
+import ../../src/records { WordingRef }
 import ./assumption_dialog { AssumptionDialog }
 import ./changed_grounds { ChangedGrounds }
 import ./entry_views { address }
@@ -16,7 +18,8 @@ import ./tracing { Reasons }
 
 view RecordScreen() at "/decisions/new" in Shell {
   live entries = await Server.decisions.outline()
-  var draft = Draft<Statement>.blank()
+  live next_serial = await Server.decisions.next_serial()
+  var draft = Draft<Proposal>.blank()
   var is_assuming = false
 
   <title>"Record a decision"</title>
@@ -25,14 +28,23 @@ view RecordScreen() at "/decisions/new" in Shell {
     <p>"Tick what it rests on, and the log will show you if any of that gives way."</p>
   </hgroup>
   <form
+    id="statement"
     edits={edit @draft}
     key={1}
     on.submit={
-      recorded = await Server.deciding.record(form)
+      recorded = await Server.deciding.record(form) catch refusal {
+        if refusal.code != ground_restated { fail refusal }
+        fail tell(edit @draft, await unseen_in(@draft))
+      }
       router.push(address(recorded))
     }
   >
-    <StatementFields statement={edit @draft} entries={@entries} on.assume={@is_assuming = true}/>
+    <StatementFields
+      statement={edit @draft}
+      entries={@entries}
+      next_serial={@next_serial}
+      on.assume={@is_assuming = true}
+    />
     <drafts.Autosave name="decision"/>
     <footer>
       <button
@@ -55,6 +67,7 @@ view RecordScreen() at "/decisions/new" in Shell {
 view RestateScreen(number: Int, edit reasons: Int = 1) at "/decisions/{number}/restate" in Shell {
   live page = await Server.decisions.one(number, reasons_page: @reasons)
   live entries = await Server.decisions.outline()
+  live next_serial = await Server.decisions.next_serial()
 
   <title>"Restate D{number}"</title>
   <hgroup>
@@ -64,32 +77,32 @@ view RestateScreen(number: Int, edit reasons: Int = 1) at "/decisions/{number}/r
   if @page.may_revise {
     <Reasons page={@page} on.turn={@reasons = value}/>
     <ChangedGrounds page={@page}/>
-    <RestateForm page={@page} entries={@entries}/>
+    <RestateForm page={@page} entries={@entries} next_serial={@next_serial}/>
   } else {
     <p class="alert">"Only its author can restate a decision, and only until it's withdrawn."</p>
     <a href="/decisions/{number}">"Back to the decision"</a>
   }
 }
 
-view RestateForm(page: DecisionPage, entries: List<Entry>) {
+view RestateForm(page: DecisionPage, entries: List<Entry>, next_serial: Int) {
   live ref = page.entry.ref
   live circular = page.built_on_it.map(it => it.entry.ref) + [@ref]
-  var draft = Draft.of(page.statement)
-  var as_of = page.as_of
+  var draft = Draft.of(Proposal {
+    title: page.statement.title,
+    reasoning: page.statement.reasoning,
+    grounds: page.statement.grounds,
+  })
+
   var is_assuming = false
 
   <form
+    id="statement"
     edits={edit @draft}
     key={@ref.number}
     on.submit={
-      await Server.deciding.restate(@ref.number, @as_of, form) catch refusal {
-        // Telling them is as good as opening the form again. `page` may not have caught up yet.
-        if refusal.code == ground_restated {
-          now = await Server.decisions.one(@ref.number)
-          @as_of = now.as_of
-        }
-
-        fail refusal
+      await Server.deciding.restate(@ref.number, form) catch refusal {
+        if refusal.code != ground_restated { fail refusal }
+        fail tell(edit @draft, await unseen_in(@draft, present: page.statement.grounds))
       }
       router.push(address(@ref))
     }
@@ -98,9 +111,10 @@ view RestateForm(page: DecisionPage, entries: List<Entry>) {
       statement={edit @draft}
       entries={entries}
       excluded={@circular}
+      next_serial={next_serial}
       on.assume={@is_assuming = true}
     >
-      <TextArea label="Why are you restating it?" name="note" required/>
+      <TextArea label="Why are you restating it?" value={edit @draft.note} required/>
     </StatementFields>
     <drafts.Autosave name="restatement"/>
     <footer>
@@ -122,12 +136,32 @@ view RestateForm(page: DecisionPage, entries: List<Entry>) {
 }
 
 view StatementFields(
-  edit statement: Draft<Statement>,
+  edit statement: Draft<Proposal>,
   entries: List<Entry>,
   excluded: List<Ref> = [],
+  next_serial: Int,
   on.assume,
   children: view(),
 ) {
+  var opened = next_serial
+
+  // Back draws a screen from the results that it had when it was left.
+  task catch_up {
+    if router.arrival is :back_forward { @opened = await Server.decisions.next_serial() }
+  }
+
+  // This waits for an edit, since a form that's only looked at should leave no draft. One that
+  // comes back is left as it is, even if an earlier build gave it no `begun`.
+  task begin_draft {
+    run while form_state.is_dirty("statement")
+
+    has_come_back =
+      drafts.all.any(it => it.has_form and it.status is :restored and not it.can_continue)
+    if not has_come_back and not @statement.known.begun.is_on() {
+      @statement.known.begun.set(@opened)
+    }
+  }
+
   <div class="two-columns even">
     <section>
       <h2>"What we decided"</h2>
@@ -160,10 +194,24 @@ view StatementFields(
   </div>
 }
 
-fn toggle(edit statement: Draft<Statement>, ground: Ref) {
+fn toggle(edit statement: Draft<Proposal>, ground: Ref) {
   if statement.grounds.find_where(it => it.value() == ground) is some(position) {
     _ = statement.grounds.remove(position)
   } else {
     statement.grounds.push(Draft.of(ground))
   }
+}
+
+fn unseen_in(statement: Draft<Proposal>, present: [Ref] = []) -> List<WordingRef> {
+  sent = statement.value() else panic("a draft that was sent fits its type")
+  await Server.decisions.unseen(
+    present + sent.grounds.filter(it => not present.has(it)),
+    sent.known,
+  )
+}
+
+// The message names just what's marked as told, so no restatement can slip between the two.
+fn tell(edit statement: Draft<Proposal>, unseen: [WordingRef]) -> CallError {
+  for wording in unseen { statement.known.told.push(Draft.of(wording)) }
+  calls.invalid(tell_of_restated(unseen.map(it => Ref.decision(it.number))))
 }
