@@ -3,7 +3,9 @@ import contextlib
 import http.cookiejar
 import json
 import os
+import pathlib
 import subprocess
+import tarfile
 import time
 import urllib.error
 import urllib.request
@@ -64,6 +66,12 @@ def restating(number, change, note):
 
 def confirm(number, note):
     call("deciding/confirm", seen=call("decisions/one", number=number)["recheck"], note=note)
+
+
+def unpack(old_log):
+    os.mkdir("data", 0o700)
+    with tarfile.open(pathlib.Path(__file__).with_name(old_log)) as archive:
+        archive.extractall()
 
 
 @contextlib.contextmanager

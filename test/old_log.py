@@ -3,11 +3,7 @@
 
 The build of commit 1f54690 wrote old_log.tar.gz. It's the log of `after_lyon`, in src/team.tests.
 """
-import os
-import pathlib
-import tarfile
-
-from client import begun_now, call, confirm, ref, restating, signed_in_as_architect
+from client import begun_now, call, confirm, ref, restating, signed_in_as_architect, unpack
 
 
 def sign_in(name):
@@ -23,10 +19,7 @@ def compared():
     return ground["change"]["relied_on"], ground["change"]["current"]
 
 
-os.mkdir("data", 0o700)
-with tarfile.open(pathlib.Path(__file__).with_name("old_log.tar.gz")) as archive:
-    archive.extractall()
-
+unpack("old_log.tar.gz")
 with signed_in_as_architect():
     sign_in("bo")
     assert to_recheck() == ["D2"] and compared() == (1, 2) and call("review/waiting_count") == 1
