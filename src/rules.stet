@@ -31,6 +31,27 @@ pub State is saved_state.Stored {
     kept_names = tx.keeps_rule("nobody takes a name that looks like another's", are_distinct)
     proved require kept_names
 
+    no_copies = assumptions.all_new_values(
+      before.assumptions,
+      it => it.title,
+      it => after.count_titled(it) <= 1,
+    )
+    kept_originals = tx.keeps_rule("no new assumption counts as the same as another", no_copies)
+    proved require kept_originals
+
+    are_readable = assumptions.all_new_values(
+      before.assumptions,
+      it => it.title,
+      it => titles.is_readable(it),
+    )
+      and wordings.all_changes(before.wordings, (key, _, new_row) => {
+        title = new_row?.statement.title else return true
+        titles.is_readable(title) or before.current_title(key.0) == title
+      })
+
+    kept_titles = tx.keeps_rule("a new title can be read", are_readable)
+    proved require kept_titles
+
     only_challenges = remarks.all_new_values(before.remarks, it => it.kind, it => it is :challenge)
     kept_rulings =
       tx.keeps_rule("only an architect rules on an assumption", by_architect or only_challenges)
@@ -134,6 +155,10 @@ pub State is saved_state.Stored {
 
 fn is_own(signed: Signature, tx: Tx) -> Bool {
   signed.user_id == tx.user_id and signed.at == tx.now
+}
+
+fn State.current_title(self, number: Int) -> Title? {
+  @wordings.read((number, @wordings.count_under(number)), it => it.statement.title)
 }
 
 fn State.is_well_founded(self, number: Int) -> Bool {

@@ -17,16 +17,19 @@ import ../share/entries { Entry, Ref, Standing }
 import ./links
 import ./naming
 import ./records {
-  Assumption, Confirmation, Decision, Remark, Signature, UserName, Withdrawal, Wording, WordingRef,
+  Assumption, Confirmation, Decision, Remark, Signature, Title, UserName, Withdrawal, Wording,
+  WordingRef,
 }
 import ./roles { Role }
+import ./titles
 
 // The tables are private, so other modules can only read the log through access.stet.
 pub type State {
   // By user id. Show these to others, and not email addresses.
   names: store.Table<Text, UserName, store.InMemory, NameIndexes> = store.Table(),
   departed: store.Table<Text, Moment> = store.Table(),  // when each disabled account was disabled
-  assumptions: store.Table<Int, Assumption> = store.Table(),  // by number
+  // by number
+  assumptions: store.Table<Int, Assumption, store.InMemory, AssumptionIndexes> = store.Table(),
   remarks: store.Table<(Int, Int), Remark> = store.Table(),  // by assumption, and then in order
   decisions: store.Table<Int, Decision> = store.Table(),  // by number
   wordings: store.Table<(Int, Int), Wording> = store.Table(),  // by decision, and then in order
@@ -35,6 +38,19 @@ pub type State {
 }
 
 pub State is store.Tables
+
+// The index isn't unique, or a server wouldn't start if its log already had copies.
+data AssumptionIndexes { gist: store.Index<Text> }
+
+AssumptionIndexes is store.Indexes<Int, Assumption> {
+  fn add_keys(edit self, _number: Int, assumption: Assumption) {
+    @gist.add(titles.gist_of(assumption.title))
+  }
+}
+
+fn State.count_titled(self, title: Str) -> Int {
+  @assumptions.count_by(it => it.gist, titles.gist_of(title))
+}
 
 pub const database = saved_state.Database<State>.new()
 

@@ -5,8 +5,8 @@ import ./team { a, d, statement }
 
 fn by(user_id: Str) -> Signature { Signature { user_id, at: Moment.epoch() } }
 
-fn assumption_by(user_id: Str) -> Assumption {
-  Assumption { title: "We have one warehouse", background: "", signed: by(user_id) }
+fn assumption_by(user_id: Str, title: Title = "We have one warehouse") -> Assumption {
+  Assumption { title, background: "", signed: by(user_id) }
 }
 
 fn remark_by(user_id: Str, kind: RemarkKind) -> Remark {
@@ -80,6 +80,23 @@ test "people who already share a name are told apart, until one of them changes 
   expect db.name_of("cy") == "Cy"
 }
 
+test "no new assumption counts as the same as another" {
+  for (title, is_new) in [("We have two", true), ("we have onewarehouse.", false)] {
+    expect is_allowed("ann", db => db.assumptions.put(2, assumption_by("ann", title: title)))
+      == is_new
+  }
+}
+
+test "a new title can be read" {
+  for (title, is_readable) in [("..1", true), ("...", false)] {
+    wording = Wording { ..wording_by("ann"), statement: statement(title, [a(1)]) }
+    expect is_allowed("ann", db => db.assumptions.put(2, assumption_by("ann", title: title)))
+      == is_readable
+    expect is_allowed("ann", db => db.add_wording(1, wording)) == is_readable
+    expect is_allowed("ann", db => { _ = db.add_decision(wording) }) == is_readable
+  }
+}
+
 test "nothing that's been written is edited or removed" {
   reworded = Assumption { ..assumption_by("ann"), title: "We have two" }
   expect not is_allowed("ann", db => db.assumptions.put(1, reworded))
@@ -97,7 +114,8 @@ test "nothing that's been written is edited or removed" {
 test "nobody writes in someone else's name" {
   writer = each("ann", "bo")
   is_ann = writer == "ann"
-  expect is_allowed(writer, db => db.assumptions.put(2, assumption_by("ann"))) == is_ann
+  expect is_allowed(writer, db => db.assumptions.put(2, assumption_by("ann", title: "We have two")))
+    == is_ann
   expect is_allowed("ann", db => db.add_withdrawal(1, withdrawal_by(writer))) == is_ann
   expect is_allowed("ann", db => db.add_wording(1, wording_by(writer))) == is_ann
   expect is_allowed("ann", db => db.add_confirmation(1, confirmation_by(writer))) == is_ann

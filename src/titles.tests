@@ -49,3 +49,108 @@ test "a new title needs a visible letter or digit, and no control character" {
     expect statuses_for(ann, "倉庫は一つ") == [200, 200, 200]
   })
 }
+
+// ## Any title
+
+// Each can be typed in two ways that count as the same, and no two signs count as the same.
+table Sign       | one_way: Str | other_way: Str {
+  letter         | "c"          | "C"
+  accented       | "é"          | "E\u{301}"
+  greek          | "ς"          | "Σ"
+  digit          | "1"          | "1"
+  apostrophe     | "'"          | "’"
+  opening_single | "x'"         | "x‘"
+  opening_double | "x\""        | "x“"
+  closing_double | "\""         | "”"
+  full_stop      | "."          | "."
+  comma          | ","          | ","
+  plus           | "+"          | "+"
+  question       | "?"          | "?"
+}
+
+table Unseen       | spelling: Str {
+  nothing          | ""
+  space            | " "
+  line_break       | "\r\n"
+  no_break         | "\u{A0}"
+  wide_space       | "\u{3000}"
+  soft_hyphen      | "\u{AD}"
+  zero_width       | "\u{200B}"
+  blank_braille    | "\u{2800}"
+  hangul_filler    | "\u{3164}"
+  blank_hieroglyph | "\u{13441}"
+}
+
+table Ending       | spelling: Str {
+  bare             | ""
+  stop             | "."
+  spaced_stops     | " . .\u{200B}. "
+  ideographic_stop | "。"
+}
+
+data Typing { slips: List<(Bool, Unseen)>, ending: Ending }
+
+fn spell(signs: [Sign], typing: Typing) -> Text {
+  var title = ""
+  for i, sign in signs {
+    (is_other_way, gap) = typing.slips.get(i) else (false, Unseen.nothing)
+    title.add("{gap.spelling}{if is_other_way { sign.other_way } else { sign.one_way }}")
+  }
+
+  "{title}{typing.ending.spelling}"
+}
+
+type Signs = List<Sign> where it.size <= 20
+type Addition = nothing | at_start(Sign) | at_end(Sign)
+
+test "however two assumptions are typed, they're copies just if they have the same signs" (
+  more: Signs,
+  addition: Addition,
+  typings: (Typing, Typing),
+) {
+  play(() => {
+    (admin, first) = (signed_in("admin"), [Sign.digit] + more)
+    second = match addition {
+      :nothing => first
+      :at_start(sign) => [sign] + first
+      :at_end(sign) => first + [sign]
+    }
+
+    expect answer_to(admin, spell(first, typings.0)) == "A1"
+    expect answer_to(admin, spell(second, typings.1))
+      == if addition is :nothing | :at_end(:full_stop) {
+        "That's already in the log, as A1."
+      } else {
+        "A2"
+      }
+  })
+}
+
+table Piece    | spelling: Str | is_readable: Bool | is_control: Bool {
+  letter       | "q"           | true              | false
+  han          | "倉"          | true              | false
+  arabic_digit | "٣"           | true              | false
+  dash         | "-"           | false             | false
+  emoji        | "🚚"          | false             | false
+  accent       | "\u{301}"     | false             | false
+  tab          | "\t"          | false             | false
+  next_line    | "\u{85}"      | false             | false
+  nul          | "\u{0}"       | false             | true
+  escape       | "\u{1B}"      | false             | true
+  separator    | "\u{1F}"      | false             | true
+  delete       | "\u{7F}"      | false             | true
+  high_control | "\u{9B}"      | false             | true
+}
+
+type Pieces = List<(Piece, Unseen)> where it.size <= 4
+
+test "whatever is in a title, it's accepted just if it can be read" (pieces: Pieces) {
+  play(() => {
+    admin = signed_in("admin")
+    team.assume(admin, "We have one warehouse")
+    team.decide(admin, "Keep one stock count", [a(1)])
+    title = "!{pieces.map(it => "{it.0.spelling}{it.1.spelling}").join("")}"
+    is_fit = pieces.any(it => it.0.is_readable) and not pieces.any(it => it.0.is_control)
+    expect statuses_for(admin, title) == List.filled(3, if is_fit { 200 } else { 400 })
+  })
+}
