@@ -24,6 +24,7 @@ The log:
 12. A confirmation isn't a wording. It never changes what's shaken, and gives nobody else anything to recheck.
 13. Of the decisions that are chosen to be confirmed together, either all are confirmed or none is. One that wasn't chosen is left as it was.
 14. Nobody records or restates a decision without first being told of a ground that was restated since they began.
+15. A log gains no assumption whose title counts as the same as another's.
 
 ## Other rules
 - "Anyone" is anyone on the team, and people join by invitation. There's one architect at first, who may appoint others.
@@ -34,7 +35,7 @@ The log:
 - A new wording can't rest directly on a fallen assumption or a withdrawn decision. It can rest on a shaken decision, and is then shaken too.
 - A restatement can rest on any decision that's in the log by then, even one with a higher number.
 - A withdrawn decision is shown and counted only as withdrawn, even if its own grounds fall.
-- A decision can be restated or withdrawn whether or not it's shaken. A restatement has to change its words or its grounds, and a title's spacing doesn't count.
+- A decision can be restated or withdrawn whether or not it's shaken. A restatement has to change its words or its grounds, and the amount of space between a title's words doesn't count. A missing space does.
 - Only a decision's latest grounds count. So restating one also steadies those that were shaken only through it.
 - A shaken decision shows the shortest chain from each of its grounds to each thing that has given way beneath that. A chain stops at a withdrawn decision, even if something under it has fallen.
 - A restatement shakes nothing. Any restatement is a change to recheck, even one that brings back older words, but only for the decisions that rest directly on it.
@@ -54,7 +55,9 @@ The log:
 - The whole team can read a decision's confirmations, also after it's restated or withdrawn: who, when, the note, and which wording of each changed ground was accepted.
 - Wordings from before there were rechecks have only the clock to order them, and a tie isn't a change. They all come before whatever has been saved since.
 - In such an old log, a ground that only looked restated, because the clock had been set back, gives nothing to recheck.
-- An assumption can't be reworded, and no two have the same title, ignoring case, spacing and invisible characters.
+- An assumption can't be reworded. Two assumptions' titles count as the same if they differ only in case, invisible characters, spaces (also missing ones), straight or curly apostrophes and quotation marks, or full stops at the end, such as "." or "。". Other punctuation counts, so ' isn't ", and "…" isn't a full stop.
+- A new title, of an assumption or a decision, needs a visible letter or digit, and can hold no control character except white space. Emoji alone won't do.
+- Titles and copies that were saved before those rules stay. A restatement may keep its decision's title exactly as it is, since that isn't a new one.
 - A challenge shakes nothing, and a fallen assumption can't be challenged.
 - An architect may rule that a fallen assumption holds after all, and both rulings stay on record.
 - An architect can rule without a challenge, even on their own assumption. A ruling answers every open challenge, and is refused if one came that their screen hadn't shown. They're warned if some are on other pages.

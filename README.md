@@ -19,6 +19,8 @@ No mutation can break these, and each is also checked as a change is saved (src/
 - Only an architect rules on an assumption, or sets someone else's name.
 - No assumption, challenge, ruling, wording, confirmation or withdrawal is ever edited or removed, and each is saved under the account that wrote it.
 - Nobody takes a name that has the same look as another's. Finding the names that look alike is only tested, and goes by a short list of letters, so an unusual character may get past it (src/naming.stet).
+- No assumption is added whose title counts as the same as another's. That goes by spelling, so the same thought in other words isn't caught.
+- Every new title can be read. Which titles can, and which count as the same, is only tested (src/titles.stet).
 - Only its author restates, confirms or withdraws a decision, and it stays theirs until an architect marks them as having left.
 - A withdrawn decision isn't restated.
 - Each new wording or confirmation gets a *serial*, its place in the order of saving, that's above all the earlier ones. Confirmations that are saved together share one.
@@ -39,8 +41,8 @@ These are proved from the saved rows (src/meaning.stet) to what the server sends
 The other screens start from the same proved standings, marks and chains, but what they pick from those is only tested.
 
 ### What's accepted
-- A decision that's within the limits on text and grounds is recorded, as it was worded, exactly when its grounds are all in the log, none has given way, and none has been restated without its author's knowing (src/deciding.stet).
-- A restatement's grounds have to pass that test too. It becomes the decision's latest wording, with the words, grounds and note that its author sent.
+- A decision that's within the limits on text and grounds is recorded, as it was worded, exactly when its title can be read, its grounds are all in the log, none has given way, and none has been restated without its author's knowing (src/deciding.stet).
+- A restatement's grounds have to pass those tests too. It becomes the decision's latest wording, with the words, grounds and note that its author sent.
 - Whatever the clock says, a decision has no changed ground just after it's recorded or restated, and a restatement is a change to every decision that rests directly on it.
 - Recording or restating is refused if a ticked ground, or a present one, has been restated since the form was begun, unless its author has been told of its latest wording. The server takes the page's word for when they began and what they've been told. That the page gets those right, however a draft comes back, is only tested (src/unseen.tests).
 - When decisions are confirmed together, either each that was chosen gains exactly one confirmation, or none does. No other decision gains one, and nothing else in the log changes.
@@ -64,11 +66,11 @@ src/log.tests compares the server with a plain model, as four people record, cha
 
 Other tests cover:
 - That visitors and disabled accounts see nothing, and that only architects see email addresses.
-- The limits on grounds and on text, and that no two assumptions have the same title.
+- The limits on grounds and on text, and that an assumption is accepted if it's readable and no copy.
 - Screens that are out of date, people acting at once, lost replies, crashes and restarts.
 - The page, including its figures, lists, earlier wordings and map, and that it keeps what's typed and ticked.
 - That "Also confirm" stops at 20, shows all that a tick accepts, and names a ticked decision that's no longer to recheck.
-- That a log from before there were rechecks opens, with the right ones marked (test/old_log.py).
+- That a log from before there were rechecks opens, with the right ones marked (test/old_log.py), and so does one with copies and unreadable titles (test/old_titles.py).
 - That no screen grows with the length of a history, or faster than the log (src/sizes.tests).
 
 Queries work from the whole log, which suits a team's thousands of entries and not millions. test/large_log.py tries 1,700, and test/many_ticks.py confirms 21 decisions that have 1,030 changed grounds between them. slow/long_histories.py tries 800 MB of wordings, challenges and backgrounds, and 2,000 confirmations. It takes about nine minutes, so the gate doesn't run it.

@@ -21,6 +21,11 @@ pub fn State.assumption(self, _user: User, number: Int) -> Assumption {
   @assumptions.get(number) else fail no_such_assumption(number)
 }
 
+// The earliest assumption whose title counts as the same as this one.
+pub fn State.first_titled(self, _user: User, title: Str) -> Int? {
+  @assumptions.all_with_key(it => it.gist, titles.gist_of(title)).keys().min()
+}
+
 // Where the talk about an assumption has got to. Its last remarks are the open challenges.
 pub data Debate { remark_count: Size, open_challenges: Size, latest_ruling: Remark? }
   where open_challenges <= remark_count

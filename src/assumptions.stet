@@ -1,7 +1,6 @@
 // Recording assumptions, and reading them.
 import calls
 import fields
-import unicode
 import server/backend { Tx, User }
 import ../share/entries { Entry, Ref, Standing }
 import ./log { Byline, Dependent }
@@ -69,12 +68,11 @@ export mutation record(
   title: Title,
   background: Prose,
 ) -> Ref {
+  titles.check_readable(title)
+
   // If one of two copies fell, whatever rested on the other would still look sound.
-  key = unicode.name_key(titles.as_read(title))
-  for (number, other) in db.all_assumptions(user) {
-    if unicode.name_key(titles.as_read(other.title)) == key {
-      fail calls.invalid("That's already in the log, as A{number}.", field: "title")
-    }
+  if db.first_titled(user, title) is some(number) {
+    fail calls.invalid("That's already in the log, as A{number}.", field: "title")
   }
 
   db.add_assumption(Assumption { title, background, signed: state.sign(tx) })

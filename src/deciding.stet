@@ -34,7 +34,8 @@ export mutation record(user: User, edit db: State, edit tx: Tx, statement: Propo
   // The rules would all hold if every decision were refused, so this says exactly which aren't.
   claim if (old db).is_in_order() {
     succeeds
-      == (can_be_built_on(old db, statement.grounds)
+      == (titles.is_readable(statement.title)
+        and can_be_built_on(old db, statement.grounds)
         and are_all_known(old db, statement.grounds, statement.known))
   }
 
@@ -48,6 +49,7 @@ export mutation record(user: User, edit db: State, edit tx: Tx, statement: Propo
 
   claim if succeeds and (old db).is_next_serial_highest() { not db.has_changed_ground(result) }
 
+  titles.check_readable(statement.title)
   check_none_unseen(db.unseen_among(user, statement.grounds, statement.known))
   check_grounds(log.snapshot(db, user), statement.grounds)
   db.add_decision(Wording {
@@ -91,6 +93,7 @@ export mutation restate(
   proposal = change.over(Proposal.of(current))
   statement = proposal.statement()
   note = proposal.note else fail calls.invalid("Say why you're restating it.")
+  if statement.title != current.title { titles.check_readable(statement.title) }
   added = statement.grounds.filter(it => not current.grounds.has(it))
   check_none_unseen(db.unseen_among(user, current.grounds + added, proposal.known))
   if say_the_same(statement, current) {

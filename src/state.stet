@@ -97,6 +97,10 @@ pub fn State.add_decision(edit self, take first: Wording) -> Ref {
     @is_grounded()
   }
 
+  claim if (old self).is_next_serial_highest() and (old first).serial == (old self).next_serial() {
+    not @has_changed_ground(result)
+  }
+
   number = @decisions.size() + 1
   proof nothing_reaches_a_new_entry(self, Ref.decision(number))
   if @withdrawals.has(number) { panic("a decision was withdrawn before it was recorded") }

@@ -1,4 +1,5 @@
 // Titles are compared by what a reader sees, and not by how they were typed.
+import calls
 import unicode
 
 // The page draws any run of whitespace as one space, and some characters not at all.
@@ -33,6 +34,15 @@ pub fn is_readable(title: Str) -> Bool {
   }
 
   has_letter_or_digit
+}
+
+pub fn check_readable(title: Str) {
+  if not is_readable(title) {
+    fail calls.invalid(
+      "A title needs a letter or a digit, and can't have a control character.",
+      field: "title",
+    )
+  }
 }
 
 fn is_control(c: Char) -> Bool { unicode.category(c) is :control }

@@ -1,8 +1,8 @@
 // Which titles can be read, and which count as the same.
+import test_tabs { css }
 import server/scenarios { TestClient }
 import ./account { signed_in }
 import ./assumptions
-import ./decisions
 import ./main { play }
 import ./team { a, statement }
 
@@ -47,6 +47,28 @@ test "a new title needs a visible letter or digit, and no control character" {
     }
 
     expect statuses_for(ann, "倉庫は一つ") == [200, 200, 200]
+  })
+}
+
+test "each form says at its field why a title is refused" with test_tabs {
+  play(() => {
+    tab = team.two_to_recheck().bo.open_tab("/decisions/2/restate")
+    message = "A title needs a letter or a digit, and can't have a control character."
+    tab.type("The decision", "...")
+    tab.type("Why are you restating it?", "It's shorter.")
+    tab.click("Restate it")
+    expect tab.texts(css(".field-error")) == [message]
+
+    tab.visit("/decisions/new")
+    tab.type("The decision", "...")
+    tab.click(css("[role=option] .tag", text: "A1"))
+    tab.click("Record the decision")
+    expect tab.texts(css(".field-error")) == [message]
+
+    tab.click("Add an assumption")
+    tab.type("We assume that…", "...")
+    tab.click("Record it")
+    expect tab.texts(css("dialog .field-error")) == [message]
   })
 }
 

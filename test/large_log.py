@@ -24,7 +24,7 @@ def check():
 
     # The second of these is the largest request, since it has the longest wording twice.
     grounds = [ref("assumption", number) for number in range(2, 52)]
-    for letter in "🏭🚚":
+    for letter in "𠀀𠀁":  # Each of these letters takes four bytes.
         was = call("decisions/one", number=1)["statement"]
         now = {"title": letter * 200, "reasoning": letter * 10_000, "grounds": grounds}
         timed("deciding/restate", **restating(1, {"was": was, "now": now}, letter * 2_000))
@@ -41,7 +41,7 @@ def check_many_changes():
         grounds = [ref("assumption", number) for number in range(first, first + 50)]
         return {"title": letter * 200, "reasoning": letter * 10_000, "grounds": grounds}
 
-    change = {"was": longest("🏭", 2), "now": longest("🚚", 52)}
+    change = {"was": longest("𠀀", 2), "now": longest("𠀁", 52)}
     grounds = [call("deciding/record", statement=change["was"]) for _ in range(50)]
     for _ in range(21):
         top = call("deciding/record", statement=change["was"] | {"grounds": grounds})["number"]

@@ -15,7 +15,7 @@ def record(statement):
 def fill():
     """Returns the number of the first of the 21."""
     base = call("assumptions/record", title="We have one warehouse", background="")
-    was = {"title": "🏭" * 200, "reasoning": "🏭" * 10_000, "grounds": [base]}
+    was = {"title": "𠀀" * 200, "reasoning": "🏭" * 10_000, "grounds": [base]}
     change = {"was": was, "now": was | {"reasoning": "🚚" * 10_000}}
     grounds = [record(was) for _ in range(1 + 21 * 49)]
     tops = [record(was | {"grounds": [grounds[0], *grounds[1 + i :: 21]]}) for i in range(21)]
