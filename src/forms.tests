@@ -194,3 +194,26 @@ test "a ground that's restated while the form is open stops it once, and all tha
     expect team.to_recheck(shop.bo) == "D3 D4 D5 D6"
   })
 }
+
+test "typing a ground's number offers it first, and none whose number merely begins so"
+    with test_tabs {
+  set_time_limit(2m)
+  play(() => {
+    shop = team.two_to_recheck()
+    for number in 5..=200 { team.decide(shop.bo, "Decision {number}", [a(2)]) }
+    team.decide(shop.bo, "Draw charts with D3", [a(2)])
+    team.withdraw(shop.ann, 4)
+    tab = shop.bo.open_tab("/decisions/new")
+    for (search, offered) in [("D1", "D1"), ("D3", "D3 D201"), ("D4", "")] {
+      tab.type("Find a ground", search)
+      expect tab.texts(css("[role=option] .tag")).join(" ") == offered
+    }
+
+    for search in ["D4", "d2"] {
+      tab.type("Find a ground", search)
+      tab.press("enter")
+    }
+
+    expect tab.texts(css(".ticked .tag")) == ["D2"]
+  })
+}
