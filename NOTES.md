@@ -34,6 +34,7 @@ The log:
 - A challenge, a ruling, a restatement, a confirmation and a withdrawal each need a note that says why.
 - A new wording can't rest directly on a fallen assumption or a withdrawn decision. It can rest on a shaken decision, and is then shaken too.
 - A restatement can rest on any decision that's in the log by then, even one with a higher number.
+- In "Find a ground", a whole number such as "D2" or "a1" offers that entry first, if it can be a ground, and then the titles that contain the text. It offers none just because its number begins so. Any other text is looked for in numbers and titles alike.
 - A withdrawn decision is shown and counted only as withdrawn, even if its own grounds fall.
 - A decision can be restated or withdrawn whether or not it's shaken. A restatement has to change its words or its grounds, and the amount of space between a title's words doesn't count. A missing space does.
 - Only a decision's latest grounds count. So restating one also steadies those that were shaken only through it.

@@ -1,7 +1,7 @@
 import icons { Icon }
 import text_search
 import widgets/combobox
-import ../../share/entries { Entry, Ref }
+import ../../share/entries { Entry, Kind, Ref }
 import ./entry_views { EntryLabel }
 
 const most_offered = 100
@@ -69,11 +69,23 @@ pub view GroundsPicker(
   </div>
 }
 
-// The assumptions come first, and then the decisions, each with the newest on top.
+// The assumptions come first, and then the decisions, each with the newest on top. But a whole
+// number, such as "D2", puts its own entry above them all, and matches no other entry's number.
 fn offer(entries: [Entry], excluded: [Ref], search: Str) -> List<Entry> {
-  usable =
-    entries.filter(entry => not entry.standing.has_given_way() and not excluded.has(entry.ref))
-  found =
-    usable.filter(entry => text_search.contains("{entry.ref.label()} {entry.title}", search.trim()))
-  found.reversed().sorted_by(entry => Int(entry.ref.kind))
+  usable = entries
+    .filter(entry => not entry.standing.has_given_way() and not excluded.has(entry.ref))
+    .reversed()
+    .sorted_by(entry => Int(entry.ref.kind))
+  text = search.trim()
+  if not is_whole_number(text) {
+    return usable.filter(entry => text_search.contains("{entry.ref.label()} {entry.title}", text))
+  }
+
+  numbered = usable.filter(entry => entry.ref.label() == text.upper_ascii())
+  numbered
+    + usable.filter(entry => not numbered.has(entry) and text_search.contains(entry.title, text))
+}
+
+fn is_whole_number(text: Str) -> Bool {
+  Kind.all.any(kind => text.upper_ascii().strip_prefix(kind.letter)?.parse_digits(10) is not none)
 }

@@ -1,5 +1,3 @@
-import ../../share/entries { Kind }
-
 // These numbers often begin one another.
 type Number = Int where 1 <= it <= 25
 data Named { kind: Kind, number: Number }
