@@ -1,4 +1,4 @@
-import test_tabs { css }
+import test_tabs { BrowserTab, css }
 import server/scenarios { wait }
 import ./account { joined }
 import ./main { play }
@@ -115,5 +115,32 @@ test "Review has the first 20 decisions to recheck and three grounds of each, an
     tab.back()
     tab.click("And 2 more")
     expect tab.texts(css("tbody .tag")) == List.filled_by(22, i => "D{i + 6}")
+  })
+}
+
+// A chain on the card that's at that place in the list, as in "D2, D1, A1".
+fn chain_on(tab: BrowserTab, card: Int, chain: Int) -> Text {
+  reason = "#mine article:nth-of-type({card}) .reason:nth-of-type({chain})"
+  tab.texts(css("{reason} :is(.tag, .left-out)")).join(", ")
+}
+
+test "Review leaves out the middle of a chain of more than 10, and links to the whole of it"
+    with test_tabs {
+  play(() => {
+    shop = team.long_chain(30)
+    (ann, bo) = (shop.ann.open_tab("/"), shop.bo.open_tab("/"))
+    for i in 1..=3 {
+      expect chain_on(ann, 10, i) == "D9, D8, D7, D6, D5, D4, D3, D2, D1, A{i}"
+      expect chain_on(ann, 11, i) == "D10, D9, D8, D7, D6, 1 entry left out, D4, D3, D2, D1, A{i}"
+      expect chain_on(bo, 2, i)
+        == "D29, D28, D27, D26, D25, 20 entries left out, D4, D3, D2, D1, A{i}"
+    }
+
+    card = "#mine article:nth-of-type(2)"
+    expect bo.texts(css("{card} .cause p")) == ["No to 1.", "No to 2.", "No to 3."]
+    bo.click(css("{card} .reason:first-of-type .left-out"))
+    expect bo.address() == "/decisions/30" and bo.count(css(".left-out")) == 0
+    expect bo.texts(css(".reason:first-of-type .tag"))
+      == List.filled_by(29, i => "D{29 - i}") + [Text("A1")]
   })
 }

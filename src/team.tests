@@ -81,6 +81,20 @@ pub fn two_to_recheck() -> Shop {
   Shop { architect, ann, bo }
 }
 
+// D1 rests on A1, A2 and A3, which have all fallen, and each other decision on the one before. The
+// last two are Bo's, and the rest are Ann's.
+pub fn long_chain(length: Int) -> Shop {
+  (architect, ann, bo) = (signed_in("admin"), joined("Ann"), joined("Bo"))
+  for number in 1..=3 { assume(ann, "Assumption {number}") }
+  decide(ann, "Decision 1", [a(1), a(2), a(3)])
+  for number in 2..=length {
+    decide(if number > length - 2 { bo } else { ann }, "Decision {number}", [d(number - 1)])
+  }
+
+  for number in 1..=3 { rule(architect, number, :is_false, note: "No to {number}.") }
+  Shop { architect, ann, bo }
+}
+
 pub fn a(number: Int) -> Ref { Ref.assumption(number) }
 pub fn d(number: Int) -> Ref { Ref.decision(number) }
 

@@ -74,6 +74,10 @@ def unpack(old_log):
         archive.extractall()
 
 
+def sign_in(name):
+    call("account/sign_in", email=f"{name}@example.com", password="a-long-password")
+
+
 @contextlib.contextmanager
 def signed_in_as_architect():
     settings = os.environ | {"ADMIN_EMAIL": "ines@example.com", "ADMIN_PASSWORD": "a-long-password"}

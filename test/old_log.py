@@ -3,11 +3,7 @@
 
 The build of commit 1f54690 wrote old_log.tar.gz. It's the log of `after_lyon`, in src/team.tests.
 """
-from client import begun_now, call, confirm, ref, restating, signed_in_as_architect, unpack
-
-
-def sign_in(name):
-    call("account/sign_in", email=f"{name}@example.com", password="a-long-password")
+from client import begun_now, call, confirm, ref, restating, sign_in, signed_in_as_architect, unpack
 
 
 def to_recheck():
