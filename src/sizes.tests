@@ -1,6 +1,6 @@
 // Nothing is ever removed from the log, so a screen that grew too large to send would stay so.
 import server/scenarios { TestClient }
-import ./account { signed_in }
+import ./account { joined, signed_in }
 import ./assumptions
 import ./decisions
 import ./main { play }
@@ -44,6 +44,43 @@ test "however its grounds tangle, an entry's screen is no larger than 12 outline
     for reply in replies {
       expect reply.status() == 200 and reply.body.size <= 12 * outline.body.size
     }
+  })
+}
+
+type Few = Int where 1 <= it <= 4
+
+test "however deep the log grows beneath someone's shaken decisions, their Review stops growing" (
+  causes: Few,
+  stride: Few,
+  is_withdrawal: Bool,
+) {
+  set_time_limit(3m)
+  play(() => {
+    (admin, bo) = (signed_in("admin"), joined("Bo"))
+    for number in 1..=causes { team.assume(admin, "Assumption {number}") }
+    team.decide(bo, "The top", [a(1)])
+    team.decide(admin, "The bottom", List.filled_by(causes, i => a(i + 1)))
+    var sizes = List<Int>(), last = 2
+    for _ in 0..2 {
+      // Each step rests on the last few, so a chain can skip some.
+      for _ in 0..20 * stride {
+        team.decide(admin, "A step", List.filled_by(min(stride, last - 1), back => d(last - back)))
+        last += 1
+        if last == 3 and is_withdrawal { team.withdraw(admin, 2) }
+      }
+
+      team.restate(bo, 1, "The top", [d(last)])
+      for number in 1..=causes {
+        if sizes.is_empty() { team.rule(admin, number, :is_false) }
+      }
+
+      reply = bo.post_call(Server.review.summary())
+      expect reply.status() == 200
+      sizes.push(reply.body.size)
+    }
+
+    // Only some numbers may have gained a digit.
+    expect sizes[1] <= sizes[0] + 200
   })
 }
 
