@@ -69,4 +69,5 @@ The log:
 - People who shared a name before that was refused are shown as "Ann (1 of 2 with this name)". An architect that the settings add is "The architect", with a number if that's taken.
 - A decision's chains, wordings and confirmations, and an assumption's challenges and rulings, come 10 to a page. A history opens at its latest.
 - The Review screen shows up to 20 entries in each list, the latest 20 challenges to each assumption and 3 reasons or changed grounds for each decision, and links to the rest. The map draws up to 200 entries at once.
+- On Review, a chain of more than 10 entries shows its first 5 and its last 5. Between them it says how many are left out, as a link to the decision's screen. Chains are whole there and on the restate form.
 - Only Escape or its own buttons close a dialog, and that discards what was typed in it.

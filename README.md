@@ -71,9 +71,9 @@ Other tests cover:
 - The page, including its figures, lists, earlier wordings and map, and that it keeps what's typed and ticked.
 - That "Also confirm" stops at 20, shows all that a tick accepts, and names a ticked decision that's no longer to recheck.
 - That a log from before there were rechecks opens, with the right ones marked (test/old_log.py), and so does one with copies and unreadable titles (test/old_titles.py).
-- That no screen grows with the length of a history, or faster than the log (src/sizes.tests).
+- That no screen grows with the length of a history, or faster than the log, and that Review doesn't grow with the length of a chain (src/sizes.tests).
 
-Queries work from the whole log, which suits a team's thousands of entries and not millions. test/large_log.py tries 1,700, and test/many_ticks.py confirms 21 decisions that have 1,030 changed grounds between them. slow/long_histories.py tries 800 MB of wordings, challenges and backgrounds, and 2,000 confirmations. It takes about nine minutes, so the gate doesn't run it.
+Queries work from the whole log, which suits a team's thousands of entries and not millions. test/large_log.py tries 1,700, test/long_chain.py opens Review above a chain of 3,000, and test/many_ticks.py confirms 21 decisions that have 1,030 changed grounds between them. slow/long_histories.py tries 800 MB of wordings, challenges and backgrounds, and 2,000 confirmations. It takes about nine minutes, so the gate doesn't run it.
 
 ## Finding your way
 Start at src/records.stet for what's saved, src/meaning.stet for the central rules, and src/shaking.stet and src/changes.stet for how those are worked out. The longer inductions are in src/proofs/. src/routes.stet lists the files that the page calls, and site/src/app.stet lists the screens.

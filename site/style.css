@@ -82,6 +82,7 @@ h1, .title, .written { overflow-wrap: anywhere }
 .chain { display: grid; gap: .5rem; margin: 0; padding: 0; list-style: none }
 .chain li { display: grid; gap: 0 .75rem; align-items: baseline; margin: 0 }
 .chain li:last-child .title { font-weight: 600 }
+.left-out { justify-self: start }
 .joint { color: var(--muted-foreground); font: italic .9rem var(--font-heading) }
 @media (min-width: 40rem) {
   .chain li { grid-template-columns: 6rem minmax(0, 1fr) }

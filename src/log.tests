@@ -253,6 +253,20 @@ fn Trial.all_that(self, standing: Standing) -> List<Ref> {
 
 fn up_to<T: Copy + Owned>(most: Size, items: [T]) -> List<T> { items[..min(most, items.size)] }
 
+// A chain of more than 10 shows its first 5 and its last 5, and how many are left out.
+fn as_on_review(whole: Reason) -> review.BriefReason {
+  var brief = review.BriefReason { chain: [], gap: none, cause: whole.cause }
+  for i, link in whole.chain {
+    if i < 5 or i >= whole.chain.size - 5 {
+      brief.chain.push(link)
+    } else {
+      brief.gap = review.Gap { at: 5, size: (brief.gap?.size else 0) + 1 }
+    }
+  }
+
+  brief
+}
+
 fn Trial.compare_review(self, who: Person, reasons: Map<Ref, List<Reason>>) {
   (shaken, challenged) = (@all_that(:shaken), @all_that(:challenged))
   mine = shaken.filter(it => @expected.items[it].author == who)
@@ -288,7 +302,7 @@ fn Trial.compare_review(self, who: Person, reasons: Map<Ref, List<Reason>>) {
   expect shown.mine.map(it => it.entry.ref)
     == up_to(20, direct + mine.filter(it => not direct.has(it)))
   for card in shown.mine {
-    expect card.reasons == up_to(3, reasons[card.entry.ref])
+    expect card.reasons == up_to(3, reasons[card.entry.ref]).map(as_on_review)
     expect card.reasons.size + card.more_reasons == reasons[card.entry.ref].size
   }
 

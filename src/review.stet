@@ -1,8 +1,8 @@
 // What needs another look.
 import server/backend { User }
 import ../share/entries { Entry, Ref, Standing }
-import ./decisions { Reason, Stakes }
-import ./log { Byline, Snapshot }
+import ./decisions { Downfall, Reason, Stakes }
+import ./log { Byline, Chain, Snapshot }
 import ./rechecks
 import ./rulings { ShownRemark }
 import ./state { State }
@@ -11,6 +11,9 @@ import ./state { State }
 const most_listed = 20
 const most_reasons = 3
 const most_changes = 3
+
+// A chain can be as long as the log, so only this many entries are sent from each of its ends.
+const end_size = 5
 
 pub data Totals {
   standing: Int,
@@ -22,7 +25,17 @@ pub data Totals {
   to_recheck_and_mine: Int,
 }
 
-pub data ShakenDecision { entry: Entry, reasons: List<Reason>, more_reasons: Int, stakes: Stakes }
+// The entries that a chain leaves out, which would come just before the one that's `at`.
+pub data Gap { at: Size, size: Size }
+
+pub data BriefReason { chain: Chain, gap: Gap?, cause: Downfall }
+
+pub data ShakenDecision {
+  entry: Entry,
+  reasons: List<BriefReason>,
+  more_reasons: Int,
+  stakes: Stakes,
+}
 
 // A changed ground in brief. `was` and `now` are its titles.
 pub data BriefChange { ground: Ref, was: Text, now: Text, note: Text, by: Byline }
@@ -116,9 +129,23 @@ fn explain(db: State, user: User, snapshot: Snapshot, entry: Entry) -> ShakenDec
   chains = snapshot.chains_along(first(trails, most_reasons))
   ShakenDecision {
     entry,
-    reasons: decisions.with_causes(db, user, chains),
+    reasons: decisions.with_causes(db, user, chains).map(abridge),
     more_reasons: trails.size - chains.size,
     stakes: decisions.stakes(db, user, snapshot, entry.ref.number),
+  }
+}
+
+fn abridge(reason: Reason) -> BriefReason {
+  claim result.chain.size <= 10
+  claim result.chain.size + (result.gap?.size else 0) == reason.chain.size
+  claim result.chain.first() == reason.chain.first() and result.chain.last() == reason.chain.last()
+
+  (chain, cause) = (reason.chain, reason.cause)
+  if chain.size <= 2 * end_size { return BriefReason { chain, gap: none, cause } }
+  BriefReason {
+    chain: chain[..end_size] + chain[chain.size - end_size..],
+    gap: Gap { at: end_size, size: chain.size - 2 * end_size },
+    cause,
   }
 }
 

@@ -66,12 +66,12 @@ test "however deep the log grows beneath someone's shaken decisions, their Revie
       for _ in 0..20 * stride {
         team.decide(admin, "A step", List.filled_by(min(stride, last - 1), back => d(last - back)))
         last += 1
-        if last == 3 and is_withdrawal { team.withdraw(admin, 2) }
       }
 
       team.restate(bo, 1, "The top", [d(last)])
-      for number in 1..=causes {
-        if sizes.is_empty() { team.rule(admin, number, :is_false) }
+      if sizes.is_empty() {
+        for number in 1..=causes { team.rule(admin, number, :is_false) }
+        if is_withdrawal { team.withdraw(admin, 2) }
       }
 
       reply = bo.post_call(Server.review.summary())

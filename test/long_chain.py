@@ -27,5 +27,8 @@ with signed_in_as_architect():
     summary = timed("review/summary")
     assert [len(it["reasons"]) for it in summary["mine"]] == [3] * 20
     assert len(json.dumps(summary)) < 200_000
+    top = summary["mine"][-1]["reasons"][0]
+    assert [it["ref"]["number"] - 3 for it in top["chain"]] == [*range(2999, 2994, -1), 4, 3, 2, 1, 1]
+    assert top["gap"] == {"at": 5, "size": 2_990} and top["cause"]["note"] == "No."
     whole = timed("decisions/one", number=grounds[0]["number"])["reasons"]
     assert [len(it["chain"]) for it in whole] == [LENGTH] * 3

@@ -79,7 +79,15 @@ view MyShaken(summary: Review) {
 view ShakenCard(shaken: ShakenDecision) {
   <article class="card shaken-card">
     <h3><EntryLink entry={shaken.entry}/></h3>
-    for i, reason in shaken.reasons key i { <ReasonView reason={reason}/> }
+    for i, reason in shaken.reasons key i {
+      <ReasonView chain={reason.chain} cause={reason.cause} gap_at={reason.gap?.at}>
+        if reason.gap is some(gap) {
+          <a class="left-out" href={address(shaken.entry.ref)}>
+            "{gap.size.with_commas()} {if gap.size == 1 { "entry" } else { "entries" }} left out"
+          </a>
+        }
+      </ReasonView>
+    }
     <More count={shaken.more_reasons} href="/decisions/{shaken.entry.ref.number}"/>
     <ReviseButtons title={shaken.entry.title} stakes={shaken.stakes}/>
   </article>

@@ -2,7 +2,8 @@
 import router
 import extra/tree_view
 import extra/viewers/trees
-import ../../src/decisions { DecisionPage, Reason }
+import ../../share/entries { Entry }
+import ../../src/decisions { DecisionPage, Downfall }
 import ../../src/log { Dependent }
 import ./entry_views { Credit, EntryLink, EntryLabel, address }
 import ./pager { Pager }
@@ -11,18 +12,20 @@ pub view Reasons(page: DecisionPage, on.turn: Int) {
   if not page.reasons.is_empty() {
     <section class="card shaken-card">
       <h2>"Why it's shaken"</h2>
-      for i, reason in page.reasons key i { <ReasonView reason={reason}/> }
+      for i, reason in page.reasons key i { <ReasonView chain={reason.chain} cause={reason.cause}/> }
       <Pager span={page.reasons_span} label="Reasons" on.turn={on.turn(value)}/>
     </section>
   }
 }
 
-pub view ReasonView(reason: Reason) {
-  live is_withdrawal = reason.chain.last()?.standing == :withdrawn
+// If the chain has a gap, its children stand for that.
+pub view ReasonView(chain: List<Entry>, cause: Downfall, gap_at: Size? = none, children: view()) {
+  live is_withdrawal = chain.last()?.standing == :withdrawn
 
   <div class="reason">
     <ol class="chain">
-      for i, link in reason.chain {
+      for i, link in chain {
+        if gap_at == i { <li><span class="joint">"which rests on"</span>children()</li> }
         <li>
           <span class="joint">
             if i == 0 { "rests on" } else { "which rests on" }
@@ -33,10 +36,10 @@ pub view ReasonView(reason: Reason) {
     </ol>
     <div class="remark cause">
       <Credit
-        by={reason.cause.by}
+        by={cause.by}
         did={if @is_withdrawal { "withdrew that" } else { "ruled that false" }}
       />
-      <p class="written">{reason.cause.note}</p>
+      <p class="written">{cause.note}</p>
     </div>
   </div>
 }
