@@ -1,9 +1,11 @@
 // Only Escape or its own buttons close a dialog.
 import test_tabs { BrowserTab, css }
-import server/scenarios { wait }
+import server/scenarios { TestClient, wait }
 import ./decisions
 import ./main { play }
-import ./team { a, d }
+import ./people { invited }
+import ./rulings
+import ./team { Shop, a, d }
 
 with scenarios, test_tabs
 
@@ -55,4 +57,80 @@ test "it stays open if its decision leaves Review, and then works as it does any
 
     expect tab.count(css("dialog")) == 0
   })
+}
+
+// ## Every dialog
+
+table Dialog           | address: Str           | button: Str                     | field: Str?       | way_out: Str {
+  withdrawal_on_review | "/"                    | "Withdraw D5"                   | reason_field      | "Keep it"
+  withdrawal           | "/decisions/5"         | "Withdraw D5"                   | reason_field      | "Keep it"
+  assumption           | "/assumptions"         | "Record an assumption"          | "We assume that…" | "Cancel"
+  ground_to_record     | "/decisions/new"       | "Add an assumption"             | "We assume that…" | "Cancel"
+  ground_to_restate    | "/decisions/5/restate" | "Add an assumption"             | "We assume that…" | "Cancel"
+  role                 | "/people"              | "Make bo@example.com architect" | none              | "Cancel"
+}
+
+// What can happen elsewhere to Cy, who is an architect, and to Cy's D5.
+type Event =
+  | ruled_false
+  | upheld
+  | ground_restated
+  | built_on
+  | confirmed
+  | restated
+  | withdrawn
+  | demoted
+
+// One that's no longer possible is refused, and changes nothing.
+fn happen(event: Event, shop: Shop, cy: TestClient, cy_id: Str, words: Str) {
+  _ = match event {
+    :ruled_false | :upheld => shop.architect.post_call(
+      Server.rulings.rule(
+        team.hearing(cy, 3),
+        if event is :upheld { :holds } else { :is_false },
+        words,
+      )
+    )
+    :ground_restated => shop.ann.post_call(team.restating(shop.ann, 4, words, [a(2)]))
+    :built_on => shop.ann.post_call(team.recording(shop.ann, team.statement(words, [d(5)])))
+    :confirmed => cy.post_call(team.confirming(cy, 5))
+    :restated => cy.post_call(team.restating(cy, 5, words, [d(4)]))
+    :withdrawn => cy.post_call(team.withdrawing(cy, 5))
+    :demoted => shop.architect.post_call(Server.people.set_role(cy_id, :engineer))
+  }
+}
+
+fn check_dialog_outlasts(dialog: Dialog, events: [Event]) {
+  play(() => {
+    (shop, (cy, cy_id)) = (team.two_to_recheck(), invited("Cy", :architect))
+    team.decide(cy, "Print one label", [d(4), a(3)])
+    team.restate(shop.ann, 4, "Ship each item apart", [a(2)])
+    tab = cy.open_tab(dialog.address)
+    tab.click(dialog.button)
+    if dialog.field is some(field) { tab.type(field, "An hour's thought") }
+    for turn, event in events {
+      happen(event, shop, cy, cy_id, "Turn {turn}")
+      wait(5s)
+      expect tab.count(css("dialog")) == 1
+      if dialog.field is some(field) { expect tab.value(field) == "An hour's thought" }
+    }
+
+    if events.size % 2 == 0 {
+      tab.click(css("dialog button", text: dialog.way_out))
+    } else {
+      tab.press("escape")
+    }
+
+    expect tab.count(css("dialog")) == 0
+  })
+}
+
+test "each dialog outlasts everything that can happen elsewhere" {
+  set_time_limit(3m)
+  check_dialog_outlasts(each(Dialog.all), Event.all)
+}
+
+test "and it does so in any order" (dialog: Dialog, events: List<Event>) {
+  set_time_limit(5m)
+  check_dialog_outlasts(dialog, events)
 }
