@@ -26,6 +26,10 @@ The log:
 14. Nobody records or restates a decision without first being told of a ground that was restated since they began.
 15. A log gains no assumption whose title counts as the same as another's.
 
+The page:
+
+16. Only Escape or its own buttons close a dialog, short of leaving its screen by the browser.
+
 ## Other rules
 - "Anyone" is anyone on the team, and people join by invitation. There's one architect at first, who may appoint others.
 - Once an author's account is disabled, anyone may take over one of their decisions, with its recheck. It doesn't go back if they return. Its wordings and confirmations keep the names of those who wrote them.
@@ -70,4 +74,4 @@ The log:
 - A decision's chains, wordings and confirmations, and an assumption's challenges and rulings, come 10 to a page. A history opens at its latest.
 - The Review screen shows up to 20 entries in each list, the latest 20 challenges to each assumption and 3 reasons or changed grounds for each decision, and links to the rest. The map draws up to 200 entries at once.
 - On Review, a chain of more than 10 entries shows its first 5 and its last 5. Between them it says how many are left out, as a link to the decision's screen. Chains are whole there and on the restate form.
-- Only Escape or its own buttons close a dialog, and that discards what was typed in it.
+- Closing a dialog discards what was typed in it. The Withdraw dialog follows its decision wherever that goes, and sending it is accepted or refused as usual.

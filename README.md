@@ -69,6 +69,7 @@ Other tests cover:
 - The limits on grounds and on text, and that an assumption is accepted if it's readable and no copy.
 - Screens that are out of date, people acting at once, lost replies, crashes and restarts.
 - The page, including its figures, lists, earlier wordings and map, and that it keeps what's typed and ticked.
+- That each dialog stays open, whatever happens elsewhere (src/dialogs.tests), and that a ground can be found by its number.
 - That "Also confirm" stops at 20, shows all that a tick accepts, and names a ticked decision that's no longer to recheck.
 - That a log from before there were rechecks opens, with the right ones marked (test/old_log.py), and so does one with copies and unreadable titles (test/old_titles.py).
 - That no screen grows with the length of a history, or faster than the log, and that Review doesn't grow with the length of a chain (src/sizes.tests).

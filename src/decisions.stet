@@ -107,6 +107,17 @@ pub fn stakes(db: State, user: User, snapshot: Snapshot, number: Int) -> Stakes 
   }
 }
 
+// All that the Withdraw dialog shows.
+pub data AtStake { title: Text, stakes: Stakes }
+
+export query at_stake(user: User, db: State, number: Int) -> AtStake {
+  snapshot = log.snapshot(db, user)
+  AtStake {
+    title: snapshot.entry(Ref.decision(number)).title,
+    stakes: stakes(db, user, snapshot, number),
+  }
+}
+
 pub data DecisionPage {
   entry: Entry,
   recorded: Byline,

@@ -6,6 +6,7 @@ import ./main { play }
 import ./people { invited }
 import ./rulings
 import ./team { Shop, a, d }
+import ./account
 
 with scenarios, test_tabs
 
@@ -133,4 +134,21 @@ test "each dialog outlasts everything that can happen elsewhere" {
 test "and it does so in any order" (dialog: Dialog, events: List<Event>) {
   set_time_limit(5m)
   check_dialog_outlasts(dialog, events)
+}
+
+test "an architect who is demoted while being asked about a role can't go on to change it" {
+  play(() => {
+    (shop, (cy, cy_id)) = (team.two_to_recheck(), invited("Cy", :architect))
+    tab = cy.open_tab("/people")
+    for is_demoted in [false, true] {
+      tab.click("Make bo@example.com architect")
+      if is_demoted {
+        shop.architect.send(Server.people.set_role(cy_id, :engineer))
+      }
+
+      wait(5s)
+      tab.click(if is_demoted { "Change role" } else { "Cancel" })
+      expect tab.count(css("dialog")) == 0 and not shop.bo.send(Server.account.is_architect())
+    }
+  })
 }

@@ -11,38 +11,26 @@ pub view RecordButton() {
   <a class="button primary" href="/decisions/new"><Icon name={icons.plus}/>"Record a decision"</a>
 }
 
-pub view ReviseButtons(title: Str, stakes: Stakes, may_confirm: Bool = false) {
-  var is_withdrawing = false
-
+// Someone else's change can take these away. So the screen draws the dialog, where that can't.
+pub view ReviseButtons(number: Int, may_confirm: Bool = false, on.withdraw) {
   <div class="row">
     if may_confirm {
-      <a
-        class="button"
-        href="/decisions/{stakes.number}/confirm"
-        aria-label="Still right: D{stakes.number}"
-      >
+      <a class="button" href="/decisions/{number}/confirm" aria-label="Still right: D{number}">
         <Icon name={icons.check}/>"Still right"
       </a>
     }
-    <a
-      class="button"
-      href="/decisions/{stakes.number}/restate"
-      aria-label="Restate D{stakes.number}"
-    >
+    <a class="button" href="/decisions/{number}/restate" aria-label="Restate D{number}">
       <Icon name={icons.pencil}/>"Restate"
     </a>
-    <button aria-label="Withdraw D{stakes.number}" on.click={@is_withdrawing = true}>
+    <button aria-label="Withdraw D{number}" on.click={on.withdraw()}>
       <Icon name={icons.archive}/>"Withdraw"
     </button>
-    if @is_withdrawing {
-      <WithdrawDialog title={title} stakes={stakes} on.close={@is_withdrawing = false}/>
-    }
   </div>
 }
 
 // Asks for a reason, and says what a withdrawal would shake. This is where the stakes are shown, so
 // it's here that a change to them stops the next press.
-view WithdrawDialog(title: Str, stakes: Stakes, on.close) {
+pub view WithdrawDialog(title: Str, stakes: Stakes, on.close) {
   live decision = calls.deciding_on(stakes)
 
   <dialog.AlertDialog aria-label="Withdraw D{stakes.number}?" on.close={on.close()}>

@@ -2,7 +2,7 @@
 import ../../share/entries { Ref }
 import ../../src/deciding
 import ../../src/decisions { DecisionPage }
-import ./author_buttons { ReviseButtons }
+import ./author_buttons { ReviseButtons, WithdrawDialog }
 import ./changed_grounds { ChangedGrounds }
 import ./entry_views { Credit, EntryHeader, EntryLink }
 import ./history { Confirmations, History }
@@ -21,13 +21,14 @@ view DecisionScreen(
     wordings_page: @wordings,
     confirmations_page: @confirmations,
   )
+  var is_withdrawing = false
 
   <EntryHeader entry={@page.entry} recorded={@page.recorded}>
     if @page.may_revise {
       <ReviseButtons
-        title={@page.entry.title}
-        stakes={@page.stakes}
+        number={number}
         may_confirm={@page.may_confirm}
+        on.withdraw={@is_withdrawing = true}
       />
     }
   </EntryHeader>
@@ -68,6 +69,13 @@ view DecisionScreen(
       <BuiltOnIt dependents={@page.built_on_it}/>
     </div>
   </div>
+  if @is_withdrawing {
+    <WithdrawDialog
+      title={@page.entry.title}
+      stakes={@page.stakes}
+      on.close={@is_withdrawing = false}
+    />
+  }
 }
 
 view Authorship(page: DecisionPage) {

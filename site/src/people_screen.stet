@@ -46,13 +46,7 @@ view AccountButtons(person: Person) {
     <button
       class="small"
       aria-label="Make {person.email} {@other_role.name}"
-      on.click={
-        role = @other_role
-        question = "Make {person.name} an {role.name}?"
-        if await dialog.confirm(question, detail: architects_powers, accept: "Change role") {
-          await Server.people.set_role(person.id, role)
-        }
-      }
+      on.click={@proposed = (person, @other_role)}
     >
       "Make {@other_role.name}"
     </button>
@@ -73,6 +67,25 @@ view AccountButtons(person: Person) {
       </button>
     }
   </div>
+}
+
+var proposed: (Person, Role)? = none
+
+// The screen doesn't ask, since its question would go with it if whoever is there were demoted.
+task ask_to_change_role {
+  run while @proposed is not none
+
+  (person, role) = copy (@proposed else return)
+  question = "Make {person.name} an {role.name}?"
+  is_accepted = await dialog.confirm(question, detail: architects_powers, accept: "Change role")
+  if is_accepted { change_role(person.id, role) }
+  @proposed = none
+}
+
+action change_role(id: Text, role: Role) {
+  queue if running
+
+  await Server.people.set_role(id, role)
 }
 
 view InvitationForm() {

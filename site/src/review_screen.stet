@@ -1,8 +1,9 @@
 // The first screen, which shows what needs another look.
 import icons { Icon }
 import extra/data_table { Query }
+import ../../src/decisions { AtStake }
 import ../../src/review { DecisionToRecheck, Review, ShakenDecision, Totals }
-import ./author_buttons { RecordButton, ReviseButtons }
+import ./author_buttons { RecordButton, ReviseButtons, WithdrawDialog }
 import ./discussion { RemarkView }
 import ./entry_views { Credit, EntryLink, Tag, address }
 import ./layout { Shell }
@@ -10,6 +11,7 @@ import ./tracing { ReasonView }
 
 view ReviewScreen() at "/" in Shell {
   live summary = await Server.review.summary()
+  var withdrawing: AtStake? = none
 
   <header>
     <hgroup>
@@ -25,10 +27,24 @@ view ReviewScreen() at "/" in Shell {
   } else {
     <Figures totals={@summary.totals}/>
     <div class="two-columns">
-      <div><MyShaken summary={@summary}/><MyRechecks summary={@summary}/></div>
+      <div>
+        <MyShaken summary={@summary} on.withdraw={@withdrawing = value}/>
+        <MyRechecks summary={@summary} on.withdraw={@withdrawing = value}/>
+      </div>
       <div><Doubts summary={@summary}/><OthersShaken summary={@summary}/></div>
     </div>
   }
+  if @withdrawing is some(pressed) {
+    <Withdrawing pressed={pressed} on.close={@withdrawing = none}/>
+  }
+}
+
+// The decision may leave Review while its dialog is open, so this follows it by itself.
+view Withdrawing(pressed: AtStake, on.close) {
+  live latest = Server.decisions.at_stake(pressed.stakes.number)
+  live shown = @latest else pressed
+
+  <WithdrawDialog title={@shown.title} stakes={@shown.stakes} on.close={on.close()}/>
 }
 
 view Introduction() {
@@ -67,16 +83,21 @@ view Figures(totals: Totals) {
   </dl>
 }
 
-view MyShaken(summary: Review) {
+view MyShaken(summary: Review, on.withdraw: AtStake) {
   <section id="mine">
     <h2>"Your shaken decisions"</h2>
     if summary.mine.is_empty() { <p class="muted">"None of your decisions is shaken."</p> }
-    for shaken in summary.mine key shaken.entry.ref { <ShakenCard shaken={shaken}/> }
+    for shaken in summary.mine key shaken.entry.ref {
+      <ShakenCard
+        shaken={shaken}
+        on.withdraw={on.withdraw(AtStake { title: shaken.entry.title, stakes: shaken.stakes })}
+      />
+    }
     <More count={summary.totals.shaken_and_mine - summary.mine.size} href={all_shaken}/>
   </section>
 }
 
-view ShakenCard(shaken: ShakenDecision) {
+view ShakenCard(shaken: ShakenDecision, on.withdraw) {
   <article class="card shaken-card">
     <h3><EntryLink entry={shaken.entry}/></h3>
     for i, reason in shaken.reasons key i {
@@ -89,15 +110,18 @@ view ShakenCard(shaken: ShakenDecision) {
       </ReasonView>
     }
     <More count={shaken.more_reasons} href="/decisions/{shaken.entry.ref.number}"/>
-    <ReviseButtons title={shaken.entry.title} stakes={shaken.stakes}/>
+    <ReviseButtons number={shaken.entry.ref.number} on.withdraw={on.withdraw()}/>
   </article>
 }
 
-view MyRechecks(summary: Review) {
+view MyRechecks(summary: Review, on.withdraw: AtStake) {
   <section id="rechecks">
     <h2>"Your decisions to recheck"</h2>
     for decision in summary.mine_to_recheck key decision.entry.ref {
-      <RecheckCard decision={decision}/>
+      <RecheckCard
+        decision={decision}
+        on.withdraw={on.withdraw(AtStake { title: decision.entry.title, stakes: decision.stakes })}
+      />
     }
     if summary.mine_to_recheck.first() is some(first) {
       query = Query { filter: "is_to_recheck:true" }.with_filter("author", first.entry.author, true)
@@ -111,7 +135,7 @@ view MyRechecks(summary: Review) {
   </section>
 }
 
-view RecheckCard(decision: DecisionToRecheck) {
+view RecheckCard(decision: DecisionToRecheck, on.withdraw) {
   <article class="card recheck-card">
     <h3><EntryLink entry={decision.entry}/></h3>
     for change in decision.changes key change.ground {
@@ -131,7 +155,11 @@ view RecheckCard(decision: DecisionToRecheck) {
       </div>
     }
     <More count={decision.more_changes} href="/decisions/{decision.entry.ref.number}"/>
-    <ReviseButtons title={decision.entry.title} stakes={decision.stakes} may_confirm={true}/>
+    <ReviseButtons
+      number={decision.entry.ref.number}
+      may_confirm={true}
+      on.withdraw={on.withdraw()}
+    />
   </article>
 }
 

@@ -77,11 +77,11 @@ view RestateScreen(number: Int, edit reasons: Int = 1) at "/decisions/{number}/r
   if @page.may_revise {
     <Reasons page={@page} on.turn={@reasons = value}/>
     <ChangedGrounds page={@page}/>
-    <RestateForm page={@page} entries={@entries} next_serial={@next_serial}/>
   } else {
     <p class="alert">"Only its author can restate a decision, and only until it's withdrawn."</p>
     <a href="/decisions/{number}">"Back to the decision"</a>
   }
+  <RestateForm page={@page} entries={@entries} next_serial={@next_serial}/>
 }
 
 view RestateForm(page: DecisionPage, entries: List<Entry>, next_serial: Int) {
@@ -95,41 +95,44 @@ view RestateForm(page: DecisionPage, entries: List<Entry>, next_serial: Int) {
 
   var is_assuming = false
 
-  <form
-    id="statement"
-    edits={edit @draft}
-    key={@ref.number}
-    on.submit={
-      await Server.deciding.restate(@ref.number, form) catch refusal {
-        if refusal.code != ground_restated { fail refusal }
-        fail tell(edit @draft, await unseen_in(@draft, present: page.statement.grounds))
-      }
-      router.push(address(@ref))
-    }
-  >
-    <StatementFields
-      statement={edit @draft}
-      entries={entries}
-      excluded={@circular}
-      next_serial={next_serial}
-      on.assume={@is_assuming = true}
-    >
-      <TextArea label="Why are you restating it?" value={edit @draft.note} required/>
-    </StatementFields>
-    <drafts.Autosave name="restatement"/>
-    <footer>
-      <button
-        type="button"
-        on.click={
-          form.reset()
-          router.push(address(@ref))
+  // Its dialog stays open even if the form goes.
+  if page.may_revise {
+    <form
+      id="statement"
+      edits={edit @draft}
+      key={@ref.number}
+      on.submit={
+        await Server.deciding.restate(@ref.number, form) catch refusal {
+          if refusal.code != ground_restated { fail refusal }
+          fail tell(edit @draft, await unseen_in(@draft, present: page.statement.grounds))
         }
+        router.push(address(@ref))
+      }
+    >
+      <StatementFields
+        statement={edit @draft}
+        entries={entries}
+        excluded={@circular}
+        next_serial={next_serial}
+        on.assume={@is_assuming = true}
       >
-        "Cancel"
-      </button>
-      <button class="primary">"Restate it"</button>
-    </footer>
-  </form>
+        <TextArea label="Why are you restating it?" value={edit @draft.note} required/>
+      </StatementFields>
+      <drafts.Autosave name="restatement"/>
+      <footer>
+        <button
+          type="button"
+          on.click={
+            form.reset()
+            router.push(address(@ref))
+          }
+        >
+          "Cancel"
+        </button>
+        <button class="primary">"Restate it"</button>
+      </footer>
+    </form>
+  }
   if @is_assuming {
     <AssumptionDialog on.record={toggle(edit @draft, value)} on.close={@is_assuming = false}/>
   }

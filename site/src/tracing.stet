@@ -12,7 +12,9 @@ pub view Reasons(page: DecisionPage, on.turn: Int) {
   if not page.reasons.is_empty() {
     <section class="card shaken-card">
       <h2>"Why it's shaken"</h2>
-      for i, reason in page.reasons key i { <ReasonView chain={reason.chain} cause={reason.cause}/> }
+      for i, reason in page.reasons key i {
+        <ReasonView chain={reason.chain} cause={reason.cause}/>
+      }
       <Pager span={page.reasons_span} label="Reasons" on.turn={on.turn(value)}/>
     </section>
   }
@@ -25,7 +27,9 @@ pub view ReasonView(chain: List<Entry>, cause: Downfall, gap_at: Size? = none, c
   <div class="reason">
     <ol class="chain">
       for i, link in chain {
-        if gap_at == i { <li><span class="joint">"which rests on"</span>children()</li> }
+        if gap_at == i {
+          <li><span class="joint">"which rests on"</span>children()</li>
+        }
         <li>
           <span class="joint">
             if i == 0 { "rests on" } else { "which rests on" }
