@@ -81,6 +81,9 @@ fn set_up_users(name: Str) -> Customer {
   team.confirm(user, dropped.number)
   team.withdraw(user, dropped.number)
   user.send(Server.deciding.take_over(orphan.number))
+
+  // The test rests a decision of its own on the latest, which mustn't have been restated.
+  team.decide(user, "{name} prints labels", [ground])
   Customer {
     people: [user],
     staff: [admin],  // They may see every user's data.

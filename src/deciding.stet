@@ -92,7 +92,7 @@ export mutation restate(
   current = db.current_wording(user, decision).statement
   proposal = change.over(Proposal.of(current))
   statement = proposal.statement()
-  note = proposal.note else fail calls.invalid("Say why you're restating it.")
+  note = proposal.note else fail calls.invalid("Say why you're restating it.", field: "note")
   if statement.title != current.title { titles.check_readable(statement.title) }
   added = statement.grounds.filter(it => not current.grounds.has(it))
   check_none_unseen(db.unseen_among(user, current.grounds + added, proposal.known))
