@@ -45,6 +45,12 @@ export query list(user: User, db: State) -> List<DecisionRow> {
 
   snapshot = log.snapshot(db, user)
   all = snapshot.all(:decision)
+  prove every number: Int {
+    if db.is_in_order() and db.is_saved(Ref.decision(number)) {
+      snapshot.entries.get(Ref.decision(number)) is some(entry) and all.has(entry)
+    }
+  }
+
   rows = all.map(entry => DecisionRow {
     number: entry.ref.number,
     label: entry.ref.label(),
