@@ -33,6 +33,7 @@ The page:
 ## Other rules
 - "Anyone" is anyone on the team, and people join by invitation. There's one architect at first, who may appoint others.
 - Once an author's account is disabled, anyone may take over one of their decisions, with its recheck. It doesn't go back if they return. Its wordings and confirmations keep the names of those who wrote them.
+- "Disable" asks no question. The decisions to recheck of someone who has left are marked and in the team's figure, but in nobody's count or list until they're taken over.
 - There's no quota on how much one person writes.
 - A decision has from 1 to 50 grounds. A title has up to 200 characters, reasoning or background 10,000, and a note 2,000.
 - A challenge, a ruling, a restatement, a confirmation and a withdrawal each need a note that says why.
@@ -50,12 +51,13 @@ The page:
 - The restate form shows the changed grounds, and the reasons that the decision is shaken.
 - Recording or restating is refused if a ticked ground, or a present one that's being unticked, was restated after the form was begun. The form keeps all that was typed and ticked, names those grounds, and can be sent again. That covers only the wordings that it named, so ticking another such ground, or a further restatement, stops it again.
 - A draft that comes back, by a link, Back, a reload or "Continue here", was begun when its form was first opened. It keeps its note, and what its author has been told. Cancel or Discard ends it, and a form in which nothing was entered leaves none.
-- A draft from before that was kept, or a direct request that doesn't say, counts as begun before every restatement.
+- A draft that an earlier build kept, or a direct request that doesn't say when it was begun, counts as begun before every restatement.
 - "Still right" opens a form that shows all the changed grounds, and one confirmation covers them all. It's refused, keeping the note, if the decision or a ground has had a new wording since the form was opened. The form then shows that, and it can be sent again.
 - Under "Also confirm", that form lists the author's other decisions that are to recheck and share a changed ground with this one. The ground has to have changed for both. It lists up to 20, lowest number first, and says how many more there are. With none, there's no "Also confirm".
 - Each is unticked at first, and one control ticks all that are listed. Sending the form gives this decision and each ticked one a confirmation of its own, with the same note, just as if it were made singly.
 - Ticking a decision shows those of its changed grounds that the form didn't show yet, as rule 11 needs, and the form can't be sent until they've come.
 - The form is refused if a ticked decision is no longer to recheck, and then names it and unticks it. It's also refused if a ticked decision, or one of its grounds, has had a new wording since the tick. Any refusal keeps the note and the remaining ticks.
+- Leaving that form, or reloading it, loses its ticks.
 - A ticked decision stays in view if it drops off the list, as when lower numbers push it past the first 20.
 - The whole team can read a decision's confirmations, also after it's restated or withdrawn: who, when, the note, and which wording of each changed ground was accepted.
 - Wordings from before there were rechecks have only the clock to order them, and a tie isn't a change. They all come before whatever has been saved since.

@@ -20,7 +20,7 @@ No mutation can break these, and each is also checked as a change is saved (src/
 - No assumption, challenge, ruling, wording, confirmation or withdrawal is ever edited or removed, and each is saved under the account that wrote it.
 - Nobody takes a name that has the same look as another's. Finding the names that look alike is only tested, and goes by a short list of letters, so an unusual character may get past it (src/naming.stet).
 - No assumption is added whose title counts as the same as another's. That goes by spelling, so the same thought in other words isn't caught.
-- Every new title can be read. Which titles can, and which count as the same, is only tested (src/titles.stet).
+- Every new title passes the check that it can be read. That check, and working out which titles count as the same, are only tested (src/titles.stet).
 - Only its author restates, confirms or withdraws a decision, and it stays theirs until an architect marks them as having left.
 - A withdrawn decision isn't restated.
 - Each new wording or confirmation gets a *serial*, its place in the order of saving, that's above all the earlier ones. Confirmations that are saved together share one.
@@ -69,7 +69,7 @@ Other tests cover:
 - The limits on grounds and on text, and that an assumption is accepted if it's readable and no copy.
 - Screens that are out of date, people acting at once, lost replies, crashes and restarts.
 - The page, including its figures, lists, earlier wordings and map, and that it keeps what's typed and ticked.
-- That each dialog stays open, whatever happens elsewhere (src/dialogs.tests), and that a ground can be found by its number.
+- That each dialog stays open, as the log and people's roles change beneath it (src/dialogs.tests), and that a ground can be found by its number.
 - That "Also confirm" stops at 20, shows all that a tick accepts, and names a ticked decision that's no longer to recheck.
 - That a log from before there were rechecks opens, with the right ones marked (test/old_log.py), and so does one with copies and unreadable titles (test/old_titles.py).
 - That no screen grows with the length of a history, or faster than the log, and that Review doesn't grow with the length of a chain (src/sizes.tests).
