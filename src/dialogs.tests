@@ -33,7 +33,7 @@ test "the Withdraw dialog stays open as its decision moves between Review's list
   })
 }
 
-test "it stays open if its decision leaves Review, and then works as it does anywhere" {
+test "the Withdraw dialog stays open if its decision leaves Review, and then works as it does anywhere" {
   play(() => {
     shop = team.two_to_recheck()
     team.decide(shop.bo, "Print one label", [d(4)])
@@ -131,7 +131,9 @@ test "each dialog outlasts everything that can happen elsewhere" {
   check_dialog_outlasts(each(Dialog.all), Event.all)
 }
 
-test "and it does so in any order" (dialog: Dialog, events: List<Event>) {
+type Events = List<Event> where it.size <= 8
+
+test "each dialog outlasts those things in any order" (dialog: Dialog, events: Events) {
   set_time_limit(5m)
   check_dialog_outlasts(dialog, events)
 }

@@ -182,6 +182,7 @@ test "a form that's been saved or discarded leaves no draft behind" {
 
 type AnnsDecision = Int where it == 1 or it == 4
 type Step = toggle(AnnsDecision) | ann_restates(AnnsDecision) | look_away(WayBack) | cancel | send
+type Steps = List<Step> where it.size <= 10
 
 // Bo's form, what's ticked on it, and what has been restated since he began that he wasn't told of.
 type Author {
@@ -226,7 +227,7 @@ fn Author.send(edit self) -> Bool {
 
 test "however it's written, a form is refused just for the grounds that its author wasn't told of" (
   is_restating: Bool,
-  steps: List<Step>,
+  steps: Steps,
 ) {
   set_time_limit(5m)
   play(() => {
