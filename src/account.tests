@@ -1,5 +1,4 @@
 // Scenes get their users from `joined`, `signed_in` and `join_by_form`, and from people.tests.
-import tasks
 import test_tabs { BrowserTab, open_tab }
 import server/scenarios {
   Checkpoint, Reply, TestClient, anonymous, as_user, becomes_true, checkpoint, last_as_reply, start,
@@ -148,11 +147,10 @@ test "a name is held by someone who has left, and by an invitation until that's 
 
 test "of two people who ask for a name at once, only one gets it" with scenarios {
   play(() => {
-    rivals = [signed_in("admin"), joined("Bo")]
-    asked = rivals.map(who => renaming(who, "Ann"))
-    replies = simulate(only: [], () => tasks.map_index(2, i => rivals[i].post_call(asked[i])))
+    (admin, bo) = (signed_in("admin"), joined("Bo"))
+    replies = team.race(admin, renaming(admin, "Ann"), bo, renaming(bo, "Ann"))
     expect replies.count(reply => reply.contains(name_is_taken)) == 1
-    expect rivals.count(who => who.send(Server.account.my_name()) == "Ann") == 1
+    expect [admin, bo].count(who => who.send(Server.account.my_name()) == "Ann") == 1
   })
 }
 

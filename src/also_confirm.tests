@@ -1,5 +1,4 @@
 // Confirming several decisions with one note.
-import tasks
 import test_tabs { BrowserTab, css }
 import server/scenarios { TestClient, kill, start, wait }
 import ./decisions
@@ -66,8 +65,8 @@ test "if anything has become of the last that was chosen, it's named, and none i
 test "of two forms that overlap and are sent at once, one is saved whole and the other not at all" {
   play(() => {
     bo = team.many_to_recheck().bo
-    forms = [team.confirming(bo, 2, also: [3]), team.confirming(bo, 4, also: [3])]
-    replies = simulate(only: [], () => tasks.map_index(2, i => bo.post_call(forms[i])))
+    (first, second) = (team.confirming(bo, 2, also: [3]), team.confirming(bo, 4, also: [3]))
+    replies = team.race(bo, first, bo, second)
     expect replies.count(reply => reply.status() == 200) == 1 and confirmations(bo, 3).size == 1
     expect to_recheck(bo) == if replies[0].status() == 200 { "D4 D5" } else { "D2 D5" }
   })

@@ -87,6 +87,7 @@ test "a title is new just if it reads differently, in an assumption or a restate
     team.decide(admin, was, [team.a(1)])
     status = if last == first.1 { 400 } else { 200 }
     expect admin.post_call(Server.assumptions.record(now, "")).status() == status
-    expect admin.post_call(team.restating(admin, 1, now, [team.a(1)])).status() == status
+    expect admin.post_call(team.restating(admin, 1, team.statement(now, [team.a(1)]))).status()
+      == status
   })
 }

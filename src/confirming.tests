@@ -1,6 +1,5 @@
 // Saying that a decision is still right.
 import json
-import tasks
 import test_tabs { css }
 import server/scenarios { TestClient, kill, move_clock, start, wait }
 import ./decisions
@@ -92,13 +91,8 @@ test "a confirmation that races with a restatement never covers the new wording"
   play(() => {
     shop = team.after_lyon()
     confirming = team.confirming(shop.bo, 2)
-    restating = team.restating(shop.ann, 1, "Count by shelf", [a(2)])
-    replies = simulate(only: [], () => tasks.map_index(2, i => if i == 0 {
-      shop.bo.post_call(confirming)
-    } else {
-      shop.ann.post_call(restating)
-    }))
-
+    restating = team.restating(shop.ann, 1, team.statement("Count by shelf", [a(2)]))
+    replies = team.race(shop.bo, confirming, shop.ann, restating)
     expect to_recheck(shop.bo) == "D2"
     expect compared(shop.bo) == [(if replies[0].status() == 200 { 2 } else { 1 }, 3)]
   })

@@ -1,4 +1,3 @@
-import tasks
 import test_tabs
 import server/scenarios { kill, start }
 import ./decisions
@@ -71,13 +70,10 @@ test "a restatement has to change something, and can't close a circle" {
 test "two authors who restate at once can't make a circle between them" {
   play(() => {
     shop = team.shop()
-    authors = [shop.ann, shop.bo]
     begun = Int.max_value()  // So neither is stopped just because the other has restated a ground.
-    changes = [
-      team.rewording(shop.ann, 1, statement("On D3", [d(3)]), "Things changed.", begun: begun),
-      team.rewording(shop.bo, 3, statement("On D1", [d(1)]), "Things changed.", begun: begun),
-    ]
-    replies = simulate(only: [], () => tasks.map_index(2, i => authors[i].post_call(changes[i])))
+    anns = team.restating(shop.ann, 1, statement("On D3", [d(3)]), begun: begun)
+    bos = team.restating(shop.bo, 3, statement("On D1", [d(1)]), begun: begun)
+    replies = team.race(shop.ann, anns, shop.bo, bos)
     expect replies.count(reply => reply.status() == 200) == 1
     expect replies.count(reply => reply.contains("rest on itself")) == 1
   })
@@ -86,7 +82,7 @@ test "two authors who restate at once can't make a circle between them" {
 test "a screen that's behind can't overwrite a restatement, or withdraw more than it showed" {
   play(() => {
     shop = team.shop()
-    late_restatement = team.restating(shop.ann, 1, "From the phone", [a(1)])
+    late_restatement = team.restating(shop.ann, 1, statement("From the phone", [a(1)]))
     late_withdrawal = team.withdrawing(shop.ann, 1)
     team.restate(shop.ann, 1, "From the laptop", [a(1)])
     expect shop.ann.send(late_restatement) fails e and e.code == "changed_elsewhere"
@@ -127,13 +123,10 @@ test "of two people who take over a decision at once, only one gets it" {
     (shop, (cy, cy_id)) = (team.shop(), invited("Cy"))
     team.decide(cy, "Print labels at noon", [a(4)])
     shop.architect.send(Server.people.set_disabled(cy_id, true))
-    rivals = [shop.ann, shop.bo]
-    replies = simulate(
-      only: [],
-      () => tasks.map_index(2, i => rivals[i].post_call(Server.deciding.take_over(6))),
-    )
+    taking_over = Server.deciding.take_over(6)
+    replies = team.race(shop.ann, taking_over, shop.bo, taking_over)
     expect replies.count(reply => reply.status() == 403) == 1
-    for i, rival in rivals {
+    for i, rival in [shop.ann, shop.bo] {
       expect rival.send(Server.decisions.one(6)).may_revise == (replies[i].status() != 403)
     }
   })
@@ -142,7 +135,7 @@ test "of two people who take over a decision at once, only one gets it" {
 test "a restatement is refused after one of any present ground, even one that it drops" {
   play(() => {
     shop = team.shop()
-    late = team.restating(shop.ann, 5, "Charge later", [each(d(2), a(4))])
+    late = team.restating(shop.ann, 5, statement("Charge later", [each(d(2), a(4))]))
     team.restate(shop.bo, 3, "Store a currency too", [a(2)])
     expect shop.ann.send(late) fails e and e.message.starts_with("D3 has been restated since")
 
@@ -158,7 +151,7 @@ test "no other restatement stops one, and nor does a confirmation" {
   play(() => {
     shop = team.shop()
     team.restate(shop.bo, 2, "Reserve at payment", [d(1)])
-    late = team.restating(shop.ann, 4, "Ship two parcels", [d(2)])
+    late = team.restating(shop.ann, 4, statement("Ship two parcels", [d(2)]))
     team.restate(shop.ann, 1, "Count stock by site", [a(1)])  // It's beneath a ground.
     team.restate(shop.bo, 3, "Store a currency too", [a(2)])  // It isn't a ground.
     team.confirm(shop.bo, 2)
@@ -170,12 +163,9 @@ test "no other restatement stops one, and nor does a confirmation" {
 test "a restatement that races with its ground's never clears the recheck unseen" {
   play(() => {
     shop = team.shop()
-    authors = [shop.bo, shop.ann]
-    changes = [
-      team.restating(shop.bo, 2, "Reserve at payment", [d(1)]),
-      team.restating(shop.ann, 1, "Count stock by site", [a(1)]),
-    ]
-    replies = simulate(only: [], () => tasks.map_index(2, i => authors[i].post_call(changes[i])))
+    bos = team.restating(shop.bo, 2, statement("Reserve at payment", [d(1)]))
+    anns = team.restating(shop.ann, 1, statement("Count stock by site", [a(1)]))
+    replies = team.race(shop.bo, bos, shop.ann, anns)
     expect team.to_recheck(shop.bo) == if replies[0].status() == 200 { "D2 D4 D5" } else { "D2" }
   })
 }
@@ -184,13 +174,8 @@ test "a new decision that races with its ground's restatement is either refused 
   play(() => {
     shop = team.shop()
     recording = team.recording(shop.bo, statement("Refund by card", [d(5)]))
-    restating = team.restating(shop.ann, 5, "Charge later", [d(2)])
-    replies = simulate(only: [], () => tasks.map_index(2, i => if i == 0 {
-      shop.bo.post_call(recording)
-    } else {
-      shop.ann.post_call(restating)
-    }))
-
+    restating = team.restating(shop.ann, 5, statement("Charge later", [d(2)]))
+    replies = team.race(shop.bo, recording, shop.ann, restating)
     expect team.to_recheck(shop.bo) == if replies[0].status() == 200 { "D6" } else { "" }
   })
 }

@@ -1,5 +1,4 @@
 import calls
-import tasks
 import server/scenarios { TestClient, kill, start }
 import ./account { joined }
 import ./main { play }
@@ -60,12 +59,7 @@ test "a decision that races with a ruling is either refused or shaken" {
     shop = team.shop()
     ruling = Server.rulings.rule(team.hearing(shop.ann, 4), :is_false, "It varies.")
     deciding = team.recording(shop.ann, statement("Print labels at noon", [a(4)]))
-    replies = simulate(only: [], () => tasks.map_index(2, i => if i == 0 {
-      shop.ann.post_call(deciding)
-    } else {
-      shop.architect.post_call(ruling)
-    }))
-
+    replies = team.race(shop.ann, deciding, shop.architect, ruling)
     expect shaken(shop.ann) == (if replies[0].status() == 200 { "D6" } else { "" })
   })
 }

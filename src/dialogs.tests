@@ -92,10 +92,11 @@ fn happen(event: Event, shop: Shop, cy: TestClient, cy_id: Str, words: Str) {
         words,
       )
     )
-    :ground_restated => shop.ann.post_call(team.restating(shop.ann, 4, words, [a(2)]))
+    :ground_restated =>
+      shop.ann.post_call(team.restating(shop.ann, 4, team.statement(words, [a(2)])))
     :built_on => shop.ann.post_call(team.recording(shop.ann, team.statement(words, [d(5)])))
     :confirmed => cy.post_call(team.confirming(cy, 5))
-    :restated => cy.post_call(team.restating(cy, 5, words, [d(4)]))
+    :restated => cy.post_call(team.restating(cy, 5, team.statement(words, [d(4)])))
     :withdrawn => cy.post_call(team.withdrawing(cy, 5))
     :demoted => shop.architect.post_call(Server.people.set_role(cy_id, :engineer))
   }

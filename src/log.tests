@@ -82,7 +82,7 @@ fn send(who: TestClient, deed: Deed, words: Str) {
     :fell(number) => team.rule(who, number, :is_false, note: words)
     :decide(ticks) => _ = who.send(team.recording(who, statement_of(words, ticks)))
     :restate(number, ticks) =>
-      _ = who.send(team.rewording(who, number, statement_of(words, ticks), words))
+      _ = who.send(team.restating(who, number, statement_of(words, ticks), note: words))
     :withdraw(number) => {
       seen = Seen.of(who.send(Server.decisions.one(number)).stakes)
       who.send(Server.deciding.withdraw(seen, words))

@@ -1,4 +1,3 @@
-import tasks
 import test_tabs { open_tab }
 import server/scenarios { TestClient, anonymous, checkpoint }
 import ./account { mailed_code, signed_in }
@@ -6,6 +5,7 @@ import ./main { play }
 import ./people
 import ./reset
 import ./roles { Role }
+import ./team
 
 // Returns someone whom the first architect has invited, and their account's id.
 pub fn invited(name: Str, role: Role = :engineer) -> (TestClient, Text) {
@@ -66,14 +66,15 @@ test "an architect can disable another, even the first, but not themselves" with
 test "when two architects remove each other at once, one of them is left" with scenarios {
   play(() => {
     ((ann, ann_id), first) = (invited("ann", :architect), signed_in("admin"))
-    (rivals, targets, disables) = ([ann, first], [id_of(ann, "admin"), ann_id], each(false, true))
-    replies = simulate(only: [], () => tasks.map_index(2, i => if disables {
-      rivals[i].post_call(Server.people.set_disabled(targets[i], true))
+    disables = each(false, true)
+    removals = [id_of(ann, "admin"), ann_id].map(id => if disables {
+      Server.people.set_disabled(id, true)
     } else {
-      rivals[i].post_call(Server.people.set_role(targets[i], :engineer))
-    }))
+      Server.people.set_role(id, :engineer)
+    })
 
+    replies = team.race(ann, removals[0], first, removals[1])
     expect replies.count(reply => reply.status() == 200) == 1
-    expect rivals.count(who => who.post_call(Server.people.list()).status() == 200) == 1
+    expect [ann, first].count(who => who.post_call(Server.people.list()).status() == 200) == 1
   })
 }

@@ -80,7 +80,7 @@ test "its screen compares the wording that was relied on with the current one, e
 
     team.restate(shop.ann, 1, "Count by shelf", [a(2)])
     fourth = Statement { title: "Count by bin", reasoning: "Shelves move.", grounds: [a(2)] }
-    _ = shop.ann.send(team.rewording(shop.ann, 1, fourth, "Bins are finer."))
+    _ = shop.ann.send(team.restating(shop.ann, 1, fourth, note: "Bins are finer."))
     team.rule(shop.architect, 3, :is_false)
     wait(2s)
     expect tab.texts(css(".entry-header .badge")) == ["Shaken"]

@@ -1,4 +1,3 @@
-import tasks
 import test_tabs { css }
 import server/scenarios { TestClient, wait }
 import ../share/entries { Standing }
@@ -65,18 +64,13 @@ test "a ruling doesn't dismiss a challenge that the architect hasn't read" {
 
 test "of two architects who rule at once, only one is heard" {
   play(() => {
-    architects = [signed_in("admin"), invited("bo", :architect).0]
-    assume(architects[0], "We have one warehouse")
-    seen = hearing(architects[0], 1)
-    replies = simulate(
-      only: [],
-      () => tasks.map_index(
-        2,
-        i => architects[i].post_call(Server.rulings.rule(seen, Verdict.all[i], "Sure.")),
-      ),
-    )
+    (admin, (bo, _)) = (signed_in("admin"), invited("bo", :architect))
+    assume(admin, "We have one warehouse")
+    upholding = Server.rulings.rule(hearing(admin, 1), :holds, "Sure.")
+    felling = Server.rulings.rule(hearing(bo, 1), :is_false, "Sure.")
+    replies = team.race(admin, upholding, bo, felling)
     expect replies.count(reply => reply.status() == 200) == 1
-    expect (standing_of_first(architects[0]) is :fallen) == (replies[1].status() == 200)
+    expect (standing_of_first(admin) is :fallen) == (replies[1].status() == 200)
   })
 }
 

@@ -83,7 +83,9 @@ test "someone who joins later reads each wording's reasoning, though its author 
     })
 
     _ = cy.send(team.recording(cy, versions[0]))
-    for i in 1..3 { _ = cy.send(team.rewording(cy, 1, versions[i], "Try {i}.")) }
+    for i in 1..3 {
+      _ = cy.send(team.restating(cy, 1, versions[i], note: "Try {i}."))
+    }
 
     signed_in("admin").send(Server.people.set_disabled(cy_id, true))
 

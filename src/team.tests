@@ -1,6 +1,10 @@
 // Short ways for a scene to write in the log, and to read it back.
+//
+// A helper such as `restate` does the deed. Its partner, `restating`, only returns the call that a
+// form would make if it was opened just now, for a scene to send late or in a race.
 import calls { Edit, ExportCall, Seen }
-import server/scenarios { TestClient }
+import tasks
+import server/scenarios { Reply, TestClient }
 import ../share/entries { Ref }
 import ./account { joined, signed_in }
 import ./assumptions
@@ -45,7 +49,7 @@ pub fn lyon_opens() -> Shop {
 pub fn after_lyon() -> Shop {
   people = lyon_opens()
   by_site = statement("Keep a count for each warehouse", [a(2)])
-  _ = people.ann.send(rewording(people.ann, 1, by_site, "One count can't serve two sites"))
+  _ = people.ann.send(restating(people.ann, 1, by_site, note: "One count can't serve two sites"))
   people
 }
 
@@ -111,7 +115,6 @@ fn proposal(statement: Statement, begun: Int? = none) -> Proposal {
   }
 }
 
-// The call that a form would make, if it was opened just now.
 pub fn recording(who: TestClient, first: Statement) -> ExportCall<Ref> {
   Server.deciding.record(proposal(first, begun: who.send(Server.decisions.next_serial())))
 }
@@ -120,11 +123,11 @@ pub fn decide(who: TestClient, title: Str, grounds: List<Ref>) {
   _ = who.send(recording(who, statement(title, grounds)))
 }
 
-pub fn rewording(
+pub fn restating(
   who: TestClient,
   number: Int,
   now: Statement,
-  note: Str,
+  note: Str = "Things changed.",
   begun: Int? = none,
 ) -> ExportCall<Proposal> {
   was = proposal(who.send(Server.decisions.one(number)).statement)
@@ -132,17 +135,8 @@ pub fn rewording(
   Server.deciding.restate(number, Edit.of(was, Proposal { ..sent, note: Note(note) }))
 }
 
-pub fn restating(
-  who: TestClient,
-  number: Int,
-  title: Str,
-  grounds: List<Ref>,
-) -> ExportCall<Proposal> {
-  rewording(who, number, statement(title, grounds), "Things changed.")
-}
-
 pub fn restate(who: TestClient, number: Int, title: Str, grounds: List<Ref>) {
-  _ = who.send(restating(who, number, title, grounds))
+  _ = who.send(restating(who, number, statement(title, grounds)))
 }
 
 pub fn withdrawing(who: TestClient, number: Int) -> ExportCall<()> {
@@ -195,4 +189,19 @@ pub fn hearing(who: TestClient, number: Int) -> Seen<Hearing> {
 
 pub fn rule(who: TestClient, number: Int, verdict: Verdict, note: Str = "I checked.") {
   who.send(Server.rulings.rule(hearing(who, number), verdict, note))
+}
+
+// Two people make a call each at the same time, and the scene is tried in many orders. The replies
+// are in the order of the arguments.
+pub fn race<A: Owned, B: Owned>(
+  one: TestClient,
+  ones_call: ExportCall<A>,
+  other: TestClient,
+  others_call: ExportCall<B>,
+) -> List<Reply> {
+  simulate(only: [], () => tasks.map_index(2, i => if i == 0 {
+    one.post_call(ones_call)
+  } else {
+    other.post_call(others_call)
+  }))
 }

@@ -35,7 +35,7 @@ fn statuses_for(who: TestClient, title: Str) -> List<Int> {
   [
     who.post_call(Server.assumptions.record(title, "")).status(),
     who.post_call(team.recording(who, statement(title, [a(1)]))).status(),
-    who.post_call(team.restating(who, 1, title, [a(1)])).status(),
+    who.post_call(team.restating(who, 1, statement(title, [a(1)]))).status(),
   ]
 }
 
