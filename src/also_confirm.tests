@@ -2,6 +2,7 @@
 import test_tabs { BrowserTab, css }
 import server/scenarios { TestClient, kill, start, wait }
 import ./decisions
+import ./form_steps { alerts, press_despite }
 import ./main { play }
 import ./state { Change }
 import ./team { Shop, a, confirmations, d, to_recheck }
@@ -9,9 +10,20 @@ import ./review
 
 with scenarios
 
+// Ann has restated her D1. Bo's D2, D3 and D4 and her own D5 rest on it, and D3 on A3 too. Bo's D6
+// rests on D2. Any more of his, from D7 on, rest on D1.
+fn many_to_recheck(more: Int = 0) -> Shop {
+  team.with_d1_restated(shop => {
+    team.decide(shop.bo, "Show what's left", [d(1)])
+    team.decide(shop.ann, "Ship one parcel", [d(1)])
+    team.decide(shop.bo, "Charge at once", [d(2)])
+    for number in 7..7 + more { team.decide(shop.bo, "Decision {number}", [d(1)]) }
+  })
+}
+
 test "each chosen decision gets one confirmation, which accepts its own changed grounds" {
   play(() => {
-    shop = team.many_to_recheck()
+    shop = many_to_recheck()
     team.decide(shop.bo, "Refund by card", [d(5), d(1)])
     team.restate(shop.ann, 1, "Count by shelf", [a(1)])
     team.restate(shop.ann, 5, "Ship two parcels", [d(1)])
@@ -32,7 +44,7 @@ test "each chosen decision gets one confirmation, which accepts its own changed 
 
 test "nobody confirms another's decision along with their own" {
   play(() => {
-    ann = team.many_to_recheck().ann
+    ann = many_to_recheck().ann
     expect team.confirm(ann, 5, also: [2]) fails e and e.kind is :forbidden
     expect to_recheck(ann) == "D2 D3 D4 D5"
   })
@@ -42,7 +54,7 @@ type Mishap = shaken | withdrawn | confirmed | restated | ground_restated
 
 test "if anything has become of the last that was chosen, it's named, and none is confirmed" {
   play(() => {
-    (shop, mishap) = (team.many_to_recheck(), each(Mishap.all))
+    (shop, mishap) = (many_to_recheck(), each(Mishap.all))
     team.decide(shop.bo, "Refund by card", [d(1), d(5), a(2)])
     team.restate(shop.ann, 1, "Count by shelf", [a(1)])
     late = team.confirming(shop.bo, 2, note: "Late", also: [3, 7])
@@ -64,7 +76,7 @@ test "if anything has become of the last that was chosen, it's named, and none i
 
 test "of two forms that overlap and are sent at once, one is saved whole and the other not at all" {
   play(() => {
-    bo = team.many_to_recheck().bo
+    bo = many_to_recheck().bo
     (first, second) = (team.confirming(bo, 2, also: [3]), team.confirming(bo, 4, also: [3]))
     replies = team.race(bo, first, bo, second)
     expect replies.count(reply => reply.status() == 200) == 1 and confirmations(bo, 3).size == 1
@@ -74,7 +86,7 @@ test "of two forms that overlap and are sent at once, one is saved whole and the
 
 test "whatever fails as they're saved, all are confirmed or none is" {
   play(() => {
-    bo = team.many_to_recheck().bo
+    bo = many_to_recheck().bo
     form = team.confirming(bo, 2, also: [3, 4])
     reply = simulate(() => bo.post_call(form))
     counts = [2, 3, 4].map(number => Int(confirmations(bo, number).size))
@@ -90,7 +102,7 @@ fn listed(who: TestClient, number: Int) -> List<Int> {
 
 test "only its author's other decisions to recheck are listed, and only for them" {
   play(() => {
-    shop = team.many_to_recheck()
+    shop = many_to_recheck()
     expect listed(shop.bo, 2) == [3, 4] and listed(shop.bo, 4) == [2, 3]
     expect listed(shop.ann, 5).is_empty() and listed(shop.ann, 2).is_empty()
     team.rule(shop.architect, 3, :is_false)
@@ -100,7 +112,7 @@ test "only its author's other decisions to recheck are listed, and only for them
 
 test "a decision is listed only if the same ground has changed for both" {
   play(() => {
-    shop = team.many_to_recheck()
+    shop = many_to_recheck()
     team.decide(shop.ann, "Count by site", [a(2)])
     team.decide(shop.bo, "Order by site", [d(7)])
     team.restate(shop.ann, 7, "Count by shelf", [a(2)])
@@ -119,7 +131,7 @@ const note_field = "Why is it still right?"
 
 fn rows(tab: BrowserTab) -> Text { tab.texts(css("#also .tag")).join(" ") }
 fn ticks(tab: BrowserTab) -> Text { tab.texts(css("#also :checked + .tag")).join(" ") }
-fn tick(tab: BrowserTab, label: Str) { tab.click(css("#also .tag", text: label)) }
+fn tick_also(tab: BrowserTab, label: Str) { tab.click(css("#also .tag", text: label)) }
 fn count(who: TestClient) -> Int { who.send(Server.review.waiting_count()) }
 
 fn send(tab: BrowserTab, note: Str) {
@@ -129,7 +141,7 @@ fn send(tab: BrowserTab, note: Str) {
 
 test "the form lists the others unticked, and confirms none that isn't ticked" with test_tabs {
   play(() => {
-    shop = team.many_to_recheck()
+    shop = many_to_recheck()
     expect count(shop.bo) == 3 and count(shop.ann) == 1
     tab = shop.bo.open_tab("/")
     tab.click("Still right: D2")
@@ -137,7 +149,7 @@ test "the form lists the others unticked, and confirms none that isn't ticked" w
     expect tab.texts(css("#also .title")) == ["Reorder once a week", "Show what's left"]
     if each(false, true) {
       for _ in 0..2 { tab.click("Tick all") }
-      for _ in 0..2 { tick(tab, "D3") }
+      for _ in 0..2 { tick_also(tab, "D3") }
     }
 
     send(tab, "It fits.")
@@ -150,7 +162,7 @@ test "the form lists the others unticked, and confirms none that isn't ticked" w
 test "one control ticks them all, and each is confirmed once, even if the reply is lost"
     with test_tabs {
   play(() => {
-    shop = team.many_to_recheck()
+    shop = many_to_recheck()
     tab = shop.bo.open_tab("/decisions/2/confirm")
     tab.click("Tick all")
     expect ticks(tab) == "D3 D4" and tab.count(css("#further")) == 0
@@ -170,10 +182,10 @@ test "one control ticks them all, and each is confirmed once, even if the reply 
 
 test "a blank note is refused, and the ticks are kept" with test_tabs {
   play(() => {
-    bo = team.many_to_recheck().bo
+    bo = many_to_recheck().bo
     tab = bo.open_tab("/decisions/4/confirm")
     expect rows(tab) == "D2 D3"
-    tick(tab, "D3")
+    tick_also(tab, "D3")
     send(tab, each("", " "))
     expect ticks(tab) == "D3" and to_recheck(bo) == "D2 D3 D4 D5"
     send(tab, "They fit.")
@@ -185,7 +197,7 @@ test "a blank note is refused, and the ticks are kept" with test_tabs {
 
 test "the form lists 20, and says how many more there are" with test_tabs {
   play(() => {
-    bo = team.many_to_recheck(more: 25).bo
+    bo = many_to_recheck(more: 25).bo
     tab = bo.open_tab("/decisions/2/confirm")
     expect rows(tab) == "D3 D4 " + List.filled_by(18, i => "D{7 + i}").join(" ")
     expect tab.is_visible("There are 7 more.")
@@ -197,7 +209,7 @@ test "the form lists 20, and says how many more there are" with test_tabs {
 
 // Bo's D7 and D8 rest on D1 and D5, and Ann has restated both since.
 fn with_a_second_change() -> Shop {
-  shop = team.many_to_recheck()
+  shop = many_to_recheck()
   for title in ["Refund by card", "Refund in cash"] { team.decide(shop.bo, title, [d(1), d(5)]) }
   team.restate(shop.ann, 1, "Count by shelf", [a(1)])
   team.restate(shop.ann, 5, "Ship two parcels", [a(2)])
@@ -235,7 +247,7 @@ test "a tick shows whatever else it would accept, and the form waits for that" w
 test "ticks that bring more changes than one query compares show them all" with test_tabs {
   set_time_limit(3m)
   play(() => {
-    shop = team.many_to_recheck()
+    shop = many_to_recheck()
     grounds = List.filled_by(52, i => d(7 + i))
     for _ in grounds { team.decide(shop.ann, "Before", [a(1)]) }
     for half in grounds.chunks(26) { team.decide(shop.bo, "On many", half + [d(1)]) }
@@ -251,37 +263,27 @@ test "ticks that bring more changes than one query compares show them all" with 
 test "a wording that doesn't exist can't be compared" {
   play(() => {
     change = Change { number: each(1, 99), relied_on: 1, current: 3 }
-    expect team.many_to_recheck().bo.send(Server.decisions.compare([change])) fails e
+    expect many_to_recheck().bo.send(Server.decisions.compare([change])) fails e
       and e.kind is :not_found
   })
 }
 
 // ## Forms that are out of date
 
-fn alerts(tab: BrowserTab) -> List<Text> { tab.texts(css("form [role=alert]")) }
-
-// The change comes either before the press, which gives the page time to hear of it, or just after.
-fn press_despite(tab: BrowserTab, change: fn()) {
-  hears_of_it = each(true, false)
+// Any refusal has to keep the note.
+fn send_despite(tab: BrowserTab, change: fn()) {
   tab.type(note_field, "They fit.")
-  if not hears_of_it {
-    tab.set_network(:late_request(5s))
-    tab.click("Confirm it")
-  }
-
-  change()
-  wait(20s)
-  if hears_of_it { tab.click("Confirm it") } else { tab.set_network(:ok) }
+  press_despite(tab, "Confirm it", change)
   expect tab.value(note_field) == "They fit."
 }
 
 test "a ticked decision that's no longer to recheck is named and unticked, and the rest is kept"
     with test_tabs {
   play(() => {
-    shop = team.many_to_recheck()
+    shop = many_to_recheck()
     tab = shop.bo.open_tab("/decisions/2/confirm")
-    for label in ["D3", "D4"] { tick(tab, label) }
-    press_despite(tab, () => team.rule(shop.architect, 3, :is_false))
+    for label in ["D3", "D4"] { tick_also(tab, label) }
+    send_despite(tab, () => team.rule(shop.architect, 3, :is_false))
     expect alerts(tab)
       == ["Nothing was confirmed. D3 is no longer to recheck, so it's been unticked."]
     expect rows(tab) == "D4" and ticks(tab) == "D4" and to_recheck(shop.bo) == "D2 D4 D5"
@@ -301,8 +303,8 @@ test "a new wording of a shared ground, or of a ticked decision's own, stops the
   play(() => {
     (shop, ground) = (with_a_second_change(), each(1, 5))
     tab = shop.bo.open_tab("/decisions/2/confirm")
-    tick(tab, "D7")
-    press_despite(tab, () => team.restate(shop.ann, ground, "Think again", [a(2)]))
+    tick_also(tab, "D7")
+    send_despite(tab, () => team.restate(shop.ann, ground, "Think again", [a(2)]))
     expect alerts(tab).size == 1 and ticks(tab) == "D7" and count(shop.bo) == 5
     expect tab.texts(css("#further h3")).has("Think again")
 
@@ -317,7 +319,7 @@ test "one refusal tells of all that has happened" with test_tabs {
     (shop, ground) = (with_a_second_change(), each(1, 5))
     tab = shop.bo.open_tab("/decisions/2/confirm")
     tab.click("Tick all")
-    press_despite(tab, () => {
+    send_despite(tab, () => {
       team.withdraw(shop.bo, 3)
       team.withdraw(shop.bo, 4)
       team.restate(shop.ann, ground, "Think again", [a(2)])
@@ -334,9 +336,9 @@ test "one refusal tells of all that has happened" with test_tabs {
 
 test "what becomes of a decision that isn't ticked doesn't stop the form" with test_tabs {
   play(() => {
-    shop = team.many_to_recheck()
+    shop = many_to_recheck()
     tab = shop.bo.open_tab("/decisions/2/confirm")
-    tick(tab, "D4")
+    tick_also(tab, "D4")
     team.rule(shop.architect, 3, :is_false)
     wait(2s)
     send(tab, "They fit.")
@@ -346,11 +348,11 @@ test "what becomes of a decision that isn't ticked doesn't stop the form" with t
 
 test "a tick that's pushed past the first 20 stays in view, and outlasts a refusal" with test_tabs {
   play(() => {
-    shop = team.many_to_recheck(more: 19)
+    shop = many_to_recheck(more: 19)
     team.rule(shop.architect, 3, :is_false)
     tab = shop.bo.open_tab("/decisions/2/confirm")
-    tick(tab, "D25")
-    press_despite(tab, () => {
+    tick_also(tab, "D25")
+    send_despite(tab, () => {
       team.rule(shop.architect, 3, :holds)
       team.restate(shop.ann, 1, "Count by shelf", [a(1)])
     })

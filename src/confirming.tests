@@ -3,6 +3,7 @@ import json
 import test_tabs { css }
 import server/scenarios { TestClient, kill, move_clock, start, wait }
 import ./decisions
+import ./form_steps { alerts, press_despite }
 import ./main { play }
 import ./people
 import ./review
@@ -143,20 +144,13 @@ test "an author confirms from Review or the decision's screen, and everyone can 
 test "a ground that's restated while the note is typed stops the press, and the note is kept"
     with test_tabs {
   play(() => {
-    (shop, hears_of_it) = (team.after_lyon(), each(true, false))
+    shop = team.after_lyon()
     tab = shop.bo.open_tab("/")
     tab.click("Still right: D2")
     tab.type(note_field, "We reserve at the nearest one")
-    if not hears_of_it {
-      tab.set_network(:late_request(5s))
-      tab.click("Confirm it")
-    }
-
-    team.restate(shop.ann, 1, "Count by shelf", [a(2)])
-    wait(20s)
-    if hears_of_it { tab.click("Confirm it") } else { tab.set_network(:ok) }
+    press_despite(tab, "Confirm it", () => team.restate(shop.ann, 1, "Count by shelf", [a(2)]))
     expect to_recheck(shop.bo) == "D2" and tab.value(note_field) == "We reserve at the nearest one"
-    expect tab.is_visible("Now: wording 3") and tab.count(css("form [role=alert]")) == 1
+    expect tab.is_visible("Now: wording 3") and alerts(tab).size == 1
     tab.click("Confirm it")
     expect confirmations(shop.ann, 2) == ["Bo accepted D1.3: We reserve at the nearest one"]
   })

@@ -1,14 +1,13 @@
 // Recording, restating and withdrawing decisions through the page.
-import test_tabs { BrowserTab, css }
+import test_tabs { css }
 import server/scenarios { wait }
 import ./account { signed_in }
 import ./decisions
+import ./form_steps { alerts, offered, press_despite, ticked, toggle }
 import ./main { play }
 import ./team { a, d, shaken }
 
 with scenarios
-
-fn tick(tab: BrowserTab, title: Str) { tab.click(css("[role=option] .title", text: title)) }
 
 test "an engineer ticks grounds, adds one that's missing, and records once" with test_tabs {
   play(() => {
@@ -19,10 +18,10 @@ test "an engineer ticks grounds, adds one that's missing, and records once" with
     tab.click("Record the decision")
     expect tab.has_text(css("main"), "Tick from 1 to 50 different things that this rests on.")
 
-    tick(tab, "Orders come slowly")
+    toggle(tab, a(3))
     tab.type("Find a ground", "PARCEL")
-    expect tab.texts(css("[role=option] .tag")) == ["D4"]
-    tick(tab, "Ship one parcel")
+    expect tab.texts(css("[role=option] .title")) == ["Ship one parcel"]
+    toggle(tab, d(4))
     tab.click("Untick A3")
     tab.click("Add an assumption")
     tab.type("We assume that…", "The printer works")
@@ -40,7 +39,7 @@ test "a ground that falls while the form is open is refused, and the draft is ke
     shop = team.shop()
     tab = shop.bo.open_tab("/decisions/new")
     tab.type("The decision", "Print labels at noon")
-    tick(tab, "The courier comes at five")
+    toggle(tab, a(4))
     team.rule(shop.architect, 4, :is_false)
     wait(2s)
     tab.click("Record the decision")
@@ -57,10 +56,10 @@ test "an author restates a decision, and is offered nothing fallen or circular" 
     team.rule(shop.architect, 1, :is_false)
     tab = shop.ann.open_tab("/decisions/1")
     tab.click("Restate D1")
-    expect tab.texts(css("[role=option] .tag")) == ["A4", "A3", "A2", "D3"]
+    expect offered(tab) == ["A4", "A3", "A2", "D3"]
     tab.type("The decision", "Count stock by site")
     tab.type("Why are you restating it?", "Porto has opened.")
-    tick(tab, "Orders come slowly")
+    toggle(tab, a(3))
     tab.click("Restate it")
     expect tab.is_visible("A1 has been ruled false. Untick it to go on.")
     tab.click("Untick A1")
@@ -106,7 +105,7 @@ test "Enter in a search that finds no ground doesn't record the decision" with t
     tab.type("Find a ground", "wharehouse")
     tab.press("enter")
     expect shop.bo.send(Server.decisions.list()).size == 5
-    expect tab.texts(css(".ticked .tag")) == ["A4"]
+    expect ticked(tab) == ["A4"]
   })
 }
 
@@ -118,7 +117,7 @@ test "no key saves anything while an author is looking for a ground" with test_t
     tab = shop.bo.open_tab(if is_restating { "/decisions/3/restate" } else { "/decisions/new" })
     tab.type("The decision", "Print labels at noon")
     if is_restating { tab.type("Why are you restating it?", "It's quieter.") }
-    tick(tab, "The courier comes at five")
+    toggle(tab, a(4))
     for search in ["", "slowly", "wharehouse"] {
       for key in ["enter", "shift+enter", "down", "space", "escape", "tab"] {
         tab.type("Find a ground", search)
@@ -167,23 +166,17 @@ test "an author turns the pages of reasons without losing their restatement" wit
 test "a ground that's restated while the form is open stops it once, and all that's in it is kept"
     with test_tabs {
   play(() => {
-    (shop, hears_of_it) = (team.many_to_recheck(), each(true, false))
+    shop = team.two_to_recheck()
+    team.decide(shop.bo, "Charge at once", [d(2)])
     tab = shop.bo.open_tab("/decisions/2/restate")
     tab.type("The decision", "Reserve at the nearest one")
     tab.type("Why are you restating it?", "There are two now.")
-    tick(tab, "Orders come slowly")
-    if not hears_of_it {
-      tab.set_network(:late_request(5s))
-      tab.click("Restate it")
-    }
-
-    team.restate(shop.ann, 1, "Count by shelf", [a(1)])
-    wait(20s)
-    if hears_of_it { tab.click("Restate it") } else { tab.set_network(:ok) }
-    expect tab.texts(css("form [role=alert]")) == [
+    toggle(tab, a(3))
+    press_despite(tab, "Restate it", () => team.restate(shop.ann, 1, "Count by shelf", [a(1)]))
+    expect alerts(tab) == [
       "D1 has been restated since you opened this form. Read what has changed, and send it again.",
     ]
-    expect tab.is_visible("Now: wording 3") and tab.texts(css(".ticked .tag")) == ["A3", "D1"]
+    expect tab.is_visible("Now: wording 3") and ticked(tab) == ["A3", "D1"]
     expect tab.value("The decision") == "Reserve at the nearest one"
     expect tab.value("Why are you restating it?") == "There are two now."
     expect shop.bo.send(Server.decisions.one(2)).wordings.size == 1
@@ -191,7 +184,7 @@ test "a ground that's restated while the form is open stops it once, and all tha
     tab.click("Restate it")
     expect shop.bo.send(Server.decisions.one(2)).statement
       == team.statement("Reserve at the nearest one", [d(1), a(3)])
-    expect team.to_recheck(shop.bo) == "D3 D4 D5 D6"
+    expect team.to_recheck(shop.bo) == "D3 D5"
   })
 }
 
@@ -204,9 +197,9 @@ test "typing a ground's number offers it first, and none whose number merely beg
     team.decide(shop.bo, "Draw charts with D3", [a(2)])
     team.withdraw(shop.ann, 4)
     tab = shop.bo.open_tab("/decisions/new")
-    for (search, offered) in [("D1", "D1"), ("D3", "D3 D201"), ("D4", "")] {
+    for (search, found) in [("D1", "D1"), ("D3", "D3 D201"), ("D4", "")] {
       tab.type("Find a ground", search)
-      expect tab.texts(css("[role=option] .tag")).join(" ") == offered
+      expect offered(tab).join(" ") == found
     }
 
     for search in ["D4", "d2"] {
@@ -214,6 +207,6 @@ test "typing a ground's number offers it first, and none whose number merely beg
       tab.press("enter")
     }
 
-    expect tab.texts(css(".ticked .tag")) == ["D2"]
+    expect ticked(tab) == ["D2"]
   })
 }

@@ -2,7 +2,7 @@ import test_tabs { BrowserTab, css }
 import server/scenarios { wait }
 import ./account { joined }
 import ./main { play }
-import ./team { a, d }
+import ./team { Shop, a, d }
 
 with scenarios
 
@@ -118,6 +118,24 @@ test "Review has the first 20 decisions to recheck and three grounds of each, an
   })
 }
 
+// D1 rests on A1, A2 and A3, which have all fallen, and each other decision on the one before. The
+// last two are Bo's, and the rest are Ann's.
+fn long_chain(length: Int) -> Shop {
+  shop = team.staff()
+  for number in 1..=3 { team.assume(shop.ann, "Assumption {number}") }
+  team.decide(shop.ann, "Decision 1", [a(1), a(2), a(3)])
+  for number in 2..=length {
+    author = if number > length - 2 { shop.bo } else { shop.ann }
+    team.decide(author, "Decision {number}", [d(number - 1)])
+  }
+
+  for number in 1..=3 {
+    team.rule(shop.architect, number, :is_false, note: "No to {number}.")
+  }
+
+  shop
+}
+
 // A chain on the card that's at that place in the list, as in "D2, D1, A1".
 fn chain_on(tab: BrowserTab, card: Int, chain: Int) -> Text {
   reason = "#mine article:nth-of-type({card}) .reason:nth-of-type({chain})"
@@ -127,7 +145,7 @@ fn chain_on(tab: BrowserTab, card: Int, chain: Int) -> Text {
 test "Review leaves out the middle of a chain of more than 10, and links to the whole of it"
     with test_tabs {
   play(() => {
-    shop = team.long_chain(30)
+    shop = long_chain(30)
     (ann, bo) = (shop.ann.open_tab("/"), shop.bo.open_tab("/"))
     for i in 1..=3 {
       expect chain_on(ann, 10, i) == "D9, D8, D7, D6, D5, D4, D3, D2, D1, A{i}"

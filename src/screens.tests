@@ -117,11 +117,9 @@ test "the map draws every entry and ground, or just those tied to one" with test
 test "a ground is marked if it's been restated since the decision was worded" with test_tabs {
   play(() => {
     shop = team.shop()
-    wait(1s)
     team.restate(shop.bo, 3, "Store a currency too", [a(2)])
     tab = shop.ann.open_tab("/decisions/5")
     expect tab.texts(css("#grounds li:has(small) .tag")) == ["D3"]
-    wait(1s)
     team.restate(shop.ann, 5, "Charge in any currency", [d(3)])
     wait(2s)
     expect tab.count(css("#grounds small")) == 0

@@ -16,10 +16,17 @@ import ./state { Known }
 
 pub data Shop { architect: TestClient, ann: TestClient, bo: TestClient }
 
-// A small log. D4 rests on A1 in two ways, D5 joins two lines of decisions, and nothing rests on
-// A4.
+// ## Logs to start from
+
+// The three of them, with nothing in their log.
+pub fn staff() -> Shop {
+  Shop { architect: signed_in("admin"), ann: joined("Ann"), bo: joined("Bo") }
+}
+
+// For tracing: nothing has been restated or has given way. D4 rests on A1 in two ways, D5 joins two
+// lines of decisions, and nothing rests on A4.
 pub fn shop() -> Shop {
-  (architect, ann, bo) = (signed_in("admin"), joined("Ann"), joined("Bo"))
+  Shop { architect, ann, bo } = staff()
   assume(ann, "We have one warehouse")
   assume(bo, "Everyone pays in euros")
   assume(bo, "Orders come slowly")
@@ -32,9 +39,18 @@ pub fn shop() -> Shop {
   Shop { architect, ann, bo }
 }
 
-// Ann's D1 rests on A1, which has fallen. Bo's D2 rests on D1 and A3, and Ann's D3 on D2.
+// For a fall that's been dealt with. A1 has fallen, so Ann has restated her D1 to rest on A2. Bo's
+// D2 rests on D1 and A3, and is to recheck. Ann's D3 rests on D2.
+pub fn after_lyon() -> Shop {
+  people = lyon_opens()
+  by_site = statement("Keep a count for each warehouse", [a(2)])
+  _ = people.ann.send(restating(people.ann, 1, by_site, note: "One count can't serve two sites"))
+  people
+}
+
+// The same log just before her restatement, when all three are shaken.
 pub fn lyon_opens() -> Shop {
-  (architect, ann, bo) = (signed_in("admin"), joined("Ann"), joined("Bo"))
+  Shop { architect, ann, bo } = staff()
   assume(ann, "We have one warehouse")
   assume(ann, "Each site counts its own stock")
   assume(bo, "Orders come slowly")
@@ -45,59 +61,27 @@ pub fn lyon_opens() -> Shop {
   Shop { architect, ann, bo }
 }
 
-// The same log, once Ann has restated D1 to rest on A2.
-pub fn after_lyon() -> Shop {
-  people = lyon_opens()
-  by_site = statement("Keep a count for each warehouse", [a(2)])
-  _ = people.ann.send(restating(people.ann, 1, by_site, note: "One count can't serve two sites"))
+// For forms and dialogs. Ann has restated her D1. Bo's D2 rests on it, and his D3 on it and A3. Her
+// D4 rests on A2.
+pub fn two_to_recheck() -> Shop {
+  with_d1_restated(shop => decide(shop.ann, "Ship one parcel", [a(2)]))
+}
+
+// That log, with the caller's own decisions in place of D4. They're recorded before Ann restates.
+pub fn with_d1_restated(decide_more: fn(Shop)) -> Shop {
+  people = staff()
+  assume(people.ann, "We have one warehouse")
+  assume(people.ann, "The courier comes at five")
+  assume(people.bo, "Orders come slowly")
+  decide(people.ann, "Keep one stock count", [a(1)])
+  decide(people.bo, "Reserve stock at checkout", [d(1)])
+  decide(people.bo, "Reorder once a week", [d(1), a(3)])
+  decide_more(people)
+  restate(people.ann, 1, "Keep a count for each warehouse", [a(1)])
   people
 }
 
-// Ann has restated her D1. Bo's D2, D3 and D4 and her own D5 rest on it, and D3 on A3 too. Bo's D6
-// rests on D2. Any more of his, from D7 on, rest on D1.
-pub fn many_to_recheck(more: Int = 0) -> Shop {
-  (architect, ann, bo) = (signed_in("admin"), joined("Ann"), joined("Bo"))
-  assume(ann, "We have one warehouse")
-  assume(ann, "Each site counts its own stock")
-  assume(bo, "Orders come slowly")
-  decide(ann, "Keep one stock count", [a(1)])
-  decide(bo, "Reserve stock at checkout", [d(1)])
-  decide(bo, "Reorder once a week", [d(1), a(3)])
-  decide(bo, "Show what's left", [d(1)])
-  decide(ann, "Ship one parcel", [d(1)])
-  decide(bo, "Charge at once", [d(2)])
-  for number in 7..7 + more { decide(bo, "Decision {number}", [d(1)]) }
-  restate(ann, 1, "Keep a count for each warehouse", [a(1)])
-  Shop { architect, ann, bo }
-}
-
-// Ann has restated her D1. Bo's D2 rests on it, and his D3 on it and A3. Her D4 rests on A2.
-pub fn two_to_recheck() -> Shop {
-  (architect, ann, bo) = (signed_in("admin"), joined("Ann"), joined("Bo"))
-  assume(ann, "We have one warehouse")
-  assume(ann, "The courier comes at five")
-  assume(bo, "Orders come slowly")
-  decide(ann, "Keep one stock count", [a(1)])
-  decide(bo, "Reserve stock at checkout", [d(1)])
-  decide(bo, "Reorder once a week", [d(1), a(3)])
-  decide(ann, "Ship one parcel", [a(2)])
-  restate(ann, 1, "Keep a count for each warehouse", [a(1)])
-  Shop { architect, ann, bo }
-}
-
-// D1 rests on A1, A2 and A3, which have all fallen, and each other decision on the one before. The
-// last two are Bo's, and the rest are Ann's.
-pub fn long_chain(length: Int) -> Shop {
-  (architect, ann, bo) = (signed_in("admin"), joined("Ann"), joined("Bo"))
-  for number in 1..=3 { assume(ann, "Assumption {number}") }
-  decide(ann, "Decision 1", [a(1), a(2), a(3)])
-  for number in 2..=length {
-    decide(if number > length - 2 { bo } else { ann }, "Decision {number}", [d(number - 1)])
-  }
-
-  for number in 1..=3 { rule(architect, number, :is_false, note: "No to {number}.") }
-  Shop { architect, ann, bo }
-}
+// ## Writing and reading
 
 pub fn a(number: Int) -> Ref { Ref.assumption(number) }
 pub fn d(number: Int) -> Ref { Ref.decision(number) }

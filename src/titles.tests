@@ -3,6 +3,7 @@ import test_tabs { css }
 import server/scenarios { TestClient }
 import ./account { signed_in }
 import ./assumptions
+import ./form_steps { toggle }
 import ./main { play }
 import ./team { a, statement }
 
@@ -61,7 +62,7 @@ test "each form says at its field why a title is refused" with test_tabs {
 
     tab.visit("/decisions/new")
     tab.type("The decision", "...")
-    tab.click(css("[role=option] .tag", text: "A1"))
+    toggle(tab, a(1))
     tab.click("Record the decision")
     expect tab.texts(css(".field-error")) == [message]
 

@@ -4,16 +4,13 @@ import test_tabs { BrowserTab, css }
 import server/scenarios { wait }
 import ../share/entries { Ref }
 import ./decisions
+import ./form_steps { toggle }
 import ./main { play }
 import ./team { a, d, to_recheck }
 
 with scenarios, test_tabs
 
 const note_field = "Why are you restating it?"
-
-fn toggle(tab: BrowserTab, ground: Ref) {
-  tab.click(css("[role=option] .tag", text: ground.label()))
-}
 
 fn is_told_of(tab: BrowserTab, grounds: [Ref]) -> Bool {
   verb = if grounds.size == 1 { "has" } else { "have" }
