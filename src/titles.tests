@@ -1,7 +1,7 @@
 // Which titles can be read, and which count as the same.
 import test_tabs { css }
 import server/scenarios { TestClient }
-import ./account { signed_in }
+import ./account { joined, signed_in }
 import ./assumptions
 import ./form_steps { toggle }
 import ./main { play }
@@ -28,6 +28,15 @@ test "a missing space, a curly apostrophe or a full stop doesn't make a new assu
 
     // Such a difference is still a change in a restatement.
     for title in ["Ship oneparcel", "Ship one parcel"] { team.restate(ann, 4, title, [a(2)]) }
+  })
+}
+
+test "a second space doesn't make a second copy of an assumption" {
+  play(() => {
+    ann = joined("ann")
+    team.assume(ann, "We have one warehouse")
+    expect team.assume(ann, "We have  one warehouse") fails e
+      and e.message == "That's already in the log, as A1."
   })
 }
 
@@ -91,17 +100,23 @@ table Sign       | one_way: Str | other_way: Str {
   question       | "?"          | "?"
 }
 
-table Unseen       | spelling: Str {
-  nothing          | ""
-  space            | " "
-  line_break       | "\r\n"
-  no_break         | "\u{A0}"
-  wide_space       | "\u{3000}"
-  soft_hyphen      | "\u{AD}"
-  zero_width       | "\u{200B}"
-  blank_braille    | "\u{2800}"
-  hangul_filler    | "\u{3164}"
-  blank_hieroglyph | "\u{13441}"
+// What a slip or a paste can put in a title, where a reader sees nothing. The page draws a run of
+// spaces as one, skips what's invisible, and draws an empty sign as a character with no ink.
+type Drawn = as_space | not_at_all | as_empty_sign
+
+table Blank      | spelling: Str | drawn: Drawn {
+  nothing        | ""            | :not_at_all
+  space          | " "           | :as_space
+  tab            | "\t"          | :as_space
+  line_break     | "\r\n"        | :as_space
+  no_break       | "\u{A0}"      | :as_space
+  wide_space     | "\u{3000}"    | :as_space
+  soft_hyphen    | "\u{AD}"      | :not_at_all
+  zero_width     | "\u{200B}"    | :not_at_all
+  direction_mark | "\u{200E}"    | :not_at_all
+  hangul_filler  | "\u{3164}"    | :not_at_all
+  braille        | "\u{2800}"    | :as_empty_sign
+  hieroglyph     | "\u{13441}"   | :as_empty_sign
 }
 
 table Ending       | spelling: Str {
@@ -111,12 +126,12 @@ table Ending       | spelling: Str {
   ideographic_stop | "。"
 }
 
-data Typing { slips: List<(Bool, Unseen)>, ending: Ending }
+data Typing { slips: List<(Bool, Blank)>, ending: Ending }
 
 fn spell(signs: [Sign], typing: Typing) -> Text {
   var title = ""
   for i, sign in signs {
-    (is_other_way, gap) = typing.slips.get(i) else (false, Unseen.nothing)
+    (is_other_way, gap) = typing.slips.get(i) else (false, Blank.nothing)
     title.add("{gap.spelling}{if is_other_way { sign.other_way } else { sign.one_way }}")
   }
 
@@ -149,6 +164,47 @@ test "however two assumptions are typed, they're copies just if they have the sa
   })
 }
 
+// These differ by little, but a reader can tell them apart.
+table Word     | spelling: Str {
+  under        | "<"
+  over         | ">"
+  fifteen      | "15"
+  one_and_half | "1.5"
+}
+
+type Gap = (Blank, Blank, Blank)
+
+// A gap that's drawn as one space, which a restatement can change without changing its words.
+fn as_one_space(gap: Gap) -> Text {
+  blanks = [gap.0, gap.1, gap.2].filter(it => it.drawn is not :as_empty_sign)
+  typed = blanks.map(it => it.spelling).join("")
+  if blanks.any(it => it.drawn is :as_space) { typed } else { "{typed} " }
+}
+
+fn title_of(words: [Word], gaps: [Gap]) -> Text {
+  typed = gaps.map(as_one_space)
+  var title = "Load"
+  for i, word in words { title.add("{typed.get(i) else " "}{word.spelling}") }
+  "{title}{typed.get(words.size) else ""}"
+}
+
+test "a title is new just if it reads differently, in an assumption or a restatement" (
+  first: (Word, Word),
+  other_last: Word?,
+  first_gaps: List<Gap>,
+  second_gaps: List<Gap>,
+) {
+  play(() => {
+    (admin, last) = (signed_in("admin"), other_last else first.1)
+    (was, now) = (title_of([first.0, first.1], first_gaps), title_of([first.0, last], second_gaps))
+    team.assume(admin, was)
+    team.decide(admin, was, [a(1)])
+    status = if last == first.1 { 400 } else { 200 }
+    expect admin.post_call(Server.assumptions.record(now, "")).status() == status
+    expect admin.post_call(team.restating(admin, 1, statement(now, [a(1)]))).status() == status
+  })
+}
+
 table Piece    | spelling: Str | is_readable: Bool | is_control: Bool {
   letter       | "q"           | true              | false
   han          | "倉"          | true              | false
@@ -165,7 +221,7 @@ table Piece    | spelling: Str | is_readable: Bool | is_control: Bool {
   high_control | "\u{9B}"      | false             | true
 }
 
-type Pieces = List<(Piece, Unseen)> where it.size <= 4
+type Pieces = List<(Piece, Blank)> where it.size <= 4
 
 test "whatever is in a title, it's accepted just if it can be read" (pieces: Pieces) {
   play(() => {
