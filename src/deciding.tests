@@ -132,61 +132,11 @@ test "of two people who take over a decision at once, only one gets it" {
   })
 }
 
-test "a restatement is refused after one of any present ground, even one that it drops" {
+test "a restatement needs a note" {
   play(() => {
-    shop = team.shop()
-    late = team.restating(shop.ann, 5, statement("Charge later", [each(d(2), a(4))]))
-    team.restate(shop.bo, 3, "Store a currency too", [a(2)])
-    expect shop.ann.send(late) fails e and e.message.starts_with("D3 has been restated since")
-
-    // Nor does it help to have confirmed that elsewhere.
-    team.restate(shop.bo, 2, "Reserve at payment", [d(1)])
-    team.confirm(shop.ann, 5)
-    expect shop.ann.send(late) fails e and e.message.starts_with("D2 and D3 have been restated")
-    expect shop.ann.send(Server.decisions.one(5)).wordings.size == 1
-  })
-}
-
-test "no other restatement stops one, and nor does a confirmation" {
-  play(() => {
-    shop = team.shop()
-    team.restate(shop.bo, 2, "Reserve at payment", [d(1)])
-    late = team.restating(shop.ann, 4, statement("Ship two parcels", [d(2)]))
-    team.restate(shop.ann, 1, "Count stock by site", [a(1)])  // It's beneath a ground.
-    team.restate(shop.bo, 3, "Store a currency too", [a(2)])  // It isn't a ground.
-    team.confirm(shop.bo, 2)
-    team.confirm(shop.ann, 4)
-    expect shop.ann.send(late).title == "Ship two parcels"
-  })
-}
-
-test "a restatement that races with its ground's never clears the recheck unseen" {
-  play(() => {
-    shop = team.shop()
-    bos = team.restating(shop.bo, 2, statement("Reserve at payment", [d(1)]))
-    anns = team.restating(shop.ann, 1, statement("Count stock by site", [a(1)]))
-    replies = team.race(shop.bo, bos, shop.ann, anns)
-    expect team.to_recheck(shop.bo) == if replies[0].status() == 200 { "D2 D4 D5" } else { "D2" }
-  })
-}
-
-test "a new decision that races with its ground's restatement is either refused or to recheck" {
-  play(() => {
-    shop = team.shop()
-    recording = team.recording(shop.bo, statement("Refund by card", [d(5)]))
-    restating = team.restating(shop.ann, 5, statement("Charge later", [d(2)]))
-    replies = team.race(shop.bo, recording, shop.ann, restating)
-    expect team.to_recheck(shop.bo) == if replies[0].status() == 200 { "D6" } else { "" }
-  })
-}
-
-test "a restatement needs a note, and a caller who doesn't say when they began knows of no change" {
-  play(() => {
-    (shop, was) =
-      (team.two_to_recheck(), Proposal.of(statement("Reserve stock at checkout", [d(1)])))
-    now = Proposal { ..was, title: "Reserve at payment" }
-    expect shop.bo.send(Server.deciding.restate(2, Edit.of(was, now))) fails e
+    was = Proposal.of(statement("Reserve stock at checkout", [d(1)]))
+    change = Edit.of(was, Proposal { ..was, title: "Reserve at payment" })
+    expect team.two_to_recheck().bo.send(Server.deciding.restate(2, change)) fails e
       and e.message == "Say why you're restating it."
-    expect shop.bo.send(Server.deciding.record(now)) fails e and e.code == entries.ground_restated
   })
 }

@@ -3,7 +3,7 @@ import test_tabs { css }
 import server/scenarios { wait }
 import ./account { signed_in }
 import ./decisions
-import ./form_steps { alerts, offered, press_despite, ticked, toggle }
+import ./form_steps { offered, ticked, toggle }
 import ./main { play }
 import ./team { a, d, shaken }
 
@@ -160,31 +160,6 @@ test "an author turns the pages of reasons without losing their restatement" wit
     expect tab.texts(css(".chain .tag")) == ["A11"]
     expect tab.value("The decision") == "Rest on none"
     expect tab.value("Why are you restating it?") == "They all fell."
-  })
-}
-
-test "a ground that's restated while the form is open stops it once, and all that's in it is kept"
-    with test_tabs {
-  play(() => {
-    shop = team.two_to_recheck()
-    team.decide(shop.bo, "Charge at once", [d(2)])
-    tab = shop.bo.open_tab("/decisions/2/restate")
-    tab.type("The decision", "Reserve at the nearest one")
-    tab.type("Why are you restating it?", "There are two now.")
-    toggle(tab, a(3))
-    press_despite(tab, "Restate it", () => team.restate(shop.ann, 1, "Count by shelf", [a(1)]))
-    expect alerts(tab) == [
-      "D1 has been restated since you opened this form. Read what has changed, and send it again.",
-    ]
-    expect tab.is_visible("Now: wording 3") and ticked(tab) == ["A3", "D1"]
-    expect tab.value("The decision") == "Reserve at the nearest one"
-    expect tab.value("Why are you restating it?") == "There are two now."
-    expect shop.bo.send(Server.decisions.one(2)).wordings.size == 1
-
-    tab.click("Restate it")
-    expect shop.bo.send(Server.decisions.one(2)).statement
-      == team.statement("Reserve at the nearest one", [d(1), a(3)])
-    expect team.to_recheck(shop.bo) == "D3 D5"
   })
 }
 

@@ -3,12 +3,71 @@
 import test_tabs { BrowserTab, css }
 import server/scenarios { wait }
 import ../share/entries { Ref }
+import ./deciding { Proposal }
 import ./decisions
-import ./form_steps { toggle }
+import ./form_steps { alerts, press_despite, ticked, toggle }
 import ./main { play }
-import ./team { a, d, to_recheck }
+import ./team { a, d, statement, to_recheck }
 
 with scenarios, test_tabs
+
+test "a restatement is refused after one of any present ground, even one that it drops" {
+  play(() => {
+    shop = team.shop()
+    late = team.restating(shop.ann, 5, statement("Charge later", [each(d(2), a(4))]))
+    team.restate(shop.bo, 3, "Store a currency too", [a(2)])
+    expect shop.ann.send(late) fails e and e.message.starts_with("D3 has been restated since")
+
+    // Nor does it help to have confirmed that elsewhere.
+    team.restate(shop.bo, 2, "Reserve at payment", [d(1)])
+    team.confirm(shop.ann, 5)
+    expect shop.ann.send(late) fails e and e.message.starts_with("D2 and D3 have been restated")
+    expect shop.ann.send(Server.decisions.one(5)).wordings.size == 1
+  })
+}
+
+test "no other restatement stops one, and nor does a confirmation" {
+  play(() => {
+    shop = team.shop()
+    team.restate(shop.bo, 2, "Reserve at payment", [d(1)])
+    late = team.restating(shop.ann, 4, statement("Ship two parcels", [d(2)]))
+    team.restate(shop.ann, 1, "Count stock by site", [a(1)])  // It's beneath a ground.
+    team.restate(shop.bo, 3, "Store a currency too", [a(2)])  // It isn't a ground.
+    team.confirm(shop.bo, 2)
+    team.confirm(shop.ann, 4)
+    expect shop.ann.send(late).title == "Ship two parcels"
+  })
+}
+
+test "a caller who doesn't say when they began knows of no restatement" {
+  play(() => {
+    undated = Proposal { title: "Reserve at payment", reasoning: "", grounds: [d(1)] }
+    expect team.two_to_recheck().bo.send(Server.deciding.record(undated)) fails e
+      and e.code == entries.ground_restated
+  })
+}
+
+test "a restatement that races with its ground's never clears the recheck unseen" {
+  play(() => {
+    shop = team.shop()
+    bos = team.restating(shop.bo, 2, statement("Reserve at payment", [d(1)]))
+    anns = team.restating(shop.ann, 1, statement("Count stock by site", [a(1)]))
+    replies = team.race(shop.bo, bos, shop.ann, anns)
+    expect to_recheck(shop.bo) == if replies[0].status() == 200 { "D2 D4 D5" } else { "D2" }
+  })
+}
+
+test "a new decision that races with its ground's restatement is either refused or to recheck" {
+  play(() => {
+    shop = team.shop()
+    recording = team.recording(shop.bo, statement("Refund by card", [d(5)]))
+    restating = team.restating(shop.ann, 5, statement("Charge later", [d(2)]))
+    replies = team.race(shop.bo, recording, shop.ann, restating)
+    expect to_recheck(shop.bo) == if replies[0].status() == 200 { "D6" } else { "" }
+  })
+}
+
+// ## Through the page
 
 const note_field = "Why are you restating it?"
 
@@ -18,6 +77,67 @@ fn is_told_of(tab: BrowserTab, grounds: [Ref]) -> Bool {
     "{entries.labels(grounds)} {verb} been restated since you opened this form. Read what has changed, and send it again.",
   ]
 }
+
+test "a ground that's restated while the form is open stops it once, and all that's in it is kept" {
+  play(() => {
+    shop = team.two_to_recheck()
+    team.decide(shop.bo, "Charge at once", [d(2)])
+    tab = shop.bo.open_tab("/decisions/2/restate")
+    tab.type("The decision", "Reserve at the nearest one")
+    tab.type(note_field, "There are two now.")
+    toggle(tab, a(3))
+    press_despite(tab, "Restate it", () => team.restate(shop.ann, 1, "Count by shelf", [a(1)]))
+    expect alerts(tab) == [
+      "D1 has been restated since you opened this form. Read what has changed, and send it again.",
+    ]
+    expect tab.is_visible("Now: wording 3") and ticked(tab) == ["A3", "D1"]
+    expect tab.value("The decision") == "Reserve at the nearest one"
+    expect tab.value(note_field) == "There are two now."
+    expect shop.bo.send(Server.decisions.one(2)).wordings.size == 1
+
+    tab.click("Restate it")
+    expect shop.bo.send(Server.decisions.one(2)).statement
+      == statement("Reserve at the nearest one", [d(1), a(3)])
+    expect to_recheck(shop.bo) == "D3 D5"
+  })
+}
+
+test "a new decision is stopped once if a ticked ground was restated, but not for any other" {
+  play(() => {
+    (shop, restated) = (team.two_to_recheck(), each(4, 1))
+    tab = shop.bo.open_tab("/decisions/new")
+    tab.type("The decision", "Print labels at noon")
+    toggle(tab, d(4))
+    team.restate(shop.ann, restated, "Ship each item apart", [a(2)])
+    wait(2s)
+    tab.click("Record the decision")
+    if restated == 4 {
+      expect is_told_of(tab, [d(4)]) and shop.bo.send(Server.decisions.list()).size == 4
+      expect tab.value("The decision") == "Print labels at noon"
+      expect tab.texts(css(".ticked .title")) == ["Ship each item apart"]
+      tab.click("Record the decision")
+    }
+
+    expect tab.address() == "/decisions/5" and to_recheck(shop.bo) == "D2 D3"
+  })
+}
+
+test "a restatement is stopped once if a newly ticked ground was restated" {
+  play(() => {
+    shop = team.two_to_recheck()
+    tab = shop.bo.open_tab("/decisions/3/restate")
+    tab.type(note_field, "It's about parcels too.")
+    toggle(tab, d(4))
+    team.restate(shop.ann, 4, "Ship each item apart", [a(2)])
+    wait(2s)
+    tab.click("Restate it")
+    expect is_told_of(tab, [d(4)]) and to_recheck(shop.bo) == "D2 D3"
+    tab.click("Restate it")
+    expect tab.texts(css("#grounds .tag")) == ["D1", "A3", "D4"] and to_recheck(shop.bo) == "D2"
+  })
+}
+
+// ## Drafts that come back
 
 type WayBack = link | back | reload
 
@@ -102,41 +222,6 @@ test "a form begins afresh after Cancel, or if nothing was entered in it" {
     tab.type(note_field, "There are two now.")
     tab.click("Restate it")
     expect tab.texts(css("h1")) == ["Reserve at the nearest one"]
-  })
-}
-
-test "a new decision is stopped once if a ticked ground was restated, but not for any other" {
-  play(() => {
-    (shop, restated) = (team.two_to_recheck(), each(4, 1))
-    tab = shop.bo.open_tab("/decisions/new")
-    tab.type("The decision", "Print labels at noon")
-    toggle(tab, d(4))
-    team.restate(shop.ann, restated, "Ship each item apart", [a(2)])
-    wait(2s)
-    tab.click("Record the decision")
-    if restated == 4 {
-      expect is_told_of(tab, [d(4)]) and shop.bo.send(Server.decisions.list()).size == 4
-      expect tab.value("The decision") == "Print labels at noon"
-      expect tab.texts(css(".ticked .title")) == ["Ship each item apart"]
-      tab.click("Record the decision")
-    }
-
-    expect tab.address() == "/decisions/5" and to_recheck(shop.bo) == "D2 D3"
-  })
-}
-
-test "a restatement is stopped once if a newly ticked ground was restated" {
-  play(() => {
-    shop = team.two_to_recheck()
-    tab = shop.bo.open_tab("/decisions/3/restate")
-    tab.type(note_field, "It's about parcels too.")
-    toggle(tab, d(4))
-    team.restate(shop.ann, 4, "Ship each item apart", [a(2)])
-    wait(2s)
-    tab.click("Restate it")
-    expect is_told_of(tab, [d(4)]) and to_recheck(shop.bo) == "D2 D3"
-    tab.click("Restate it")
-    expect tab.texts(css("#grounds .tag")) == ["D1", "A3", "D4"] and to_recheck(shop.bo) == "D2"
   })
 }
 
