@@ -1,7 +1,8 @@
 // Scenes get their users from `joined`, `signed_in` and `join_by_form`, and from people.tests.
-import test_tabs { BrowserTab, open_tab }
+import test_tabs { BrowserTab, css, open_tab }
 import server/scenarios {
   Checkpoint, Reply, TestClient, anonymous, as_user, becomes_true, checkpoint, last_as_reply, start,
+  wait,
 }
 import ./assumptions
 import ./main { play }
@@ -74,13 +75,19 @@ test "signing in takes the right password, which its owner can change" with scen
   })
 }
 
-test "nobody joins without the code that was mailed to their address" with scenarios {
+test "a visitor is offered no way to join, and a request to is refused with no mail sent"
+    with scenarios, test_tabs {
   play(() => {
-    since = checkpoint()
-    _ = post_join("ann", none)
-    code = if anyone_may_join { mailed_code("ann", since) } else { "" }
-    refusal = if anyone_may_join { "That code is wrong" } else { "You need an invitation" }
-    expect post_join("bo", code).contains(refusal)
+    (tab, since) = (open_tab("/"), checkpoint())
+    expect tab.is_visible("New here? Ask your architect for an invitation.")
+    expect tab.texts(css("button")) == ["Sign in"]
+    for code in [none, some(Text("")), some(Text("123456"))] {
+      reply = anonymous().post_call(Server.account.join("Bo", "bo@example.com", "a-password", code))
+      expect reply.status() == 403 and reply.text_at("message") == "You need an invitation to join."
+    }
+
+    wait(1m)
+    expect since.outgoing_calls("MAIL").is_empty()
     expect anonymous().send(Server.account.sign_in("bo@example.com", "a-password")) fails _
   })
 }

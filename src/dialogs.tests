@@ -2,6 +2,7 @@
 import test_tabs { BrowserTab, css }
 import server/scenarios { TestClient, wait }
 import ./decisions
+import ./form_steps { alerts, changed_since }
 import ./main { play }
 import ./people { invited }
 import ./rulings
@@ -57,6 +58,26 @@ test "the Withdraw dialog stays open if its decision leaves Review, and then wor
     }
 
     expect tab.count(css("dialog")) == 0
+  })
+}
+
+test "the Withdraw dialog follows a restatement and a withdrawal, on Review and on its own screen" {
+  play(() => {
+    bo = team.two_to_recheck().bo
+    tab = bo.open_tab(each("/", "/decisions/3"))
+    tab.click("Withdraw D3")
+    tab.type(reason_field, "We reorder by hand.")
+    team.restate(bo, 3, "Reorder daily", [a(3)])
+    expect is_open_with(tab, "We reorder by hand.")
+    expect tab.texts(css("dialog .title")) == ["Reorder daily"]
+    tab.click("Withdraw it")
+    expect alerts(tab) == [changed_since]
+
+    team.withdraw(bo, 3)
+    wait(2s)
+    tab.click("Withdraw it")
+    expect alerts(tab) == ["D3 has already been withdrawn."]
+    expect is_open_with(tab, "We reorder by hand.")
   })
 }
 

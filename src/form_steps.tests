@@ -12,6 +12,10 @@ pub fn offered(tab: BrowserTab) -> List<Text> { tab.texts(css("[role=option] .ta
 pub fn ticked(tab: BrowserTab) -> List<Text> { tab.texts(css(".ticked .tag")) }
 pub fn alerts(tab: BrowserTab) -> List<Text> { tab.texts(css("form [role=alert]")) }
 
+// What the page says as it stops a press, when it has drawn someone else's change since.
+pub const changed_since =
+  "That wasn't saved, because this has changed since you opened it. Please check it and try again."
+
 // Presses a button while something changes elsewhere. The change comes either before the press,
 // which gives the page time to hear of it, or just after. The scene is played both ways.
 pub fn press_despite(tab: BrowserTab, button: Str, change: fn()) {

@@ -3,11 +3,15 @@ import test_tabs { css }
 import server/scenarios { wait }
 import ./account { signed_in }
 import ./decisions
-import ./form_steps { offered, ticked, toggle }
+import ./form_steps { alerts, changed_since, offered, ticked, toggle }
 import ./main { play }
-import ./team { a, d, shaken }
+import ./records { Statement }
+import ./team { a, d, shaken, to_recheck }
+import ./assumptions
 
 with scenarios
+
+const note_field = "Why are you restating it?"
 
 test "an engineer ticks grounds, adds one that's missing, and records once" with test_tabs {
   play(() => {
@@ -58,7 +62,7 @@ test "an author restates a decision, and is offered nothing fallen or circular" 
     tab.click("Restate D1")
     expect offered(tab) == ["A4", "A3", "A2", "D3"]
     tab.type("The decision", "Count stock by site")
-    tab.type("Why are you restating it?", "Porto has opened.")
+    tab.type(note_field, "Porto has opened.")
     toggle(tab, a(3))
     tab.click("Restate it")
     expect tab.is_visible("A1 has been ruled false. Untick it to go on.")
@@ -116,7 +120,7 @@ test "no key saves anything while an author is looking for a ground" with test_t
     (outline, is_restating) = (shop.bo.send(Server.decisions.outline()), each(false, true))
     tab = shop.bo.open_tab(if is_restating { "/decisions/3/restate" } else { "/decisions/new" })
     tab.type("The decision", "Print labels at noon")
-    if is_restating { tab.type("Why are you restating it?", "It's quieter.") }
+    if is_restating { tab.type(note_field, "It's quieter.") }
     toggle(tab, a(4))
     for search in ["", "slowly", "wharehouse"] {
       for key in ["enter", "shift+enter", "down", "space", "escape", "tab"] {
@@ -155,11 +159,11 @@ test "an author turns the pages of reasons without losing their restatement" wit
     for ground in grounds { team.rule(admin, ground.number, :is_false) }
     tab = admin.open_tab("/decisions/1/restate")
     tab.type("The decision", "Rest on none")
-    tab.type("Why are you restating it?", "They all fell.")
+    tab.type(note_field, "They all fell.")
     tab.click("Next page")
     expect tab.texts(css(".chain .tag")) == ["A11"]
     expect tab.value("The decision") == "Rest on none"
-    expect tab.value("Why are you restating it?") == "They all fell."
+    expect tab.value(note_field) == "They all fell."
   })
 }
 
@@ -183,5 +187,105 @@ test "typing a ground's number offers it first, and none whose number merely beg
     }
 
     expect ticked(tab) == ["D2"]
+  })
+}
+
+test "each form has a draft of its own" with test_tabs {
+  play(() => {
+    tab = team.two_to_recheck().bo.open_tab("/decisions/2/restate")
+    tab.type("The decision", "Reserve nearby")
+    for (link, title) in [
+      ("Restate D3", "Reorder once a week"),
+      ("Record a decision", ""),
+      ("Restate D2", "Reserve nearby"),
+    ] {
+      tab.click(css("nav a[href='/']"))
+      tab.click(link)
+      expect tab.value("The decision") == title
+    }
+  })
+}
+
+test "a restatement is refused for its title, then for unseen changes, and then for a fallen ground"
+    with test_tabs {
+  play(() => {
+    shop = team.two_to_recheck()
+    tab = shop.bo.open_tab("/decisions/3/restate")
+    tab.type("The decision", "...")
+    tab.type(note_field, "Stock runs out.")
+    toggle(tab, d(4))
+    tab.click("Untick D1")
+    team.restate(shop.ann, 4, "Ship each item apart", [a(2)])
+    team.restate(shop.ann, 1, "Count by shelf", [a(1)])
+    team.rule(shop.architect, 3, :is_false)
+    wait(2s)
+    errors = css(".field-error, .form-error")
+    tab.click("Restate it")
+    expect tab.texts(errors)
+      == ["A title needs a letter or a digit, and can't have a control character."]
+
+    tab.type("The decision", "Reorder daily")
+    tab.click("Restate it")
+    expect tab.texts(errors) == [
+      "D1 and D4 have been restated since you opened this form. Read what has changed, and send it again.",
+    ]
+
+    tab.click("Restate it")
+    expect tab.texts(errors) == ["A3 has been ruled false. Untick it to go on."]
+
+    tab.click("Untick A3")
+    tab.click("Restate it")
+    expect shop.bo.send(Server.decisions.one(3)).statement
+      == team.statement("Reorder daily", [d(4)])
+    expect shaken(shop.bo) == "" and to_recheck(shop.bo) == "D2"
+  })
+}
+
+test "a restatement from one tab reaches the form in another, and stops it once" with test_tabs {
+  play(() => {
+    bo = team.two_to_recheck().bo
+    (first, second) = (bo.open_tab("/decisions/2/restate"), bo.open_tab("/decisions/2/restate"))
+    first.type("The decision", "Reserve nearby")
+    first.type(note_field, "First")
+    second.type("Reasoning (optional)", "It is quicker")
+    second.type(note_field, "Second")
+    first.click("Restate it")
+    wait(2s)
+    expect second.value("The decision") == "Reserve nearby"
+
+    second.click("Restate it")
+    expect alerts(second) == ["This changed while you were editing.", changed_since]
+    expect second.value("Reasoning (optional)") == "It is quicker"
+    expect second.value(note_field) == "Second"
+    expect bo.send(Server.decisions.one(2)).wordings.size == 2
+
+    second.click("Restate it")
+    wordings = bo.send(Server.decisions.one(2)).wordings
+    expect wordings.map(it => it.note) == ["", "First", "Second"]
+    expect wordings[2].statement
+      == Statement { title: "Reserve nearby", reasoning: "It is quicker", grounds: [d(1)] }
+  })
+}
+
+test "an assumption that's added on the restate form is ticked, and outlasts Cancel"
+    with test_tabs {
+  play(() => {
+    bo = team.two_to_recheck().bo
+    tab = bo.open_tab("/decisions/2/restate")
+    tab.type("The decision", "Reserve nearby")
+    tab.click("Add an assumption")
+    tab.type("We assume that…", "we have one warehouse.")
+    tab.click("Record it")
+    expect tab.texts(css("dialog .field-error")) == ["That's already in the log, as A1."]
+    tab.type("We assume that…", "Sites are close")
+    tab.click("Record it")
+    expect ticked(tab) == ["A4", "D1"]
+
+    tab.reload()
+    expect tab.value("The decision") == "Reserve nearby" and ticked(tab) == ["A4", "D1"]
+    tab.click("Cancel")
+    expect tab.address() == "/decisions/2" and tab.texts(css("#grounds .tag")) == ["D1"]
+    added = bo.send(Server.assumptions.one(4))
+    expect added.entry.title == "Sites are close" and added.built_on_it.is_empty()
   })
 }

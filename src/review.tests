@@ -162,3 +162,21 @@ test "Review leaves out the middle of a chain of more than 10, and links to the 
       == List.filled_by(29, i => "D{29 - i}") + [Text("A1")]
   })
 }
+
+test "a long chain to a withdrawal is cut short on Review, and whole on the restate form"
+    with test_tabs {
+  play(() => {
+    shop = team.two_to_recheck()
+    for number in 5..=16 {
+      author = if number == 16 { shop.bo } else { shop.ann }
+      team.decide(author, "Decision {number}", [d(number - 1)])
+    }
+
+    team.withdraw(shop.ann, 4)
+    tab = shop.bo.open_tab("/")
+    expect chain_on(tab, 1, 1) == "D15, D14, D13, D12, D11, 2 entries left out, D8, D7, D6, D5, D4"
+    expect tab.texts(css("#mine .cause :is(b, p)")) == ["Ann", "It's no use."]
+    tab.click("Restate D16")
+    expect tab.texts(css(".chain .tag")) == List.filled_by(12, i => "D{15 - i}")
+  })
+}

@@ -4,6 +4,7 @@ import calls { Edit }
 import test_tabs { css }
 import server/scenarios { wait }
 import ./account { joined, signed_in }
+import ./form_steps { offered }
 import ./main { play }
 import ./people { invited }
 import ./records { Statement }
@@ -111,6 +112,27 @@ test "the map draws every entry and ground, or just those tied to one" with test
     expect tab.count(css(".line.unsound")) == 2
     tab.click("D4 Ship one parcel: Stands")
     expect tab.address() == "/decisions/4"
+  })
+}
+
+test "the map draws up to 200 entries, and a form offers up to 100 grounds" with test_tabs {
+  set_time_limit(3m)
+  play(() => {
+    bo = team.two_to_recheck().bo
+    for number in 5..=197 { team.decide(bo, "Decision {number}", [a(2)]) }
+    tab = bo.open_tab("/map")
+    expect tab.count(css(".box")) == 200
+    team.decide(bo, "Decision 198", [a(2)])
+    wait(2s)
+    expect tab.texts(css(".empty"))
+      == ["201 entries are too many to draw. Choose one, to see just what it's tied to."]
+    tab.visit("/map?around=D2")
+    expect tab.texts(css(".box .label")) == ["A1", "D1", "D2"]
+
+    tab.visit("/decisions/new")
+    expect offered(tab)[..3] == ["A3", "A2", "A1"]
+    expect offered(tab)[3..] == List.filled_by(97, i => "D{198 - i}")
+    expect tab.is_visible("Type to search the other 101.")
   })
 }
 
