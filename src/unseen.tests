@@ -1,5 +1,6 @@
 // Nobody records or restates a decision without first being told of a ground that was restated
 // since they began.
+import json
 import test_tabs { BrowserTab, css }
 import server/scenarios { wait }
 import ../share/entries { Ref }
@@ -257,6 +258,28 @@ test "a form that's been saved or discarded leaves no draft behind" {
     tab.type(note_field, "There are shelves now.")
     tab.click("Restate it")
     expect tab.texts(css("h1")) == ["Reserve by shelf"]
+  })
+}
+
+// The build of commit ffb9582 kept these, one for each form, in the log of `two_to_recheck`. In
+// each, Bo has typed "Reserve nearby" and ticked D4.
+const old_drafts: Str = embed "../test/old_drafts.jsonl"
+
+test "a draft that an earlier build kept comes back, and was begun when it was then" {
+  play(() => {
+    (shop, is_restating) = (team.two_to_recheck(), each(false, true))
+    tab = shop.bo.open_tab("/")
+    for draft in old_drafts.lines() {
+      tab.store(:unsent, "stet-draft/{json.parse(draft).at("id").text()}", draft)
+    }
+
+    team.restate(shop.ann, 4, "Ship each item apart", [a(2)])
+    tab.visit(if is_restating { "/decisions/2/restate" } else { "/decisions/new" })
+    expect tab.value("The decision") == "Reserve nearby"
+    expect ticked(tab) == if is_restating { ["D1", "D4"] } else { ["D4"] }
+    if is_restating { tab.type(note_field, "It's nearer.") }
+    tab.click(if is_restating { "Restate it" } else { "Record the decision" })
+    expect is_told_of(tab, [d(4)])
   })
 }
 
