@@ -55,6 +55,13 @@ pub fn Entry.is_to_recheck(self) -> Bool { @standing is :stands and @has_changed
 // written.
 pub const ground_restated = "ground_restated"
 
+// The grounds whose restatement stops a form: those that the decision has now, even if they're
+// being unticked, and then the others that are ticked. The server refuses for these, and the page
+// then asks which of them to name, so both have to use this.
+pub fn grounds_to_check(present: [Ref], ticked: [Ref]) -> List<Ref> {
+  present + ticked.filter(it => not present.has(it))
+}
+
 pub fn tell_of_restated(grounds: [Ref]) -> Text {
   verb = if grounds.size == 1 { "has" } else { "have" }
   "{labels(grounds)} {verb} been restated since you opened this form. Read what has changed, and send it again."

@@ -94,8 +94,8 @@ export mutation restate(
   statement = proposal.statement()
   note = proposal.note else fail calls.invalid("Say why you're restating it.", field: "note")
   if statement.title != current.title { titles.check_readable(statement.title) }
-  added = statement.grounds.filter(it => not current.grounds.has(it))
-  check_none_unseen(db.unseen_among(user, current.grounds + added, proposal.known))
+  to_check = entries.grounds_to_check(current.grounds, statement.grounds)
+  check_none_unseen(db.unseen_among(user, to_check, proposal.known))
   if say_the_same(statement, current) {
     fail calls.invalid("Nothing has changed. Reword the decision, or change what it rests on.")
   }

@@ -1,20 +1,24 @@
-// The screens that record a decision and restate one, which have the same fields.
-import calls { CallError }
+// The screens that record a decision and restate one. Each has a <form> of its own, since only the
+// view that draws a form can declare its draft, and one starts blank while the other follows what's
+// saved. All the rest is shared.
 import drafts
 import editing { Draft }
-import form_state
-import icons { Icon }
 import router
-import ../../share/entries { Entry, Ref, ground_restated, tell_of_restated }
+import ../../share/entries { Entry }
 import ../../src/deciding { Proposal }
 import ../../src/decisions { DecisionPage }
-import ../../src/records { WordingRef }
-import ./assumption_dialog { AssumptionDialog }
 import ./changed_grounds { ChangedGrounds }
 import ./entry_views { address }
-import ./grounds_picker { GroundsPicker }
-import ./layout { Field, Shell, TextArea }
+import ./layout { Shell, TextArea }
+import ./statement_parts { CancelOrSend, NewGroundDialog, StatementFields }
 import ./tracing { Reasons }
+import ./unseen_changes { KeepWhenBegun, tell, unseen_behind }
+
+const form_id = "statement"
+
+// A form's key says which record it's for, and a new decision has no number yet. Any value would
+// do, but don't change it: each kept draft has its form's key, and only comes back to the same one.
+const new_decision_key = 1
 
 view RecordScreen() at "/decisions/new" in Shell {
   live entries = await Server.decisions.outline()
@@ -28,40 +32,22 @@ view RecordScreen() at "/decisions/new" in Shell {
     <p>"Tick what it rests on, and the log will show you if any of that gives way."</p>
   </hgroup>
   <form
-    id="statement"
+    id={form_id}
     edits={edit @draft}
-    key={1}
+    key={new_decision_key}
     on.submit={
       recorded = await Server.deciding.record(form) catch refusal {
-        if refusal.code != ground_restated { fail refusal }
-        fail tell(edit @draft, await unseen_in(@draft))
+        fail tell(edit @draft, await unseen_behind(refusal, @draft))
       }
       router.push(address(recorded))
     }
   >
-    <StatementFields
-      statement={edit @draft}
-      entries={@entries}
-      next_serial={@next_serial}
-      on.assume={@is_assuming = true}
-    />
+    <KeepWhenBegun form_id={form_id} draft={edit @draft} next_serial={@next_serial}/>
+    <StatementFields draft={edit @draft} entries={@entries} is_assuming={edit @is_assuming}/>
     <drafts.Autosave name="decision"/>
-    <footer>
-      <button
-        type="button"
-        on.click={
-          form.reset()
-          router.push("/decisions")
-        }
-      >
-        "Cancel"
-      </button>
-      <button class="primary">"Record the decision"</button>
-    </footer>
+    <CancelOrSend back="/decisions" send="Record the decision"/>
   </form>
-  if @is_assuming {
-    <AssumptionDialog on.record={toggle(edit @draft, value)} on.close={@is_assuming = false}/>
-  }
+  <NewGroundDialog draft={edit @draft} is_open={edit @is_assuming}/>
 }
 
 view RestateScreen(number: Int, edit reasons: Int = 1) at "/decisions/{number}/restate" in Shell {
@@ -95,126 +81,31 @@ view RestateForm(page: DecisionPage, entries: List<Entry>, next_serial: Int) {
 
   var is_assuming = false
 
-  // Its dialog stays open even if the form goes.
   if page.may_revise {
     <form
-      id="statement"
+      id={form_id}
       edits={edit @draft}
       key={@ref.number}
       on.submit={
         await Server.deciding.restate(@ref.number, form) catch refusal {
-          if refusal.code != ground_restated { fail refusal }
-          fail tell(edit @draft, await unseen_in(@draft, present: page.statement.grounds))
+          present = page.statement.grounds
+          fail tell(edit @draft, await unseen_behind(refusal, @draft, present: present))
         }
         router.push(address(@ref))
       }
     >
+      <KeepWhenBegun form_id={form_id} draft={edit @draft} next_serial={next_serial}/>
       <StatementFields
-        statement={edit @draft}
+        draft={edit @draft}
         entries={entries}
         excluded={@circular}
-        next_serial={next_serial}
-        on.assume={@is_assuming = true}
+        is_assuming={edit @is_assuming}
       >
         <TextArea label="Why are you restating it?" value={edit @draft.note} required/>
       </StatementFields>
       <drafts.Autosave name="restatement"/>
-      <footer>
-        <button
-          type="button"
-          on.click={
-            form.reset()
-            router.push(address(@ref))
-          }
-        >
-          "Cancel"
-        </button>
-        <button class="primary">"Restate it"</button>
-      </footer>
+      <CancelOrSend back={address(@ref)} send="Restate it"/>
     </form>
   }
-  if @is_assuming {
-    <AssumptionDialog on.record={toggle(edit @draft, value)} on.close={@is_assuming = false}/>
-  }
-}
-
-view StatementFields(
-  edit statement: Draft<Proposal>,
-  entries: List<Entry>,
-  excluded: List<Ref> = [],
-  next_serial: Int,
-  on.assume,
-  children: view(),
-) {
-  var opened = next_serial
-
-  // Back draws a screen from the results that it had when it was left.
-  task catch_up {
-    if router.arrival is :back_forward { @opened = await Server.decisions.next_serial() }
-  }
-
-  // This waits for an edit, since a form that's only looked at should leave no draft. One that
-  // comes back is left as it is, even if an earlier build gave it no `begun`.
-  task begin_draft {
-    run while form_state.is_dirty("statement")
-
-    has_come_back =
-      drafts.all.any(it => it.has_form and it.status is :restored and not it.can_continue)
-    if not has_come_back and not @statement.known.begun.is_on() {
-      @statement.known.begun.set(@opened)
-    }
-  }
-
-  <div class="two-columns even">
-    <section>
-      <h2>"What we decided"</h2>
-      <Field
-        label="The decision"
-        placeholder="Keep one stock count for each product"
-        value={edit @statement.title}
-        required
-        autocomplete="off"
-      />
-      <TextArea label="Reasoning (optional)" class="tall" value={edit @statement.reasoning}/>
-      children()
-    </section>
-    <section>
-      <div class="row">
-        <h2>"What it rests on"</h2>
-        <button type="button" class="small end" on.click={on.assume()}>
-          <Icon name={icons.plus}/>"Add an assumption"
-        </button>
-      </div>
-      <GroundsPicker
-        entries={entries}
-        ticked={@statement.grounds.filter_map(ground => ground.value())}
-        excluded={excluded}
-        form-part={edit @statement.grounds}
-        tabindex="-1"
-        on.toggle={toggle(edit @statement, value)}
-      />
-    </section>
-  </div>
-}
-
-fn toggle(edit statement: Draft<Proposal>, ground: Ref) {
-  if statement.grounds.find_where(it => it.value() == ground) is some(position) {
-    _ = statement.grounds.remove(position)
-  } else {
-    statement.grounds.push(Draft.of(ground))
-  }
-}
-
-fn unseen_in(statement: Draft<Proposal>, present: [Ref] = []) -> List<WordingRef> {
-  sent = statement.value() else panic("a draft that was sent fits its type")
-  await Server.decisions.unseen(
-    present + sent.grounds.filter(it => not present.has(it)),
-    sent.known,
-  )
-}
-
-// The message names just what's marked as told, so no restatement can slip between the two.
-fn tell(edit statement: Draft<Proposal>, unseen: [WordingRef]) -> CallError {
-  for wording in unseen { statement.known.told.push(Draft.of(wording)) }
-  calls.invalid(tell_of_restated(unseen.map(it => Ref.decision(it.number))))
+  <NewGroundDialog draft={edit @draft} is_open={edit @is_assuming}/>
 }
