@@ -1,79 +1,97 @@
 // What has been restated since what. Like a standing, none of this is saved.
+//
+// A ground has changed beneath a decision if its `latest_restatement` has a later turn than the
+// decision's `last_checked`. Each question here compares those two.
 part of state
 
-// A place in the order of saving: a serial and a time. Only rows that were saved together share a
-// serial, apart from the old ones that have 0, so the clock only decides between those.
-pub type Turn = (Int, Moment)
-
 fn State.turn_of_wording(self, number: Int, version: Int) -> Turn {
-  @wordings.read((number, version), it => (it.serial, it.signed.at))
-    else panic("the wordings have a gap")
+  @wordings.read((number, version), it => it.turn()) else panic("the wordings have a gap")
 }
 
-// When a decision was last recorded, restated or confirmed, given its current wording.
-pub fn State.last_checked(self, _user: User, number: Int, current: Wording) -> Turn {
-  @or_confirmed(number, (current.serial, current.signed.at))
-}
+data Restatement { version: Int, turn: Turn }
 
-fn State.or_confirmed(self, number: Int, worded: Turn) -> Turn {
-  latest = (number, @confirmations.count_under(number))
-  confirmed = @confirmations.read(latest, it => (it.serial, it.signed.at)) else return worded
-  if confirmed > worded { confirmed } else { worded }
-}
+// An assumption has none, and nor has a decision that's still in its first wording.
+fn State.latest_restatement(self, ground: Ref) -> Restatement? {
+  claim if @is_in_order() { result?.turn == @last_restated(ground) }
+  claim if result is some(latest) { @is_latest_version(ground.number, latest.version) }
 
-// When each decision was last restated. It leaves out those that never were.
-pub type Restatements = Map<Ref, Turn>
+  if ground.kind is :assumption or not @wordings.has((ground.number, 2)) { return none }
+  version = @wordings.count_under(ground.number)
+  Restatement { version, turn: @turn_of_wording(ground.number, version) }
+}
 
 pub spec fn State.last_restated(self, ref: Ref) -> Turn? {
   if ref.kind is :assumption or @saved_wording(ref.number, 2) is none { return none }
   latest = try @latest_wording(ref.number)
-  (latest.serial, latest.signed.at)
+  Turn { serial: latest.serial, at: latest.signed.at }
 }
 
-pub fn State.restatements(self, _user: User) -> Restatements {
+// When a decision was last recorded, restated or confirmed, given its current wording.
+fn State.last_checked(self, number: Int, current: Wording) -> Turn {
+  latest = (number, @confirmations.count_under(number))
+  confirmed = @confirmations.read(latest, it => it.turn()) else return current.turn()
+  if confirmed > current.turn() { confirmed } else { current.turn() }
+}
+
+// ## Whether a ground has changed, for many decisions at once
+
+// When each of some grounds was last restated. Many decisions rest on each, so this is looked up
+// just once. It leaves out those that never were.
+pub type Restatements = Map<Ref, Turn>
+
+pub fn State.restatements_of(self, _user: User, grounds: [Ref]) -> Restatements {
   claim if @is_in_order() {
-    every ref: Ref { result.get(ref) == @last_restated(ref) }
+    every ref: Ref {
+      result.get(ref) == if grounds.has(ref) { @last_restated(ref) } else { none }
+    }
   }
 
-  var latest = Map<Ref, Turn>()
-  numbers = @decisions.all().keys()
-  for at, number in numbers {
-    invariant every ref, turn in latest { @last_restated(ref) == turn }
+  var restated = Map<Ref, Turn>()
+  for at, ground in grounds {
+    invariant every ref, turn in restated {
+      if @is_in_order() { grounds.has(ref) and @last_restated(ref) == turn }
+    }
+
     invariant every i in 0..at {
-      @saved_wording(numbers[i], 2) is none or latest.has(Ref.decision(numbers[i]))
+      if @is_in_order() {
+        @last_restated(grounds[i]) is none or restated.has(grounds[i])
+      }
     }
 
-    if @wordings.has((number, 2)) {
-      latest[Ref.decision(number)] = @turn_of_wording(number, @wordings.count_under(number))
-    }
+    if @latest_restatement(ground) is some(latest) { restated[ground] = latest.turn }
   }
 
-  latest
+  restated
 }
 
-// What the author of a draft knows. `begun` is the serial that was next as its form was first
-// opened, and `told` has the later wordings that a refusal has told them of. With no `begun`, they
-// know of no other restatement.
-pub data Known { begun: Int? = none, told: List<WordingRef> = [] }
+// Whether one of those is a changed ground of a decision, given its current wording.
+pub fn State.is_changed_by(
+  self,
+  _user: User,
+  number: Int,
+  current: Wording,
+  restated: Restatements,
+) -> Bool {
+  checked = @last_checked(number, current)
+  current.statement.grounds.any(it => restated.get(it) is some(turn) and turn > checked)
+}
 
-// The latest wording of each of these grounds that has been restated without their knowing.
-pub fn State.unseen_among(self, _user: User, grounds: [Ref], known: Known) -> List<WordingRef> {
-  claim if @is_in_order() {
-    result.is_empty() == every ground in grounds { not @is_news(ground, known) }
+// The same for a decision's entry, which can often give the answer with no lookup.
+pub fn State.is_entry_changed_by(self, user: User, entry: Entry, restated: Restatements) -> Bool {
+  if not entry.grounds.any(it => restated.has(it)) { return false }
+
+  // If no other ground could have changed, its mark is the answer.
+  if entry.grounds.all(it => it.kind is :assumption or restated.has(it)) {
+    return entry.has_changed_ground
   }
 
-  grounds.filter_map(ground => @unseen_wording(ground, known))
+  number = entry.ref.number
+  latest = (number, @wordings.count_under(number))
+  @wordings.read(latest, current => @is_changed_by(user, number, current, restated))
+    else panic("each decision has a wording")
 }
 
-fn State.unseen_wording(self, ground: Ref, known: Known) -> WordingRef? {
-  claim if @is_in_order() { (result is not none) == @is_news(ground, known) }
-
-  if ground.kind is :assumption { return none }
-  latest = WordingRef { number: ground.number, version: @wordings.count_under(ground.number) }
-  if latest.version <= 1 or known.told.has(latest) { return none }
-  serial = @turn_of_wording(latest.number, latest.version).0
-  if known.begun is some(begun) and serial < begun { none } else { latest }
-}
+// ## Which grounds have changed beneath one decision, and how
 
 // A ground that has changed: the decision's number, and which of its wordings are compared.
 pub data Change { number: Int, relied_on: Int, current: Int } where 1 <= relied_on < current
@@ -100,27 +118,8 @@ pub fn State.changes_under(self, user: User, number: Int) -> List<Change> {
   }
 
   current = @current_wording(user, number)
-  checked = @last_checked(user, number, current)
+  checked = @last_checked(number, current)
   current.statement.grounds.filter_map(ground => @change_since(ground, checked))
-}
-
-// When each of these changed grounds was last restated.
-pub fn State.restatements_in(self, _user: User, changes: [Change]) -> Restatements {
-  Map.of(changes, it => (Ref.decision(it.number), @turn_of_wording(it.number, it.current)))
-}
-
-// Whether one of those is a changed ground of this decision too.
-pub fn State.is_changed_by(self, _user: User, decision: Entry, restated: Restatements) -> Bool {
-  if not decision.grounds.any(it => restated.has(it)) { return false }
-
-  // If no other ground could have changed, its mark is the answer, which saves three lookups.
-  if decision.grounds.all(it => it.kind is :assumption or restated.has(it)) {
-    return decision.has_changed_ground
-  }
-
-  number = decision.ref.number
-  checked = @or_confirmed(number, @turn_of_wording(number, @wordings.count_under(number)))
-  decision.grounds.any(it => restated.get(it) is some(turn) and turn > checked)
 }
 
 fn State.change_since(self, ground: Ref, checked: Turn) -> Change? {
@@ -132,12 +131,11 @@ fn State.change_since(self, ground: Ref, checked: Turn) -> Change? {
     change.number == ground.number and @is_latest_version(change.number, change.current)
   }
 
-  if ground.kind is :assumption { return none }
-  current = @wordings.count_under(ground.number)
-  if current <= 1 or @turn_of_wording(ground.number, current) <= checked { return none }
+  latest = try @latest_restatement(ground)
+  if latest.turn <= checked { return none }
 
   // A history can be long, so this halves it until the two are side by side.
-  var relied_on = 1, unseen = current
+  var relied_on = 1, unseen = latest.version
   while relied_on + 1 < unseen {
     middle = relied_on + (unseen - relied_on) / 2
     if @turn_of_wording(ground.number, middle) > checked {
@@ -147,5 +145,5 @@ fn State.change_since(self, ground: Ref, checked: Turn) -> Change? {
     }
   }
 
-  Change { number: ground.number, relied_on, current }
+  Change { number: ground.number, relied_on, current: latest.version }
 }

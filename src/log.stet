@@ -81,8 +81,9 @@ fn saved_entries(db: State, user: User) -> Entries {
   }
 
   var saved = Map<Ref, Entry>()
-  (names, restated) = (db.all_names(), db.restatements(user))
-  (assumptions, decisions) = (db.all_assumptions(user), db.all_decisions(user))
+  (names, assumptions, decisions) =
+    (db.all_names(), db.all_assumptions(user), db.all_decisions(user))
+  restated = db.restatements_of(user, decisions.map(row => Ref.decision(row.0)))
   for at, (number, assumption) in assumptions {
     invariant if db.is_in_order() { are_true_to_rows(saved, db) }
     invariant every i in 0..at { saved.has(Ref.assumption(assumptions[i].0)) }
@@ -140,16 +141,13 @@ fn decision_entry(
   }
 
   current = db.current_wording(user, number)
-  checked = db.last_checked(user, number, current)
   statement = current.statement
   Entry {
     ref: Ref.decision(number),
     title: statement.title,
     author,
     standing: if db.withdrawal_of(user, number) is none { :stands } else { :withdrawn },
-    has_changed_ground: statement.grounds.any(
-      it => restated.get(it) is some(turn) and turn > checked
-    ),
+    has_changed_ground: db.is_changed_by(user, number, current, restated),
     grounds: statement.grounds,
   }
 }

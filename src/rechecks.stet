@@ -58,11 +58,11 @@ pub data AlsoConfirm { listed: List<Candidate> = [], more: Int = 0 }
 // The author's other decisions to recheck that share a changed ground with this one, in order.
 pub fn also_confirm(db: State, user: User, snapshot: Snapshot, first: Recheck) -> AlsoConfirm {
   if not db.is_author(user, first.number) { return AlsoConfirm {} }
-  restated = db.restatements_in(user, first.changes)
+  restated = db.restatements_of(user, first.changes.map(it => Ref.decision(it.number)))
   var also = AlsoConfirm {}
   for ref, entry in snapshot.entries {
     if not entry.is_to_recheck() or ref.number == first.number { continue }
-    if not db.is_changed_by(user, entry, restated) or not db.is_author(user, ref.number) {
+    if not db.is_entry_changed_by(user, entry, restated) or not db.is_author(user, ref.number) {
       continue
     }
 

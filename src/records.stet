@@ -44,3 +44,12 @@ pub data WordingRef { number: Int, version: Int }
 // An author's word that a decision is still right. `accepted` has the wording that each changed
 // ground had then. Its `serial` is from the same series as a wording's.
 pub data Confirmation { accepted: List<WordingRef>, note: Note, signed: Signature, serial: Int }
+
+// A place in the order of saving. Only rows that were saved together share a serial, apart from the
+// old ones that have 0, so the clock only decides between those.
+pub data Turn { serial: Int, at: Moment }
+
+pub Turn is Ordered
+
+pub fn Wording.turn(self) -> Turn { Turn { serial: @serial, at: @signed.at } }
+pub fn Confirmation.turn(self) -> Turn { Turn { serial: @serial, at: @signed.at } }

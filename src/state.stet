@@ -7,6 +7,7 @@ part names
 part numbering
 part proofs/circles
 part rules
+part unseen
 
 import calls
 import server/backend { User }
@@ -17,7 +18,7 @@ import ../share/entries { Entry, Ref, Standing }
 import ./links
 import ./naming
 import ./records {
-  Assumption, Confirmation, Decision, Remark, Signature, Title, UserName, Withdrawal, Wording,
+  Assumption, Confirmation, Decision, Remark, Signature, Title, Turn, UserName, Withdrawal, Wording,
   WordingRef,
 }
 import ./roles { Role }

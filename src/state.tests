@@ -187,6 +187,8 @@ test "serials follow the order of saving" {
 
 fn hour(count: Int) -> Moment { Moment.epoch() + 1h * count }
 
+fn turn_at(serial: Int, at: Int) -> Turn { Turn { serial, at: hour(at) } }
+
 // A log in which D1's wordings have these serials, and were saved at these hours.
 fn log_with(turns: [(Int, Int)]) -> State {
   var db = State {}
@@ -204,15 +206,15 @@ fn log_with(turns: [(Int, Int)]) -> State {
 test "the clock orders old wordings, and a tie or a first wording isn't a change" {
   db = log_with([(0, 1), (0, 3), (0, 5)])
   for (at, relied_on) in [(0, 1), (2, 1), (3, 2), (4, 2)] {
-    expect db.change_since(d(1), (0, hour(at))) == Change { number: 1, relied_on, current: 3 }
+    expect db.change_since(d(1), turn_at(0, at)) == Change { number: 1, relied_on, current: 3 }
   }
 
-  expect db.change_since(d(1), (0, hour(5))) is none
-  expect log_with([(0, 1)]).change_since(d(1), (0, hour(0))) is none
+  expect db.change_since(d(1), turn_at(0, 5)) is none
+  expect log_with([(0, 1)]).change_since(d(1), turn_at(0, 0)) is none
 }
 
 test "an old wording comes before every new one, whatever the clock said" {
-  expect log_with([(0, 1), (0, 9_000)]).change_since(d(1), (4, hour(2))) is none
-  expect log_with([(0, 1), (0, 3), (4, 2)]).change_since(d(1), (0, hour(9_000)))
+  expect log_with([(0, 1), (0, 9_000)]).change_since(d(1), turn_at(4, 2)) is none
+  expect log_with([(0, 1), (0, 3), (4, 2)]).change_since(d(1), turn_at(0, 9_000))
     == Change { number: 1, relied_on: 2, current: 3 }
 }

@@ -1,5 +1,5 @@
 // The page's half of rule 14 in NOTES.md. A draft keeps when it was begun and what its author has
-// been told, and the server refuses it if a ground has any other new wording.
+// been told, and the server refuses it if a ground has any other new wording (src/unseen.stet).
 import calls { CallError }
 import drafts
 import editing { Draft }
