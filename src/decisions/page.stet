@@ -3,30 +3,43 @@ part of decisions
 
 pub data ShownWording { statement: Statement, note: Text, by: Byline }
 
+// A decision's own screen, its restate form and its "Still right" form all draw from this, so that
+// they can share their views.
 pub data DecisionPage {
+  // How it stands and is worded now.
   entry: Entry,
   recorded: Byline,
   statement: Statement,
   grounds: List<Entry>,
+
+  // Why it needs another look, and what's built on it.
   changed_grounds: List<ChangedGround>,
   under_changed_grounds: List<Entry>,
   reasons: List<Reason>,
   reasons_span: Span,
   built_on_it: List<Dependent>,
-  wordings: List<ShownWording>,  // Oldest first.
+
+  // Its history, oldest first, which only its own screen shows.
+  wordings: List<ShownWording>,
   wordings_span: Span,
-  earlier_statement: Statement?,           // What the first of those wordings replaced.
-  confirmations: List<ShownConfirmation>,  // Oldest first.
+  earlier_statement: Statement?,  // What the first of those wordings replaced.
+  confirmations: List<ShownConfirmation>,
   confirmations_span: Span,
   withdrawal: Downfall?,
+
+  // What the caller would be deciding on, if they withdrew it or confirmed it.
   stakes: Stakes,
   recheck: Recheck,
-  also: AlsoConfirm,  // It's empty unless it was asked for.
+  also: AlsoConfirm,
+
+  // Which buttons they're offered.
   may_confirm: Bool,
   may_revise: Bool,
   may_take_over: Bool,
 }
 
+// Only the "Still right" form passes `with_also`. For the others `also` is left empty, since
+// filling it takes a search of the log.
 export query one(
   user: User,
   db: State,
@@ -100,52 +113,70 @@ export query one(
 
   snapshot = log.snapshot(db, user)
   entry = snapshot.entry(Ref.decision(number))
-  current = db.current_wording(user, number)
   first = db.wording(user, number, 1) else panic("each decision has a wording")
-  wordings_span = paging.from_last(db.count_wordings(user, number), wordings_page)
-  wordings = db.wordings_of(user, number, wordings_span.start, wordings_span.end)
-    .map(wording => ShownWording {
-      statement: wording.statement,
-      note: wording.note,
-      by: log.byline(db, wording.signed),
-    })
-
-  trails = snapshot.trails_under(entry.ref)
-  proof log.shaken_has_a_trail(db, snapshot.entries, entry, trails)
-  reasons_span = paging.from_first(trails.size, reasons_page)
-  chains = snapshot.chains_along(trails[reasons_span.start..reasons_span.end])
-
+  (reasons, reasons_span) = page_of_reasons(db, user, snapshot, entry, reasons_page)
+  proof log.shaken_has_a_trail(db, snapshot.entries, entry, snapshot.trails_under(entry.ref))
+  (wordings, wordings_span) = page_of_wordings(db, user, number, wordings_page)
+  (confirmations, confirmations_span) = page_of_confirmations(db, user, number, confirmations_page)
   recheck = rechecks.recheck(db, user, number)
   changed_grounds = recheck.changes.map(it => rechecks.spell_out(db, user, it))
-  confirmations_span = paging.from_last(db.count_confirmations(user, number), confirmations_page)
-  confirmations =
-    db.confirmations_of(user, number, confirmations_span.start, confirmations_span.end)
+  also = if with_also { rechecks.also_confirm(db, user, snapshot, recheck) } else { AlsoConfirm {} }
 
   DecisionPage {
     entry,
     recorded: log.byline(db, first.signed),
-    statement: current.statement,
+    statement: db.current_wording(user, number).statement,
     grounds: entry.grounds.map(ground => snapshot.entry(ground)),
     under_changed_grounds: rechecks.entries_under(snapshot, changed_grounds),
     changed_grounds,
-    reasons: with_causes(db, user, chains),
+    reasons,
     reasons_span,
     built_on_it: snapshot.built_on(entry.ref),
     wordings,
     wordings_span,
     earlier_statement: db.wording(user, number, wordings_span.start)?.statement,
-    confirmations: confirmations.map(it => rechecks.shown_confirmation(db, user, it)),
+    confirmations,
     confirmations_span,
     withdrawal: downfall(db, user, entry),
     stakes: stakes(db, user, snapshot, number),
-    also: if with_also {
-      rechecks.also_confirm(db, user, snapshot, recheck)
-    } else {
-      AlsoConfirm {}
-    },
     recheck,
+    also,
     may_confirm: db.may_confirm(user.id, entry),
     may_revise: db.may_revise(user.id, number),
     may_take_over: db.may_take_over(number),
   }
+}
+
+fn page_of_reasons(
+  db: State,
+  user: User,
+  snapshot: Snapshot,
+  entry: Entry,
+  page: Int,
+) -> (List<Reason>, Span) {
+  trails = snapshot.trails_under(entry.ref)
+  span = paging.from_first(trails.size, page)
+  (with_causes(db, user, snapshot.chains_along(trails[span.start..span.end])), span)
+}
+
+fn page_of_wordings(db: State, user: User, number: Int, page: Int) -> (List<ShownWording>, Span) {
+  span = paging.from_last(db.count_wordings(user, number), page)
+  shown = db.wordings_of(user, number, span.start, span.end).map(saved => ShownWording {
+    statement: saved.statement,
+    note: saved.note,
+    by: log.byline(db, saved.signed),
+  })
+
+  (shown, span)
+}
+
+fn page_of_confirmations(
+  db: State,
+  user: User,
+  number: Int,
+  page: Int,
+) -> (List<ShownConfirmation>, Span) {
+  span = paging.from_last(db.count_confirmations(user, number), page)
+  saved = db.confirmations_of(user, number, span.start, span.end)
+  (saved.map(it => rechecks.shown_confirmation(db, user, it)), span)
 }
