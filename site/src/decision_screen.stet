@@ -1,13 +1,14 @@
 // One decision: how it stands, what it rests on, and how it used to be worded.
 import ../../share/entries { Ref }
 import ../../src/deciding
-import ../../src/decisions { DecisionPage }
-import ./author_buttons { ReviseButtons, WithdrawDialog }
+import ../../src/decisions { DecisionPage, TitledStakes }
+import ./author_buttons { ReviseButtons }
 import ./changed_grounds { ChangedGrounds }
 import ./entry_views { Credit, EntryHeader, EntryLink }
 import ./history { Confirmations, History }
 import ./layout { Shell }
 import ./tracing { BuiltOnIt, Reasons }
+import ./withdraw_dialog { WithdrawDialog }
 
 view DecisionScreen(
   number: Int,
@@ -21,14 +22,15 @@ view DecisionScreen(
     wordings_page: @wordings,
     confirmations_page: @confirmations,
   )
-  var is_withdrawing = false
+  var withdrawing: TitledStakes? = none
 
   <EntryHeader entry={@page.entry} recorded={@page.recorded}>
     if @page.may_revise {
       <ReviseButtons
-        number={number}
+        entry={@page.entry}
+        stakes={@page.stakes}
         may_confirm={@page.may_confirm}
-        on.withdraw={@is_withdrawing = true}
+        withdrawing={edit @withdrawing}
       />
     }
   </EntryHeader>
@@ -69,13 +71,10 @@ view DecisionScreen(
       <BuiltOnIt dependents={@page.built_on_it}/>
     </div>
   </div>
-  if @is_withdrawing {
-    <WithdrawDialog
-      title={@page.entry.title}
-      stakes={@page.stakes}
-      on.close={@is_withdrawing = false}
-    />
-  }
+  <WithdrawDialog
+    withdrawing={edit @withdrawing}
+    latest={TitledStakes { title: @page.entry.title, stakes: @page.stakes }}
+  />
 }
 
 view Authorship(page: DecisionPage) {

@@ -1,17 +1,18 @@
 // The first screen, which shows what needs another look.
 import icons { Icon }
 import extra/data_table { Query }
-import ../../src/decisions { AtStake }
+import ../../src/decisions { TitledStakes }
 import ../../src/review { DecisionToRecheck, Review, ShakenDecision, Totals }
-import ./author_buttons { RecordButton, ReviseButtons, WithdrawDialog }
+import ./author_buttons { RecordButton, ReviseButtons }
 import ./discussion { RemarkView }
 import ./entry_views { Credit, EntryLink, Tag, address }
 import ./layout { Shell }
 import ./tracing { ReasonView }
+import ./withdraw_dialog { WithdrawDialog }
 
 view ReviewScreen() at "/" in Shell {
   live summary = await Server.review.summary()
-  var withdrawing: AtStake? = none
+  var withdrawing: TitledStakes? = none
 
   <header>
     <hgroup>
@@ -28,23 +29,13 @@ view ReviewScreen() at "/" in Shell {
     <Figures totals={@summary.totals}/>
     <div class="two-columns">
       <div>
-        <MyShaken summary={@summary} on.withdraw={@withdrawing = value}/>
-        <MyRechecks summary={@summary} on.withdraw={@withdrawing = value}/>
+        <MyShaken summary={@summary} withdrawing={edit @withdrawing}/>
+        <MyRechecks summary={@summary} withdrawing={edit @withdrawing}/>
       </div>
       <div><Doubts summary={@summary}/><OthersShaken summary={@summary}/></div>
     </div>
   }
-  if @withdrawing is some(pressed) {
-    <Withdrawing pressed={pressed} on.close={@withdrawing = none}/>
-  }
-}
-
-// The decision may leave Review while its dialog is open, so this follows it by itself.
-view Withdrawing(pressed: AtStake, on.close) {
-  live latest = Server.decisions.at_stake(pressed.stakes.number)
-  live shown = @latest else pressed
-
-  <WithdrawDialog title={@shown.title} stakes={@shown.stakes} on.close={on.close()}/>
+  <WithdrawDialog withdrawing={edit @withdrawing}/>
 }
 
 view Introduction() {
@@ -83,21 +74,18 @@ view Figures(totals: Totals) {
   </dl>
 }
 
-view MyShaken(summary: Review, on.withdraw: AtStake) {
+view MyShaken(summary: Review, edit withdrawing: TitledStakes?) {
   <section id="mine">
     <h2>"Your shaken decisions"</h2>
     if summary.mine.is_empty() { <p class="muted">"None of your decisions is shaken."</p> }
     for shaken in summary.mine key shaken.entry.ref {
-      <ShakenCard
-        shaken={shaken}
-        on.withdraw={on.withdraw(AtStake { title: shaken.entry.title, stakes: shaken.stakes })}
-      />
+      <ShakenCard shaken={shaken} withdrawing={edit @withdrawing}/>
     }
     <More count={summary.totals.shaken_and_mine - summary.mine.size} href={all_shaken}/>
   </section>
 }
 
-view ShakenCard(shaken: ShakenDecision, on.withdraw) {
+view ShakenCard(shaken: ShakenDecision, edit withdrawing: TitledStakes?) {
   <article class="card shaken-card">
     <h3><EntryLink entry={shaken.entry}/></h3>
     for i, reason in shaken.reasons key i {
@@ -110,18 +98,15 @@ view ShakenCard(shaken: ShakenDecision, on.withdraw) {
       </ReasonView>
     }
     <More count={shaken.more_reasons} href="/decisions/{shaken.entry.ref.number}"/>
-    <ReviseButtons number={shaken.entry.ref.number} on.withdraw={on.withdraw()}/>
+    <ReviseButtons entry={shaken.entry} stakes={shaken.stakes} withdrawing={edit @withdrawing}/>
   </article>
 }
 
-view MyRechecks(summary: Review, on.withdraw: AtStake) {
+view MyRechecks(summary: Review, edit withdrawing: TitledStakes?) {
   <section id="rechecks">
     <h2>"Your decisions to recheck"</h2>
     for decision in summary.mine_to_recheck key decision.entry.ref {
-      <RecheckCard
-        decision={decision}
-        on.withdraw={on.withdraw(AtStake { title: decision.entry.title, stakes: decision.stakes })}
-      />
+      <RecheckCard decision={decision} withdrawing={edit @withdrawing}/>
     }
     if summary.mine_to_recheck.first() is some(first) {
       query = Query { filter: "is_to_recheck:true" }.with_filter("author", first.entry.author, true)
@@ -135,7 +120,7 @@ view MyRechecks(summary: Review, on.withdraw: AtStake) {
   </section>
 }
 
-view RecheckCard(decision: DecisionToRecheck, on.withdraw) {
+view RecheckCard(decision: DecisionToRecheck, edit withdrawing: TitledStakes?) {
   <article class="card recheck-card">
     <h3><EntryLink entry={decision.entry}/></h3>
     for change in decision.changes key change.ground {
@@ -156,9 +141,10 @@ view RecheckCard(decision: DecisionToRecheck, on.withdraw) {
     }
     <More count={decision.more_changes} href="/decisions/{decision.entry.ref.number}"/>
     <ReviseButtons
-      number={decision.entry.ref.number}
+      entry={decision.entry}
+      stakes={decision.stakes}
       may_confirm={true}
-      on.withdraw={on.withdraw()}
+      withdrawing={edit @withdrawing}
     />
   </article>
 }

@@ -12,12 +12,12 @@ pub fn stakes(db: State, user: User, snapshot: Snapshot, number: Int) -> Stakes 
   }
 }
 
-// All that the Withdraw dialog shows.
-pub data AtStake { title: Text, stakes: Stakes }
+// The dialog shows the title too, but sends back only the stakes, since `version` stands for it.
+pub data TitledStakes { title: Text, stakes: Stakes }
 
-export query at_stake(user: User, db: State, number: Int) -> AtStake {
+export query at_stake(user: User, db: State, number: Int) -> TitledStakes {
   snapshot = log.snapshot(db, user)
-  AtStake {
+  TitledStakes {
     title: snapshot.entry(Ref.decision(number)).title,
     stakes: stakes(db, user, snapshot, number),
   }
