@@ -15,7 +15,6 @@
 .sign-in-again[open] { display: grid; gap: 1rem }
 .sign-in-again > .row { order: -1 }
 .sign-in-again::backdrop { background: var(--background) }
-fieldset[name=code] { display: contents }
 .lobby { padding-top: 12vh; text-align: center }
 .lobby > p { margin-inline: auto }
 .lobby .brand { display: flex; align-items: center; justify-content: center; gap: .6rem; font: 700 2rem var(--font-heading); text-decoration: none }

@@ -1,9 +1,6 @@
-// Joining, signing in, and a user's own account.
+// Signing in, and a user's own account.
 import calls { Edit }
-import error
 import server/backend { Password, Session, Tx, User }
-import ../share/joining { anyone_may_join }
-import ./account_mail
 import ./records
 import ./state { database, State }
 
@@ -23,12 +20,10 @@ export mutation rename(user: User, edit db: State, edit tx: Tx, name: Edit<UserN
   new_name
 }
 
-// The page calls this twice: the first call mails a code, and the second brings it. Without that, a
-// stranger could take someone's address, and be given their records by staff who go by it. The
-// function that's passed last runs in the transaction that adds the user. It can refuse them or
-// save rows.
+// A design log is confidential, so people only join by an architect's invitation (people.stet). The
+// page never calls this. It's here to tell that to anyone who asks directly.
 export mutation join(
-  edit session: Session,
+  edit _session: Session,
   name: UserName,
   email: Text,
   password: Password,
@@ -36,11 +31,8 @@ export mutation join(
 ) by anyone {
   safe to repeat
 
-  if not anyone_may_join { fail calls.forbidden("You need an invitation to join.") }
-  account_mail.check_can_send()
-  backend.sign_up_with_code(edit session, email, password, code, database, (draft, user) => {
-    draft.state.set_name(user.id, name) catch _ { fail error.bad_request("Choose another name.") }
-  })
+  _ = (name, email, password, code)  // A request with other names would be refused as malformed.
+  fail calls.forbidden("You need an invitation to join.")
 }
 
 export mutation sign_in(edit session: Session, email: Text, password: Password) by anyone {
