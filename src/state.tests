@@ -58,43 +58,10 @@ fn is_allowed(user_id: Str, role: Role = :engineer, make_edit: fn(edit State)) -
   tx.broken_rule is none
 }
 
-test "only an architect can set someone else's name" {
-  expect is_allowed("ann", db => db.names.put("ann", "Ann"))
-  expect not is_allowed("bo", db => db.names.put("ann", "Ann"))
-  expect is_allowed("bo", :architect, db => db.names.put("ann", "Ann"))
-}
-
-test "nobody takes a name that looks like another's" {
-  expect is_allowed("cy", db => db.names.put("cy", "CY"))
-  expect not is_allowed("bo", db => db.names.put("bo", "cy"))
-  expect not is_allowed("bo", :architect, db => db.names.put("ann", "Cy"))
-}
-
-test "people who already share a name are told apart, until one of them changes it" {
-  var db = sample_state()
-  db.names.put("di", "Cy")
-  expect db.name_of("cy") == "Cy (1 of 2 with this name)"
-  expect db.name_of("di") == "Cy (2 of 2 with this name)"
-  for namesake in ["cy", "di"] { expect db.set_name("bo", db.name_of(namesake)) fails _ }
-  db.set_name("di", "Di")
-  expect db.name_of("cy") == "Cy"
-}
-
-test "no new assumption counts as the same as another" {
-  for (title, is_new) in [("We have two", true), ("we have onewarehouse.", false)] {
-    expect is_allowed("ann", db => db.assumptions.put(2, assumption_by("ann", title: title)))
-      == is_new
-  }
-}
-
-test "a new title can be read" {
-  for (title, is_readable) in [("..1", true), ("...", false)] {
-    wording = Wording { ..wording_by("ann"), statement: statement(title, [a(1)]) }
-    expect is_allowed("ann", db => db.assumptions.put(2, assumption_by("ann", title: title)))
-      == is_readable
-    expect is_allowed("ann", db => db.add_wording(1, wording)) == is_readable
-    expect is_allowed("ann", db => { _ = db.add_decision(wording) }) == is_readable
-  }
+test "only an architect rules on an assumption" {
+  ruling = remark_by("ann", each(:upheld, :ruled_false))
+  expect is_allowed("ann", :architect, db => db.add_remark(1, ruling))
+  expect not is_allowed("ann", db => db.add_remark(1, ruling))
 }
 
 test "nothing that's been written is edited or removed" {
@@ -123,16 +90,26 @@ test "nobody writes in someone else's name" {
   expect is_allowed(writer, db => db.add_remark(1, remark_by("ann", :challenge))) == is_ann
 }
 
-test "only an architect rules on an assumption" {
-  ruling = remark_by("ann", each(:upheld, :ruled_false))
-  expect is_allowed("ann", :architect, db => db.add_remark(1, ruling))
-  expect not is_allowed("ann", db => db.add_remark(1, ruling))
+test "nobody takes a name that looks like another's" {
+  expect is_allowed("cy", db => db.names.put("cy", "CY"))
+  expect not is_allowed("bo", db => db.names.put("bo", "cy"))
+  expect not is_allowed("bo", :architect, db => db.names.put("ann", "Cy"))
 }
 
-test "a decision rests on what's in the log, and never on itself" {
-  expect is_allowed("bo", db => db.add_wording(2, wording_by("bo")))
-  unfounded = wording_by("ann", ground: each(a(2), d(9), d(1), d(2)))
-  expect not is_allowed("ann", db => db.add_wording(1, unfounded))
+test "people who already share a name are told apart, until one of them changes it" {
+  var db = sample_state()
+  db.names.put("di", "Cy")
+  expect db.name_of("cy") == "Cy (1 of 2 with this name)"
+  expect db.name_of("di") == "Cy (2 of 2 with this name)"
+  for namesake in ["cy", "di"] { expect db.set_name("bo", db.name_of(namesake)) fails _ }
+  db.set_name("di", "Di")
+  expect db.name_of("cy") == "Cy"
+}
+
+test "only an architect can set someone else's name" {
+  expect is_allowed("ann", db => db.names.put("ann", "Ann"))
+  expect not is_allowed("bo", db => db.names.put("ann", "Ann"))
+  expect is_allowed("bo", :architect, db => db.names.put("ann", "Ann"))
 }
 
 test "only its author restates or withdraws a decision" {
@@ -145,8 +122,18 @@ test "only its author confirms a decision" {
   expect not is_allowed("ann", :architect, db => db.add_confirmation(2, confirmation_by("ann")))
 }
 
-test "a withdrawn decision isn't restated" {
-  expect not is_allowed("ann", db => db.add_wording(3, wording_by("ann")))
+test "a change can't confirm a decision as it takes it over, though it can restate one" {
+  is_confirmation = each(true, false)
+  is_accepted = is_allowed("bo", db => {
+    db.set_author(4, "bo")
+    if is_confirmation {
+      db.add_confirmation(4, confirmation_by("bo"))
+    } else {
+      db.add_wording(4, wording_by("bo"))
+    }
+  })
+
+  expect is_accepted != is_confirmation
 }
 
 test "a decision stays its author's until an architect says they've left" {
@@ -155,6 +142,16 @@ test "a decision stays its author's until an architect says they've left" {
   expect not is_allowed("bo", :architect, db => db.set_author(1, "bo"))
   expect is_allowed("bo", :architect, db => db.set_departed("ann", Moment.epoch()))
   expect not is_allowed("bo", db => db.set_departed("ann", Moment.epoch()))
+}
+
+test "a withdrawn decision isn't restated" {
+  expect not is_allowed("ann", db => db.add_wording(3, wording_by("ann")))
+}
+
+test "a decision rests on what's in the log, and never on itself" {
+  expect is_allowed("bo", db => db.add_wording(2, wording_by("bo")))
+  unfounded = wording_by("ann", ground: each(a(2), d(9), d(1), d(2)))
+  expect not is_allowed("ann", db => db.add_wording(1, unfounded))
 }
 
 test "wordings and remarks are numbered from 1, with no gap" {
@@ -181,6 +178,23 @@ test "serials follow the order of saving" {
     == (serial == 6)
   expect is_allowed("bo", db => db.add_confirmation(2, confirmation_by("bo", serial: serial)))
     == (serial == 6)
+}
+
+test "no new assumption counts as the same as another" {
+  for (title, is_new) in [("We have two", true), ("we have onewarehouse.", false)] {
+    expect is_allowed("ann", db => db.assumptions.put(2, assumption_by("ann", title: title)))
+      == is_new
+  }
+}
+
+test "a new title can be read" {
+  for (title, is_readable) in [("..1", true), ("...", false)] {
+    wording = Wording { ..wording_by("ann"), statement: statement(title, [a(1)]) }
+    expect is_allowed("ann", db => db.assumptions.put(2, assumption_by("ann", title: title)))
+      == is_readable
+    expect is_allowed("ann", db => db.add_wording(1, wording)) == is_readable
+    expect is_allowed("ann", db => { _ = db.add_decision(wording) }) == is_readable
+  }
 }
 
 // ## Wordings from before there were serials
