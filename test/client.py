@@ -4,6 +4,7 @@ import http.cookiejar
 import json
 import os
 import pathlib
+import re
 import subprocess
 import tarfile
 import time
@@ -11,6 +12,8 @@ import urllib.error
 import urllib.request
 
 URL = os.environ["URL"].rstrip("/")
+PASSWORD = "a-long-password"
+SERVER_LOG = pathlib.Path("server.log")
 browser = urllib.request.build_opener(
     urllib.request.ProxyHandler({}),
     # As in a browser, a secure cookie is also sent to this machine by plain HTTP.
@@ -20,6 +23,10 @@ browser = urllib.request.build_opener(
 )
 
 
+class Refusal(Exception):
+    """The server answered a call with an error. This has the export, the status and the reply."""
+
+
 def call(export, **arguments):
     body = json.dumps(arguments, ensure_ascii=False).encode()
     headers = {"content-type": "application/json", "origin": URL}
@@ -27,7 +34,16 @@ def call(export, **arguments):
         with browser.open(urllib.request.Request(f"{URL}/_calls/{export}", body, headers)) as reply:
             return json.loads(reply.read() or "null")
     except urllib.error.HTTPError as refusal:
-        raise SystemExit(f"{export}: {refusal.code} {refusal.read().decode()}")
+        raise Refusal(f"{export}: {refusal.code} {refusal.read().decode()}") from None
+
+
+def refusal_of(export, **arguments):
+    """Makes a call that has to be refused, and returns what the server said."""
+    try:
+        call(export, **arguments)
+    except Refusal as refusal:
+        return str(refusal)
+    raise AssertionError(f"{export} was accepted")
 
 
 def timed(export, **arguments):
@@ -75,16 +91,29 @@ def unpack(old_log):
 
 
 def sign_in(name):
-    call("account/sign_in", email=f"{name}@example.com", password="a-long-password")
+    call("account/sign_in", email=f"{name}@example.com", password=PASSWORD)
+
+
+def invite(name):
+    """The architect invites an engineer, who accepts by the link that the server prints."""
+    email = f"{name}@example.com"
+    call("people/invite", name=name, email=email, role="engineer")
+    link = rf'to "{re.escape(email)}".*?/reset#(\w+)'
+    for _ in range(300):
+        if mail := re.search(link, SERVER_LOG.read_text(), re.DOTALL):
+            return call("reset/set_password", code=mail[1], password=PASSWORD)
+        time.sleep(0.1)
+    raise SystemExit(f"No invitation was sent to {email}.")
 
 
 @contextlib.contextmanager
 def signed_in_as_architect():
-    settings = os.environ | {"ADMIN_EMAIL": "ines@example.com", "ADMIN_PASSWORD": "a-long-password"}
-    server = subprocess.Popen([os.environ["PROGRAM"]], env=settings, stderr=subprocess.DEVNULL)
+    settings = {"ADMIN_EMAIL": "ines@example.com", "ADMIN_PASSWORD": PASSWORD, "SMTP": "log"}
+    with SERVER_LOG.open("w") as log:
+        server = subprocess.Popen([os.environ["PROGRAM"]], env=os.environ | settings, stderr=log)
     try:
         wait_for_server()
-        call("account/sign_in", email=settings["ADMIN_EMAIL"], password=settings["ADMIN_PASSWORD"])
+        sign_in("ines")
         yield
     finally:
         server.terminate()

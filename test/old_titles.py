@@ -4,21 +4,13 @@
 The build of commit cc0393a wrote old_titles.tar.gz. Each of ODD is the title of an assumption, of a
 decision and of a wording of D7.
 """
-from client import call, ref, restating, signed_in_as_architect, unpack
+from client import call, ref, refusal_of, restating, signed_in_as_architect, unpack
 
 ODD = ["\0", "\u2800", "\u3164", "...", "a\0b", "倉庫は一つ"]
 
 
 def titles(kind):
     return [row["title"] for row in call(f"{kind}/list")]
-
-
-def refusal_of(export, **arguments):
-    try:
-        call(export, **arguments)
-    except SystemExit as refusal:
-        return str(refusal)
-    return ""
 
 
 unpack("old_titles.tar.gz")
