@@ -57,7 +57,7 @@ The page:
 - Wordings from before there were rechecks come before all that's been saved since. Only the clock orders them, so a tie isn't a change, and nor is a ground that only looked restated because the clock had been set back.
 
 ### Screens
-- A shaken decision's screen and its restate form show the shortest chain from each of its grounds to each thing that has given way beneath that. A chain stops at a withdrawn decision. On Review, a chain of more than 10 entries shows its first 5 and its last 5, with a link between them that says how many are left out.
+- A shaken decision's screen and its restate form show the shortest chain from each of its grounds to each thing that has given way beneath that. A chain stops at a withdrawn decision. On Review, a chain of more than 10 entries shows its first 5 and its last 5. It says between them how many are left out, as a link to the whole chain on the decision's screen.
 - Review shows up to 20 entries in each list, the latest 20 challenges to each assumption and 3 reasons or changed grounds for each decision, and links to the rest. It lists a person's decisions to recheck with the lowest number first, adds each to their count, and has a figure for the whole team's.
 - A decision's chains, wordings and confirmations, and an assumption's challenges and rulings, come 10 to a page, and a history opens at its latest. The map draws up to 200 entries at once, and a form offers up to 100 grounds at once.
 
